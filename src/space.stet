@@ -1,0 +1,115 @@
+// Numbers every combination of the options' values, so that a formula stands for a set of
+// configurations. Two formulas are then equivalent when their sets are the same.
+
+import bitset { BitSet }
+import ./formula { Formula, Test }
+
+// One option's digit in the number of a configuration. `having` has a set for each of its values.
+type Digit { stride: Size, limit: Size, having: List<BitSet> }
+  claim every value, configurations in @having {
+    every configuration: Int {
+      configurations.has(configuration)
+        == (digit_of(configuration, @stride, @having.size, @limit) == value)
+    }
+  }
+
+// A number that isn't below `limit` is no configuration, and gives an option none of its values.
+spec fn digit_of(configuration: Int, stride: Int, base: Int, limit: Int) -> Int {
+  if 0 <= configuration < limit and stride > 0 and base > 0 {
+    configuration / stride % base
+  } else {
+    -1
+  }
+}
+
+fn Digit.new(stride: Size, base: Size, limit: Size) -> Digit {
+  require stride > 0 and base > 0
+
+  var having = List.filled(base, BitSet.new())
+  for configuration in 0..limit { having[configuration / stride % base].add(configuration) }
+  Digit { stride, limit, having }
+}
+
+pub type Space { digits: List<Digit>, size: Size }
+
+// Takes the number of values that each option has. The first option is the lowest digit.
+pub fn Space.new(value_counts: [Size]) -> Space {
+  var size = 1
+  for count in value_counts { size *= count }
+
+  var digits = List<Digit>(), stride = 1
+  for count in value_counts {
+    digits.push(Digit.new(stride, count, size))
+    stride *= count
+  }
+
+  Space { digits, size }
+}
+
+pub fn Space.everything(self) -> BitSet { BitSet.new().complement(@size) }
+
+pub spec fn Space.passes(self, test: Test, configuration: Int) -> Bool {
+  digit = @digits.get(test.option) else return false
+  value = digit_of(configuration, digit.stride, digit.having.size, digit.limit)
+  (value == test.value) == test.is_equal
+}
+
+// What a formula means.
+pub spec fn Space.holds(self, formula: Formula, configuration: Int) -> Bool {
+  match formula {
+    :test(test) => @passes(test, configuration)
+    :all_of(parts) => every part in parts { @holds(part, configuration) }
+    :any_of(parts) => any part in parts { @holds(part, configuration) }
+  }
+}
+
+// Returns the configurations of `among` in which the formula holds.
+pub fn Space.select(self, formula: Formula, take among: BitSet) -> BitSet {
+  claim every configuration: Int {
+    result.has(configuration) == ((old among).has(configuration) and @holds(formula, configuration))
+  }
+
+  match formula {
+    :test(test) => @select_passing(test, among)
+    :all_of(parts) => {
+      var kept = among
+      for part in parts { kept = @select(part, kept) }
+      kept
+    }
+    :any_of(parts) => {
+      var found = BitSet.new()
+      for part in parts { found.add_all(@select(part, copy among)) }
+      found
+    }
+  }
+}
+
+// Returns the configurations of `among` in which the formula doesn't hold.
+pub fn Space.reject(self, formula: Formula, among: BitSet) -> BitSet {
+  claim every configuration: Int {
+    result.has(configuration) == (among.has(configuration) and not @holds(formula, configuration))
+  }
+
+  var rest = copy among
+  rest.remove_all(@select(formula, among))
+  rest
+}
+
+// Says whether the formula holds in every configuration of `among`.
+pub fn Space.holds_throughout(self, formula: Formula, among: BitSet) -> Bool {
+  claim result == every configuration: Int {
+    if among.has(configuration) { @holds(formula, configuration) }
+  }
+
+  @select(formula, among).has_all(among)
+}
+
+fn Space.select_passing(self, test: Test, take among: BitSet) -> BitSet {
+  claim every configuration: Int {
+    result.has(configuration) == ((old among).has(configuration) and @passes(test, configuration))
+  }
+
+  having = @digits[test.option].having[test.value]
+  if test.is_equal { among.retain_all(having) } else { among.remove_all(having) }
+  among
+}
