@@ -63,6 +63,14 @@ pub spec fn Space.holds(self, formula: Formula, configuration: Int) -> Bool {
   }
 }
 
+// Whether a formula is true in some of these configurations, and false in others.
+pub spec fn Space.divides(self, formula: Formula, among: BitSet) -> Bool {
+  (any configuration: Int { among.has(configuration) and @holds(formula, configuration) })
+    and (any configuration: Int {
+      among.has(configuration) and not @holds(formula, configuration)
+    })
+}
+
 // Returns the configurations of `among` in which the formula holds.
 pub fn Space.select(self, formula: Formula, take among: BitSet) -> BitSet {
   claim every configuration: Int {

@@ -1,0 +1,78 @@
+// Collects a file's steps, and tracks which configurations are at its end. It accepts no step that
+// is pointless or out of place.
+
+import bitset { BitSet }
+import ./formula { Formula }
+import ./space { Space }
+import ./steps { State, Step, active_lines, are_all_needed, open_count, states_after }
+
+// An open chain: the configurations that take its current branch, and those that have taken none.
+pub data Chain { taking: BitSet, waiting: BitSet }
+
+pub type Outline {
+  pub readonly space: read Space,
+  pub readonly allowed: read BitSet,
+  pub readonly steps: List<Step> = [],
+  pub readonly chains: List<Chain> = [],
+}
+  claim are_all_needed(@space, @allowed, @steps) and open_count(@steps) == @chains.size
+  claim every c: Int { states_after(@space, @steps, c).size == @chains.size }
+  claim every depth, chain in @chains {
+    every c: Int {
+      chain.taking.has(c) == (@allowed.has(c) and states_after(@space, @steps, c)[depth] is :taking)
+        and chain.waiting.has(c)
+          == (@allowed.has(c) and states_after(@space, @steps, c)[depth] is :waiting)
+    }
+  }
+
+pub fn Outline.new(space: Space, allowed: BitSet) -> Outline { Outline { space, allowed } }
+
+// The configurations that would get a line that was added now.
+pub fn Outline.active(self) -> read BitSet {
+  if @chains.is_empty() { @allowed } else { @chains[@chains.size - 1].taking }
+}
+
+// The configurations that could still take another branch of the innermost chain.
+pub fn Outline.waiting(self) -> read BitSet {
+  proved require @chains.size > 0
+
+  @chains[@chains.size - 1].waiting
+}
+
+pub fn Outline.add_line(edit self, text: Str) {
+  proved require any c: Int { @active().has(c) }
+
+  @steps.push(:line(text))
+}
+
+pub fn Outline.open(edit self, guard: Formula) {
+  proved require @space.divides(guard, @active())
+
+  @chains.push(Chain.new(@space, guard, @active()))
+  @steps.push(:open(guard))
+}
+
+pub fn Outline.else_if(edit self, guard: Formula) {
+  proved require @chains.size > 0 and @space.divides(guard, @waiting())
+
+  @chains[@chains.size - 1] = Chain.new(@space, guard, @waiting())
+  @steps.push(:else_if(guard))
+}
+
+pub fn Outline.otherwise(edit self) {
+  proved require @chains.size > 0 and any c: Int { @waiting().has(c) }
+
+  @chains[@chains.size - 1] = Chain { taking: @waiting(), waiting: BitSet.new() }
+  @steps.push(:otherwise)
+}
+
+pub fn Outline.close(edit self) {
+  proved require @chains.size > 0
+
+  _ = @chains.pop()
+  @steps.push(:close)
+}
+
+fn Chain.new(space: Space, guard: Formula, arriving: BitSet) -> Chain {
+  Chain { taking: space.select(guard, arriving), waiting: space.reject(guard, arriving) }
+}
