@@ -98,7 +98,7 @@ fn Options.choice_test(self, name: Str, wanted: Str) -> Formula {
   fail OptionError.unknown_choice(name)
 }
 
-fn Option.label(self) -> Str {
+pub fn Option.label(self) -> Str {
   match self {
     :flag(name) | :choice(name, _) => name
   }

@@ -1,0 +1,136 @@
+// How a language writes its conditional sections.
+
+import ./formula { Formula, Test }
+import ./options { Option, flag_on }
+
+// Describes a language's directives. Its templates have slots, written <guard>, <name> and <value>.
+pub data Syntax {
+  // The directives. `open` and `else_if` have a <guard>. Leave out a branch that the language
+  // lacks.
+  open: Text,
+  else_if: Text? = none,
+  otherwise: Text? = none,
+  close: Text?,  // This is none if indentation ends a section, as in Python.
+
+  // The tests. A flag's have a <name>, and a choice's have a <name> and a <value>. Leave out a pair
+  // if no option is of its kind.
+  on: Text = "",
+  off: Text = "",
+  equals: Text = "",
+  differs: Text = "",
+
+  all_of: Operator,
+  any_of: Operator,
+  group: Text = "(<guard>)",  // This goes around an operator that's inside another.
+
+  indent: Text = "",  // This is written once for each guard that a line is inside.
+  newline: Text = "\n",
+}
+
+// Joins the parts of a guard. Only a prefix form, such as all(a, b), needs `before` and `after`.
+pub data Operator { between: Text, before: Text = "", after: Text = "" }
+
+pub type SyntaxError =
+  | no_guard_slot(Text)
+  | blank_otherwise
+  | no_end_of_section
+  | no_end_of_line
+  | same_operators
+  | no_test_for(Text)
+  | ambiguous_test(Text)
+
+SyntaxError is Shown {
+  fn text(self) -> Text {
+    match self {
+      :no_guard_slot(template) => "the template \"{template}\" has no <guard>"
+      :blank_otherwise => "the syntax's otherwise is blank, and should be none if there isn't one"
+      :no_end_of_section => "the syntax needs a close or an indent, to show where a section ends"
+      :no_end_of_line => "the syntax's newline is empty"
+      :same_operators => "the syntax writes all_of and any_of in the same way"
+      :no_test_for(name) => "the syntax lacks a template to test the option {name}"
+      :ambiguous_test(test) => "the syntax writes two different tests as {test}"
+    }
+  }
+}
+
+// Refuses a syntax in which a file with these options could be misread.
+pub fn Syntax.check(self, options: [Option]) fails SyntaxError {
+  check_guard_slot(@open)
+  check_guard_slot(@group)
+  if @else_if is some(template) { check_guard_slot(template) }
+  if @otherwise is some(template) and template.is_blank() { fail :blank_otherwise }
+  if (@close else "").is_blank() and @indent.is_empty() { fail :no_end_of_section }
+  if @newline.is_empty() { fail :no_end_of_line }
+  if @all_of == @any_of { fail :same_operators }
+
+  var seen = Set<Text>()
+  for option, each in options {
+    for value in 0..each.value_count() {
+      // A flag's other two tests mean the same as these.
+      if each is :flag(_) and value != flag_on { continue }
+      for is_equal in [true, false] {
+        written = @spell_test(Test { option, value, is_equal }, options)
+        if written.is_blank() { fail :no_test_for(each.label()) }
+        if not seen.add(written) { fail :ambiguous_test(written) }
+      }
+    }
+  }
+}
+
+fn check_guard_slot(template: Str) {
+  if not template.contains("<guard>") { fail SyntaxError.no_guard_slot(template) }
+}
+
+// Fills the <guard> of a template. The guard has no empty all_of or any_of in it.
+pub fn Syntax.fill(self, template: Str, guard: Formula, options: [Option]) -> Text {
+  template.replace("<guard>", @spell(guard, options))
+}
+
+fn Syntax.spell(self, guard: Formula, options: [Option]) -> Text {
+  match guard {
+    :test(test) => @spell_test(test, options)
+    :all_of(parts) => @spell_parts(@all_of, parts, options)
+    :any_of(parts) => @spell_parts(@any_of, parts, options)
+  }
+}
+
+// Languages differ on which operator binds tighter, so every inner one gets a group.
+fn Syntax.spell_parts(self, operator: Operator, parts: [Formula], options: [Option]) -> Text {
+  require not parts.is_empty()
+
+  written = parts.map(part => {
+    if part is :test(_) { @spell(part, options) } else { @fill(@group, part, options) }
+  })
+
+  "{operator.before}{written.join(operator.between)}{operator.after}"
+}
+
+fn Syntax.spell_test(self, test: Test, options: [Option]) -> Text {
+  match options[test.option] {
+    :flag(name) => {
+      template = if (test.value == flag_on) == test.is_equal { @on } else { @off }
+      template.replace("<name>", name)
+    }
+    :choice(name, values) => {
+      // Filling one slot after the other would mistake a "<value>" in the name for a slot.
+      template = if test.is_equal { @equals } else { @differs }
+      template.split_text("<name>")
+        .map(part => part.replace("<value>", values[test.value]))
+        .join(name)
+    }
+  }
+}
+
+// Tests a flag DEBUG by defined(DEBUG), and the value LINUX of a choice OS by defined(OS_LINUX).
+pub const c_preprocessor = Syntax {
+  open: "#if <guard>",
+  else_if: "#elif <guard>",
+  otherwise: "#else",
+  close: "#endif",
+  on: "defined(<name>)",
+  off: "!defined(<name>)",
+  equals: "defined(<name>_<value>)",
+  differs: "!defined(<name>_<value>)",
+  all_of: Operator { between: " && " },
+  any_of: Operator { between: " || " },
+}
