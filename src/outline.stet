@@ -25,6 +25,13 @@ pub type Outline {
     }
   }
 
+// Whether two outlines are for the same configurations, and give each of them the same lines.
+pub spec fn Outline.has_lines_of(self, other: Outline) -> Bool {
+  identical(@space, other.space) and identical(@allowed, other.allowed) and every c: Int {
+    active_lines(@space, @steps, c) == active_lines(@space, other.steps, c)
+  }
+}
+
 pub fn Outline.new(space: Space, allowed: BitSet) -> Outline { Outline { space, allowed } }
 
 // The configurations that would get a line that was added now.
@@ -41,12 +48,19 @@ pub fn Outline.waiting(self) -> read BitSet {
 
 pub fn Outline.add_line(edit self, text: Str) {
   proved require any c: Int { @active().has(c) }
+  claim every c: Int {
+    if @allowed.has(c) {
+      active_lines(@space, @steps, c)
+        == active_lines(@space, old @steps, c) + if @active().has(c) { [text] } else { [] }
+    }
+  }
 
   @steps.push(:line(text))
 }
 
 pub fn Outline.open(edit self, guard: Formula) {
   proved require @space.divides(guard, @active())
+  claim @has_lines_of(old self)
 
   @chains.push(Chain.new(@space, guard, @active()))
   @steps.push(:open(guard))
@@ -54,6 +68,7 @@ pub fn Outline.open(edit self, guard: Formula) {
 
 pub fn Outline.else_if(edit self, guard: Formula) {
   proved require @chains.size > 0 and @space.divides(guard, @waiting())
+  claim @has_lines_of(old self)
 
   @chains[@chains.size - 1] = Chain.new(@space, guard, @waiting())
   @steps.push(:else_if(guard))
@@ -61,6 +76,7 @@ pub fn Outline.else_if(edit self, guard: Formula) {
 
 pub fn Outline.otherwise(edit self) {
   proved require @chains.size > 0 and any c: Int { @waiting().has(c) }
+  claim @has_lines_of(old self)
 
   @chains[@chains.size - 1] = Chain { taking: @waiting(), waiting: BitSet.new() }
   @steps.push(:otherwise)
@@ -68,9 +84,26 @@ pub fn Outline.otherwise(edit self) {
 
 pub fn Outline.close(edit self) {
   proved require @chains.size > 0
+  claim @has_lines_of(old self)
 
   _ = @chains.pop()
   @steps.push(:close)
+}
+
+// Closes the chains that are still open, and returns the steps.
+pub fn Outline.finish(take self) -> List<Step> {
+  claim open_count(result) == 0 and are_all_needed(old @space, old @allowed, result)
+  claim every c: Int {
+    active_lines(old @space, result, c) == active_lines(old @space, old @steps, c)
+  }
+
+  while not @chains.is_empty() {
+    invariant @has_lines_of(old self)
+
+    @close()
+  }
+
+  @steps
 }
 
 fn Chain.new(space: Space, guard: Formula, arriving: BitSet) -> Chain {
