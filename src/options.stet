@@ -98,13 +98,13 @@ fn Options.choice_test(self, name: Str, wanted: Str) -> Formula {
   fail OptionError.unknown_choice(name)
 }
 
-pub fn Option.label(self) -> Str {
+internal fn Option.label(self) -> Str {
   match self {
     :flag(name) | :choice(name, _) => name
   }
 }
 
-pub fn Option.value_count(self) -> Size {
+internal fn Option.value_count(self) -> Size {
   match self {
     :flag(_) => 2
     :choice(_, values) => values.size

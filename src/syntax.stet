@@ -54,7 +54,7 @@ SyntaxError is Shown {
 }
 
 // Refuses a syntax in which a file with these options could be misread.
-pub fn Syntax.check(self, options: [Option]) fails SyntaxError {
+internal fn Syntax.check(self, options: [Option]) fails SyntaxError {
   check_guard_slot(@open)
   check_guard_slot(@group)
   if @else_if is some(template) { check_guard_slot(template) }
@@ -82,7 +82,7 @@ fn check_guard_slot(template: Str) {
 }
 
 // Fills the <guard> of a template. The guard has no empty all_of or any_of in it.
-pub fn Syntax.fill(self, template: Str, guard: Formula, options: [Option]) -> Text {
+internal fn Syntax.fill(self, template: Str, guard: Formula, options: [Option]) -> Text {
   template.replace("<guard>", @spell(guard, options))
 }
 

@@ -1,0 +1,58 @@
+fn header() -> Document {
+  Document.new([:choice("OS", ["LINUX", "MAC", "WIN"]), :flag("DEBUG")])
+}
+
+test "a document with no lines is an empty file" { expect header().render(c_preprocessor) == "" }
+
+test "lines are written under their guards" {
+  var file = header()
+  file.add(:always, "#pragma once")
+  file.add(:on("DEBUG"), "int checks;")
+  file.add(:none_of([:off("DEBUG")]), "int traces;")
+  expect file.render(c_preprocessor) == """
+    #pragma once
+    #if defined(DEBUG)
+    int checks;
+    int traces;
+    #endif
+
+    """
+}
+
+test "a syntax can end a section by indentation, and an empty line gets none" {
+  var file = header()
+  file.add(:on("DEBUG"), "a = 1\n\nb = 2")
+  file.add(:always, "c = 3")
+  python = Syntax { ..c_preprocessor, open: "if <guard>:", close: none, on: "<name>", indent: "  " }
+  expect file.render(python) == "if DEBUG:\n  a = 1\n\n  b = 2\nc = 3\n"
+}
+
+test "a text is split into lines, which get the syntax's newline" {
+  var file = header()
+  for text in ["a\r\nb\n", "", "\n", "c"] { file.add(:always, text) }
+  expect file.render(Syntax { ..c_preprocessor, newline: "\r\n" }) == "a\r\nb\r\n\r\n\r\nc\r\n"
+}
+
+test "a text that's refused adds nothing" {
+  var file = header()
+  expect file.add(:always, each("a\nb\rc", "a\r", "a\r\r\n")) fails LoneCarriageReturn {}
+  expect file.add(:on("TRACE"), "a") fails OptionError.unknown_flag("TRACE")
+  expect file.render(c_preprocessor) == ""
+}
+
+test "a line that no allowed configuration gets is dropped" {
+  var file = Document.new([:flag("A"), :flag("B")], allowed: :any_of([:on("A"), :on("B")]))
+  file.add(:none_of([:on("A"), :on("B")]), "never")
+  file.add(:any_of([:on("B"), :on("A")]), "always")
+  expect file.render(c_preprocessor) == "always\n"
+}
+
+test "some configuration has to be allowed" {
+  expect Document.new([:flag("A")], :all_of([:on("A"), :off("A")])) fails :nothing_allowed
+}
+
+test "a faulty syntax is refused, even if no line needs a guard" {
+  expect header().render(Syntax { ..c_preprocessor, open: "#if" }) fails SyntaxError.no_guard_slot(
+    _
+  )
+}
