@@ -56,3 +56,9 @@ test "a faulty syntax is refused, even if no line needs a guard" {
     _
   )
 }
+
+test "a constant inside a condition isn't written" {
+  var file = header()
+  file.add(:any_of([:none_of([:always]), :all_of([:always, :on("DEBUG")])]), "a")
+  expect file.render(c_preprocessor) == "#if defined(DEBUG)\na\n#endif\n"
+}

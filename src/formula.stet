@@ -14,3 +14,21 @@ pub fn Formula.negated(self) -> Formula {
     :any_of(parts) => :all_of(parts.map(part => part.negated()))
   }
 }
+
+// Joins formulas by "and". If none has a constant or a needless group inside it, nor has the
+// result.
+pub fn conjunction(parts: [Formula]) -> Formula {
+  factors = parts.flat_map(part => part.factors())
+  if factors.has(:any_of([])) { return :any_of([]) }
+  if factors is [only] { only } else { :all_of(factors) }
+}
+
+// Joins formulas by "or", as `conjunction` does by "and".
+pub fn disjunction(parts: [Formula]) -> Formula {
+  conjunction(parts.map(part => part.negated())).negated()
+}
+
+// The formulas that all have to hold for this one to.
+pub fn Formula.factors(self) -> List<Formula> {
+  if self is :all_of(parts) { parts } else { [self] }
+}

@@ -1,6 +1,6 @@
 // The options that a user declares, and the conditions that name them.
 
-import ./formula { Formula, Test }
+import ./formula { Formula, Test, conjunction, disjunction }
 import ./space { Space }
 
 // A flag is on or off, and a choice has exactly one of its values.
@@ -73,9 +73,9 @@ pub fn Options.resolve(self, condition: Condition) -> Formula fails OptionError 
     :off(name) => @flag_test(name).negated()
     :equals(name, value) => @choice_test(name, value)
     :differs(name, value) => @choice_test(name, value).negated()
-    :all_of(parts) => :all_of(parts.map(part => @resolve(part)))
-    :any_of(parts) => :any_of(parts.map(part => @resolve(part)))
-    :none_of(parts) => :all_of(parts.map(part => @resolve(part).negated()))
+    :all_of(parts) => conjunction(parts.map(part => @resolve(part)))
+    :any_of(parts) => disjunction(parts.map(part => @resolve(part)))
+    :none_of(parts) => conjunction(parts.map(part => @resolve(part).negated()))
   }
 }
 

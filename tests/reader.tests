@@ -1,0 +1,115 @@
+// Reads a rendered file back, as a preprocessor would, using none of the package's code.
+
+import variants { Operator, Syntax }
+
+// A configuration is the words that it defines, such as "A" and "OS_MAC".
+pub type Configuration = List<Text>
+
+pub type Guard = defined(Text) | undefined(Text) | all(List<Guard>) | any(List<Guard>)
+pub data Branch { guard: Guard?, body: List<Node> }
+pub type Node = line(Text) | chain(List<Branch>)
+
+pub const terse = Syntax {
+  open: "if <guard>",
+  else_if: "elif <guard>",
+  otherwise: "else",
+  close: "end",
+  on: "<name>",
+  off: "!<name>",
+  equals: "<name>_<value>",
+  differs: "!<name>_<value>",
+  all_of: Operator { between: " & " },
+  any_of: Operator { between: " | " },
+  group: "( <guard> )",
+}
+
+// Reads a file in the terse syntax, and panics if its directives don't pair up.
+pub fn read_file(file: Str) -> List<Node> {
+  var rest = file.lines().map(line => copy line).reversed()
+  nodes = read_body(edit rest)
+  if not rest.is_empty() { panic("a directive is outside any chain") }
+  nodes
+}
+
+// `rest` is in reverse, so the next line is its last.
+fn read_body(edit rest: List<Text>) -> List<Node> {
+  var nodes = List<Node>()
+  while rest.last() is some(next) and next.cut(' ').0 is not "elif" | "else" | "end" {
+    line = pop(edit rest)
+    nodes.push(if line.starts_with("if ") { read_chain(line, edit rest) } else { :line(line) })
+  }
+
+  nodes
+}
+
+fn read_chain(first: Str, edit rest: List<Text>) -> Node {
+  var branches = List<Branch>(), directive = copy first
+  while directive != "end" {
+    if branches.any(branch => branch.guard is none) { panic("a branch follows an else") }
+    var words = directive.words().map(word => copy word).reversed()
+    guard: Guard? = if pop(edit words) == "else" { none } else { read_guard(edit words) }
+    branches.push(Branch { guard, body: read_body(edit rest) })
+    directive = pop(edit rest)
+  }
+
+  :chain(branches)
+}
+
+// Reads to the end of the words, or to a closing parenthesis.
+fn read_guard(edit words: List<Text>) -> Guard {
+  var parts = List<Guard>(), operators = Set<Text>()
+  loop {
+    word = pop(edit words)
+    if word == "(" {
+      parts.push(read_guard(edit words))
+    } else {
+      parts.push(
+        if word.strip_prefix("!") is some(name) { :undefined(name) } else { :defined(word) }
+      )
+    }
+
+    operator = words.pop() else break
+    if operator == ")" { break }
+    operators.add(operator)
+  }
+
+  if operators.size > 1 { panic("operators are mixed without a group") }
+  if parts.size == 1 { parts[0] } else if operators.has("&") { :all(parts) } else { :any(parts) }
+}
+
+fn pop(edit rest: List<Text>) -> Text { rest.pop() else panic("the file or a guard ends too soon") }
+
+pub fn Guard.holds(self, configuration: Configuration) -> Bool {
+  match self {
+    :defined(word) => configuration.has(word)
+    :undefined(word) => not configuration.has(word)
+    :all(parts) => parts.all(part => part.holds(configuration))
+    :any(parts) => parts.any(part => part.holds(configuration))
+  }
+}
+
+pub fn Branch.accepts(self, configuration: Configuration) -> Bool {
+  guard = @guard else return true
+  guard.holds(configuration)
+}
+
+pub fn active_lines(nodes: [Node], configuration: Configuration) -> List<Text> {
+  var lines = List<Text>()
+  for node in nodes {
+    match node {
+      :line(text) => lines.push(text)
+      :chain(branches) => if branches.first_where(b => b.accepts(configuration)) is some(taken) {
+        lines.append(active_lines(taken.body, configuration))
+      }
+    }
+  }
+
+  lines
+}
+
+test "the reader takes the first branch whose guard holds" {
+  nodes = read_file("1\nif A & ( B | !C )\n2\nelif A\nif B\n3\nend\n4\nelse\n5\nend\n")
+  expect active_lines(nodes, ["A"]) == ["1", "2"]
+  expect active_lines(nodes, ["A", "C"]) == ["1", "4"]
+  expect active_lines(nodes, ["B"]) == ["1", "5"]
+}
