@@ -3,6 +3,7 @@
 import bitset { BitSet }
 import ./formula { Formula }
 import ./outline { Outline }
+import ./simplify { simplify }
 import ./space { Space }
 import ./steps { Step, active_lines, are_all_needed, open_count }
 
@@ -57,5 +58,7 @@ fn move_to(edit outline: Outline, condition: Formula, wanted: BitSet) {
     outline.close()
   }
 
-  if not wanted.has_all(outline.active()) { outline.open(condition) }
+  if not wanted.has_all(outline.active()) {
+    outline.open(simplify(outline.space, condition, outline.active()))
+  }
 }

@@ -49,7 +49,7 @@ pub fn Space.new(value_counts: [Size]) -> Space {
 pub fn Space.everything(self) -> BitSet { BitSet.new().complement(@size) }
 
 pub spec fn Space.passes(self, test: Test, configuration: Int) -> Bool {
-  digit = @digits.get(test.option) else return false
+  digit = @digits.get(test.option) else return not test.is_equal
   value = digit_of(configuration, digit.stride, digit.having.size, digit.limit)
   (value == test.value) == test.is_equal
 }
@@ -60,6 +60,17 @@ pub spec fn Space.holds(self, formula: Formula, configuration: Int) -> Bool {
     :test(test) => @passes(test, configuration)
     :all_of(parts) => every part in parts { @holds(part, configuration) }
     :any_of(parts) => any part in parts { @holds(part, configuration) }
+  }
+}
+
+pub spec fn Space.all_hold(self, formulas: [Formula], configuration: Int) -> Bool {
+  every formula in formulas { @holds(formula, configuration) }
+}
+
+// Whether two formulas mean the same in each of these configurations.
+pub spec fn Space.agree(self, a: Formula, b: Formula, among: BitSet) -> Bool {
+  every configuration: Int {
+    if among.has(configuration) { @holds(a, configuration) == @holds(b, configuration) }
   }
 }
 

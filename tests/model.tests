@@ -2,7 +2,7 @@
 
 import random
 import variants { Condition, Document, Option, Syntax }
-import ./reader { Branch, Configuration, Node, active_lines, read_file, terse }
+import ./reader { Branch, Configuration, Guard, Node, active_lines, read_file, terse }
 
 const flags: List<Text> = ["A", "B", "C"]
 const systems: List<Text> = ["LINUX", "MAC", "BSD", "WIN"]
@@ -120,12 +120,37 @@ fn check_body(nodes: [Node], arriving: [Configuration], syntax: Syntax) {
     for branch in branches {
       taking = waiting.filter(configuration => branch.accepts(configuration))
       expect not taking.is_empty() and not branch.body.is_empty()
-      if branch.guard is not none { expect taking.size < waiting.size }
+      if branch.guard is some(guard) {
+        expect taking.size < waiting.size
+        for shorter in with_a_part_left_out(guard) {
+          expect waiting.filter(configuration => shorter.holds(configuration)) != taking
+        }
+      }
 
       check_body(branch.body, taking, syntax)
       waiting.retain(configuration => not branch.accepts(configuration))
     }
   }
+}
+
+fn with_a_part_left_out(guard: Guard) -> List<Guard> {
+  match guard {
+    :defined(_) | :undefined(_) => []
+    :all_of(parts) => shorter_lists(parts).map(list => Guard.all_of(list))
+    :any_of(parts) => shorter_lists(parts).map(list => Guard.any_of(list))
+  }
+}
+
+fn shorter_lists(parts: [Guard]) -> List<List<Guard>> {
+  var lists = List<List<Guard>>()
+  for i, part in parts {
+    lists.push(parts[..i] + parts[i + 1..])
+    for shorter in with_a_part_left_out(part) {
+      lists.push(parts[..i] + [shorter] + parts[i + 1..])
+    }
+  }
+
+  lists
 }
 
 test "a random document keeps the rules" (seed: u32) {

@@ -5,7 +5,7 @@ import variants { Operator, Syntax }
 // A configuration is the words that it defines, such as "A" and "OS_MAC".
 pub type Configuration = List<Text>
 
-pub type Guard = defined(Text) | undefined(Text) | all(List<Guard>) | any(List<Guard>)
+pub type Guard = defined(Text) | undefined(Text) | all_of(List<Guard>) | any_of(List<Guard>)
 pub data Branch { guard: Guard?, body: List<Node> }
 pub type Node = line(Text) | chain(List<Branch>)
 
@@ -74,7 +74,13 @@ fn read_guard(edit words: List<Text>) -> Guard {
   }
 
   if operators.size > 1 { panic("operators are mixed without a group") }
-  if parts.size == 1 { parts[0] } else if operators.has("&") { :all(parts) } else { :any(parts) }
+  if parts.size == 1 {
+    parts[0]
+  } else if operators.has("&") {
+    :all_of(parts)
+  } else {
+    :any_of(parts)
+  }
 }
 
 fn pop(edit rest: List<Text>) -> Text { rest.pop() else panic("the file or a guard ends too soon") }
@@ -83,8 +89,8 @@ pub fn Guard.holds(self, configuration: Configuration) -> Bool {
   match self {
     :defined(word) => configuration.has(word)
     :undefined(word) => not configuration.has(word)
-    :all(parts) => parts.all(part => part.holds(configuration))
-    :any(parts) => parts.any(part => part.holds(configuration))
+    :all_of(parts) => parts.all(part => part.holds(configuration))
+    :any_of(parts) => parts.any(part => part.holds(configuration))
   }
 }
 
