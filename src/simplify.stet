@@ -1,6 +1,7 @@
 // Shortens a formula, given the configurations that can reach it.
 
 import bitset { BitSet }
+import ./cover { cover }
 import ./formula { Formula, conjunction }
 import ./space { Space }
 
@@ -23,16 +24,28 @@ pub fn simplify(space: Space, formula: Formula, among: BitSet) -> Formula {
 fn shorten(space: Space, formula: Formula, among: BitSet) -> Formula {
   claim space.agree(result, formula, among)
 
-  holding = space.select(formula, copy among)
-  if holding.has_all(among) { return :all_of([]) }
-  if not holding.has_any(among) { return :any_of([]) }
+  inside = space.select(formula, copy among)
+  outside = space.reject(formula, among)
+  if outside.is_empty() { return :all_of([]) }
+  if inside.is_empty() { return :any_of([]) }
 
-  match formula {
-    :test(_) => formula
+  var best = match formula {
+    :test(_) => return formula
     // allow(may-not-terminate): Each round goes one level down the formula, or down its negation.
     :all_of(factors) => shorten_factors(space, factors, among)
     :any_of(_) => shorten_factors(space, formula.negated().factors(), among).negated()
   }
+
+  // On a tie, the user's own wording stays.
+  if cover(space, inside, outside, best.test_count()) is some(fresh) {
+    if fresh.test_count() < best.test_count() { best = fresh }
+  }
+
+  if cover(space, outside, inside, best.test_count()) is some(opposite) {
+    if opposite.test_count() < best.test_count() { best = opposite.negated() }
+  }
+
+  best
 }
 
 // A factor only matters in the configurations where all the others hold.

@@ -34,3 +34,20 @@ test "a formula that's already short keeps its order" {
   formula: Formula = :all_of([c, :any_of([mac, a])])
   expect simplified(formula) == formula
 }
+
+test "most of a choice's values become the one that's left" {
+  expect simplified(:any_of([linux, mac])) == windows.negated()
+  expect simplified(:all_of([linux.negated(), mac.negated()])) == windows
+  expect simplified(:all_of([a, :any_of([linux, mac])])) == :all_of([a, windows.negated()])
+}
+
+test "a test that every alternative has is written once" {
+  expect simplified(:any_of([:all_of([a, b]), :all_of([c, a])])) == :all_of([a, :any_of([b, c])])
+  expect simplified(:all_of([:any_of([a, b]), :any_of([c, a])])) == :any_of([a, :all_of([b, c])])
+}
+
+test "a flag can stand for the formula that it's tied to" {
+  both: Formula = :all_of([a, b])
+  tie: Formula = :any_of([:all_of([c, both]), :all_of([c.negated(), both.negated()])])
+  expect simplified(both, given: tie) == c
+}

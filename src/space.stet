@@ -48,6 +48,14 @@ pub fn Space.new(value_counts: [Size]) -> Space {
 
 pub fn Space.everything(self) -> BitSet { BitSet.new().complement(@size) }
 
+// Returns a test for the value that each option has in this configuration.
+pub fn Space.describe(self, configuration: Size) -> List<Test> {
+  List.filled_by(@digits.size, option => {
+    digit = @digits[option]
+    Test { option, value: configuration / digit.stride % digit.having.size }
+  })
+}
+
 pub spec fn Space.passes(self, test: Test, configuration: Int) -> Bool {
   digit = @digits.get(test.option) else return not test.is_equal
   value = digit_of(configuration, digit.stride, digit.having.size, digit.limit)
@@ -121,6 +129,11 @@ pub fn Space.holds_throughout(self, formula: Formula, among: BitSet) -> Bool {
   }
 
   @select(formula, among).has_all(among)
+}
+
+pub fn Space.count_passing(self, test: Test, among: BitSet) -> Size {
+  having = @digits[test.option].having[test.value].count_shared(among)
+  if test.is_equal { having } else { among.count() - having }
 }
 
 fn Space.select_passing(self, test: Test, take among: BitSet) -> BitSet {
