@@ -8,7 +8,7 @@
 pub module
 
 import bitset { BitSet }
-import ./src/layout { Line, lay_out }
+import ./src/layout { Branching, Line, lay_out }
 import ./src/options { Options }
 import ./src/render
 import ./src/syntax
@@ -61,6 +61,11 @@ pub fn Document.add(edit self, condition: Condition, text: Str)
 
 // Returns the file, in which every line ends with the syntax's newline.
 pub fn Document.render(self, language: Syntax) -> Text fails SyntaxError {
-  steps = lay_out(@options.space, @allowed, @lines)
+  branching = Branching {
+    has_else_if: language.else_if is not none,
+    has_otherwise: language.otherwise is not none,
+  }
+
+  steps = lay_out(@options.space, @allowed, @lines, branching)
   render.render(steps, @options.declared, language)
 }

@@ -9,12 +9,15 @@ import ./steps { Step, active_lines, are_all_needed, open_count }
 
 pub data Line { condition: Formula, text: Text }
 
+// The kinds of branch that a syntax has, besides the first of a chain.
+pub data Branching { has_else_if: Bool, has_otherwise: Bool }
+
 // The lines that are tagged for a configuration, in their order.
 pub spec fn tagged_lines(space: Space, lines: [Line], configuration: Int) -> [Text] {
   lines.filter(line => space.holds(line.condition, configuration)).map(line => line.text)
 }
 
-pub fn lay_out(space: Space, allowed: BitSet, lines: [Line]) -> List<Step> {
+pub fn lay_out(space: Space, allowed: BitSet, lines: [Line], branching: Branching) -> List<Step> {
   claim every c: Int {
     if allowed.has(c) {
       active_lines(space, result, c) == tagged_lines(space, lines, c)
@@ -35,15 +38,15 @@ pub fn lay_out(space: Space, allowed: BitSet, lines: [Line]) -> List<Step> {
     wanted = space.select(line.condition, copy allowed)
     if wanted.is_empty() { continue }
 
-    move_to(edit outline, line.condition, wanted)
+    move_to(edit outline, line.condition, wanted, branching)
     outline.add_line(line.text)
   }
 
   outline.finish()
 }
 
-// Closes and opens guards, until just the wanted configurations are active.
-fn move_to(edit outline: Outline, condition: Formula, wanted: BitSet) {
+// Closes, continues and opens chains, until just the wanted configurations are active.
+fn move_to(edit outline: Outline, condition: Formula, wanted: BitSet, branching: Branching) {
   proved require any c: Int { wanted.has(c) }
   proved require every c: Int {
     wanted.has(c) == (outline.allowed.has(c) and outline.space.holds(condition, c))
@@ -55,7 +58,15 @@ fn move_to(edit outline: Outline, condition: Formula, wanted: BitSet) {
   while not outline.active().has_all(wanted) {
     invariant outline.has_lines_of(old outline)
 
-    outline.close()
+    if not outline.waiting().has_all(wanted) {
+      outline.close()
+    } else if branching.has_else_if and not wanted.has_all(outline.waiting()) {
+      outline.else_if(simplify(outline.space, condition, outline.waiting()))
+    } else if branching.has_otherwise {
+      outline.otherwise()
+    } else {
+      outline.close()
+    }
   }
 
   if not wanted.has_all(outline.active()) {

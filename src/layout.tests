@@ -4,10 +4,14 @@ const a: Formula = :test(Test { option: 0, value: 1 })
 const b: Formula = :test(Test { option: 1, value: 1 })
 
 // The lines' texts are "1", "2" and so on.
-fn steps_for(conditions: [Formula]) -> List<Step> {
+fn steps_for(
+  conditions: [Formula],
+  has_else_if: Bool = true,
+  has_otherwise: Bool = true,
+) -> List<Step> {
   space = Space.new([2, 2])
   lines = List.filled_by(conditions.size, i => Line { condition: conditions[i], text: "{i + 1}" })
-  lay_out(space, space.everything(), lines)
+  lay_out(space, space.everything(), lines, Branching { has_else_if, has_otherwise })
 }
 
 test "a line for every configuration has no guard" {
@@ -20,4 +24,43 @@ test "an impossible line is dropped, and its neighbors are joined" {
 
 test "a guard is closed before a line that it doesn't cover" {
   expect steps_for([a, b]) == [:open(a), :line("1"), :close, :open(b), :line("2"), :close]
+}
+
+const three_ways: List<Formula> = [
+  a,
+  :all_of([a.negated(), b]),
+  :all_of([a.negated(), b.negated()]),
+]
+
+test "exclusive neighbors make a chain" {
+  expect steps_for(three_ways)
+    == [:open(a), :line("1"), :else_if(b), :line("2"), :otherwise, :line("3"), :close]
+}
+
+test "a chain that leaves a configuration out has no otherwise" {
+  expect steps_for(three_ways[..2]) == [:open(a), :line("1"), :else_if(b), :line("2"), :close]
+}
+
+test "a chain never goes back to a branch that it has left" {
+  expect steps_for([a, a.negated(), a])
+    == [:open(a), :line("1"), :otherwise, :line("2"), :close, :open(a), :line("3"), :close]
+}
+
+test "with no else_if, the rest of a chain goes inside an otherwise" {
+  expect steps_for(three_ways, has_else_if: false) == [
+    :open(a),
+    :line("1"),
+    :otherwise,
+    :open(b),
+    :line("2"),
+    :otherwise,
+    :line("3"),
+    :close,
+    :close,
+  ]
+}
+
+test "with no otherwise, the last branch starts a new chain, since its guard would always be true" {
+  expect steps_for([a, a.negated()], has_otherwise: false)
+    == [:open(a), :line("1"), :close, :open(a.negated()), :line("2"), :close]
 }

@@ -19,6 +19,13 @@ const declared: List<Option> = [
   :flag("C"),
 ]
 
+const syntaxes: List<Syntax> = [
+  terse,
+  Syntax { ..terse, else_if: none },
+  Syntax { ..terse, otherwise: none },
+  Syntax { ..terse, else_if: none, otherwise: none },
+]
+
 fn all_configurations() -> List<Configuration> {
   var found: List<Configuration> = [[]]
   for option in declared {
@@ -114,9 +121,19 @@ fn check_document(rule: Condition, conditions: [Condition], syntax: Syntax) {
 
 // `arriving` has the allowed configurations that get as far as these nodes.
 fn check_body(nodes: [Node], arriving: [Configuration], syntax: Syntax) {
+  var waiting = List<Configuration>()  // These took no branch of the previous node.
   for node in nodes {
-    :chain(branches) = node else continue
-    var waiting = copy arriving
+    :chain(branches) = node else {
+      waiting.clear()
+      continue
+    }
+
+    // A chain that could have continued the previous one should have.
+    if syntax.otherwise is not none {
+      expect arriving.any(c => branches[0].accepts(c) and not waiting.has(c))
+    }
+
+    waiting = copy arriving
     for branch in branches {
       taking = waiting.filter(configuration => branch.accepts(configuration))
       expect not taking.is_empty() and not branch.body.is_empty()
@@ -157,6 +174,7 @@ test "a random document keeps the rules" (seed: u32) {
   var rng = random.new(seed)
   for _ in 0..5 {
     rule: Condition = if rng.below(2) == 0 { :always } else { random_condition(edit rng, 2) }
-    check_document(rule, random_conditions(edit rng), terse)
+    conditions = random_conditions(edit rng)
+    for syntax in syntaxes { check_document(rule, conditions, syntax) }
   }
 }
