@@ -8,7 +8,8 @@
 pub module
 
 import bitset { BitSet }
-import ./src/layout { Branching, Line, lay_out }
+import ./src/layout { Branching, lay_out }
+import ./src/lines { Line }
 import ./src/options { Options }
 import ./src/render
 import ./src/syntax

@@ -1,21 +1,15 @@
 // Decides where the guards go.
 
 import bitset { BitSet }
-import ./formula { Formula }
+import ./lines { Line, is_possible, possible_lines, tagged_lines }
+import ./lookahead { Lookahead }
 import ./outline { Outline }
 import ./simplify { simplify }
 import ./space { Space }
 import ./steps { Step, active_lines, are_all_needed, open_count }
 
-pub data Line { condition: Formula, text: Text }
-
 // The kinds of branch that a syntax has, besides the first of a chain.
 pub data Branching { has_else_if: Bool, has_otherwise: Bool }
-
-// The lines that are tagged for a configuration, in their order.
-pub spec fn tagged_lines(space: Space, lines: [Line], configuration: Int) -> [Text] {
-  lines.filter(line => space.holds(line.condition, configuration)).map(line => line.text)
-}
 
 pub fn lay_out(space: Space, allowed: BitSet, lines: [Line], branching: Branching) -> List<Step> {
   claim every c: Int {
@@ -27,49 +21,76 @@ pub fn lay_out(space: Space, allowed: BitSet, lines: [Line], branching: Branchin
   claim open_count(result) == 0
   claim are_all_needed(space, allowed, result)
 
+  possible = possible_lines(space, allowed, lines)
   var outline = Outline.new(space, allowed)
-  for at, line in lines {
+  for at, line in possible {
     invariant every c: Int {
       if allowed.has(c) {
-        active_lines(space, outline.steps, c) == tagged_lines(space, lines[..at], c)
+        active_lines(space, outline.steps, c) == tagged_lines(space, possible[..at], c)
       }
     }
 
-    wanted = space.select(line.condition, copy allowed)
-    if wanted.is_empty() { continue }
-
-    move_to(edit outline, line.condition, wanted, branching)
+    ahead = Lookahead { space, allowed, lines: possible[at..] }
+    leave_branches(edit outline, ahead, branching)
+    open_guards(edit outline, ahead)
     outline.add_line(line.text)
   }
 
   outline.finish()
 }
 
-// Closes, continues and opens chains, until just the wanted configurations are active.
-fn move_to(edit outline: Outline, condition: Formula, wanted: BitSet, branching: Branching) {
-  proved require any c: Int { wanted.has(c) }
-  proved require every c: Int {
-    wanted.has(c) == (outline.allowed.has(c) and outline.space.holds(condition, c))
+// Whether the next line is for some allowed configuration of this outline.
+spec fn is_next(ahead: Lookahead, outline: Outline) -> Bool {
+  identical(ahead.space, outline.space)
+    and identical(ahead.allowed, outline.allowed)
+    and is_possible(ahead.space, ahead.allowed, ahead.lines[0])
+}
+
+// Whether each configuration that the next line is tagged for is active.
+spec fn is_reached(ahead: Lookahead, outline: Outline) -> Bool {
+  every c: Int {
+    if ahead.allowed.has(c) and ahead.space.holds(ahead.lines[0].condition, c) {
+      outline.active().has(c)
+    }
   }
+}
 
-  claim outline.has_lines_of(old outline)
-  claim every c: Int { outline.active().has(c) == wanted.has(c) }
+// Leaves each branch that would hide the next line from one of its configurations, either for a
+// later branch of the same chain or by closing the chain.
+fn leave_branches(edit outline: Outline, ahead: Lookahead, branching: Branching) {
+  proved require is_next(ahead, outline)
+  claim outline.has_lines_of(old outline) and is_reached(ahead, outline)
 
+  wanted = ahead.wanted(0)
   while not outline.active().has_all(wanted) {
     invariant outline.has_lines_of(old outline)
 
-    if not outline.waiting().has_all(wanted) {
+    waiting = outline.waiting()
+    if not waiting.has_all(wanted) {
       outline.close()
-    } else if branching.has_else_if and not wanted.has_all(outline.waiting()) {
-      outline.else_if(simplify(outline.space, condition, outline.waiting()))
+    } else if branching.has_else_if and not wanted.has_all(waiting) {
+      outline.else_if(simplify(ahead.space, ahead.next_guard(waiting), waiting))
     } else if branching.has_otherwise {
       outline.otherwise()
     } else {
       outline.close()
     }
   }
+}
 
-  if not wanted.has_all(outline.active()) {
-    outline.open(simplify(outline.space, condition, outline.active()))
+// Opens guards until only the next line's configurations are active.
+fn open_guards(edit outline: Outline, ahead: Lookahead) {
+  proved require is_next(ahead, outline) and is_reached(ahead, outline)
+  claim outline.has_lines_of(old outline) and is_reached(ahead, outline)
+  claim every c: Int {
+    if outline.active().has(c) { ahead.space.holds(ahead.lines[0].condition, c) }
+  }
+
+  wanted = ahead.wanted(0)
+  while not wanted.has_all(outline.active()) {
+    invariant outline.has_lines_of(old outline) and is_reached(ahead, outline)
+
+    active = outline.active()
+    outline.open(simplify(ahead.space, ahead.next_guard(active), active))
   }
 }

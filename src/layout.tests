@@ -1,7 +1,8 @@
-import ./formula { Test }
+import ./formula { Formula, Test }
 
 const a: Formula = :test(Test { option: 0, value: 1 })
 const b: Formula = :test(Test { option: 1, value: 1 })
+const c: Formula = :test(Test { option: 2, value: 1 })
 
 // The lines' texts are "1", "2" and so on.
 fn steps_for(
@@ -9,7 +10,7 @@ fn steps_for(
   has_else_if: Bool = true,
   has_otherwise: Bool = true,
 ) -> List<Step> {
-  space = Space.new([2, 2])
+  space = Space.new([2, 2, 2])
   lines = List.filled_by(conditions.size, i => Line { condition: conditions[i], text: "{i + 1}" })
   lay_out(space, space.everything(), lines, Branching { has_else_if, has_otherwise })
 }
@@ -63,4 +64,25 @@ test "with no else_if, the rest of a chain goes inside an otherwise" {
 test "with no otherwise, the last branch starts a new chain, since its guard would always be true" {
   expect steps_for([a, a.negated()], has_otherwise: false)
     == [:open(a), :line("1"), :close, :open(a.negated()), :line("2"), :close]
+}
+
+test "neighbors are nested in the guard that they have in common" {
+  expect steps_for([:all_of([b, a]), :all_of([a, c])])
+    == [:open(a), :open(b), :line("1"), :close, :open(c), :line("2"), :close, :close]
+}
+
+test "a common guard is found even if it's compound, or isn't written as a factor" {
+  either: Formula = :any_of([a, b])
+  expect steps_for([:any_of([:all_of([a, c]), :all_of([b, c])]), :all_of([c.negated(), either])])
+    == [:open(either), :open(c), :line("1"), :otherwise, :line("2"), :close, :close]
+}
+
+test "a line is nested in the guard of a later one that covers it" {
+  either: Formula = :any_of([a, b])
+  expect steps_for([a, either]) == [:open(either), :open(a), :line("1"), :close, :line("2"), :close]
+}
+
+test "a guard that nobody shares isn't split" {
+  both: Formula = :all_of([a, b])
+  expect steps_for([both, c]) == [:open(both), :line("1"), :close, :open(c), :line("2"), :close]
 }

@@ -1,0 +1,43 @@
+// The user's lines, each with the condition that it's tagged with.
+
+import bitset { BitSet }
+import ./formula { Formula }
+import ./simplify { simplify }
+import ./space { Space }
+
+pub data Line { condition: Formula, text: Text }
+
+// The lines that are tagged for a configuration, in their order.
+pub spec fn tagged_lines(space: Space, lines: [Line], configuration: Int) -> [Text] {
+  lines.filter(line => space.holds(line.condition, configuration)).map(line => line.text)
+}
+
+pub spec fn is_possible(space: Space, allowed: BitSet, line: Line) -> Bool {
+  any c: Int { allowed.has(c) and space.holds(line.condition, c) }
+}
+
+// Drops the lines that no allowed configuration gets, so that they don't come between neighbors.
+// The others' conditions are simplified, which brings out the factors that they have in common.
+pub fn possible_lines(space: Space, allowed: BitSet, lines: [Line]) -> List<Line> {
+  claim every line in result { is_possible(space, allowed, line) }
+  claim every c: Int {
+    if allowed.has(c) {
+      tagged_lines(space, result, c) == tagged_lines(space, lines, c)
+    }
+  }
+
+  var kept = List<Line>()
+  for at, line in lines {
+    invariant every each in kept { is_possible(space, allowed, each) }
+    invariant every c: Int {
+      if allowed.has(c) {
+        tagged_lines(space, kept, c) == tagged_lines(space, lines[..at], c)
+      }
+    }
+
+    if space.select(line.condition, copy allowed).is_empty() { continue }
+    kept.push(Line { condition: simplify(space, line.condition, allowed), text: line.text })
+  }
+
+  kept
+}
