@@ -66,15 +66,31 @@ fn leave_branches(edit outline: Outline, ahead: Lookahead, branching: Branching)
     invariant outline.has_lines_of(old outline)
 
     waiting = outline.waiting()
-    if not waiting.has_all(wanted) {
-      outline.close()
-    } else if branching.has_else_if and not wanted.has_all(waiting) {
-      outline.else_if(simplify(ahead.space, ahead.next_guard(waiting), waiting))
-    } else if branching.has_otherwise {
-      outline.otherwise()
-    } else {
-      outline.close()
+    match next_move(outline, ahead, wanted, branching) {
+      :else_if => outline.else_if(simplify(ahead.space, ahead.next_guard(waiting), waiting))
+      :otherwise => outline.otherwise()
+      :close => outline.close()
     }
+  }
+}
+
+type Move = else_if | otherwise | close
+
+fn next_move(outline: Outline, ahead: Lookahead, wanted: BitSet, branching: Branching) -> Move {
+  proved require outline.chains.size > 0
+
+  waiting = outline.waiting()
+  if not waiting.has_all(wanted) { return :close }
+
+  can_guard = branching.has_else_if and not wanted.has_all(waiting)
+  if not branching.has_otherwise {
+    return if can_guard { :else_if } else { :close }
+  }
+
+  if can_guard and not ahead.prefers_otherwise(outline.arriving(), waiting) {
+    :else_if
+  } else {
+    :otherwise
   }
 }
 

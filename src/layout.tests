@@ -86,3 +86,18 @@ test "a guard that nobody shares isn't split" {
   both: Formula = :all_of([a, b])
   expect steps_for([both, c]) == [:open(both), :line("1"), :close, :open(c), :line("2"), :close]
 }
+
+test "lines that share the opposite of a guard are nested in its otherwise" {
+  expect steps_for([a, :all_of([a.negated(), b]), :all_of([a.negated(), c])]) == [
+    :open(a),
+    :line("1"),
+    :otherwise,
+    :open(b),
+    :line("2"),
+    :close,
+    :open(c),
+    :line("3"),
+    :close,
+    :close,
+  ]
+}

@@ -38,6 +38,23 @@ pub fn Lookahead.next_guard(self, arriving: BitSet) -> Formula {
   @longest_group(arriving).guard
 }
 
+// Says whether a chain should go on with an `otherwise`, though the next line needs a guard. That's
+// so if the lines share a test for having taken no earlier branch, and some that it covers couldn't
+// be a later branch. After an `else_if`, those would have to repeat the test in a new chain.
+pub fn Lookahead.prefers_otherwise(self, arriving: BitSet, waiting: BitSet) -> Bool {
+  sharing = @longest_group(arriving)
+  if not @space.holds_throughout(sharing.guard, waiting) { return false }
+
+  branch = @longest_group(waiting)
+  left = @space.reject(branch.guard, waiting)
+  for at in branch.size..sharing.size {
+    wanted = @wanted(at)
+    if not left.has_all(wanted) { return waiting.has_all(wanted) }
+  }
+
+  false
+}
+
 // Takes in lines for as long as some factor of their conditions covers them all.
 fn Lookahead.longest_group(self, arriving: BitSet) -> Group {
   claim if @needs_guard(arriving) { @fits(result.guard, arriving) }

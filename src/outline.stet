@@ -39,6 +39,13 @@ pub fn Outline.active(self) -> read BitSet {
   if @chains.is_empty() { @allowed } else { @chains[@chains.size - 1].taking }
 }
 
+// The configurations that reach the innermost chain.
+pub fn Outline.arriving(self) -> read BitSet {
+  proved require @chains.size > 0
+
+  if @chains.size == 1 { @allowed } else { @chains[@chains.size - 2].taking }
+}
+
 // The configurations that could still take another branch of the innermost chain.
 pub fn Outline.waiting(self) -> read BitSet {
   proved require @chains.size > 0

@@ -105,7 +105,8 @@ fn check_document(rule: Condition, conditions: [Condition], syntax: Syntax) {
 
   var document = Document.new(declared, rule)
   for i, condition in conditions { document.add(condition, "{i}") }
-  nodes = read_file(document.render(syntax))
+  file = document.render(syntax)
+  nodes = read_file(file)
 
   for configuration in allowed {
     var tagged = List<Text>()
@@ -117,6 +118,22 @@ fn check_document(rule: Condition, conditions: [Condition], syntax: Syntax) {
   }
 
   check_body(nodes, allowed, syntax)
+  check_neighbors(file, conditions.map(condition => allowed.filter(c => meets(c, condition))))
+}
+
+// No impossible line is written, and no directive comes between equivalent neighbors.
+fn check_neighbors(file: Str, wanted: [List<Configuration>]) {
+  written = file.lines()
+  var previous: Int? = none
+  for i, configurations in wanted {
+    expect written.count(line => line == "{i}") == if configurations.is_empty() { 0 } else { 1 }
+    if configurations.is_empty() { continue }
+    if previous is some(before) and wanted[before] == configurations {
+      expect "\n{file}".contains("\n{before}\n{i}\n")
+    }
+
+    previous = i
+  }
 }
 
 // `arriving` has the allowed configurations that get as far as these nodes.
@@ -142,6 +159,11 @@ fn check_body(nodes: [Node], arriving: [Configuration], syntax: Syntax) {
         for shorter in with_a_part_left_out(guard) {
           expect waiting.filter(configuration => shorter.holds(configuration)) != taking
         }
+      }
+
+      // An else that holds nothing but a chain should have been an elif.
+      if branch.guard is none and syntax.else_if is not none {
+        expect branch.body is not [:chain(_)]
       }
 
       check_body(branch.body, taking, syntax)
