@@ -1,6 +1,7 @@
 // Decides where the guards go.
 
 import bitset { BitSet }
+import ./formula { Formula }
 import ./lines { Line, is_possible, possible_lines, tagged_lines }
 import ./lookahead { Lookahead }
 import ./outline { Outline }
@@ -32,7 +33,7 @@ pub fn lay_out(space: Space, allowed: BitSet, lines: [Line], branching: Branchin
 
     ahead = Lookahead { space, allowed, lines: possible[at..] }
     leave_branches(edit outline, ahead, branching)
-    open_guards(edit outline, ahead)
+    open_guards(edit outline, ahead, branching)
     outline.add_line(line.text)
   }
 
@@ -65,9 +66,8 @@ fn leave_branches(edit outline: Outline, ahead: Lookahead, branching: Branching)
   while not outline.active().has_all(wanted) {
     invariant outline.has_lines_of(old outline)
 
-    waiting = outline.waiting()
     match next_move(outline, ahead, wanted, branching) {
-      :else_if => outline.else_if(simplify(ahead.space, ahead.next_guard(waiting), waiting))
+      :else_if => outline.else_if(guard_for(ahead, outline.waiting(), branching))
       :otherwise => outline.otherwise()
       :close => outline.close()
     }
@@ -95,7 +95,7 @@ fn next_move(outline: Outline, ahead: Lookahead, wanted: BitSet, branching: Bran
 }
 
 // Opens guards until only the next line's configurations are active.
-fn open_guards(edit outline: Outline, ahead: Lookahead) {
+fn open_guards(edit outline: Outline, ahead: Lookahead, branching: Branching) {
   proved require is_next(ahead, outline) and is_reached(ahead, outline)
   claim outline.has_lines_of(old outline) and is_reached(ahead, outline)
   claim every c: Int {
@@ -106,7 +106,12 @@ fn open_guards(edit outline: Outline, ahead: Lookahead) {
   while not wanted.has_all(outline.active()) {
     invariant outline.has_lines_of(old outline) and is_reached(ahead, outline)
 
-    active = outline.active()
-    outline.open(simplify(ahead.space, ahead.next_guard(active), active))
+    outline.open(guard_for(ahead, outline.active(), branching))
   }
+}
+
+fn guard_for(ahead: Lookahead, arriving: BitSet, branching: Branching) -> Formula {
+  proved require ahead.needs_guard(arriving)
+
+  simplify(ahead.space, ahead.next_guard(arriving, branching.has_otherwise), arriving)
 }

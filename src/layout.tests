@@ -1,4 +1,4 @@
-import ./formula { Formula, Test }
+import ./formula { Test }
 
 const a: Formula = :test(Test { option: 0, value: 1 })
 const b: Formula = :test(Test { option: 1, value: 1 })
@@ -98,6 +98,36 @@ test "lines that share the opposite of a guard are nested in its otherwise" {
     :open(c),
     :line("3"),
     :close,
+    :close,
+  ]
+}
+
+const first: Formula = :all_of([a, b])
+const second: Formula = :all_of([a, b.negated(), c])
+
+test "a chain with a fallback isn't split for the sake of a common guard" {
+  fallback: Formula = :all_of([first.negated(), second.negated()])
+  expect steps_for([first, second, fallback]) == [
+    :open(first),
+    :line("1"),
+    :else_if(:all_of([a, c])),
+    :line("2"),
+    :otherwise,
+    :line("3"),
+    :close,
+  ]
+}
+
+test "a common guard is kept if it leaves the chain whole" {
+  expect steps_for([first, :all_of([a, b.negated()]), a.negated()]) == [
+    :open(a),
+    :open(b),
+    :line("1"),
+    :otherwise,
+    :line("2"),
+    :close,
+    :otherwise,
+    :line("3"),
     :close,
   ]
 }

@@ -31,11 +31,38 @@ pub spec fn Lookahead.fits(self, guard: Formula, arriving: BitSet) -> Bool {
 }
 
 // Returns the outermost guard for the next line, where the configurations of `arriving` reach it.
-pub fn Lookahead.next_guard(self, arriving: BitSet) -> Formula {
+pub fn Lookahead.next_guard(self, arriving: BitSet, has_otherwise: Bool) -> Formula {
   proved require @needs_guard(arriving)
   claim @fits(result, arriving)
 
-  @longest_group(arriving).guard
+  group = @longest_group(arriving)
+  if has_otherwise and @splits_full_chain(group, arriving) {
+    @lines[0].condition
+  } else {
+    group.guard
+  }
+}
+
+// Says whether the lines begin a chain that ends in an `otherwise`, and the group's guard would
+// take in part of a branch that isn't in the group. That branch would then need a new chain, and
+// a fallback's guard is long: it has to rule out every case before it.
+fn Lookahead.splits_full_chain(self, group: Group, arriving: BitSet) -> Bool {
+  guarded = @space.select(group.guard, copy arriving)
+  if @wanted(0).has_all(guarded) { return false }
+
+  var left = copy arriving, branch = BitSet.new(), is_split = false
+  for at in 0..@lines.size {
+    wanted = @wanted(at)
+    if branch.has_all(wanted) { continue }
+    if not left.has_all(wanted) { return false }
+    if at >= group.size and wanted.has_any(guarded) { is_split = true }
+
+    left.remove_all(wanted)
+    if left.is_empty() { return is_split }
+    branch = wanted
+  }
+
+  false
 }
 
 // Says whether a chain should go on with an `otherwise`, though the next line needs a guard. That's
