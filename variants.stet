@@ -8,6 +8,7 @@
 pub module
 
 import bitset { BitSet }
+import ./src/clashes
 import ./src/layout { Branching, lay_out }
 import ./src/lines { Line }
 import ./src/options { Options }
@@ -19,7 +20,9 @@ pub type Condition = options.Condition
 pub type OptionError = options.OptionError
 pub type Syntax = syntax.Syntax
 pub type Operator = syntax.Operator
+pub type Keywords = syntax.Keywords
 pub type SyntaxError = syntax.SyntaxError
+pub type Clash = clashes.Clash
 
 // Tests a flag DEBUG by defined(DEBUG), and the value LINUX of a choice OS by defined(OS_LINUX).
 pub const c_preprocessor: Syntax = syntax.c_preprocessor
@@ -61,7 +64,7 @@ pub fn Document.add(edit self, condition: Condition, text: Str)
 }
 
 // Returns the file, in which every line ends with the syntax's newline.
-pub fn Document.render(self, language: Syntax) -> Text fails SyntaxError {
+pub fn Document.render(self, language: Syntax) -> Text fails SyntaxError | Clash {
   branching = Branching {
     has_else_if: language.else_if is not none,
     has_otherwise: language.otherwise is not none,

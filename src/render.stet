@@ -1,5 +1,6 @@
 // Writes a file's steps as text.
 
+import ./clashes { check_lines }
 import ./options { Option }
 import ./steps { Step }
 import ./syntax { Syntax }
@@ -7,6 +8,7 @@ import ./syntax { Syntax }
 // The steps have to come from a layout that used only the branches that this syntax has.
 pub fn render(steps: [Step], options: [Option], syntax: Syntax) -> Text {
   syntax.check(options)
+  check_lines(steps, syntax)
 
   var out = "", depth = 0
   for step in steps {

@@ -25,7 +25,15 @@ pub data Syntax {
 
   indent: Text = "",  // This is written once for each guard that a line is inside.
   newline: Text = "\n",
+
+  // Give these to have a line refused if it would break a directive. `continuation` is what ends a
+  // line that goes on in the next.
+  continuation: Text? = none,
+  keywords: Keywords? = none,
 }
+
+// The words that begin the language's own directives, each with any punctuation that's before it.
+pub data Keywords { opening: List<Text>, branching: List<Text>, closing: List<Text> }
 
 // Joins the parts of a guard. Only a prefix form, such as all(a, b), needs `before` and `after`.
 pub data Operator { between: Text, before: Text = "", after: Text = "" }
@@ -133,4 +141,10 @@ pub const c_preprocessor = Syntax {
   differs: "!defined(<name>_<value>)",
   all_of: Operator { between: " && " },
   any_of: Operator { between: " || " },
+  continuation: `\`,
+  keywords: Keywords {
+    opening: ["#if", "#ifdef", "#ifndef"],
+    branching: ["#elif", "#elifdef", "#elifndef", "#else"],
+    closing: ["#endif"],
+  },
 }

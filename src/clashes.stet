@@ -1,0 +1,81 @@
+// Finds lines of the user's that would break the directives around them.
+
+import ./steps { Step }
+import ./syntax { Keywords, Syntax }
+
+// Each case holds the line that's at fault.
+pub type Clash = continues_into_directive(Text) | unpaired_directive(Text)
+
+Clash is Shown {
+  fn text(self) -> Text {
+    match self {
+      :continues_into_directive(line) => "a directive would be read as the rest of the line {line}"
+      :unpaired_directive(line) => "the line {line} has no partner under the same guard"
+    }
+  }
+}
+
+pub fn check_lines(steps: [Step], syntax: Syntax) fails Clash {
+  if syntax.continuation is some(mark) { check_continuations(steps, mark) }
+  if syntax.keywords is some(keywords) { check_pairs(steps, keywords) }
+}
+
+// C compilers continue a line even if there are spaces after the mark.
+fn check_continuations(steps: [Step], mark: Str) {
+  for at in 1..steps.size {
+    if steps[at - 1] is :line(text)
+        and steps[at] is not :line(_)
+        and text.trim_end().ends_with(mark) {
+      fail Clash.continues_into_directive(text)
+    }
+  }
+}
+
+// The user's own directives have to pair up within each branch, or they'd pair with the package's.
+// Outside all guards they can't do that, so a file may be a fragment of a larger one.
+fn check_pairs(steps: [Step], keywords: Keywords) {
+  // For each open branch, the lines in it that opened a section which is still open.
+  var branches = List<List<Text>>()
+  for step in steps {
+    if step is :else_if(_) | :otherwise | :close {
+      unclosed = branches.pop() else panic("a branch ends only inside a chain")
+      if unclosed.last() is some(text) { fail Clash.unpaired_directive(text) }
+    }
+
+    match step {
+      :open(_) | :else_if(_) | :otherwise => branches.push([])
+      :close => {}
+      :line(text) => if not branches.is_empty() {
+        track_pairs(edit branches[branches.size - 1], text, keywords)
+      }
+    }
+  }
+}
+
+fn track_pairs(edit unclosed: List<Text>, line: Str, keywords: Keywords) {
+  if begins_with_any(line, keywords.opening) {
+    unclosed.push(line)
+  } else if begins_with_any(line, keywords.branching) {
+    if unclosed.is_empty() { fail Clash.unpaired_directive(line) }
+  } else if begins_with_any(line, keywords.closing) {
+    if unclosed.pop() is none { fail Clash.unpaired_directive(line) }
+  }
+}
+
+fn begins_with_any(line: Str, keywords: [Text]) -> Bool {
+  found = keyword_of(line)
+  keywords.any(keyword => keyword_of(keyword) == found)
+}
+
+// A line's first word and the punctuation before it, with no spaces: "#ifdef" for " # ifdef X".
+fn keyword_of(line: Str) -> List<u8> {
+  var keyword = List<u8>(), is_in_word = false
+  for byte in line.bytes {
+    is_word_byte = byte.is_letter() or byte.is_digit() or byte == '_'
+    if is_in_word and not is_word_byte { break }
+    is_in_word = is_word_byte
+    if not byte.is_space() { keyword.push(byte) }
+  }
+
+  keyword
+}

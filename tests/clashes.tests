@@ -1,0 +1,44 @@
+import variants { Clash, Condition, Document, Syntax, c_preprocessor }
+
+fn in_c(lines: [(Condition, Str)], syntax: Syntax = c_preprocessor) -> Text {
+  var document = Document.new([:flag("A"), :flag("B")])
+  for (condition, text) in lines { document.add(condition, text) }
+  document.render(syntax)
+}
+
+test "a continued line can't come before a directive" {
+  line = each(`#define X \`, `#define X \ `)
+  expect in_c([(:always, line), (:on("A"), "1")]) fails Clash.continues_into_directive(_)
+  expect in_c([(:on("A"), line)]) fails Clash.continues_into_directive(_)
+  expect in_c([(:on("A"), line), (:on("A"), "1")]) == "#if defined(A)\n{line}\n1\n#endif\n"
+}
+
+test "an include guard can go around the file" {
+  expect in_c([(:always, "#ifndef H"), (:on("A"), "a"), (:always, "#endif")])
+    == "#ifndef H\n#if defined(A)\na\n#endif\n#endif\n"
+}
+
+test "the user's directives can be under a guard if they pair up there" {
+  both: Condition = :all_of([:on("A"), :on("B")])
+  expect in_c([(:on("A"), "#ifdef X"), (both, "b"), (:on("A"), "#else\n#endif // X")])
+    == "#if defined(A)\n#ifdef X\n#if defined(B)\nb\n#endif\n#else\n#endif // X\n#endif\n"
+}
+
+test "a directive that would pair with the package's is refused" {
+  line = each("#endif", " #  endif // X", "#else", "#elif X", "#ifdef X", "#if(X)")
+  expect in_c([(:on("A"), line)]) fails Clash.unpaired_directive(_)
+}
+
+test "directives don't pair up across guards" {
+  other: Condition = each(Condition.off("A"), :always, :all_of([:on("A"), :on("B")]))
+  expect in_c([(:on("A"), "#if X"), (other, "#endif")]) fails Clash.unpaired_directive(_)
+}
+
+test "a line that only resembles a directive is accepted" {
+  expect in_c([(:on("A"), each("#iffy", "// #endif", "endif", "#else_", "", "é"))]) succeeds
+}
+
+test "a syntax that gives no keywords or continuation takes any line" {
+  syntax = Syntax { ..c_preprocessor, continuation: none, keywords: none }
+  expect in_c([(:on("A"), `#endif \`)], syntax) succeeds
+}
