@@ -1,0 +1,60 @@
+// Prints a C header for three systems, and then the same settings as a shell script.
+
+import variants { Condition, Document, Operator, Option, Syntax }
+
+const options: List<Option> = [
+  :choice("OS", ["LINUX", "MAC", "WINDOWS"]),
+  :flag("DEBUG"),
+  :flag("ASAN"),
+]
+
+const linux: Condition = :equals("OS", "LINUX")
+const mac: Condition = :equals("OS", "MAC")
+const windows: Condition = :equals("OS", "WINDOWS")
+const posix: Condition = :any_of([linux, mac])
+
+// The address sanitizer is only used in debug builds, and never on Windows.
+const allowed: Condition = :any_of([:off("ASAN"), :all_of([:on("DEBUG"), posix])])
+
+data Setting { condition: Condition, name: Text, value: Text }
+
+const settings: List<Setting> = [
+  Setting { condition: :always, name: "VERSION", value: "3" },
+  Setting { condition: linux, name: "POLLER", value: "epoll" },
+  Setting { condition: mac, name: "POLLER", value: "kqueue" },
+  Setting { condition: windows, name: "POLLER", value: "iocp" },
+  Setting { condition: :all_of([windows, :on("ASAN")]), name: "ASAN_DLL", value: "1" },
+  Setting { condition: :none_of([posix]), name: "WIDE_PATHS", value: "1" },
+  Setting { condition: :on("DEBUG"), name: "LOG_LEVEL", value: "2" },
+  Setting { condition: :all_of([:on("DEBUG"), posix]), name: "BACKTRACES", value: "1" },
+  Setting { condition: :all_of([:on("ASAN"), posix]), name: "RED_ZONE", value: "64" },
+  Setting { condition: :off("DEBUG"), name: "LOG_LEVEL", value: "0" },
+]
+
+const shell = Syntax {
+  open: "if <guard>; then",
+  else_if: "elif <guard>; then",
+  otherwise: "else",
+  close: "fi",
+  on: `[ -n "$<name>" ]`,
+  off: `[ -z "$<name>" ]`,
+  equals: `[ "$<name>" = <value> ]`,
+  differs: `[ "$<name>" != <value> ]`,
+  all_of: Operator { between: " && " },
+  any_of: Operator { between: " || " },
+  group: `{ <guard>; }`,
+  indent: "  ",
+}
+
+fn generate(syntax: Syntax, write: fn(Setting) -> Text) -> Text {
+  var document = Document.new(options, allowed)
+  for setting in settings { document.add(setting.condition, write(setting)) }
+  document.render(syntax)
+}
+
+fn main() {
+  Console.print("==> settings.h")
+  Console.print(generate(variants.c_preprocessor, it => "#define APP_{it.name} {it.value}"))
+  Console.print("==> settings.sh")
+  Console.print(generate(shell, it => "APP_{it.name}={it.value}"))
+}
