@@ -62,3 +62,10 @@ test "a constant inside a condition isn't written" {
   file.add(:any_of([:none_of([:always]), :all_of([:always, :on("DEBUG")])]), "a")
   expect file.render(c_preprocessor) == "#if defined(DEBUG)\na\n#endif\n"
 }
+
+test "sixteen flags are within the default limit, and a caller can raise it" {
+  flags = List.filled_by(17, i => Option.flag("F{i}"))
+  expect Document.new(flags[..16]) succeeds
+  expect Document.new(flags) fails :too_many_configurations(65_536)
+  expect Document.new(flags, max_configurations: 131_072) succeeds
+}

@@ -44,8 +44,7 @@ pub fn cover(space: Space, inside: BitSet, outside: BitSet, max_terms: Size) -> 
   factored(terms)
 }
 
-// Returns a term that the seed passes, and none of `outside` does. Each test that's added is the
-// one that shuts out the most of those, or on a tie the one that lets in the most of `uncovered`.
+// Returns a term that the seed passes, and none of `outside` does.
 fn term_around(space: Space, seed: Size, uncovered: BitSet, outside: BitSet) -> Term {
   claim every c: Int {
     if outside.has(c) { not passes_all(space, result, c) }
@@ -59,16 +58,22 @@ fn term_around(space: Space, seed: Size, uncovered: BitSet, outside: BitSet) -> 
 
     decreases unused.size
 
-    best = unused.find_min_by(test => {
-      (space.count_passing(test, intruders), -space.count_passing(test, uncovered))
-    }) else panic("the seed is both inside and outside")
-
-    test = unused.remove(best)
+    test = unused.remove(best_test(space, unused, intruders, uncovered))
     intruders = space.select(:test(test), intruders)
     term.push(test)
   }
 
   term
+}
+
+// Finds the test that shuts out the most intruders, or on a tie lets in the most of `uncovered`.
+// Counting takes most of the package's time, so only the tied tests are counted again.
+fn best_test(space: Space, tests: [Test], intruders: BitSet, uncovered: BitSet) -> Size {
+  let_in = tests.map(test => space.count_passing(test, intruders))
+  fewest = let_in.min() else panic("the seed is both inside and outside")
+  tied = List.filled_by(tests.size, at => at).filter(at => let_in[at] == fewest)
+  if tied is [only] { return only }
+  tied.min_by(at => -space.count_passing(tests[at], uncovered)) else panic("some test is the best")
 }
 
 // Joins terms by "or", and takes out the tests that several share, as in A and (B or C).

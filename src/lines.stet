@@ -26,8 +26,10 @@ pub fn possible_lines(space: Space, allowed: BitSet, lines: [Line]) -> List<Line
     }
   }
 
-  var kept = List<Line>()
+  // Most files use a few conditions many times, so each is simplified once.
+  var kept = List<Line>(), simplified = Map<Formula, Formula>()
   for at, line in lines {
+    invariant every long, short in simplified { space.agree(short, long, allowed) }
     invariant every each in kept { is_possible(space, allowed, each) }
     invariant every c: Int {
       if allowed.has(c) {
@@ -36,7 +38,9 @@ pub fn possible_lines(space: Space, allowed: BitSet, lines: [Line]) -> List<Line
     }
 
     if space.select(line.condition, copy allowed).is_empty() { continue }
-    kept.push(Line { condition: simplify(space, line.condition, allowed), text: line.text })
+    condition =
+      simplified.get_or_insert_by(line.condition, () => simplify(space, line.condition, allowed))
+    kept.push(Line { condition, text: line.text })
   }
 
   kept
