@@ -69,3 +69,12 @@ test "sixteen flags are within the default limit, and a caller can raise it" {
   expect Document.new(flags) fails :too_many_configurations(65_536)
   expect Document.new(flags, max_configurations: 131_072) succeeds
 }
+
+test "a failure's message names what's at fault" {
+  expect "{OptionError.unknown_value("OS", "mac")}" == "the choice OS has no value mac"
+  expect "{OptionError.too_many_configurations(8)}"
+    == "the options have more than 8 combinations, which is max_configurations"
+  expect "{SyntaxError.no_guard_slot("#if")}" == `the template "#if" has no <guard>`
+  expect "{Clash.unpaired_directive("#else")}"
+    == "the line #else has no partner under the same guard"
+}

@@ -69,11 +69,12 @@ fn term_around(space: Space, seed: Size, uncovered: BitSet, outside: BitSet) -> 
 // Finds the test that shuts out the most intruders, or on a tie lets in the most of `uncovered`.
 // Counting takes most of the package's time, so only the tied tests are counted again.
 fn best_test(space: Space, tests: [Test], intruders: BitSet, uncovered: BitSet) -> Size {
-  let_in = tests.map(test => space.count_passing(test, intruders))
+  let_in = tests.map(test => space.count_having(test.option, test.value, intruders))
   fewest = let_in.min() else panic("the seed is both inside and outside")
   tied = List.filled_by(tests.size, at => at).filter(at => let_in[at] == fewest)
   if tied is [only] { return only }
-  tied.min_by(at => -space.count_passing(tests[at], uncovered)) else panic("some test is the best")
+  tied.min_by(at => -space.count_having(tests[at].option, tests[at].value, uncovered))
+    else panic("some test is the best")
 }
 
 // Joins terms by "or", and takes out the tests that several share, as in A and (B or C).

@@ -131,9 +131,9 @@ pub fn Space.holds_throughout(self, formula: Formula, among: BitSet) -> Bool {
   @select(formula, among).has_all(among)
 }
 
-pub fn Space.count_passing(self, test: Test, among: BitSet) -> Size {
-  having = @digits[test.option].having[test.value].count_shared(among)
-  if test.is_equal { having } else { among.count() - having }
+// Counts the configurations of `among` in which the option has the value.
+pub fn Space.count_having(self, option: Size, value: Size, among: BitSet) -> Size {
+  @digits[option].having[value].count_shared(among)
 }
 
 fn Space.select_passing(self, test: Test, take among: BitSet) -> BitSet {

@@ -14,12 +14,12 @@ fn render_chains(rounds: Int) {
   for round in 0..rounds {
     var earlier = List<Condition>()
     for i in 0..16 {
-      document.add(:all_of([:none_of(earlier), :on("F{i}")]), "{round}.{i}")
+      document.add(:all_of([:none_of(copy earlier), :on("F{i}")]), "{round}.{i}")
       earlier.push(:on("F{i}"))
       expected.add("{if i == 0 { "#if" } else { "#elif" }} defined(F{i})\n{round}.{i}\n")
     }
 
-    document.add(:none_of(earlier), "{round}.none")
+    document.add(:none_of(copy earlier), "{round}.none")
     expected.add("#else\n{round}.none\n#endif\n")
   }
 
