@@ -5,12 +5,34 @@
   combination of their values, so `max_configurations` limits those. It's 65,536 (16 flags) unless
   the caller raises it.
 - SPEC.md speaks of "allowed" configurations, and doesn't say who allows them. Here the user gives
-  one condition that they all meet. What the file does in any other configuration isn't defined.
+  one condition that they all meet. What the file does in any other configuration isn't defined:
+  an else may take it, and no `#error` is written.
+- SPEC.md asks for both nesting and chains, which can conflict. A common guard wins, unless it would
+  split a chain that ends in an else, such as "A and B", "A and C but not B", and then the rest.
 
 ## Rules that must always hold
 1. In every allowed configuration, I get exactly the lines that I tagged for it, in my order.
 2. Every guard that's opened is closed.
 3. A guard that's always true where it stands is never written.
 4. A line that no allowed configuration gets is never written, and nor is a branch that none takes.
-5. Neighbors with equivalent conditions share one guard, and exclusive neighbors share one chain.
-6. A mistake of mine, such as a misspelled option, is reported, and never gives me a wrong file.
+5. Neighbors with equivalent conditions share one guard, and a new chain never starts where the one
+   before it could have gone on.
+6. A misspelled option, or a syntax that writes two tests alike, is reported and gives me no file.
+
+## Other rules
+- Lines are never reordered, or merged because their texts are the same.
+- Guards and nesting come from greedy searches, so they aren't always the shortest possible. If a
+  search finds nothing shorter than the user's wording, that stays.
+- Names and values are case-sensitive, and are written as they're given, with no quoting. One that's
+  blank or has a line break is refused, as is a choice with no values.
+- A document that allows no configuration is refused.
+- A text is split at LF or CR LF, and a final line break adds no empty line. An empty text is one
+  empty line. A CR with no LF after it is refused.
+- Every line of the file ends with the syntax's newline. Its indent goes before each line and
+  directive once for each guard around it, but not before an empty line.
+- An operator inside another is always put in the syntax's group.
+- If the syntax has a `continuation`, a line that ends with it can't come just before a directive.
+- If the syntax has `keywords`, the user's own directives under a guard have to pair up in the same
+  branch. Those outside all guards, such as an include guard, aren't checked.
+- Nothing else in a line is understood. A comment or a string that's open across a directive, or a
+  branch that has only comments in a language which needs a statement, is the user's to avoid.

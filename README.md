@@ -1,3 +1,104 @@
 # variants
 
-Emits one file with conditional sections, from lines that are tagged by configuration.
+A Stet package that writes one file for several configurations, such as a C header for three
+systems. You declare the options, and add each line with the condition under which it applies. It
+drops impossible lines, simplifies the guards, nests those that neighbors have in common, and turns
+exclusive neighbors into if and else chains, in a syntax that you describe.
+
+Add it to your program with `stet add PATH_TO_THIS_FOLDER local/variants`.
+
+```stet
+import local/variants { Condition, Document }
+
+fn main() {
+  posix: Condition = :any_of([:equals("OS", "LINUX"), :equals("OS", "MAC")])
+
+  var header = Document.new([:choice("OS", ["LINUX", "MAC", "WINDOWS"]), :flag("DEBUG")])
+  header.add(:always, "#pragma once")
+  header.add(posix, "#include <unistd.h>")
+  header.add(:all_of([posix, :on("DEBUG")]), "#include <execinfo.h>")
+  header.add(:equals("OS", "WINDOWS"), "#include <windows.h>")
+  Console.print(header.render(variants.c_preprocessor))
+}
+```
+```c
+#pragma once
+#if !defined(OS_WINDOWS)
+#include <unistd.h>
+#if defined(DEBUG)
+#include <execinfo.h>
+#endif
+#else
+#include <windows.h>
+#endif
+```
+
+[demo/main.stet](demo/main.stet) writes one list of settings as both a header and a shell script.
+
+## Options and conditions
+An option is a `:flag(name)`, which is on or off, or a `:choice(name, values)`, which has exactly
+one of its values.
+
+| Condition | It holds |
+|-|-|
+| `:always` | everywhere |
+| `:on(flag)`, `:off(flag)` | if the flag is on, or off |
+| `:equals(choice, value)`, `:differs(choice, value)` | if the choice has that value, or another |
+| `:all_of([…])`, `:any_of([…])`, `:none_of([…])` | if all, any or none of those conditions do |
+
+If some combinations never happen, say which may: `Document.new(options, allowed: condition)`. The
+guards then rely on that, so the file is only right in the allowed configurations.
+
+The package works through every combination of the options' values, so it suits a small set of
+options. The limit is 65,536 combinations (16 flags), unless you pass `max_configurations`. At that
+limit, 10,000 lines with unrelated conditions of a few tests each take about 5 seconds. With 6
+flags, 100,000 such lines take about 2. Each further flag doubles the time and the memory.
+
+## Your own syntax
+`c_preprocessor` tests a flag by `defined(DEBUG)` and a choice by `defined(OS_LINUX)`, so compile
+with `-DOS_LINUX -DDEBUG`. For another language, fill in a `Syntax`. This one is for Python:
+
+```stet
+const python = variants.Syntax {
+  open: "if <guard>:",
+  else_if: "elif <guard>:",
+  otherwise: "else:",
+  close: none,
+  on: "<name>",
+  off: "not <name>",
+  equals: "<name> == '<value>'",
+  differs: "<name> != '<value>'",
+  all_of: variants.Operator { between: " and " },
+  any_of: variants.Operator { between: " or " },
+  indent: "    ",
+}
+```
+
+Leave out `else_if` or `otherwise` if the language lacks it, and the file is laid out without it.
+[src/syntax.stet](src/syntax.stet) has the other fields, for grouping, prefix operators, line
+endings, and refusing a line that would break a directive.
+
+`new` and `add` fail if a name is unknown or declared twice, and `render` fails if the syntax is
+ambiguous or a line would break a directive. Each failure prints as a sentence.
+
+## What's proved
+These are proved of the layout, which is the list of lines and directives before it becomes text
+(`lay_out` in [src/layout.stet](src/layout.stet)). They hold for any conditions and any set of
+allowed configurations, whenever the call returns.
+- Each allowed configuration gets exactly the lines that are tagged for it, in their order.
+- Every chain that's opened is closed, and no branch is outside a chain or after its else.
+- Every guard is true in one allowed configuration that reaches it, and false in another. So none is
+  always true where it stands.
+- Some allowed configuration reaches each line and each else.
+
+It's also proved that an `add` which fails changes nothing.
+
+## What's only tested
+- The work before and after the layout: numbering the configurations, finding the allowed ones,
+  looking up a condition's names, splitting a text into lines, writing the text, and the refusals.
+- That the layout is tidy: equivalent neighbors are joined, exclusive ones are chained, common guards
+  are nested, and no test could be left out of a guard.
+- That a call ends, without a panic.
+
+The tests render random documents, read them back with a separate reader, and try every allowed
+configuration. The demo's output also goes through a real C preprocessor and a real shell.
