@@ -27,6 +27,7 @@ pub fn cover(space: Space, inside: BitSet, outside: BitSet, max_terms: Size) -> 
       }
     }
 
+    // Each term keeps clear of `outside`, so their disjunction does too.
     invariant every term in terms {
       every c: Int {
         if outside.has(c) { not passes_all(space, term, c) }

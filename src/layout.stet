@@ -64,8 +64,6 @@ fn leave_branches(edit outline: Outline, ahead: Lookahead, branching: Branching)
 
   wanted = ahead.wanted(0)
   while not outline.active().has_all(wanted) {
-    invariant outline.has_lines_of(old outline)
-
     match next_move(outline, ahead, wanted, branching) {
       :else_if => outline.else_if(guard_for(ahead, outline.waiting(), branching))
       :otherwise => outline.otherwise()

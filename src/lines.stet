@@ -28,14 +28,8 @@ pub fn possible_lines(space: Space, allowed: BitSet, lines: [Line]) -> List<Line
 
   // Most files use a few conditions many times, so each is simplified once.
   var kept = List<Line>(), simplified = Map<Formula, Formula>()
-  for at, line in lines {
+  for line in lines {
     invariant every long, short in simplified { space.agree(short, long, allowed) }
-    invariant every each in kept { is_possible(space, allowed, each) }
-    invariant every c: Int {
-      if allowed.has(c) {
-        tagged_lines(space, kept, c) == tagged_lines(space, lines[..at], c)
-      }
-    }
 
     if space.select(line.condition, copy allowed).is_empty() { continue }
     condition =

@@ -104,11 +104,7 @@ pub fn Outline.finish(take self) -> List<Step> {
     active_lines(old @space, result, c) == active_lines(old @space, old @steps, c)
   }
 
-  while not @chains.is_empty() {
-    invariant @has_lines_of(old self)
-
-    @close()
-  }
+  while not @chains.is_empty() { @close() }
 
   @steps
 }

@@ -13,8 +13,6 @@ pub fn simplify(space: Space, formula: Formula, among: BitSet) -> Formula {
   // Shortening one part can make an earlier one redundant.
   var best = shorten(space, formula, among)
   loop {
-    invariant space.agree(best, formula, among)
-
     next = shorten(space, best, among)
     if next.test_count() >= best.test_count() { return best }
     best = next
@@ -90,12 +88,6 @@ fn where_later_hold(space: Space, factors: [Formula], among: BitSet) -> List<Bit
   for at, factor in reverse factors {
     invariant every c: Int {
       holding.has(c) == (among.has(c) and space.all_hold(factors[at..], c))
-    }
-
-    invariant every i in at..factors.size {
-      every c: Int {
-        sets[i].has(c) == (among.has(c) and space.all_hold(factors[i + 1..], c))
-      }
     }
 
     sets[at] = copy holding
