@@ -17,7 +17,8 @@
 4. A line that no allowed configuration gets is never written, and nor is a branch that none takes.
 5. Neighbors with equivalent conditions share one guard, and a new chain never starts where the one
    before it could have gone on.
-6. A misspelled option, or a syntax that writes two tests alike, is reported and gives me no file.
+6. A misspelled option, a name or value that the syntax says it can't write, or a syntax that writes
+   two tests alike, is reported and gives me no file.
 
 ## Other rules
 - Lines are never reordered, or merged because their texts are the same.
@@ -25,6 +26,8 @@
   search finds nothing shorter than the user's wording, that stays.
 - Names and values are case-sensitive, and are written as they're given, with no quoting. One that's
   blank or has a line break is refused, as is a choice with no values.
+- Every declared name and value has to suit the syntax's `names` and `values`, even if no guard has
+  it. A word's letters may be from any script. Reserved words aren't known.
 - A document that allows no configuration is refused.
 - A text is split at LF or CR LF, and a final line break adds no empty line. An empty text is one
   empty line. A CR with no LF after it is refused.

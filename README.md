@@ -56,7 +56,8 @@ flags, 100,000 such lines take about 2. Each further flag doubles the time and t
 
 ## Your own syntax
 `c_preprocessor` tests a flag by `defined(DEBUG)` and a choice by `defined(OS_LINUX)`, so compile
-with `-DOS_LINUX -DDEBUG`. For another language, fill in a `Syntax`. This one is for Python:
+with `-DOS_LINUX -DDEBUG`. It refuses an option that wouldn't make a macro's name, so write `x86_64`
+and not `x86-64`. For another language, fill in a `Syntax`. This one is for Python:
 
 ```stet
 const python = variants.Syntax {
@@ -68,6 +69,8 @@ const python = variants.Syntax {
   off: "not <name>",
   equals: "<name> == '<value>'",
   differs: "<name> != '<value>'",
+  names: :identifier,
+  values: :without(`'\`),
   all_of: variants.Operator { between: " and " },
   any_of: variants.Operator { between: " or " },
   indent: "    ",
@@ -79,7 +82,8 @@ Leave out `else_if` or `otherwise` if the language lacks it, and the file is lai
 endings, and refusing a line that would break a directive.
 
 `new` and `add` fail if a name is unknown or declared twice, and `render` fails if the syntax is
-ambiguous or a line would break a directive. Each failure prints as a sentence.
+ambiguous, a name doesn't suit it, or a line would break a directive. Each failure prints as a
+sentence.
 
 ## What's proved
 These are proved of the layout, which is the list of lines and directives before it becomes text

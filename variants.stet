@@ -13,6 +13,7 @@ import ./src/layout { Branching, lay_out }
 import ./src/lines { Line }
 import ./src/options { Options }
 import ./src/render
+import ./src/spelling
 import ./src/syntax
 
 pub type Option = options.Option
@@ -20,6 +21,7 @@ pub type Condition = options.Condition
 pub type OptionError = options.OptionError
 pub type Syntax = syntax.Syntax
 pub type Operator = syntax.Operator
+pub type Spelling = spelling.Spelling
 pub type Keywords = syntax.Keywords
 pub type SyntaxError = syntax.SyntaxError
 pub type Clash = clashes.Clash

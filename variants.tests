@@ -78,3 +78,21 @@ test "a failure's message names what's at fault" {
   expect "{Clash.unpaired_directive("#else")}"
     == "the line #else has no partner under the same guard"
 }
+
+test "the C preset refuses an option that wouldn't make a macro's name" {
+  var file = Document.new([:choice("ARCH", ["arm", "x86-64"])])
+  file.add(:equals("ARCH", "x86-64"), "a")
+  expect file.render(c_preprocessor) fails SyntaxError.unwritable_value("ARCH", "x86-64")
+
+  name = each("NO-GUI", "3D", "A B", "A) || defined(B")
+  option = each(Option.flag(name), :choice(name, ["a", "b"]))
+  expect Document.new([option]).render(c_preprocessor) fails SyntaxError.unwritable_name(_)
+}
+
+test "a value only has to suit the syntax that it's written in" {
+  var file = Document.new([:choice("ARCH", ["arm", "x86-64"])])
+  file.add(:equals("ARCH", "x86-64"), "a")
+  quoting = Syntax { ..c_preprocessor, equals: "<name> == '<value>'", values: :without("'") }
+  expect file.render(quoting) == "#if ARCH == 'x86-64'\na\n#endif\n"
+  expect Document.new([:choice("BITS", ["32", "64"])]).render(c_preprocessor) succeeds
+}

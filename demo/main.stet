@@ -40,6 +40,8 @@ const shell = Syntax {
   off: `[ -z "$<name>" ]`,
   equals: `[ "$<name>" = <value> ]`,
   differs: `[ "$<name>" != <value> ]`,
+  names: :identifier,
+  values: :word,
   all_of: Operator { between: " && " },
   any_of: Operator { between: " || " },
   group: `{ <guard>; }`,

@@ -2,6 +2,7 @@
 
 import ./formula { Formula, Test }
 import ./options { Option, flag_on }
+import ./spelling { Spelling }
 
 // Describes a language's directives. Its templates have slots, written <guard>, <name> and <value>.
 pub data Syntax {
@@ -18,6 +19,10 @@ pub data Syntax {
   off: Text = "",
   equals: Text = "",
   differs: Text = "",
+
+  // What may go in a <name> and a <value>. An option that doesn't fit is refused.
+  names: Spelling = :anything,
+  values: Spelling = :anything,
 
   all_of: Operator,
   any_of: Operator,
@@ -44,6 +49,8 @@ pub type SyntaxError =
   | no_end_of_section
   | no_end_of_line
   | same_operators
+  | unwritable_name(Text)
+  | unwritable_value(Text, Text)
   | no_test_for(Text)
   | ambiguous_test(Text)
 
@@ -55,6 +62,8 @@ SyntaxError is Shown {
       :no_end_of_section => "the syntax needs a close or an indent, to show where a section ends"
       :no_end_of_line => "the syntax's newline is empty"
       :same_operators => "the syntax writes all_of and any_of in the same way"
+      :unwritable_name(name) => "the syntax can't write the name {name}"
+      :unwritable_value(name, value) => "the syntax can't write the value {value} of {name}"
       :no_test_for(name) => "the syntax lacks a template to test the option {name}"
       :ambiguous_test(test) => "the syntax writes two different tests as {test}"
     }
@@ -73,6 +82,7 @@ internal fn Syntax.check(self, options: [Option]) fails SyntaxError {
 
   var seen = Set<Text>()
   for option, each in options {
+    @check_spelling(each)
     for value in 0..each.value_count() {
       // A flag's other two tests mean the same as these.
       if each is :flag(_) and value != flag_on { continue }
@@ -82,6 +92,14 @@ internal fn Syntax.check(self, options: [Option]) fails SyntaxError {
         if not seen.add(written) { fail :ambiguous_test(written) }
       }
     }
+  }
+}
+
+fn Syntax.check_spelling(self, option: Option) fails SyntaxError {
+  if not @names.allows(option.label()) { fail :unwritable_name(option.label()) }
+  :choice(name, values) = option else return
+  for value in values {
+    if not @values.allows(value) { fail :unwritable_value(name, value) }
   }
 }
 
@@ -139,6 +157,8 @@ pub const c_preprocessor = Syntax {
   off: "!defined(<name>)",
   equals: "defined(<name>_<value>)",
   differs: "!defined(<name>_<value>)",
+  names: :identifier,
+  values: :word,
   all_of: Operator { between: " && " },
   any_of: Operator { between: " || " },
   continuation: `\`,

@@ -1,0 +1,35 @@
+// What a name or a value may look like. Nothing is quoted or escaped, so one that the language
+// reads differently would break its directive, or change what the directive means.
+
+import unicode
+
+// A `word` has only letters, digits and underscores, and an `identifier` is a word that doesn't
+// begin with a digit. `without` lists the characters that can't appear, such as a closing quote.
+pub type Spelling = anything | word | identifier | without(Text)
+
+internal fn Spelling.allows(self, name: Str) -> Bool {
+  characters = name.char_list()
+  match self {
+    :anything => true
+    :word => characters.all(is_in_word)
+    :identifier => characters is [first, ..] and not first.is_digit() and characters.all(is_in_word)
+    :without(banned) => not banned.chars.any(character => characters.has(character))
+  }
+}
+
+fn is_in_word(character: Char) -> Bool {
+  unicode.is_letter(character) or character.is_digit() or character == '_'
+}
+
+test Spelling.allows {
+  :anything, "a b)"      => true
+  :word, "64_bit"        => true
+  :word, "x86-64"        => false
+  :word, "x86–64"        => false
+  :identifier, "_Größe2" => true
+  :identifier, "64_bit"  => false
+  :identifier, "A B"     => false
+  :without(`'\`), "a-b"  => true
+  :without(`'\`), "it's" => false
+  :without(`'\`), `a\`   => false
+}
