@@ -9,6 +9,9 @@
   an else may take it, and no `#error` is written.
 - SPEC.md asks for both nesting and chains, which can conflict. A common guard wins, unless it would
   split a chain that ends in an else, such as "A and B", "A and C but not B", and then the rest.
+- SPEC.md says that the active lines are exactly those tagged, but Python and the shell refuse a
+  branch with no statement. If the syntax has a `filler`, such as `pass`, it's written there and
+  counts as part of the directives.
 
 ## Rules that must always hold
 1. In every allowed configuration, I get exactly the lines that I tagged for it, in my order.
@@ -37,5 +40,7 @@
 - If the syntax has a `continuation`, a line that ends with it can't come just before a directive.
 - If the syntax has `keywords`, the user's own directives under a guard have to pair up in the same
   branch. Those outside all guards, such as an include guard, aren't checked.
-- Nothing else in a line is understood. A comment or a string that's open across a directive, or a
-  branch that has only comments in a language which needs a statement, is the user's to avoid.
+- A branch with only blank lines and comments is refused if the syntax has no `close` and no
+  `filler`.
+- Nothing else in a line is understood. A comment or a string that's open across a directive is the
+  user's to avoid.

@@ -74,10 +74,14 @@ const python = variants.Syntax {
   all_of: variants.Operator { between: " and " },
   any_of: variants.Operator { between: " or " },
   indent: "    ",
+  filler: "pass",
+  comment: "#",
 }
 ```
 
 Leave out `else_if` or `otherwise` if the language lacks it, and the file is laid out without it.
+Give a `filler` if the language needs a statement in every branch, as Python and the shell do. It's
+added to a branch that has only blank lines and comments.
 [src/syntax.stet](src/syntax.stet) has the other fields, for grouping, prefix operators, line
 endings, and refusing a line that would break a directive.
 

@@ -46,6 +46,8 @@ const shell = Syntax {
   any_of: Operator { between: " || " },
   group: `{ <guard>; }`,
   indent: "  ",
+  filler: ":",
+  comment: "#",
 }
 
 fn generate(syntax: Syntax, write: fn(Setting) -> Text) -> Text {

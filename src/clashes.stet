@@ -4,13 +4,14 @@ import ./steps { Step }
 import ./syntax { Keywords, Syntax }
 
 // Each case holds the line that's at fault.
-pub type Clash = continues_into_directive(Text) | unpaired_directive(Text)
+pub type Clash = continues_into_directive(Text) | unpaired_directive(Text) | empty_branch(Text)
 
 Clash is Shown {
   fn text(self) -> Text {
     match self {
       :continues_into_directive(line) => "a directive would be read as the rest of the line {line}"
       :unpaired_directive(line) => "the line {line} has no partner under the same guard"
+      :empty_branch(line) => "the branch {line} has no statement, and the syntax has no filler"
     }
   }
 }

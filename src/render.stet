@@ -1,6 +1,6 @@
 // Writes a file's steps as text.
 
-import ./clashes { check_lines }
+import ./clashes { Clash, check_lines }
 import ./options { Option }
 import ./steps { Step }
 import ./syntax { Syntax }
@@ -10,19 +10,42 @@ pub fn render(steps: [Step], options: [Option], syntax: Syntax) -> Text {
   syntax.check(options)
   check_lines(steps, syntax)
 
-  var out = "", depth = 0
+  // `unfilled` is the directive of the current branch, for as long as that has no statement.
+  var out = "", depth = 0, unfilled: Text? = none
   for step in steps {
-    if step is :else_if(_) | :otherwise | :close { depth -= 1 }
-    if text_of(step, options, syntax) is some(text) {
-      if not text.is_empty() { out.add(syntax.indent.repeat(depth)) }
-      out.add(text)
-      out.add(syntax.newline)
+    if step is :else_if(_) | :otherwise | :close {
+      if unfilled.take() is some(directive) { fill_branch(edit out, directive, depth, syntax) }
+      depth -= 1
     }
 
-    if step is :open(_) | :else_if(_) | :otherwise { depth += 1 }
+    text = text_of(step, options, syntax) else continue
+    write_line(edit out, text, depth, syntax)
+    match step {
+      :open(_) | :else_if(_) | :otherwise => {
+        unfilled = text
+        depth += 1
+      }
+      :line(_) => if syntax.is_statement(text) { unfilled = none }
+      :close => {}
+    }
   }
 
   out
+}
+
+// Indentation alone can't show where a branch ends if there's no statement in it.
+fn fill_branch(edit out: Text, directive: Str, depth: Int, syntax: Syntax) {
+  if not syntax.filler.is_blank() {
+    write_line(edit out, syntax.filler, depth, syntax)
+  } else if syntax.ends_by_indentation() {
+    fail Clash.empty_branch(directive)
+  }
+}
+
+fn write_line(edit out: Text, text: Str, depth: Int, syntax: Syntax) {
+  if not text.is_empty() { out.add(syntax.indent.repeat(depth)) }
+  out.add(text)
+  out.add(syntax.newline)
 }
 
 fn text_of(step: Step, options: [Option], syntax: Syntax) -> Text? {

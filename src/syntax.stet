@@ -31,6 +31,11 @@ pub data Syntax {
   indent: Text = "",  // This is written once for each guard that a line is inside.
   newline: Text = "\n",
 
+  // Some languages need a statement in every branch. `filler` is one that does nothing, such as
+  // Python's pass, and ends a branch that has only blank lines, or lines that begin with `comment`.
+  filler: Text = "",
+  comment: Text? = none,
+
   // Give these to have a line refused if it would break a directive. `continuation` is what ends a
   // line that goes on in the next.
   continuation: Text? = none,
@@ -70,13 +75,20 @@ SyntaxError is Shown {
   }
 }
 
+internal fn Syntax.ends_by_indentation(self) -> Bool { (@close else "").is_blank() }
+
+// Says whether a line is more than white space and a comment.
+internal fn Syntax.is_statement(self, line: Str) -> Bool {
+  not line.is_blank() and not (@comment is some(mark) and line.trim_start().starts_with(mark))
+}
+
 // Refuses a syntax in which a file with these options could be misread.
 internal fn Syntax.check(self, options: [Option]) fails SyntaxError {
   check_guard_slot(@open)
   check_guard_slot(@group)
   if @else_if is some(template) { check_guard_slot(template) }
   if @otherwise is some(template) and template.is_blank() { fail :blank_otherwise }
-  if (@close else "").is_blank() and @indent.is_empty() { fail :no_end_of_section }
+  if @ends_by_indentation() and @indent.is_empty() { fail :no_end_of_section }
   if @newline.is_empty() { fail :no_end_of_line }
   if @all_of == @any_of { fail :same_operators }
 

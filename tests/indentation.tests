@@ -1,0 +1,56 @@
+// Syntaxes in which indentation ends a section.
+
+import variants { Clash, Condition, Document, Operator, Syntax, c_preprocessor }
+
+// This is the README's.
+const python = Syntax {
+  open: "if <guard>:",
+  else_if: "elif <guard>:",
+  otherwise: "else:",
+  close: none,
+  on: "<name>",
+  off: "not <name>",
+  equals: "<name> == '<value>'",
+  differs: "<name> != '<value>'",
+  names: :identifier,
+  values: :without(`'\`),
+  all_of: Operator { between: " and " },
+  any_of: Operator { between: " or " },
+  indent: "    ",
+  filler: "pass",
+  comment: "#",
+}
+
+const a: Condition = :on("A")
+const a_and_b: Condition = :all_of([a, :on("B")])
+
+fn rendered(lines: [(Condition, Str)], syntax: Syntax = python) -> Text {
+  var document = Document.new([:flag("A"), :flag("B")])
+  for (condition, text) in lines { document.add(condition, text) }
+  document.render(syntax)
+}
+
+test "a branch with no statement ends with the filler" {
+  expect rendered([(a, ""), (:always, "x=1")]) == "if A:\n\n    pass\nx=1\n"
+
+  line = each(" ", "# note", "  # note")
+  expect rendered([(a, line), (:off("A"), line)])
+    == "if A:\n    {line}\n    pass\nelse:\n    {line}\n    pass\n"
+}
+
+test "a statement or an inner chain needs no filler" {
+  expect rendered([(a, "\nx=1 # note\n# note")]) == "if A:\n\n    x=1 # note\n    # note\n"
+  expect rendered([(a, ""), (a_and_b, ""), (a, "")]) == "if A:\n\n    if B:\n\n        pass\n\n"
+}
+
+test "with no filler, a branch with no statement is refused" {
+  bare = Syntax { ..python, filler: "", close: each(none, some("")) }
+  expect rendered([(a, ""), (:always, "x=1")], bare) fails Clash.empty_branch("if A:")
+  expect rendered([(a, "x=1"), (:off("A"), "# note")], bare) fails Clash.empty_branch("else:")
+}
+
+test "a syntax that closes its sections may leave a branch empty, or fill it" {
+  expect rendered([(a, "")], c_preprocessor) == "#if defined(A)\n\n#endif\n"
+  expect rendered([(a, "")], Syntax { ..c_preprocessor, filler: ";" })
+    == "#if defined(A)\n\n;\n#endif\n"
+}
