@@ -42,5 +42,8 @@
   branch. Those outside all guards, such as an include guard, aren't checked.
 - A branch with only blank lines and comments is refused if the syntax has no `close` and no
   `filler`.
-- Nothing else in a line is understood. A comment or a string that's open across a directive is the
-  user's to avoid.
+- If the syntax has no `close`, the first statement after a guard begins or ends can't be indented,
+  or begin like an `else_if` or an `otherwise`. So a guard can't cover part of a Python function.
+  Blank lines and comments aren't checked, and may be read as part of the section above.
+- Nothing else in a line is understood. A comment, a string or a bracket that's open across a
+  directive is the user's to avoid.

@@ -4,7 +4,11 @@ import ./steps { Step }
 import ./syntax { Keywords, Syntax }
 
 // Each case holds the line that's at fault.
-pub type Clash = continues_into_directive(Text) | unpaired_directive(Text) | empty_branch(Text)
+pub type Clash =
+  | continues_into_directive(Text)
+  | unpaired_directive(Text)
+  | empty_branch(Text)
+  | indented_after_directive(Text)
 
 Clash is Shown {
   fn text(self) -> Text {
@@ -12,6 +16,8 @@ Clash is Shown {
       :continues_into_directive(line) => "a directive would be read as the rest of the line {line}"
       :unpaired_directive(line) => "the line {line} has no partner under the same guard"
       :empty_branch(line) => "the branch {line} has no statement, and the syntax has no filler"
+      :indented_after_directive(line) =>
+        "the line {line} is indented, and a guard changes before it"
     }
   }
 }
@@ -19,6 +25,26 @@ Clash is Shown {
 pub fn check_lines(steps: [Step], syntax: Syntax) fails Clash {
   if syntax.continuation is some(mark) { check_continuations(steps, mark) }
   if syntax.keywords is some(keywords) { check_pairs(steps, keywords) }
+  if syntax.ends_by_indentation() { check_first_statements(steps, syntax) }
+}
+
+// With no directive to close a section, the next statement has to. One that's indented would join
+// the section, and an else of the user's would go on with its chain. As the first in a branch,
+// either would be cut off from the block that it belongs to.
+fn check_first_statements(steps: [Step], syntax: Syntax) {
+  branching = [syntax.else_if, syntax.otherwise].filter_map(template => template)
+  var follows_directive = false
+  for step in steps {
+    if step is not :line(_) { follows_directive = true }
+    if follows_directive and step is :line(text) and syntax.is_statement(text) {
+      if text[0].is_space() or text.starts_with(syntax.indent) {
+        fail Clash.indented_after_directive(text)
+      }
+
+      if begins_with_any(text, branching) { fail Clash.unpaired_directive(text) }
+      follows_directive = false
+    }
+  }
 }
 
 // C compilers continue a line even if there are spaces after the mark.

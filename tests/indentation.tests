@@ -54,3 +54,34 @@ test "a syntax that closes its sections may leave a branch empty, or fill it" {
   expect rendered([(a, "")], Syntax { ..c_preprocessor, filler: ";" })
     == "#if defined(A)\n\n;\n#endif\n"
 }
+
+test "an indented line can't follow a section, which would take it in" {
+  line = each("    y=2", " y=2", "\ty=2", "\n# note\n    y=2")
+  expect rendered([(a, "x=1"), (:always, line)]) fails Clash.indented_after_directive(_)
+  expect rendered([(a_and_b, "x=1"), (a, line)]) fails Clash.indented_after_directive(_)
+  expect rendered([(a, "x=1"), (:always, "> y=2")], Syntax {
+    ..python,
+    indent: "> ",
+  }) fails Clash.indented_after_directive(_)
+}
+
+test "a guard can't begin inside a block of the user's" {
+  expect rendered([(:always, "def f():"), (a, "    x=1")]) fails Clash.indented_after_directive(
+    "    x=1"
+  )
+}
+
+test "a branch of the user's can't follow a section, whose chain it would join" {
+  line = each("else:", "elif z:")
+  expect rendered([
+    (a, "if x: f()"),
+    (:on("B"), "if y: g()"),
+    (:always, line),
+  ]) fails Clash.unpaired_directive(_)
+}
+
+test "the user's blocks are accepted if no guard changes inside them" {
+  expect rendered([(a, "if x:\n  f()\nelse:\n  g()"), (:always, "  # note\nelsewhere=1")])
+    == "if A:\n    if x:\n      f()\n    else:\n      g()\n  # note\nelsewhere=1\n"
+  expect rendered([(a, "  x;"), (:always, "  y;")], c_preprocessor) succeeds
+}
