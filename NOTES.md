@@ -36,7 +36,8 @@
   empty line. A CR with no LF after it is refused.
 - Every line of the file ends with the syntax's newline. Its indent goes before each line and
   directive once for each guard around it, but not before an empty line.
-- An operator inside another is always put in the syntax's group.
+- An operator inside another is always put in the syntax's group. A group that adds nothing is
+  refused, unless an operator has both a `before` and an `after`.
 - If the syntax has a `continuation`, a line that ends with it can't come just before a directive.
 - If the syntax has `keywords`, the user's own directives under a guard have to pair up in the same
   branch. Those outside all guards, such as an include guard, aren't checked.

@@ -48,12 +48,15 @@ pub data Keywords { opening: List<Text>, branching: List<Text>, closing: List<Te
 // Joins the parts of a guard. Only a prefix form, such as all(a, b), needs `before` and `after`.
 pub data Operator { between: Text, before: Text = "", after: Text = "" }
 
+fn Operator.is_enclosed(self) -> Bool { not @before.is_blank() and not @after.is_blank() }
+
 pub type SyntaxError =
   | no_guard_slot(Text)
   | blank_otherwise
   | no_end_of_section
   | no_end_of_line
   | same_operators
+  | no_grouping
   | unwritable_name(Text)
   | unwritable_value(Text, Text)
   | no_test_for(Text)
@@ -67,6 +70,7 @@ SyntaxError is Shown {
       :no_end_of_section => "the syntax needs a close or an indent, to show where a section ends"
       :no_end_of_line => "the syntax's newline is empty"
       :same_operators => "the syntax writes all_of and any_of in the same way"
+      :no_grouping => "the syntax needs a group, to show where an operator inside another ends"
       :unwritable_name(name) => "the syntax can't write the name {name}"
       :unwritable_value(name, value) => "the syntax can't write the value {value} of {name}"
       :no_test_for(name) => "the syntax lacks a template to test the option {name}"
@@ -91,6 +95,9 @@ internal fn Syntax.check(self, options: [Option]) fails SyntaxError {
   if @ends_by_indentation() and @indent.is_empty() { fail :no_end_of_section }
   if @newline.is_empty() { fail :no_end_of_line }
   if @all_of == @any_of { fail :same_operators }
+  if @group.trim() == "<guard>" and not @all_of.is_enclosed() and not @any_of.is_enclosed() {
+    fail :no_grouping
+  }
 
   var seen = Set<Text>()
   for option, each in options {

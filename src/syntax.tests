@@ -58,3 +58,14 @@ test "a syntax has to tell all the tests of the options apart" {
   expect Syntax { ..c, equals: "<name>" }.check(declared) fails :ambiguous_test("OS")
   expect c.check(declared + [:flag("OS_MAC")]) fails :ambiguous_test("defined(OS_MAC)")
 }
+
+test "a syntax has to tell A and (B or C) from (A and B) or C" {
+  bare = Syntax { ..c_preprocessor, group: each("<guard>", " <guard> ") }
+  expect bare.check(declared) fails :no_grouping
+
+  open_ended = Operator { before: "or ", between: " " }
+  expect Syntax { ..bare, any_of: open_ended }.check(declared) fails :no_grouping
+
+  enclosed = Operator { before: "(", between: " || ", after: ")" }
+  expect Syntax { ..bare, any_of: enclosed }.check(declared) succeeds
+}
