@@ -33,7 +33,7 @@
   it. A word's letters may be from any script. Reserved words aren't known.
 - A document that allows no configuration is refused.
 - A text is split at LF or CR LF, and a final line break adds no empty line. An empty text is one
-  empty line. A CR with no LF after it is refused.
+  empty line. A CR with no LF after it is refused. A byte order mark is kept.
 - Every line of the file ends with the syntax's newline. Its indent goes before each line and
   directive once for each guard around it, but not before an empty line.
 - An operator inside another is always put in the syntax's group. A group that adds nothing is

@@ -10,7 +10,7 @@ pub module
 import bitset { BitSet }
 import ./src/clashes
 import ./src/layout { Branching, lay_out }
-import ./src/lines { Line }
+import ./src/lines { Line, split_lines }
 import ./src/options { Options }
 import ./src/render
 import ./src/spelling
@@ -60,9 +60,9 @@ pub fn Document.add(edit self, condition: Condition, text: Str)
   claim if fails { identical(self, old self) }
 
   formula = @options.resolve(condition)
-  texts: List<Str> = if text.is_empty() { [""] } else { text.lines() }
+  texts = split_lines(text)
   if texts.any(line => line.has('\r')) { fail LoneCarriageReturn {} }
-  for line in texts { @lines.push(Line { condition: formula, text: line }) }
+  for line in take texts { @lines.push(Line { condition: formula, text: line }) }
 }
 
 // Returns the file, in which every line ends with the syntax's newline.

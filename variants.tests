@@ -33,6 +33,13 @@ test "a text is split into lines, which get the syntax's newline" {
   expect file.render(Syntax { ..c_preprocessor, newline: "\r\n" }) == "a\r\nb\r\n\r\n\r\nc\r\n"
 }
 
+test "a byte order mark is kept" {
+  var file = header()
+  text = each("\u{feff}", "\u{feff}a", "a\n\u{feff}b")
+  file.add(:always, text)
+  expect file.render(c_preprocessor) == "{text}\n"
+}
+
 test "a text that's refused adds nothing" {
   var file = header()
   expect file.add(:always, each("a\nb\rc", "a\r", "a\r\r\n")) fails LoneCarriageReturn {}

@@ -7,6 +7,15 @@ import ./space { Space }
 
 pub data Line { condition: Formula, text: Text }
 
+// An empty text is one empty line.
+pub fn split_lines(text: Str) -> List<Text> {
+  if text.is_empty() { return [""] }
+
+  // `lines` would drop a byte order mark at the start, so an empty line goes first.
+  padded = "\n{text}"
+  padded.lines()[1..].map(line => copy line)
+}
+
 // The lines that are tagged for a configuration, in their order.
 pub spec fn tagged_lines(space: Space, lines: [Line], configuration: Int) -> [Text] {
   lines.filter(line => space.holds(line.condition, configuration)).map(line => line.text)
