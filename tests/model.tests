@@ -2,20 +2,16 @@
 
 import random
 import variants { Condition, Document, Option, Syntax }
-import ./reader { Branch, Configuration, Guard, Node, active_lines, read_file, terse }
-
-const flags: List<Text> = ["A", "B", "C"]
-const systems: List<Text> = ["LINUX", "MAC", "BSD", "WIN"]
+import ./reader { Branch, Guard, Node, active_lines, read_file, terse }
+import ./samples { Configuration, all_configurations, meets }
 
 // Three values make strides that aren't powers of two, and one value makes a test that can't fail.
-const widths: List<Text> = ["16", "32", "64"]
-
-const declared: List<Option> = [
+const platforms: List<Option> = [
   :flag("A"),
-  :choice("BITS", widths),
+  :choice("BITS", ["16", "32", "64"]),
   :flag("B"),
   :choice("ONLY", ["ONE"]),
-  :choice("OS", systems),
+  :choice("OS", ["LINUX", "MAC", "BSD", "WIN"]),
   :flag("C"),
 ]
 
@@ -26,78 +22,9 @@ const syntaxes: List<Syntax> = [
   Syntax { ..terse, else_if: none, otherwise: none },
 ]
 
-fn all_configurations() -> List<Configuration> {
-  var found: List<Configuration> = [[]]
-  for option in declared {
-    found = found.flat_map(words => match option {
-      :flag(name) =>
-        List<Configuration>.filled_by(2, i => if i == 0 { words } else { words + [name] })
-      :choice(name, values) => values.map(value => words + ["{name}_{value}"])
-    })
-  }
-
-  found
-}
-
-fn meets(configuration: Configuration, condition: Condition) -> Bool {
-  match condition {
-    :always => true
-    :on(name) => configuration.has(name)
-    :off(name) => not configuration.has(name)
-    :equals(name, value) => configuration.has("{name}_{value}")
-    :differs(name, value) => not configuration.has("{name}_{value}")
-    :all_of(parts) => parts.all(part => meets(configuration, part))
-    :any_of(parts) => parts.any(part => meets(configuration, part))
-    :none_of(parts) => not parts.any(part => meets(configuration, part))
-  }
-}
-
-fn random_condition(edit rng: random.Rng, depth: Int) -> Condition {
-  kind = rng.below(if depth == 0 { 16 } else { 32 })
-  if kind >= 16 {
-    parts = List.filled_by(rng.below(4), _ => random_condition(edit rng, depth - 1))
-    return if kind < 23 {
-      :all_of(parts)
-    } else if kind < 29 {
-      :any_of(parts)
-    } else {
-      :none_of(parts)
-    }
-  }
-
-  match kind {
-    0..=3 => :on(flags[rng.below(3)])
-    4..=6 => :off(flags[rng.below(3)])
-    7..=10 => :equals("OS", systems[rng.below(4)])
-    11 => :differs("OS", systems[rng.below(4)])
-    12 => :equals("BITS", widths[rng.below(3)])
-    13 => :differs("BITS", widths[rng.below(3)])
-    14 => :equals("ONLY", "ONE")
-    else => :always
-  }
-}
-
-// Each line's condition is made of a few that the lines share, so neighbors are often related.
-fn random_conditions(edit rng: random.Rng) -> List<Condition> {
-  themes = List.filled_by(1 + rng.below(4), _ => random_condition(edit rng, rng.below(4)))
-  List.filled_by(rng.below(12), _ => {
-    var parts = List<Condition>()
-    for theme in themes {
-      match rng.below(4) {
-        0 => parts.push(theme)
-        1 => parts.push(:none_of([theme]))
-        else => {}
-      }
-    }
-
-    if rng.below(2) == 0 { parts.push(random_condition(edit rng, rng.below(3))) }
-    Condition.all_of(parts)
-  })
-}
-
 // Line i's text is the number i.
-fn check_document(rule: Condition, conditions: [Condition], syntax: Syntax) {
-  allowed = all_configurations().filter(configuration => meets(configuration, rule))
+fn check_document(declared: [Option], rule: Condition, conditions: [Condition], syntax: Syntax) {
+  allowed = all_configurations(declared).filter(configuration => meets(configuration, rule))
   if allowed.is_empty() {
     expect Document.new(declared, rule) fails :nothing_allowed
     return
@@ -192,11 +119,21 @@ fn shorter_lists(parts: [Guard]) -> List<List<Guard>> {
   lists
 }
 
+fn check_random_document(edit rng: random.Rng, declared: [Option]) {
+  rule = samples.random_rule(edit rng, declared)
+  conditions = samples.random_conditions(edit rng, declared)
+  for syntax in syntaxes { check_document(declared, rule, conditions, syntax) }
+}
+
 test "a random document keeps the rules" (seed: u32) {
   var rng = random.new(seed)
+  for _ in 0..5 { check_random_document(edit rng, platforms) }
+}
+
+test "a random document with random options keeps the rules" (seed: u32) {
+  var rng = random.new(seed)
   for _ in 0..5 {
-    rule: Condition = if rng.below(2) == 0 { :always } else { random_condition(edit rng, 2) }
-    conditions = random_conditions(edit rng)
-    for syntax in syntaxes { check_document(rule, conditions, syntax) }
+    declared = samples.random_options(edit rng, 6)
+    check_random_document(edit rng, declared)
   }
 }

@@ -1,9 +1,7 @@
 // Reads a rendered file back, as a preprocessor would, using none of the package's code.
 
 import variants { Operator, Syntax }
-
-// A configuration is the words that it defines, such as "A" and "OS_MAC".
-pub type Configuration = List<Text>
+import ./samples { Configuration }
 
 pub type Guard = defined(Text) | undefined(Text) | all_of(List<Guard>) | any_of(List<Guard>)
 pub data Branch { guard: Guard?, body: List<Node> }
