@@ -45,7 +45,17 @@ fn check_document(declared: [Option], rule: Condition, conditions: [Condition], 
   }
 
   check_body(nodes, allowed, syntax)
+  check_other_spellings(document, nodes, syntax)
   check_neighbors(file, conditions.map(condition => allowed.filter(c => meets(c, condition))))
+}
+
+// Each reads back as the same chains and guards, so it keeps the rules if the terse file does.
+fn check_other_spellings(document: Document, nodes: [Node], syntax: Syntax) {
+  prefix = reader.with_prefix_operators(syntax)
+  expect read_file(document.render(prefix)) == nodes
+  for operators in [syntax, prefix] {
+    expect reader.read_indented_file(document.render(reader.with_indentation(operators))) == nodes
+  }
 }
 
 // No impossible line is written, and no directive comes between equivalent neighbors.

@@ -21,12 +21,45 @@ pub const terse = Syntax {
   group: "( <guard> )",
 }
 
-// Reads a file in the terse syntax, and panics if its directives don't pair up.
+pub fn with_prefix_operators(syntax: Syntax) -> Syntax {
+  Syntax {
+    ..syntax,
+    all_of: Operator { before: "all( ", between: " , ", after: " )" },
+    any_of: Operator { before: "any( ", between: " , ", after: " )" },
+    group: "<guard>",
+  }
+}
+
+pub fn with_indentation(syntax: Syntax) -> Syntax {
+  Syntax { ..syntax, close: none, indent: "\t", newline: "\r\n" }
+}
+
+// Reads a file in the terse syntax, with either kind of operator, and panics if its directives
+// don't pair up.
 pub fn read_file(file: Str) -> List<Node> {
   var rest = file.lines().map(line => copy line).reversed()
   nodes = read_body(edit rest)
   if not rest.is_empty() { panic("a directive is outside any chain") }
   nodes
+}
+
+// Reads a file in a syntax from `with_indentation`, by putting back the ends of its sections.
+pub fn read_indented_file(file: Str) -> List<Node> {
+  if file.count("\r\n") != file.lines().size { panic("a line doesn't end with CR LF") }
+
+  var closed = "", depth = 0
+  for line in file.lines() {
+    text = line.trim_start()
+    keyword = text.cut(' ').0
+
+    // A later branch stands one level out, but is still inside its chain.
+    chains = line.size - text.size + if keyword is "elif" | "else" { 1 } else { 0 }
+    if chains > depth { panic("a line is indented too far") }
+    closed.add("{"end\n".repeat(depth - chains)}{text}\n")
+    depth = if keyword == "if" { chains + 1 } else { chains }
+  }
+
+  read_file(closed + "end\n".repeat(depth))
 }
 
 // `rest` is in reverse, so the next line is its last.
@@ -57,15 +90,7 @@ fn read_chain(first: Str, edit rest: List<Text>) -> Node {
 fn read_guard(edit words: List<Text>) -> Guard {
   var parts = List<Guard>(), operators = Set<Text>()
   loop {
-    word = pop(edit words)
-    if word == "(" {
-      parts.push(read_guard(edit words))
-    } else {
-      parts.push(
-        if word.strip_prefix("!") is some(name) { :undefined(name) } else { :defined(word) }
-      )
-    }
-
+    parts.push(read_operand(edit words))
     operator = words.pop() else break
     if operator == ")" { break }
     operators.add(operator)
@@ -78,6 +103,26 @@ fn read_guard(edit words: List<Text>) -> Guard {
     :all_of(parts)
   } else {
     :any_of(parts)
+  }
+}
+
+fn read_operand(edit words: List<Text>) -> Guard {
+  word = pop(edit words)
+  match word {
+    "(" => read_guard(edit words)
+    "all(" => :all_of(read_arguments(edit words))
+    "any(" => :any_of(read_arguments(edit words))
+    else => if word.strip_prefix("!") is some(name) { :undefined(name) } else { :defined(word) }
+  }
+}
+
+fn read_arguments(edit words: List<Text>) -> List<Guard> {
+  var parts = List<Guard>()
+  loop {
+    parts.push(read_operand(edit words))
+    separator = pop(edit words)
+    if separator == ")" { return parts }
+    if separator != "," { panic("arguments have no comma between them") }
   }
 }
 
@@ -116,4 +161,10 @@ test "the reader takes the first branch whose guard holds" {
   expect active_lines(nodes, ["A"]) == ["1", "2"]
   expect active_lines(nodes, ["A", "C"]) == ["1", "4"]
   expect active_lines(nodes, ["B"]) == ["1", "5"]
+}
+
+test "the reader finds the same file in prefix operators and indentation" {
+  expect read_indented_file(
+    "if all( A , any( B , !C ) )\r\n\tif B\r\n\t\t1\r\nelse\r\n\t2\r\n3\r\n"
+  ) == read_file("if A & ( B | !C )\nif B\n1\nend\nelse\n2\nend\n3\n")
 }
