@@ -1,25 +1,7 @@
 // Syntaxes in which indentation ends a section.
 
-import variants { Clash, Condition, Document, Operator, Syntax, c_preprocessor }
-
-// This is the README's.
-const python = Syntax {
-  open: "if <guard>:",
-  else_if: "elif <guard>:",
-  otherwise: "else:",
-  close: none,
-  on: "<name>",
-  off: "not <name>",
-  equals: "<name> == '<value>'",
-  differs: "<name> != '<value>'",
-  names: :identifier,
-  values: :without(`'\`),
-  all_of: Operator { between: " and " },
-  any_of: Operator { between: " or " },
-  indent: "    ",
-  filler: "pass",
-  comment: "#",
-}
+import variants { Clash, Condition, Document, Syntax, c_preprocessor }
+import ./languages { python }
 
 const a: Condition = :on("A")
 const a_and_b: Condition = :all_of([a, :on("B")])
