@@ -9,7 +9,7 @@ pub module
 
 import bitset { BitSet }
 import ./src/clashes
-import ./src/layout { Branching, lay_out }
+import ./src/layout { lay_out }
 import ./src/lines { Line, split_lines }
 import ./src/options { Options }
 import ./src/render
@@ -67,11 +67,6 @@ pub fn Document.add(edit self, condition: Condition, text: Str)
 
 // Returns the file, in which every line ends with the syntax's newline.
 pub fn Document.render(self, language: Syntax) -> Text fails SyntaxError | Clash {
-  branching = Branching {
-    has_else_if: language.else_if is not none,
-    has_otherwise: language.otherwise is not none,
-  }
-
-  steps = lay_out(@options.space, @allowed, @lines, branching)
+  steps = lay_out(@options.space, @allowed, @lines, syntax.branching_of(language))
   render.render(steps, @options.declared, language)
 }

@@ -7,10 +7,7 @@ import ./lookahead { Lookahead }
 import ./outline { Outline }
 import ./simplify { simplify }
 import ./space { Space }
-import ./steps { Step, active_lines, are_all_needed, open_count }
-
-// The kinds of branch that a syntax has, besides the first of a chain.
-pub data Branching { has_else_if: Bool, has_otherwise: Bool }
+import ./steps { Branching, Step, active_lines, are_all_needed, open_count }
 
 pub fn lay_out(space: Space, allowed: BitSet, lines: [Line], branching: Branching) -> List<Step> {
   claim every c: Int {
@@ -21,9 +18,10 @@ pub fn lay_out(space: Space, allowed: BitSet, lines: [Line], branching: Branchin
 
   claim open_count(result) == 0
   claim are_all_needed(space, allowed, result)
+  claim every step in result { branching.allows(step) }
 
   possible = possible_lines(space, allowed, lines)
-  var outline = Outline.new(space, allowed)
+  var outline = Outline.new(space, allowed, branching)
   for at, line in possible {
     invariant every c: Int {
       if allowed.has(c) {
@@ -32,8 +30,8 @@ pub fn lay_out(space: Space, allowed: BitSet, lines: [Line], branching: Branchin
     }
 
     ahead = Lookahead { space, allowed, lines: possible[at..] }
-    leave_branches(edit outline, ahead, branching)
-    open_guards(edit outline, ahead, branching)
+    leave_branches(edit outline, ahead)
+    open_guards(edit outline, ahead)
     outline.add_line(line.text)
   }
 
@@ -58,14 +56,14 @@ spec fn is_reached(ahead: Lookahead, outline: Outline) -> Bool {
 
 // Leaves each branch that would hide the next line from one of its configurations, either for a
 // later branch of the same chain or by closing the chain.
-fn leave_branches(edit outline: Outline, ahead: Lookahead, branching: Branching) {
+fn leave_branches(edit outline: Outline, ahead: Lookahead) {
   proved require is_next(ahead, outline)
   claim outline.has_lines_of(old outline) and is_reached(ahead, outline)
 
   wanted = ahead.wanted(0)
   while not outline.active().has_all(wanted) {
-    match next_move(outline, ahead, wanted, branching) {
-      :else_if => outline.else_if(guard_for(ahead, outline.waiting(), branching))
+    match next_move(outline, ahead, wanted) {
+      :else_if => outline.else_if(guard_for(ahead, outline.waiting(), outline.branching))
       :otherwise => outline.otherwise()
       :close => outline.close()
     }
@@ -74,14 +72,14 @@ fn leave_branches(edit outline: Outline, ahead: Lookahead, branching: Branching)
 
 type Move = else_if | otherwise | close
 
-fn next_move(outline: Outline, ahead: Lookahead, wanted: BitSet, branching: Branching) -> Move {
+fn next_move(outline: Outline, ahead: Lookahead, wanted: BitSet) -> Move {
   proved require outline.chains.size > 0
 
   waiting = outline.waiting()
   if not waiting.has_all(wanted) { return :close }
 
-  can_guard = branching.has_else_if and not wanted.has_all(waiting)
-  if not branching.has_otherwise {
+  can_guard = outline.branching.has_else_if and not wanted.has_all(waiting)
+  if not outline.branching.has_otherwise {
     return if can_guard { :else_if } else { :close }
   }
 
@@ -93,7 +91,7 @@ fn next_move(outline: Outline, ahead: Lookahead, wanted: BitSet, branching: Bran
 }
 
 // Opens guards until only the next line's configurations are active.
-fn open_guards(edit outline: Outline, ahead: Lookahead, branching: Branching) {
+fn open_guards(edit outline: Outline, ahead: Lookahead) {
   proved require is_next(ahead, outline) and is_reached(ahead, outline)
   claim outline.has_lines_of(old outline) and is_reached(ahead, outline)
   claim every c: Int {
@@ -104,7 +102,7 @@ fn open_guards(edit outline: Outline, ahead: Lookahead, branching: Branching) {
   while not wanted.has_all(outline.active()) {
     invariant outline.has_lines_of(old outline) and is_reached(ahead, outline)
 
-    outline.open(guard_for(ahead, outline.active(), branching))
+    outline.open(guard_for(ahead, outline.active(), outline.branching))
   }
 }
 

@@ -4,7 +4,7 @@
 import bitset { BitSet }
 import ./formula { Formula }
 import ./space { Space }
-import ./steps { State, Step, active_lines, are_all_needed, open_count, states_after }
+import ./steps { Branching, State, Step, active_lines, are_all_needed, open_count, states_after }
 
 // An open chain: the configurations that take its current branch, and those that have taken none.
 pub data Chain { taking: BitSet, waiting: BitSet }
@@ -12,10 +12,12 @@ pub data Chain { taking: BitSet, waiting: BitSet }
 pub type Outline {
   pub readonly space: read Space,
   pub readonly allowed: read BitSet,
+  pub readonly branching: Branching,
   pub readonly steps: List<Step> = [],
   pub readonly chains: List<Chain> = [],
 }
   claim are_all_needed(@space, @allowed, @steps) and open_count(@steps) == @chains.size
+  claim every step in @steps { @branching.allows(step) }
   claim every c: Int { states_after(@space, @steps, c).size == @chains.size }
   claim every depth, chain in @chains {
     every c: Int {
@@ -25,14 +27,19 @@ pub type Outline {
     }
   }
 
-// Whether two outlines are for the same configurations, and give each of them the same lines.
+// Whether two outlines are for the same syntax and configurations, and give each the same lines.
 pub spec fn Outline.has_lines_of(self, other: Outline) -> Bool {
-  identical(@space, other.space) and identical(@allowed, other.allowed) and every c: Int {
-    active_lines(@space, @steps, c) == active_lines(@space, other.steps, c)
-  }
+  identical(@space, other.space)
+    and identical(@allowed, other.allowed)
+    and @branching == other.branching
+    and every c: Int {
+      active_lines(@space, @steps, c) == active_lines(@space, other.steps, c)
+    }
 }
 
-pub fn Outline.new(space: Space, allowed: BitSet) -> Outline { Outline { space, allowed } }
+pub fn Outline.new(space: Space, allowed: BitSet, branching: Branching) -> Outline {
+  Outline { space, allowed, branching }
+}
 
 // The configurations that would get a line that was added now.
 pub fn Outline.active(self) -> read BitSet {
@@ -74,7 +81,7 @@ pub fn Outline.open(edit self, guard: Formula) {
 }
 
 pub fn Outline.else_if(edit self, guard: Formula) {
-  proved require @chains.size > 0 and @space.divides(guard, @waiting())
+  proved require @branching.has_else_if and @chains.size > 0 and @space.divides(guard, @waiting())
   claim @has_lines_of(old self)
 
   @chains[@chains.size - 1] = Chain.new(@space, guard, @waiting())
@@ -82,7 +89,7 @@ pub fn Outline.else_if(edit self, guard: Formula) {
 }
 
 pub fn Outline.otherwise(edit self) {
-  proved require @chains.size > 0 and any c: Int { @waiting().has(c) }
+  proved require @branching.has_otherwise and @chains.size > 0 and any c: Int { @waiting().has(c) }
   claim @has_lines_of(old self)
 
   @chains[@chains.size - 1] = Chain { taking: @waiting(), waiting: BitSet.new() }
@@ -100,6 +107,7 @@ pub fn Outline.close(edit self) {
 // Closes the chains that are still open, and returns the steps.
 pub fn Outline.finish(take self) -> List<Step> {
   claim open_count(result) == 0 and are_all_needed(old @space, old @allowed, result)
+  claim every step in result { (old @branching).allows(step) }
   claim every c: Int {
     active_lines(old @space, result, c) == active_lines(old @space, old @steps, c)
   }

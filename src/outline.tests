@@ -5,7 +5,7 @@ fn has(option: Size, value: Size) -> Formula { :test(Test { option, value }) }
 test "each branch is taken by what the earlier ones left" {
   space = Space.new([3, 2])
   allowed = BitSet.of([0, 1, 2, 3, 4])
-  var outline = Outline.new(space, allowed)
+  var outline = Outline.new(space, allowed, Branching { has_else_if: true, has_otherwise: true })
 
   outline.open(has(1, 1))
   expect outline.active().list() == [3, 4]

@@ -5,8 +5,14 @@ import ./options { Option }
 import ./steps { Step }
 import ./syntax { Syntax }
 
-// The steps have to come from a layout that used only the branches that this syntax has.
+spec fn has_directive_for(syntax: Syntax, step: Step) -> Bool {
+  (if step is :else_if(_) { syntax.else_if is not none })
+    and (if step is :otherwise { syntax.otherwise is not none })
+}
+
 pub fn render(steps: [Step], options: [Option], syntax: Syntax) -> Text {
+  proved require every step in steps { has_directive_for(syntax, step) }
+
   syntax.check(options)
   check_lines(steps, syntax)
 
@@ -49,6 +55,8 @@ fn write_line(edit out: Text, text: Str, depth: Int, syntax: Syntax) {
 }
 
 fn text_of(step: Step, options: [Option], syntax: Syntax) -> Text? {
+  proved require has_directive_for(syntax, step)
+
   match step {
     :line(text) => text
     :open(guard) => syntax.fill(syntax.open, guard, options)

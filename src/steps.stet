@@ -7,6 +7,13 @@ import ./space { Space }
 
 pub type Step = line(Text) | open(Formula) | else_if(Formula) | otherwise | close
 
+// The kinds of branch that a syntax has, besides the first of a chain.
+pub data Branching { has_else_if: Bool, has_otherwise: Bool }
+
+pub spec fn Branching.allows(self, step: Step) -> Bool {
+  (if step is :else_if(_) { @has_else_if }) and (if step is :otherwise { @has_otherwise })
+}
+
 // What a preprocessor remembers of a chain that it's inside: that it's taking the current branch,
 // that it's still waiting for a branch to take, or that it will skip the rest.
 pub type State = taking | waiting | skipping

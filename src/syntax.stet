@@ -3,6 +3,7 @@
 import ./formula { Formula, Test }
 import ./options { Option, flag_on }
 import ./spelling { Spelling }
+import ./steps { Branching }
 
 // Describes a language's directives. Its templates have slots, written <guard>, <name> and <value>.
 pub data Syntax {
@@ -77,6 +78,10 @@ SyntaxError is Shown {
       :ambiguous_test(test) => "the syntax writes two different tests as {test}"
     }
   }
+}
+
+pub fn branching_of(syntax: Syntax) -> Branching {
+  Branching { has_else_if: syntax.else_if is not none, has_otherwise: syntax.otherwise is not none }
 }
 
 internal fn Syntax.ends_by_indentation(self) -> Bool { (@close else "").is_blank() }

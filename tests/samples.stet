@@ -70,7 +70,9 @@ pub fn random_conditions(edit rng: Rng, options: [Option]) -> List<Condition> {
   })
 }
 
-fn random_condition(edit rng: Rng, options: [Option], depth: Int) -> Condition {
+fn random_condition(edit rng: Rng, options: [Option], depth: Size) -> Condition {
+  decreases depth
+
   kind = rng.below(if depth == 0 { 16 } else { 32 })
   if kind < 15 { return random_test(edit rng, options) }
   if kind == 15 { return :always }
