@@ -7,7 +7,7 @@ import ./lookahead { Lookahead }
 import ./outline { Outline }
 import ./simplify { simplify }
 import ./space { Space }
-import ./steps { Branching, Step, active_lines, are_all_needed, open_count }
+import ./steps { Branching, Step, active_lines, are_all_needed, is_joined, open_count }
 
 pub fn lay_out(space: Space, allowed: BitSet, lines: [Line], branching: Branching) -> List<Step> {
   claim every c: Int {
@@ -19,6 +19,7 @@ pub fn lay_out(space: Space, allowed: BitSet, lines: [Line], branching: Branchin
   claim open_count(result) == 0
   claim are_all_needed(space, allowed, result)
   claim every step in result { branching.allows(step) }
+  claim is_joined(space, allowed, branching, result)
 
   possible = possible_lines(space, allowed, lines)
   var outline = Outline.new(space, allowed, branching)
@@ -28,6 +29,8 @@ pub fn lay_out(space: Space, allowed: BitSet, lines: [Line], branching: Branchin
         active_lines(space, outline.steps, c) == tagged_lines(space, possible[..at], c)
       }
     }
+
+    invariant outline.steps.last() is none | some(:line(_))
 
     ahead = Lookahead { space, allowed, lines: possible[at..] }
     leave_branches(edit outline, ahead)
@@ -54,14 +57,26 @@ spec fn is_reached(ahead: Lookahead, outline: Outline) -> Bool {
   }
 }
 
+// Whether the next line is tagged for each configuration that's active.
+spec fn is_guarded(ahead: Lookahead, outline: Outline) -> Bool {
+  every c: Int {
+    if outline.active().has(c) { ahead.space.holds(ahead.lines[0].condition, c) }
+  }
+}
+
 // Leaves each branch that would hide the next line from one of its configurations, either for a
 // later branch of the same chain or by closing the chain.
 fn leave_branches(edit outline: Outline, ahead: Lookahead) {
-  proved require is_next(ahead, outline)
+  proved require is_next(ahead, outline) and outline.steps.last() is not some(:close)
   claim outline.has_lines_of(old outline) and is_reached(ahead, outline)
+  claim if is_reached(ahead, old outline) { outline.steps == old outline.steps }
+  claim not outline.restarts_chain(ahead.lines[0].condition)
 
   wanted = ahead.wanted(0)
   while not outline.active().has_all(wanted) {
+    invariant if is_reached(ahead, old outline) { identical(outline, old outline) }
+    invariant if is_reached(ahead, outline) { not outline.restarts_chain(ahead.lines[0].condition) }
+
     match next_move(outline, ahead, wanted) {
       :else_if => outline.else_if(guard_for(ahead, outline.waiting(), outline.branching))
       :otherwise => outline.otherwise()
@@ -93,14 +108,16 @@ fn next_move(outline: Outline, ahead: Lookahead, wanted: BitSet) -> Move {
 // Opens guards until only the next line's configurations are active.
 fn open_guards(edit outline: Outline, ahead: Lookahead) {
   proved require is_next(ahead, outline) and is_reached(ahead, outline)
+  proved require not outline.restarts_chain(ahead.lines[0].condition)
   claim outline.has_lines_of(old outline) and is_reached(ahead, outline)
-  claim every c: Int {
-    if outline.active().has(c) { ahead.space.holds(ahead.lines[0].condition, c) }
-  }
+  claim is_guarded(ahead, outline)
+  claim if is_guarded(ahead, old outline) { outline.steps == old outline.steps }
 
   wanted = ahead.wanted(0)
   while not wanted.has_all(outline.active()) {
     invariant outline.has_lines_of(old outline) and is_reached(ahead, outline)
+    invariant if is_guarded(ahead, old outline) { identical(outline, old outline) }
+    invariant not outline.restarts_chain(ahead.lines[0].condition)
 
     outline.open(guard_for(ahead, outline.active(), outline.branching))
   }

@@ -4,7 +4,10 @@
 import bitset { BitSet }
 import ./formula { Formula }
 import ./space { Space }
-import ./steps { Branching, State, Step, active_lines, are_all_needed, open_count, states_after }
+import ./steps {
+  Branching, State, Step, active_lines, are_all_needed, is_joined, open_count, parts_equal_lines,
+  restarts_chain, states_after, through_last_line,
+}
 
 // An open chain: the configurations that take its current branch, and those that have taken none.
 pub data Chain { taking: BitSet, waiting: BitSet }
@@ -18,6 +21,7 @@ pub type Outline {
 }
   claim are_all_needed(@space, @allowed, @steps) and open_count(@steps) == @chains.size
   claim every step in @steps { @branching.allows(step) }
+  claim is_joined(@space, @allowed, @branching, @steps)
   claim every c: Int { states_after(@space, @steps, c).size == @chains.size }
   claim every depth, chain in @chains {
     every c: Int {
@@ -27,14 +31,20 @@ pub type Outline {
     }
   }
 
-// Whether two outlines are for the same syntax and configurations, and give each the same lines.
+// Whether two outlines are for the same syntax and configurations, and differ only in the
+// directives after their last line, so that they give each configuration the same lines.
 pub spec fn Outline.has_lines_of(self, other: Outline) -> Bool {
   identical(@space, other.space)
     and identical(@allowed, other.allowed)
     and @branching == other.branching
+    and through_last_line(@steps) == through_last_line(other.steps)
     and every c: Int {
       active_lines(@space, @steps, c) == active_lines(@space, other.steps, c)
     }
+}
+
+pub spec fn Outline.restarts_chain(self, guard: Formula) -> Bool {
+  restarts_chain(@space, @allowed, @branching, @steps, guard)
 }
 
 pub fn Outline.new(space: Space, allowed: BitSet, branching: Branching) -> Outline {
@@ -62,6 +72,7 @@ pub fn Outline.waiting(self) -> read BitSet {
 
 pub fn Outline.add_line(edit self, text: Str) {
   proved require any c: Int { @active().has(c) }
+  proved require not parts_equal_lines(@space, @allowed, @steps)
   claim every c: Int {
     if @allowed.has(c) {
       active_lines(@space, @steps, c)
@@ -73,7 +84,7 @@ pub fn Outline.add_line(edit self, text: Str) {
 }
 
 pub fn Outline.open(edit self, guard: Formula) {
-  proved require @space.divides(guard, @active())
+  proved require @space.divides(guard, @active()) and not @restarts_chain(guard)
   claim @has_lines_of(old self)
 
   @chains.push(Chain.new(@space, guard, @active()))
@@ -108,6 +119,7 @@ pub fn Outline.close(edit self) {
 pub fn Outline.finish(take self) -> List<Step> {
   claim open_count(result) == 0 and are_all_needed(old @space, old @allowed, result)
   claim every step in result { (old @branching).allows(step) }
+  claim is_joined(old @space, old @allowed, old @branching, result)
   claim every c: Int {
     active_lines(old @space, result, c) == active_lines(old @space, old @steps, c)
   }

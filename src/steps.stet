@@ -88,3 +88,57 @@ pub spec fn are_all_needed(space: Space, allowed: BitSet, steps: [Step]) -> Bool
   before = steps[..steps.size - 1]
   are_all_needed(space, allowed, before) and is_needed(space, allowed, before, last)
 }
+
+// The steps up to and including the last line, which are none if there's no line.
+pub spec fn through_last_line(steps: [Step]) -> [Step] {
+  last = steps.last() else return []
+  if last is :line(_) { steps } else { through_last_line(steps[..steps.size - 1]) }
+}
+
+// Whether a line after `before` would have the same configurations as the previous line, and yet
+// directives between them.
+pub spec fn parts_equal_lines(space: Space, allowed: BitSet, before: [Step]) -> Bool {
+  previous = through_last_line(before)
+  0 < previous.size < before.size and every c: Int {
+    if allowed.has(c) {
+      is_active(states_after(space, previous, c)) == is_active(states_after(space, before, c))
+    }
+  }
+}
+
+// Whether a chain that opened after `before` could have gone on from one that's just been closed.
+// None of its configurations took a branch of that one, and the syntax has a branch for them. An
+// `else_if` won't do if its guard would always be true.
+pub spec fn restarts_chain(
+  space: Space,
+  allowed: BitSet,
+  branching: Branching,
+  before: [Step],
+  guard: Formula,
+) -> Bool {
+  if before.last() is not some(:close) { return false }
+
+  unclosed = before[..before.size - 1]
+  is_exclusive = every c: Int {
+    if allowed.has(c) and is_active(states_after(space, before, c)) and space.holds(guard, c) {
+      is_waiting(states_after(space, unclosed, c))
+    }
+  }
+
+  leaves_some = any c: Int {
+    allowed.has(c) and is_waiting(states_after(space, unclosed, c)) and not space.holds(guard, c)
+  }
+
+  is_exclusive and (branching.has_otherwise or (branching.has_else_if and leaves_some))
+}
+
+// Whether equivalent neighbors share their guards, and each chain goes on for as long as it can.
+pub spec fn is_joined(space: Space, allowed: BitSet, branching: Branching, steps: [Step]) -> Bool {
+  last = steps.last() else return true
+  before = steps[..steps.size - 1]
+  is_joined(space, allowed, branching, before) and match last {
+    :line(_) => not parts_equal_lines(space, allowed, before)
+    :open(guard) => not restarts_chain(space, allowed, branching, before, guard)
+    :else_if(_) | :otherwise | :close => true
+  }
+}

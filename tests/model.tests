@@ -83,7 +83,8 @@ fn check_body(nodes: [Node], arriving: [Configuration], syntax: Syntax) {
     }
 
     // A chain that could have continued the previous one should have.
-    if syntax.otherwise is not none {
+    leaves_some = waiting.any(c => not branches[0].accepts(c))
+    if syntax.otherwise is not none or (syntax.else_if is not none and leaves_some) {
       expect arriving.any(c => branches[0].accepts(c) and not waiting.has(c))
     }
 

@@ -71,7 +71,7 @@ pub fn random_conditions(edit rng: Rng, options: [Option]) -> List<Condition> {
 }
 
 fn random_condition(edit rng: Rng, options: [Option], depth: Size) -> Condition {
-  decreases depth
+  max_depth 4
 
   kind = rng.below(if depth == 0 { 16 } else { 32 })
   if kind < 15 { return random_test(edit rng, options) }
