@@ -2,17 +2,24 @@
 
 import bitset { BitSet }
 import ./formula { Formula }
-import ./lines { Line, is_possible, possible_lines, tagged_lines }
+import ./lines { Line, is_possible, possible_lines, tagged_lines, tagging }
 import ./lookahead { Lookahead }
 import ./outline { Outline }
 import ./simplify { simplify }
 import ./space { Space }
-import ./steps { Branching, Step, active_lines, are_all_needed, is_joined, open_count }
+import ./steps { Branching, Step, active_lines, activity, are_all_needed, is_joined, open_count }
 
 pub fn lay_out(space: Space, allowed: BitSet, lines: [Line], branching: Branching) -> List<Step> {
   claim every c: Int {
     if allowed.has(c) {
       active_lines(space, result, c) == tagged_lines(space, lines, c)
+    }
+  }
+
+  // Each possible line is written once, and no other is.
+  claim every c: Int {
+    if allowed.has(c) {
+      activity(space, result, c) == tagging(space, allowed, lines, c)
     }
   }
 
@@ -27,6 +34,7 @@ pub fn lay_out(space: Space, allowed: BitSet, lines: [Line], branching: Branchin
     invariant every c: Int {
       if allowed.has(c) {
         active_lines(space, outline.steps, c) == tagged_lines(space, possible[..at], c)
+          and activity(space, outline.steps, c) == tagging(space, allowed, possible[..at], c)
       }
     }
 

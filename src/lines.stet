@@ -25,6 +25,13 @@ pub spec fn is_possible(space: Space, allowed: BitSet, line: Line) -> Bool {
   any c: Int { allowed.has(c) and space.holds(line.condition, c) }
 }
 
+// For each possible line, whether it's tagged for a configuration.
+pub spec fn tagging(space: Space, allowed: BitSet, lines: [Line], configuration: Int) -> [Bool] {
+  lines
+    .filter(line => is_possible(space, allowed, line))
+    .map(line => space.holds(line.condition, configuration))
+}
+
 // Drops the lines that no allowed configuration gets, so that they don't come between neighbors.
 // The others' conditions are simplified, which brings out the factors that they have in common.
 pub fn possible_lines(space: Space, allowed: BitSet, lines: [Line]) -> List<Line> {
@@ -32,13 +39,20 @@ pub fn possible_lines(space: Space, allowed: BitSet, lines: [Line]) -> List<Line
   claim every c: Int {
     if allowed.has(c) {
       tagged_lines(space, result, c) == tagged_lines(space, lines, c)
+        and tagging(space, allowed, result, c) == tagging(space, allowed, lines, c)
     }
   }
 
   // Most files use a few conditions many times, so each is simplified once.
   var kept = List<Line>(), simplified = Map<Formula, Formula>()
-  for line in lines {
+  for at, line in lines {
     invariant every long, short in simplified { space.agree(short, long, allowed) }
+    invariant every c: Int {
+      if allowed.has(c) {
+        tagged_lines(space, kept, c) == tagged_lines(space, lines[..at], c)
+          and tagging(space, allowed, kept, c) == tagging(space, allowed, lines[..at], c)
+      }
+    }
 
     if space.select(line.condition, copy allowed).is_empty() { continue }
     condition =

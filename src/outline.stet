@@ -5,8 +5,8 @@ import bitset { BitSet }
 import ./formula { Formula }
 import ./space { Space }
 import ./steps {
-  Branching, State, Step, active_lines, are_all_needed, is_joined, open_count, parts_equal_lines,
-  restarts_chain, states_after, through_last_line,
+  Branching, State, Step, active_lines, activity, are_all_needed, is_joined, open_count,
+  parts_equal_lines, restarts_chain, states_after, through_last_line,
 }
 
 // An open chain: the configurations that take its current branch, and those that have taken none.
@@ -40,6 +40,7 @@ pub spec fn Outline.has_lines_of(self, other: Outline) -> Bool {
     and through_last_line(@steps) == through_last_line(other.steps)
     and every c: Int {
       active_lines(@space, @steps, c) == active_lines(@space, other.steps, c)
+        and activity(@space, @steps, c) == activity(@space, other.steps, c)
     }
 }
 
@@ -76,7 +77,8 @@ pub fn Outline.add_line(edit self, text: Str) {
   claim every c: Int {
     if @allowed.has(c) {
       active_lines(@space, @steps, c)
-        == active_lines(@space, old @steps, c) + if @active().has(c) { [text] } else { [] }
+          == active_lines(@space, old @steps, c) + if @active().has(c) { [text] } else { [] }
+        and activity(@space, @steps, c) == activity(@space, old @steps, c) + [@active().has(c)]
     }
   }
 
@@ -122,6 +124,7 @@ pub fn Outline.finish(take self) -> List<Step> {
   claim is_joined(old @space, old @allowed, old @branching, result)
   claim every c: Int {
     active_lines(old @space, result, c) == active_lines(old @space, old @steps, c)
+      and activity(old @space, result, c) == activity(old @space, old @steps, c)
   }
 
   while not @chains.is_empty() { @close() }

@@ -56,6 +56,15 @@ pub spec fn active_lines(space: Space, steps: [Step], configuration: Int) -> [Te
   }
 }
 
+// For each line that's written, whether a configuration gets it. Unlike the texts, this tells apart
+// two lines that read the same.
+pub spec fn activity(space: Space, steps: [Step], configuration: Int) -> [Bool] {
+  last = steps.last() else return []
+  before = steps[..steps.size - 1]
+  activity(space, before, configuration)
+    + if last is :line(_) { [is_active(states_after(space, before, configuration))] } else { [] }
+}
+
 // How many chains have been opened and not closed.
 pub spec fn open_count(steps: [Step]) -> Int {
   steps.count(step => step is :open(_)) - steps.count(step => step is :close)
