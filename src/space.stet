@@ -3,6 +3,7 @@
 
 import bitset { BitSet }
 import ./formula { Formula, Test }
+import ./numbering { are_digits, digit_reads_back, number_fits, number_with, product }
 
 // One option's digit in the number of a configuration. `having` has a set for each of its values.
 type Digit { stride: Size, limit: Size, having: List<BitSet> }
@@ -30,23 +31,79 @@ fn Digit.new(stride: Size, base: Size, limit: Size) -> Digit {
   Digit { stride, limit, having }
 }
 
-pub type Space { digits: List<Digit>, size: Size }
+pub type Space { digits: List<Digit>, pub readonly size: Size }
+  claim @size == product(@value_counts())
+  claim every option, digit in @digits {
+    digit.stride == product(@value_counts()[..option])
+      and digit.limit == @size
+      and digit.having.size > 0
+  }
+
+pub spec fn Space.value_counts(self) -> [Size] { @digits.map(digit => digit.having.size) }
+
+// The value that an option has in a configuration, or -1 if there's no such option or
+// configuration.
+pub spec fn Space.value_in(self, configuration: Int, option: Int) -> Int {
+  digit = @digits.get(option) else return -1
+  digit_of(configuration, digit.stride, digit.having.size, digit.limit)
+}
+
+// Each configuration gives each option one of its values.
+pub proof fn has_a_value(space: Space, configuration: Int, option: Int) {
+  require 0 <= configuration < space.size, 0 <= option < space.value_counts().size
+  claim 0 <= space.value_in(configuration, option) < space.value_counts()[option]
+}
+
+// Each combination of values is some configuration.
+pub proof fn has_combination(space: Space, values: [Int]) {
+  require are_digits(values, space.value_counts())
+
+  spec configuration = number_with(values, space.value_counts())
+  claim 0 <= configuration < space.size
+  claim every option, value in values { space.value_in(configuration, option) == value }
+
+  number_fits(values, space.value_counts())
+  prove every option in 0..values.size {
+    space.value_in(configuration, option) == values[option]
+  } by {
+    digit_reads_back(values, space.value_counts(), option)
+  }
+}
 
 // Takes the number of values that each option has. The first option is the lowest digit.
 pub fn Space.new(value_counts: [Size]) -> Space {
+  claim result.value_counts() == value_counts
+
   var size = 1
-  for count in value_counts { size *= count }
+  for at, count in value_counts {
+    invariant size == product(value_counts[..at])
+
+    size *= count
+  }
 
   var digits = List<Digit>(), stride = 1
-  for count in value_counts {
+  for at, count in value_counts {
+    invariant stride == product(value_counts[..at]) and digits.size == at
+    invariant every option, digit in digits {
+      digit.stride == product(value_counts[..option])
+        and digit.limit == size
+        and digit.having.size == value_counts[option]
+        and digit.having.size > 0
+    }
+
     digits.push(Digit.new(stride, count, size))
     stride *= count
   }
 
+  prove digits.map(digit => digit.having.size) == value_counts
   Space { digits, size }
 }
 
-pub fn Space.everything(self) -> BitSet { BitSet.new().complement(@size) }
+pub fn Space.everything(self) -> BitSet {
+  claim every configuration: Int { result.has(configuration) == (0 <= configuration < @size) }
+
+  BitSet.new().complement(@size)
+}
 
 // Returns a test for the value that each option has in this configuration.
 pub fn Space.describe(self, configuration: Size) -> List<Test> {
@@ -57,9 +114,7 @@ pub fn Space.describe(self, configuration: Size) -> List<Test> {
 }
 
 pub spec fn Space.passes(self, test: Test, configuration: Int) -> Bool {
-  digit = @digits.get(test.option) else return not test.is_equal
-  value = digit_of(configuration, digit.stride, digit.having.size, digit.limit)
-  (value == test.value) == test.is_equal
+  (@value_in(configuration, test.option) == test.value) == test.is_equal
 }
 
 // What a formula means.
