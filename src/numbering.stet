@@ -45,6 +45,13 @@ pub proof fn digit_reads_back(digits: [Int], bases: [Size], at: Int) {
   }
 }
 
+pub proof fn product_grows_with(bases: [Size], count: Int) {
+  require 0 <= count <= bases.size
+  claim if every base in bases { base > 0 } { product(bases[..count]) <= product(bases) }
+
+  if count < bases.size { product_grows_with(bases[..bases.size - 1], count) }
+}
+
 proof fn first_factor(bases: [Size]) {
   require bases.size > 0
   claim product(bases) == bases[0] * product(bases[1..])

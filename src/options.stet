@@ -1,7 +1,11 @@
 // The options that a user declares, and the conditions that name them.
 
 import ./formula { Formula, Test, conjunction, disjunction }
-import ./space { Space }
+import ./meaning {
+  Setting, are_options, count_of, is_configuration, is_declared, is_option, meets, name_of,
+}
+import ./numbering { number_with, product, product_grows_with }
+import ./space { Space, has_combination }
 
 // A flag is on or off, and a choice has exactly one of its values.
 pub type Option = flag(Text) | choice(Text, List<Text>)
@@ -49,13 +53,29 @@ OptionError is Shown {
 pub const flag_on = 1
 
 pub type Options { pub readonly declared: List<Option>, pub readonly space: Space }
+  claim are_options(@declared) and @space.value_counts() == @declared.map(count_of)
 
 pub fn Options.new(declared: [Option], max_configurations: Size) -> Options {
+  spec counts = declared.map(count_of)
+
+  claim succeeds == (are_options(declared) and product(counts) <= max_configurations)
+  claim if succeeds { result.declared == declared }
+
+  if max_configurations == 0 { fail OptionError.too_many_configurations(0) }
+
   var names = Set<Text>(), combinations = 1
-  for option in declared {
+  for at, option in declared {
+    invariant are_options(declared[..at])
+    invariant every name: Text {
+      names.has(name) == any earlier in 0..at { name_of(declared[earlier]) == name }
+    }
+
+    invariant combinations == product(counts[..at]) and combinations <= max_configurations
+
     check_option(option)
     if not names.add(option.label()) { fail OptionError.repeated_option(option.label()) }
     if combinations > max_configurations / option.value_count() {
+      proof product_grows_with(counts, at + 1)
       fail OptionError.too_many_configurations(max_configurations)
     }
 
@@ -65,21 +85,91 @@ pub fn Options.new(declared: [Option], max_configurations: Size) -> Options {
   Options { declared, space: Space.new(declared.map(option => option.value_count())) }
 }
 
+// The setting that a Test's value stands for.
+pub spec fn setting_of(option: Option, value: Int) -> Setting {
+  match option {
+    :flag(name) => :flag(name, value == flag_on)
+    :choice(name, values) => :choice(name, values.get(value) else "")
+  }
+}
+
+// The configuration that has this number.
+pub spec fn Options.configuration(self, number: Int) -> [Setting] {
+  claim result.size == @declared.size
+  claim every at, option in @declared {
+    result[at] == setting_of(option, @space.value_in(number, at))
+  }
+
+  range_list(0, @declared.size).map(at => setting_of(@declared[at], @space.value_in(number, at)))
+}
+
+// Each number is a configuration of the declared options.
+pub proof fn is_a_configuration(options: Options, number: Int) {
+  require 0 <= number < options.space.size
+  claim is_configuration(options.configuration(number), options.declared)
+}
+
+spec fn value_of(setting: Setting, option: Option) -> Int {
+  match setting {
+    :flag(_, is_on) => if is_on { flag_on } else { 0 }
+    :choice(_, value) => if option is :choice(_, values) { values.find(value) else 0 } else { 0 }
+  }
+}
+
+spec fn values_of(settings: [Setting], declared: [Option]) -> [Int] {
+  range_list(0, min(settings.size, declared.size)).map(at => value_of(settings[at], declared[at]))
+}
+
+// Each configuration of the declared options has a number.
+pub proof fn has_a_number(options: Options, settings: [Setting]) {
+  require is_configuration(settings, options.declared)
+  claim any number in 0..options.space.size { options.configuration(number) == settings }
+
+  values = values_of(settings, options.declared)
+  has_combination(options.space, values)
+  prove options.configuration(number_with(values, options.space.value_counts())) == settings
+}
+
+// Whether a formula holds in just the configurations that meet the condition.
+pub spec fn Options.stands_for(self, formula: Formula, condition: Condition) -> Bool {
+  every c in 0..@space.size {
+    @space.holds(formula, c) == meets(@configuration(c), condition)
+  }
+}
+
 // Looks up the names in a condition.
 pub fn Options.resolve(self, condition: Condition) -> Formula fails OptionError {
+  claim succeeds == is_declared(condition, @declared)
+  claim if succeeds { @stands_for(result, condition) }
+
   match condition {
     :always => :all_of([])
     :on(name) => @flag_test(name)
     :off(name) => @flag_test(name).negated()
     :equals(name, value) => @choice_test(name, value)
     :differs(name, value) => @choice_test(name, value).negated()
-    :all_of(parts) => conjunction(parts.map(part => @resolve(part)))
-    :any_of(parts) => disjunction(parts.map(part => @resolve(part)))
-    :none_of(parts) => conjunction(parts.map(part => @resolve(part).negated()))
+    :all_of(parts) => conjunction(@resolve_each(parts))
+    :any_of(parts) => disjunction(@resolve_each(parts))
+    :none_of(parts) => disjunction(@resolve_each(parts)).negated()
   }
 }
 
+fn Options.resolve_each(self, conditions: [Condition]) -> List<Formula> fails OptionError {
+  claim succeeds == every condition in conditions { is_declared(condition, @declared) }
+  claim if succeeds {
+    result.size == conditions.size
+      and every at, formula in result { @stands_for(formula, conditions[at]) }
+  }
+
+  var formulas = List<Formula>()
+  for condition in conditions { formulas.push(@resolve(condition)) }
+  formulas
+}
+
 fn Options.flag_test(self, name: Str) -> Formula {
+  claim succeeds == is_declared(:on(name), @declared)
+  claim if succeeds { @stands_for(result, :on(name)) }
+
   for option, each in @declared {
     if each is :flag(label) and label == name { return :test(Test { option, value: flag_on }) }
   }
@@ -88,6 +178,9 @@ fn Options.flag_test(self, name: Str) -> Formula {
 }
 
 fn Options.choice_test(self, name: Str, wanted: Str) -> Formula {
+  claim succeeds == is_declared(:equals(name, wanted), @declared)
+  claim if succeeds { @stands_for(result, :equals(name, wanted)) }
+
   for option, each in @declared {
     if each is :choice(label, values) and label == name {
       value = values.find(wanted) else fail OptionError.unknown_value(name, wanted)
@@ -112,12 +205,16 @@ internal fn Option.value_count(self) -> Size {
 }
 
 fn check_option(option: Option) {
+  claim succeeds == is_option(option)
+
   check_name(option.label())
   :choice(name, values) = option else return
   if values.is_empty() { fail OptionError.no_values(name) }
 
   var seen = Set<Text>()
-  for value in values {
+  for at, value in values {
+    invariant every text: Text { seen.has(text) == values[..at].has(text) }
+
     check_name(value)
     if not seen.add(value) { fail OptionError.repeated_value(name, value) }
   }

@@ -39,6 +39,8 @@ test "options that make no sense are refused" {
 test "the limit counts combinations, even too many for an Int" {
   expect Options.new(platforms().declared, 6) succeeds
   expect Options.new(platforms().declared, 5) fails :too_many_configurations(5)
+  expect Options.new([], 1) succeeds
+  expect Options.new([], 0) fails :too_many_configurations(0)
 
   flags = List.filled_by(100, i => Option.flag("F{i}"))
   expect Options.new(flags, 1 << 56) fails :too_many_configurations(_)

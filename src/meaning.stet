@@ -1,0 +1,77 @@
+// What the user's options and conditions mean, by their names. The package's claims are worded in
+// these terms, which share nothing with the code that numbers and looks up the options.
+
+import ./options { Condition, Option }
+
+// A flag that's on or off, or a choice and its value. A configuration is a list of these.
+pub type Setting = flag(Text, Bool) | choice(Text, Text)
+
+pub spec fn is_setting_of(setting: Setting, option: Option) -> Bool {
+  match option {
+    :flag(name) => setting is :flag(label, _) and label == name
+    :choice(name, values) =>
+      setting is :choice(label, value) and label == name and values.has(value)
+  }
+}
+
+// Whether there's one setting for each option, in the order that they're declared.
+pub spec fn is_configuration(settings: [Setting], declared: [Option]) -> Bool {
+  settings.size == declared.size
+    and every at, option in declared { is_setting_of(settings[at], option) }
+}
+
+pub spec fn meets(configuration: [Setting], condition: Condition) -> Bool {
+  match condition {
+    :always => true
+    :on(name) => configuration.has(:flag(name, true))
+    :off(name) => not configuration.has(:flag(name, true))
+    :equals(name, value) => configuration.has(:choice(name, value))
+    :differs(name, value) => not configuration.has(:choice(name, value))
+    :all_of(parts) => every part in parts { meets(configuration, part) }
+    :any_of(parts) => any part in parts { meets(configuration, part) }
+    :none_of(parts) => every part in parts { not meets(configuration, part) }
+  }
+}
+
+// Whether each flag, choice and value in a condition has been declared.
+pub spec fn is_declared(condition: Condition, declared: [Option]) -> Bool {
+  match condition {
+    :always => true
+    :on(name) | :off(name) => any option in declared { is_setting_of(:flag(name, true), option) }
+    :equals(name, value) | :differs(name, value) => any option in declared {
+      is_setting_of(:choice(name, value), option)
+    }
+    :all_of(parts) | :any_of(parts) | :none_of(parts) => every part in parts {
+      is_declared(part, declared)
+    }
+  }
+}
+
+pub spec fn name_of(option: Option) -> Str {
+  match option {
+    :flag(name) | :choice(name, _) => name
+  }
+}
+
+pub spec fn count_of(option: Option) -> Size {
+  if option is :choice(_, values) { values.size } else { 2 }
+}
+
+spec fn is_name(text: Str) -> Bool {
+  not text.is_blank() and not text.has('\n') and not text.has('\r')
+}
+
+pub spec fn is_option(option: Option) -> Bool {
+  is_name(name_of(option))
+    and if option is :choice(_, values) {
+      values.size > 0
+        and every at, value in values { is_name(value) and not values[..at].has(value) }
+    }
+}
+
+// Whether these options make sense, and have different names.
+pub spec fn are_options(declared: [Option]) -> Bool {
+  every at, option in declared {
+    is_option(option) and every earlier in 0..at { name_of(declared[earlier]) != name_of(option) }
+  }
+}
