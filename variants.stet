@@ -10,11 +10,16 @@ pub module
 import bitset { BitSet }
 import ./src/clashes
 import ./src/layout { lay_out }
-import ./src/lines { Line, split_lines }
-import ./src/options { Options }
+import ./src/lines { Line, are_resolved, same_lines, split_lines, tagged_lines, tagging }
+import ./src/meaning {
+  Setting, Tagged, are_options, count_of, is_configuration, is_declared, lines_for, lines_of, meets,
+}
+import ./src/numbering { product }
+import ./src/options { Options, has_a_number, is_a_configuration }
 import ./src/render
 import ./src/spelling
-import ./src/syntax
+import ./src/steps { Step, active_lines, activity, are_all_needed, is_joined, open_count }
+import ./src/syntax { branching_of }
 
 pub type Option = options.Option
 pub type Condition = options.Condition
@@ -37,7 +42,20 @@ LoneCarriageReturn is Shown {
 }
 
 // A file's options and its tagged lines.
-pub type Document { options: Options, allowed: BitSet, lines: List<Line> = [] }
+pub type Document {
+  options: Options,
+  allowed: BitSet,
+  lines: List<Line> = [],
+
+  // What the user passed to `new` and `add`, which only the claims need.
+  rule: ProofOnly<Condition>,
+  added: ProofOnly<List<Tagged>> = proof_only([]),
+}
+  claim every c: Int {
+    @allowed.has(c) == (0 <= c < @options.space.size and meets(@options.configuration(c), @rule))
+  }
+
+  claim are_resolved(@options, @lines, @added)
 
 // The file only has to be right in the configurations that meet `allowed`, and the guards leave out
 // whatever follows from it. Time and memory grow with the number of combinations of the options'
@@ -47,26 +65,106 @@ pub fn Document.new(
   allowed: Condition = :always,
   max_configurations: Size = 65_536,
 ) -> Document fails OptionError {
+  claim succeeds
+    == (are_options(declared)
+      and product(declared.map(count_of)) <= max_configurations
+      and is_declared(allowed, declared)
+      and any settings: List<Setting> {
+        is_configuration(settings, declared) and meets(settings, allowed)
+      })
+
+  claim if succeeds {
+    result.options.declared == declared and result.rule == allowed and result.added.is_empty()
+  }
+
   known = Options.new(declared, max_configurations)
   configurations = known.space.select(known.resolve(allowed), known.space.everything())
+  prove every c in 0..known.space.size { is_configuration(known.configuration(c), declared) } by {
+    is_a_configuration(known, c)
+  }
+
+  prove every settings: List<Setting> {
+    if is_configuration(settings, declared) and meets(settings, allowed) {
+      not configurations.is_empty()
+    }
+  } by {
+    has_a_number(known, settings)
+  }
+
   if configurations.is_empty() { fail :nothing_allowed }
-  Document { options: known, allowed: configurations }
+  Document { options: known, allowed: configurations, rule: proof_only(allowed) }
 }
 
 // Adds a line for the configurations that meet the condition. A text with line breaks adds each of
 // its lines, and an empty text adds an empty line.
 pub fn Document.add(edit self, condition: Condition, text: Str)
     fails OptionError | LoneCarriageReturn {
+  claim succeeds
+    == (is_declared(condition, @options.declared)
+      and every line in lines_of(text) { not line.has('\r') })
+  claim if succeeds {
+    @added == old @added + lines_of(text).map(line => Tagged { condition, text: line })
+  }
+
+  claim identical(@options, old @options) and @rule == old @rule
   claim if fails { identical(self, old self) }
 
   formula = @options.resolve(condition)
   texts = split_lines(text)
   if texts.any(line => line.has('\r')) { fail LoneCarriageReturn {} }
-  for line in take texts { @lines.push(Line { condition: formula, text: line }) }
+  @added = proof_only(@added + lines_of(text).map(line => Tagged { condition, text: line }))
+  @lines.append(texts.map(line => Line { condition: formula, text: line }))
 }
 
 // Returns the file, in which every line ends with the syntax's newline.
 pub fn Document.render(self, language: Syntax) -> Text fails SyntaxError | Clash {
-  steps = lay_out(@options.space, @allowed, @lines, syntax.branching_of(language))
-  render.render(steps, @options.declared, language)
+  // These only tie the file to the claims of `steps`. Writing the text is tested, and not proved.
+  claim succeeds == (render.render(@steps(language), @options.declared, language) succeeds)
+  claim if succeeds {
+    result == render.render(@steps(language), @options.declared, language)
+  }
+
+  render.render(@steps(language), @options.declared, language)
+}
+
+// The file's lines and directives, before they become text.
+fn Document.steps(self, language: Syntax) -> List<Step> {
+  spec space = @options.space
+
+  // Each allowed configuration gets exactly the lines that were added for it, in their order.
+  claim every settings: List<Setting> {
+    if is_configuration(settings, @options.declared) and meets(settings, @rule) {
+      any c in 0..space.size {
+        @options.configuration(c) == settings
+          and active_lines(space, result, c) == lines_for(settings, @added)
+      }
+    }
+  }
+
+  // Each possible line is written once, and no other is.
+  claim every c: Int {
+    if @allowed.has(c) {
+      activity(space, result, c) == tagging(space, @allowed, @lines, c)
+    }
+  }
+
+  claim open_count(result) == 0 and are_all_needed(space, @allowed, result)
+  claim is_joined(space, @allowed, branching_of(language), result)
+  claim every step in result { branching_of(language).allows(step) }
+
+  prove every c in 0..space.size {
+    tagged_lines(space, @lines, c) == lines_for(@options.configuration(c), @added)
+  } by {
+    same_lines(@options, @lines, @added, c)
+  }
+
+  prove every settings: List<Setting> {
+    if is_configuration(settings, @options.declared) {
+      any c in 0..space.size { @options.configuration(c) == settings }
+    }
+  } by {
+    has_a_number(@options, settings)
+  }
+
+  lay_out(@options.space, @allowed, @lines, branching_of(language))
 }

@@ -2,13 +2,16 @@
 
 import bitset { BitSet }
 import ./formula { Formula }
+import ./meaning { Tagged, lines_for, lines_of }
+import ./options { Options }
 import ./simplify { simplify }
 import ./space { Space }
 
 pub data Line { condition: Formula, text: Text }
 
-// An empty text is one empty line.
 pub fn split_lines(text: Str) -> List<Text> {
+  claim result == lines_of(text)
+
   if text.is_empty() { return [""] }
 
   // `lines` would drop a byte order mark at the start, so an empty line goes first.
@@ -19,6 +22,22 @@ pub fn split_lines(text: Str) -> List<Text> {
 // The lines that are tagged for a configuration, in their order.
 pub spec fn tagged_lines(space: Space, lines: [Line], configuration: Int) -> [Text] {
   lines.filter(line => space.holds(line.condition, configuration)).map(line => line.text)
+}
+
+// Whether these are the lines that the user added, with the names in their conditions looked up.
+pub spec fn are_resolved(options: Options, lines: [Line], added: [Tagged]) -> Bool {
+  lines.size == added.size and every at, line in lines {
+    line.text == added[at].text and options.stands_for(line.condition, added[at].condition)
+  }
+}
+
+pub proof fn same_lines(options: Options, lines: [Line], added: [Tagged], c: Int) {
+  require are_resolved(options, lines, added), 0 <= c < options.space.size
+  claim tagged_lines(options.space, lines, c) == lines_for(options.configuration(c), added)
+
+  if lines.size > 0 {
+    same_lines(options, lines[..lines.size - 1], added[..added.size - 1], c)
+  }
 }
 
 pub spec fn is_possible(space: Space, allowed: BitSet, line: Line) -> Bool {

@@ -75,3 +75,16 @@ pub spec fn are_options(declared: [Option]) -> Bool {
     is_option(option) and every earlier in 0..at { name_of(declared[earlier]) != name_of(option) }
   }
 }
+
+// A line as the user added it.
+pub spec data Tagged { condition: Condition, text: List<u8> }
+
+// The lines of a text. An empty text is one empty line.
+pub spec fn lines_of(text: [u8]) -> List<List<u8>> {
+  if text.size == 0 { [[]] } else { text.line_list() }
+}
+
+// The lines that are tagged for a configuration, in their order.
+pub spec fn lines_for(configuration: [Setting], added: [Tagged]) -> List<List<u8>> {
+  added.filter(line => meets(configuration, line.condition)).map(line => line.text)
+}
