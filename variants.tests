@@ -33,6 +33,18 @@ test "a text is split into lines, which get the syntax's newline" {
   expect file.render(Syntax { ..c_preprocessor, newline: "\r\n" }) == "a\r\nb\r\n\r\n\r\nc\r\n"
 }
 
+test "any line is written as it was given, after its indent" (texts: List<Text>) {
+  var file = header(), expected = ""
+  for text in texts + ["x", "x", " x\t", "", "", " ", "<guard> <name>"] {
+    line = text.replace("\n", "").replace("\r", "")
+    file.add(:on("DEBUG"), line)
+    expected.add(if line.is_empty() { "\n" } else { "> {line}\n" })
+  }
+
+  syntax = Syntax { ..c_preprocessor, indent: "> ", continuation: none, keywords: none }
+  expect file.render(syntax) == "#if defined(DEBUG)\n{expected}#endif\n"
+}
+
 test "a byte order mark is kept" {
   var file = header()
   text = each("\u{feff}", "\u{feff}a", "a\n\u{feff}b")
@@ -84,6 +96,11 @@ test "a failure's message names what's at fault" {
   expect "{SyntaxError.no_guard_slot("#if")}" == `the template "#if" has no <guard>`
   expect "{Clash.unpaired_directive("#else")}"
     == "the line #else has no partner under the same guard"
+  expect "{SyntaxError.unwritable_name("3D")}" == "the syntax can't write the name 3D"
+  expect "{SyntaxError.unwritable_value("ARCH", "x86-64")}"
+    == "the syntax can't write the value x86-64 of ARCH"
+  expect "{Clash.empty_branch("if A:")}"
+    == "the branch if A: has no statement, and the syntax has no filler"
 }
 
 test "the C preset refuses an option that wouldn't make a macro's name" {
