@@ -8,12 +8,12 @@ import unicode
 pub type Spelling = anything | word | identifier | without(Text)
 
 internal fn Spelling.allows(self, name: Str) -> Bool {
-  characters = name.char_list()
   match self {
     :anything => true
-    :word => characters.all(is_in_word)
-    :identifier => characters is [first, ..] and not first.is_digit() and characters.all(is_in_word)
-    :without(banned) => not banned.chars.any(character => characters.has(character))
+    :word => name.chars.all(is_in_word)
+    :identifier =>
+      name.get(0) is some(first) and not first.is_digit() and name.chars.all(is_in_word)
+    :without(banned) => not banned.chars.any(character => name.chars.has(character))
   }
 }
 

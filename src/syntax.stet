@@ -93,6 +93,18 @@ internal fn Syntax.is_statement(self, line: Str) -> Bool {
 
 // Refuses a syntax in which a file with these options could be misread.
 internal fn Syntax.check(self, options: [Option]) fails SyntaxError {
+  claim if succeeds {
+    every option in options { @can_spell(option) }
+  }
+
+  claim if succeeds {
+    every a: Test, b: Test {
+      if is_test_of(a, options) and is_test_of(b, options) and a != b {
+        @spell_test(a, options) != @spell_test(b, options)
+      }
+    }
+  }
+
   check_guard_slot(@open)
   check_guard_slot(@group)
   if @else_if is some(template) { check_guard_slot(template) }
@@ -104,22 +116,64 @@ internal fn Syntax.check(self, options: [Option]) fails SyntaxError {
     fail :no_grouping
   }
 
-  var seen = Set<Text>()
+  for option in options { @check_spelling(option) }
+
+  tests = all_tests(options)
+  var seen = Map<Text, Test>()
+  for at, test in tests {
+    invariant every done in tests[..at] { seen.get(@spell_test(done, options)) == done }
+
+    written = @spell_test(test, options)
+    if written.is_blank() { fail :no_test_for(options[test.option].label()) }
+    if seen.has(written) { fail :ambiguous_test(written) }
+    seen[written] = test
+  }
+}
+
+// A flag's tests for being off are left out, since they mean the same as its tests for being on.
+spec fn is_test_of(test: Test, options: [Option]) -> Bool {
+  option = options.get(test.option) else return false
+  match option {
+    :flag(_) => test.value == flag_on
+    :choice(_, values) => test.value < values.size
+  }
+}
+
+fn all_tests(options: [Option]) -> List<Test> {
+  claim every test: Test { result.has(test) == is_test_of(test, options) }
+
+  var tests = List<Test>()
   for option, each in options {
-    @check_spelling(each)
-    for value in 0..each.value_count() {
-      // A flag's other two tests mean the same as these.
-      if each is :flag(_) and value != flag_on { continue }
-      for is_equal in [true, false] {
-        written = @spell_test(Test { option, value, is_equal }, options)
-        if written.is_blank() { fail :no_test_for(each.label()) }
-        if not seen.add(written) { fail :ambiguous_test(written) }
-      }
+    invariant every test: Test {
+      tests.has(test) == (is_test_of(test, options) and test.option < option)
     }
+
+    for value in 0..each.value_count() {
+      invariant every test: Test {
+        tests.has(test)
+          == (is_test_of(test, options)
+            and (test.option < option or (test.option == option and test.value < value)))
+      }
+
+      if each is :flag(_) and value != flag_on { continue }
+      tests.push(Test { option, value })
+      tests.push(Test { option, value, is_equal: false })
+    }
+  }
+
+  tests
+}
+
+spec fn Syntax.can_spell(self, option: Option) -> Bool {
+  match option {
+    :flag(name) => @names.allows(name)
+    :choice(name, values) => @names.allows(name) and every value in values { @values.allows(value) }
   }
 }
 
 fn Syntax.check_spelling(self, option: Option) fails SyntaxError {
+  claim succeeds == @can_spell(option)
+
   if not @names.allows(option.label()) { fail :unwritable_name(option.label()) }
   :choice(name, values) = option else return
   for value in values {
