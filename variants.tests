@@ -113,6 +113,16 @@ test "the C preset refuses an option that wouldn't make a macro's name" {
   expect Document.new([option]).render(c_preprocessor) fails SyntaxError.unwritable_name(_)
 }
 
+test "every option and value is checked against the syntax, wherever it's declared" {
+  values: List<Text> = ["x", "y", "z"]
+  at = each(0..3)
+  odd = Document.new([:flag("A"), :choice("B", values[..at] + ["x-y"] + values[at..])])
+  expect odd.render(c_preprocessor) fails SyntaxError.unwritable_value("B", "x-y")
+
+  alike = Document.new([:choice("B", values), :flag("B_{values[at]}")])
+  expect alike.render(c_preprocessor) fails SyntaxError.ambiguous_test(_)
+}
+
 test "a value only has to suit the syntax that it's written in" {
   var file = Document.new([:choice("ARCH", ["arm", "x86-64"])])
   file.add(:equals("ARCH", "x86-64"), "a")

@@ -51,3 +51,14 @@ test "a flag can stand for the formula that it's tied to" {
   tie: Formula = :any_of([:all_of([c, both]), :all_of([c.negated(), both.negated()])])
   expect simplified(both, given: tie) == c
 }
+
+test "a formula is shortened again if one round leaves a test that could go" {
+  formula: Formula = :any_of([
+    :all_of([a, b]),
+    :all_of([linux.negated(), :any_of([a.negated(), c.negated()])]),
+    :all_of([a, linux, c.negated()]),
+  ])
+
+  // A and (B or not C), or neither A nor Linux.
+  expect simplified(formula).test_count() == 5
+}

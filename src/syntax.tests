@@ -63,9 +63,13 @@ test "a syntax has to tell A and (B or C) from (A and B) or C" {
   bare = Syntax { ..c_preprocessor, group: each("<guard>", " <guard> ") }
   expect bare.check(declared) fails :no_grouping
 
-  open_ended = Operator { before: "or ", between: " " }
+  open_ended =
+    each(Operator { before: "or ", between: " " }, Operator { between: " ", after: " or" })
   expect Syntax { ..bare, any_of: open_ended }.check(declared) fails :no_grouping
 
   enclosed = Operator { before: "(", between: " || ", after: ")" }
   expect Syntax { ..bare, any_of: enclosed }.check(declared) succeeds
+  expect Syntax { ..bare, all_of: Operator { ..enclosed, between: " && " } }.check(
+    declared
+  ) succeeds
 }

@@ -6,10 +6,16 @@ fn in_c(lines: [(Condition, Str)], syntax: Syntax = c_preprocessor) -> Text {
   document.render(syntax)
 }
 
+// After a line for A, one of these makes an else, and the other an elif.
+const later_branches: List<Condition> = [:off("A"), :all_of([:off("A"), :on("B")])]
+
 test "a continued line can't come before a directive" {
   line = each(`#define X \`, `#define X \ `)
   expect in_c([(:always, line), (:on("A"), "1")]) fails Clash.continues_into_directive(_)
   expect in_c([(:on("A"), line)]) fails Clash.continues_into_directive(_)
+  expect in_c([(:on("A"), line), (each(later_branches), "1")]) fails Clash.continues_into_directive(
+    _
+  )
   expect in_c([(:on("A"), line), (:on("A"), "1")]) == "#if defined(A)\n{line}\n1\n#endif\n"
 }
 
@@ -25,13 +31,29 @@ test "the user's directives can be under a guard if they pair up there" {
 }
 
 test "a directive that would pair with the package's is refused" {
-  line = each("#endif", " #  endif // X", "#else", "#elif X", "#ifdef X", "#if(X)")
+  line = each(
+    "#endif",
+    " #  endif // X",
+    "#else",
+    "#elif X",
+    "#elifdef X",
+    "#elifndef X",
+    "#ifdef X",
+    "#ifndef X",
+    "#if(X)",
+  )
   expect in_c([(:on("A"), line)]) fails Clash.unpaired_directive(_)
 }
 
 test "directives don't pair up across guards" {
   other: Condition = each(Condition.off("A"), :always, :all_of([:on("A"), :on("B")]))
   expect in_c([(:on("A"), "#if X"), (other, "#endif")]) fails Clash.unpaired_directive(_)
+}
+
+test "a section of the user's can't be left open at the end of any branch" {
+  other = each(later_branches)
+  expect in_c([(:on("A"), "#if X"), (other, "b")]) fails Clash.unpaired_directive("#if X")
+  expect in_c([(:on("A"), "a"), (other, "#if X")]) fails Clash.unpaired_directive("#if X")
 }
 
 test "a line that only resembles a directive is accepted" {

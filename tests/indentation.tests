@@ -51,6 +51,9 @@ test "a guard can't begin inside a block of the user's" {
   expect rendered([(:always, "def f():"), (a, "    x=1")]) fails Clash.indented_after_directive(
     "    x=1"
   )
+
+  later: Condition = each(Condition.off("A"), :all_of([:off("A"), :on("B")]))
+  expect rendered([(a, "x=1"), (later, "    x=2")]) fails Clash.indented_after_directive("    x=2")
 }
 
 test "a branch of the user's can't follow a section, whose chain it would join" {
