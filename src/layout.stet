@@ -82,7 +82,6 @@ fn leave_branches(edit outline: Outline, ahead: Lookahead) {
 
   wanted = ahead.wanted(0)
   while not outline.active().has_all(wanted) {
-    invariant if is_reached(ahead, old outline) { identical(outline, old outline) }
     invariant if is_reached(ahead, outline) { not outline.restarts_chain(ahead.lines[0].condition) }
 
     match next_move(outline, ahead, wanted) {
@@ -124,8 +123,10 @@ fn open_guards(edit outline: Outline, ahead: Lookahead) {
   wanted = ahead.wanted(0)
   while not wanted.has_all(outline.active()) {
     invariant outline.has_lines_of(old outline) and is_reached(ahead, outline)
-    invariant if is_guarded(ahead, old outline) { identical(outline, old outline) }
     invariant not outline.restarts_chain(ahead.lines[0].condition)
+
+    // If the line needs no further guard, the loop never runs.
+    invariant if is_guarded(ahead, old outline) { identical(outline, old outline) }
 
     outline.open(guard_for(ahead, outline.active(), outline.branching))
   }

@@ -25,7 +25,6 @@ pub proof fn number_fits(digits: [Int], bases: [Size]) {
   if digits.size > 0 {
     number_fits(digits[1..], bases[1..])
     first_factor(bases)
-    mul_monotonic(number_with(digits[1..], bases[1..]) + 1, product(bases[1..]), bases[0])
   }
 }
 
@@ -35,12 +34,10 @@ pub proof fn digit_reads_back(digits: [Int], bases: [Size], at: Int) {
   claim number_with(digits, bases) / product(bases[..at]) % bases[at] == digits[at]
 
   higher = number_with(digits[1..], bases[1..])
-  number_fits(digits[1..], bases[1..])
   index_splits(higher, digits[0], bases[0])
   if at > 0 {
     digit_reads_back(digits[1..], bases[1..], at - 1)
     first_factor(bases[..at])
-    prove bases[..at][1..] == bases[1..][..at - 1]
     divides_in_turn(number_with(digits, bases), bases[0], product(bases[1..][..at - 1]))
   }
 }

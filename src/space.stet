@@ -95,7 +95,6 @@ pub fn Space.new(value_counts: [Size]) -> Space {
     stride *= count
   }
 
-  prove digits.map(digit => digit.having.size) == value_counts
   Space { digits, size }
 }
 

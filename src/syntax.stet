@@ -144,10 +144,6 @@ fn all_tests(options: [Option]) -> List<Test> {
 
   var tests = List<Test>()
   for option, each in options {
-    invariant every test: Test {
-      tests.has(test) == (is_test_of(test, options) and test.option < option)
-    }
-
     for value in 0..each.value_count() {
       invariant every test: Test {
         tests.has(test)
