@@ -79,6 +79,9 @@ const python = variants.Syntax {
 }
 ```
 
+A section that ends by indentation can only hold whole statements, at the file's top level. So
+`render` refuses an indented line where a guard begins or ends.
+
 Leave out `else_if` or `otherwise` if the language lacks it, and the file is laid out without it.
 Give a `filler` if the language needs a statement in every branch, as Python and the shell do. It's
 added to a branch that has only blank lines and comments.
@@ -90,23 +93,41 @@ ambiguous, a name doesn't suit it, or a line would break a directive. Each failu
 sentence.
 
 ## What's proved
-These are proved of the layout, which is the list of lines and directives before it becomes text
-(`lay_out` in [src/layout.stet](src/layout.stet)). They hold for any conditions and any set of
-allowed configurations, whenever the call returns.
-- Each allowed configuration gets exactly the lines that are tagged for it, in their order.
+The proofs go from what you pass to `new` and `add` as far as the layout, which is the list of lines
+and directives that `render` turns into text. They hold for any options, conditions, texts and
+syntax, whenever the calls return. The claims are in [variants.stet](variants.stet), in the terms of
+[src/meaning.stet](src/meaning.stet) and [src/steps.stet](src/steps.stet).
+
+Of the layout:
+- Each combination of the declared values that meets `allowed` gets exactly the lines that you added
+  for it, in their order.
+- Each line that some allowed configuration gets is there once, and no other line is.
 - Every chain that's opened is closed, and no branch is outside a chain or after its else.
 - Every guard is true in one allowed configuration that reaches it, and false in another. So none is
-  always true where it stands.
-- Some allowed configuration reaches each line and each else.
+  always true where it stands. Some allowed configuration reaches each else.
+- No directive comes between neighbors that the same allowed configurations get.
+- No chain starts right after one that could have taken it as a further branch.
+- There's an else or an else-if only if the syntax has one.
 
-It's also proved that an `add` which fails changes nothing.
+Of the refusals:
+- `new` succeeds exactly when the options make sense, their combinations are within the limit, and
+  `allowed` has only declared names and is met by some configuration.
+- `add` succeeds exactly when the condition has only declared names and the text has no lone
+  carriage return. If it fails, it changes nothing.
+- The check of a syntax passes only if each name and value suits its `names` and `values`, and no
+  two tests are written alike ([src/syntax.stet](src/syntax.stet)). Which characters suit them, and
+  that `render` makes this check, are only tested.
 
 ## What's only tested
-- The work before and after the layout: numbering the configurations, finding the allowed ones,
-  looking up a condition's names, splitting a text into lines, writing the text, and the refusals.
-- That the layout is tidy: equivalent neighbors are joined, exclusive ones are chained, common guards
-  are nested, and no test could be left out of a guard.
-- That a call ends, without a panic.
+- Writing the layout as text: spelling the guards, indenting, ending the lines and adding fillers.
+- Which failure a refusal gives, the rest of the check of a syntax, and refusing a line that would
+  break a directive.
+- That common guards are nested, that an else with nothing but a chain in it is written as an
+  else-if, and that no test could be left out of a guard.
+- That a call ends, without a panic. Indexes, sums and the depth of a condition are checked at run
+  time, as is that a guard has no empty operator.
 
-The tests render random documents, read them back with a separate reader, and try every allowed
-configuration. The demo's output also goes through a real C preprocessor and a real shell.
+The tests render random documents with random options, read them back with a separate reader, and
+try every allowed configuration. They do that with and without else and else-if, with infix and
+prefix operators, and with sections that end by a directive or by indentation. Random documents
+also go through a real C preprocessor, Python and shell.
