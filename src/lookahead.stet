@@ -35,7 +35,7 @@ pub fn Lookahead.next_guard(self, arriving: BitSet, has_otherwise: Bool) -> Form
   proved require @needs_guard(arriving)
   claim @fits(result, arriving)
 
-  group = @longest_group(arriving)
+  group = @longest_group(arriving, within: arriving)
   if has_otherwise and @splits_full_chain(group, arriving) {
     @lines[0].condition
   } else {
@@ -69,21 +69,23 @@ fn Lookahead.splits_full_chain(self, group: Group, arriving: BitSet) -> Bool {
 // so if the lines share a test for having taken no earlier branch, and some that it covers couldn't
 // be a later branch. After an `else_if`, those would have to repeat the test in a new chain.
 pub fn Lookahead.prefers_otherwise(self, arriving: BitSet, waiting: BitSet) -> Bool {
-  sharing = @longest_group(arriving)
+  // Only lines that could go in the `otherwise` count. Looking past them would take each chain
+  // through the rest of the file.
+  sharing = @longest_group(arriving, within: waiting)
   if not @space.holds_throughout(sharing.guard, waiting) { return false }
 
-  branch = @longest_group(waiting)
+  branch = @longest_group(waiting, within: waiting)
   left = @space.reject(branch.guard, waiting)
   for at in branch.size..sharing.size {
-    wanted = @wanted(at)
-    if not left.has_all(wanted) { return waiting.has_all(wanted) }
+    if not left.has_all(@wanted(at)) { return true }
   }
 
   false
 }
 
-// Takes in lines for as long as some factor of their conditions covers them all.
-fn Lookahead.longest_group(self, arriving: BitSet) -> Group {
+// Takes in lines for as long as their configurations are in `within`, and some factor of their
+// conditions covers them all and shuts out part of `arriving`.
+fn Lookahead.longest_group(self, arriving: BitSet, within: BitSet) -> Group {
   claim if @needs_guard(arriving) { @fits(result.guard, arriving) }
 
   var common = @lines[0].condition.factors(), covered = @wanted(0), size = 1
@@ -94,7 +96,7 @@ fn Lookahead.longest_group(self, arriving: BitSet) -> Group {
     }
 
     wanted = @wanted(size)
-    if not arriving.has_all(wanted) { break }
+    if not within.has_all(wanted) { break }
 
     kept = if wanted.has_all(covered) {
       @lines[size].condition.factors()
