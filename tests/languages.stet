@@ -1,6 +1,9 @@
 // The syntaxes of real languages, as a user would describe them.
 
-import variants { Operator, Syntax }
+import variants { Operator, Option, Syntax }
+import ./samples { Configuration }
+
+pub type Language = c | python | shell
 
 // This is the README's.
 pub const python = Syntax {
@@ -39,4 +42,36 @@ pub const shell = Syntax {
   indent: "  ",
   filler: ":",
   comment: "#",
+}
+
+pub fn Language.syntax(self) -> Syntax {
+  match self {
+    :c => variants.c_preprocessor
+    :python => python
+    :shell => shell
+  }
+}
+
+fn Language.set_flag(self, name: Str, is_on: Bool) -> Text {
+  match self {
+    :c => if is_on { "#define {name}" } else { "#undef {name}" }
+    :python => "{name} = {if is_on { "True" } else { "False" }}"
+    :shell => "{name}={if is_on { "1" } else { "" }}"
+  }
+}
+
+pub fn Language.print_settings(self, options: [Option], configuration: Configuration) {
+  for option in options {
+    match option {
+      :flag(name) => Console.print(@set_flag(name, configuration.has(name)))
+      :choice(name, values) => for value in values {
+        is_chosen = configuration.has("{name}_{value}")
+        if self is :c {
+          Console.print(@set_flag("{name}_{value}", is_chosen))
+        } else if is_chosen {
+          Console.print("{name}='{value}'")
+        }
+      }
+    }
+  }
 }

@@ -2,25 +2,16 @@
 // documents, each once for every allowed configuration. With "expected", prints what they all have
 // to print.
 
-import random { Rng }
-import variants { Document, Option, Syntax }
-import ./languages
-import ./samples { Configuration, all_configurations, meets }
+import random
+import variants { Document }
+import ./languages { Language }
+import ./samples { all_configurations, meets }
 
-type Language = c | python | shell
 type Kind = statement | block | comment | empty
 
-fn Language.syntax(self) -> Syntax {
-  match self {
-    :c => variants.c_preprocessor
-    :python => languages.python
-    :shell => languages.shell
-  }
-}
-
 // A statement or a block prints the label.
-fn Language.text(self, kind: Kind, label: Str) -> Text {
-  match (self, kind) {
+fn text_of(language: Language, kind: Kind, label: Str) -> Text {
+  match (language, kind) {
     (_, :empty) => ""
     (:c, :comment) => "// {label}"
     (_, :comment) => "# {label}"
@@ -30,30 +21,6 @@ fn Language.text(self, kind: Kind, label: Str) -> Text {
     (:python, :block) => "if False:\n  pass\nelse:\n  print('{label}')"
     (:shell, :statement) => "echo {label}"
     (:shell, :block) => "if true; then\n  echo {label}\nfi"
-  }
-}
-
-fn Language.set_flag(self, name: Str, is_on: Bool) -> Text {
-  match self {
-    :c => if is_on { "#define {name}" } else { "#undef {name}" }
-    :python => "{name} = {if is_on { "True" } else { "False" }}"
-    :shell => "{name}={if is_on { "1" } else { "" }}"
-  }
-}
-
-fn Language.print_settings(self, options: [Option], configuration: Configuration) {
-  for option in options {
-    match option {
-      :flag(name) => Console.print(@set_flag(name, configuration.has(name)))
-      :choice(name, values) => for value in values {
-        is_chosen = configuration.has("{name}_{value}")
-        if self is :c {
-          Console.print(@set_flag("{name}_{value}", is_chosen))
-        } else if is_chosen {
-          Console.print("{name}='{value}'")
-        }
-      }
-    }
   }
 }
 
@@ -68,11 +35,11 @@ fn print_document(seed: Int, wanted: Language?) {
 
   if wanted is some(language) {
     var document = Document.new(options, rule)
-    for i, (condition, kind) in lines { document.add(condition, language.text(kind, "{i}")) }
+    for i, (condition, kind) in lines { document.add(condition, text_of(language, kind, "{i}")) }
     file = document.render(language.syntax())
     for number, configuration in allowed {
       language.print_settings(options, configuration)
-      Console.print(language.text(:statement, "seed_{seed}_configuration_{number}"))
+      Console.print(text_of(language, :statement, "seed_{seed}_configuration_{number}"))
       Console.print(file)
     }
   } else {

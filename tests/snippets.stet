@@ -1,0 +1,102 @@
+// For test/languages.sh. Prints a program in the language that its first argument names, from
+// random documents whose statements take several lines or have misleading text. With "guarded", it
+// has each rendered file, once for every allowed configuration. With "plain", it has just the lines
+// that are tagged for that configuration. The two have to print the same.
+
+import random { Rng }
+import variants { Clash, Condition, Document, Option, Syntax }
+import ./languages { Language }
+import ./samples { all_configurations, meets }
+
+// A snippet is valid with or without its lines that begin with "?". Each "@" becomes a label.
+const c_snippets: List<List<Text>> = [
+  ["/* @", "?it's */ a@ /* more", "*/ b@"],
+  [`QUOTE(R"(@`, `?/* "`, `)")`],
+  [`"a@ \`, `?b \`, `c"`],
+  [`a@\`, `?b\`, "c"],
+  [`"/*" '"' "\"/*" a@ // /* it's`, "?b@"],
+  [`'\'' "\\" /*/ @`, "?a", "*/ b@"],
+  [`PRIxPTR"(@" x`, "?b@"],
+]
+
+const python_snippets: List<List<Text>> = [
+  ["print(repr('''@", `?  \''' """ #`, "'''))"],
+  [`print(repr(r"""@`, "?else:", "", `?'''`, `""" + '"""'))`],
+  [`print('a@ \`, `?b \`, "c')"],
+  [`print(@); \`, `?print('a'); \`, "print('b')"],
+  [`print('#', "\\", @) # ''' \`, "print('a')", "?print('b')"],
+]
+
+const shell_snippets: List<List<Text>> = [
+  ["echo '@", `?" #`, `\'`],
+  [`echo "@`, `?\" '`, `"`],
+  ["cat <<EOF", "?it's @", "EOF"],
+  [`echo a@\`, `?b\`, "c"],
+  [`echo 'it'\''s' \" "#" @ # it's`, "?echo a"],
+]
+
+fn snippets_of(language: Language) -> [List<Text>] {
+  match language {
+    :c => c_snippets
+    :python => python_snippets
+    :shell => shell_snippets
+  }
+}
+
+// With `splits`, a snippet's optional lines may be for fewer configurations than the rest of it.
+fn random_lines(
+  edit rng: Rng,
+  options: [Option],
+  language: Language,
+  splits: Bool,
+) -> List<(Condition, Text)> {
+  snippets = snippets_of(language)
+  conditions = samples.random_conditions(edit rng, options)
+  var lines = List<(Condition, Text)>()
+  for label, condition in conditions {
+    for line in snippets[rng.below(snippets.size)] {
+      var parts: List<Condition> = [condition]
+      if splits and line.starts_with("?") and rng.below(3) == 0 {
+        parts.push(conditions[rng.below(conditions.size)])
+      }
+
+      lines.push((:all_of(parts), line.trim_prefix("?").replace("@", "{label}")))
+    }
+  }
+
+  lines
+}
+
+fn print_document(seed: Int, language: Language, is_guarded: Bool) {
+  var rng = random.new(seed)
+  options = samples.random_options(edit rng, 3)
+  splits = rng.below(2) == 0
+  lines = random_lines(edit rng, options, language, splits)
+
+  var document = Document.new(options)
+  for (condition, text) in lines { document.add(condition, text) }
+  file = document.render(Syntax { ..language.syntax(), indent: "  " }) catch Clash(clash) {
+    if not splits { panic("whole snippets were refused: {clash}") }
+    return
+  }
+
+  for configuration in all_configurations(options) {
+    if is_guarded {
+      language.print_settings(options, configuration)
+      Console.print(file)
+    } else {
+      for (condition, text) in lines {
+        if meets(configuration, condition) { Console.print(text) }
+      }
+    }
+  }
+}
+
+fn main() {
+  [name, form] = Env.args() else panic("give a language, and guarded or plain")
+  language = Language.from_name("{name}") else panic("give c, python or shell")
+  if language is :c { Console.print("#define QUOTE(text) #text") }
+  for seed in 0..400 {
+    print_document(seed, language, is_guarded: "{form}" == "guarded")
+  }
+}
