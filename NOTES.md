@@ -35,7 +35,8 @@
 - A text is split at LF or CR LF, and a final line break adds no empty line. An empty text is one
   empty line. A CR with no LF after it is refused. A byte order mark is kept.
 - Every line of the file ends with the syntax's newline. Its indent goes before each line and
-  directive once for each guard around it, but not before an empty line.
+  directive once for each guard around it, but not before an empty line or inside a string. Nor does
+  it go before a continued line, if the syntax has a `close`.
 - An operator inside another is always put in the syntax's group. A group that adds nothing is
   refused, unless an operator has both a `before` and an `after`.
 - If the syntax has a `continuation`, a line that ends with it can't come just before a directive.
@@ -46,5 +47,7 @@
 - If the syntax has no `close`, the first statement after a guard begins or ends can't be indented,
   or begin like an `else_if` or an `otherwise`. So a guard can't cover part of a Python function.
   Blank lines and comments aren't checked, and may be read as part of the section above.
-- Nothing else in a line is understood. A comment, a string or a bracket that's open across a
-  directive is the user's to avoid.
+- The C preset knows comments, strings, characters and raw strings that begin `R"(`. It doesn't know
+  raw strings with a prefix or a delimiter, or trigraphs.
+- Nothing else in a line is understood. A bracket or a statement that's open across a directive is
+  the user's to avoid.

@@ -76,6 +76,14 @@ const python = variants.Syntax {
   indent: "    ",
   filler: "pass",
   comment: "#",
+  continuation: `\`,
+  spans: [
+    variants.Span { open: "'", close: "'", kind: :short_string },
+    variants.Span { open: `"`, close: `"`, kind: :short_string },
+    variants.Span { open: "'''", close: "'''", kind: :long_string },
+    variants.Span { open: `"""`, close: `"""`, kind: :long_string },
+  ],
+  escape: `\`,
 }
 ```
 
@@ -85,6 +93,11 @@ A section that ends by indentation can only hold whole statements, at the file's
 Leave out `else_if` or `otherwise` if the language lacks it, and the file is laid out without it.
 Give a `filler` if the language needs a statement in every branch, as Python and the shell do. It's
 added to a branch that has only blank lines and comments.
+
+Give the language's strings and block comments as `spans`, as the C preset does. `render` then
+refuses a guard that would be inside one, and keeps its indent out of a string. Without them, a
+directive or an indent can silently become part of a string.
+
 [src/syntax.stet](src/syntax.stet) has the other fields, for grouping, prefix operators, line
 endings, and refusing a line that would break a directive.
 
@@ -119,7 +132,8 @@ Of the refusals:
   that `render` makes this check, are only tested.
 
 ## What's only tested
-- Writing the layout as text: spelling the guards, indenting, ending the lines and adding fillers.
+- Writing the layout as text: spelling the guards, finding strings and comments, indenting, ending
+  the lines and adding fillers.
 - Which failure a refusal gives, the rest of the check of a syntax, and refusing a line that would
   break a directive.
 - That common guards are nested, that an else with nothing but a chain in it is written as an
@@ -130,4 +144,5 @@ Of the refusals:
 The tests render random documents with random options, read them back with a separate reader, and
 try every allowed configuration. They do that with and without else and else-if, with infix and
 prefix operators, and with sections that end by a directive or by indentation. Random documents
-also go through a real C preprocessor, Python and shell.
+also go through a real C preprocessor, Python and shell, some with strings, comments and continued
+lines that go on for several lines.

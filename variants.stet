@@ -28,6 +28,8 @@ pub type Syntax = syntax.Syntax
 pub type Operator = syntax.Operator
 pub type Spelling = spelling.Spelling
 pub type Keywords = syntax.Keywords
+pub type Span = syntax.Span
+pub type SpanKind = syntax.SpanKind
 pub type SyntaxError = syntax.SyntaxError
 pub type Clash = clashes.Clash
 

@@ -41,7 +41,7 @@ test "any line is written as it was given, after its indent" (texts: List<Text>)
     expected.add(if line.is_empty() { "\n" } else { "> {line}\n" })
   }
 
-  syntax = Syntax { ..c_preprocessor, indent: "> ", continuation: none, keywords: none }
+  syntax = Syntax { ..c_preprocessor, indent: "> ", continuation: none, keywords: none, spans: [] }
   expect file.render(syntax) == "#if defined(DEBUG)\n{expected}#endif\n"
 }
 
@@ -96,6 +96,8 @@ test "a failure's message names what's at fault" {
   expect "{SyntaxError.no_guard_slot("#if")}" == `the template "#if" has no <guard>`
   expect "{Clash.unpaired_directive("#else")}"
     == "the line #else has no partner under the same guard"
+  expect "{Clash.open_across_directive("/* x")}"
+    == "a guard changes inside a string or a comment that goes on from the line /* x"
   expect "{SyntaxError.unwritable_name("3D")}" == "the syntax can't write the name 3D"
   expect "{SyntaxError.unwritable_value("ARCH", "x86-64")}"
     == "the syntax can't write the value x86-64 of ARCH"

@@ -1,6 +1,6 @@
 // Prints a C header for three systems, and then the same settings as a shell script.
 
-import variants { Condition, Document, Operator, Option, Syntax }
+import variants { Condition, Document, Operator, Option, Span, Syntax }
 
 const options: List<Option> = [
   :choice("OS", ["LINUX", "MAC", "WINDOWS"]),
@@ -48,6 +48,13 @@ const shell = Syntax {
   indent: "  ",
   filler: ":",
   comment: "#",
+  continuation: `\`,
+  spans: [
+    Span { open: "'", close: "'", kind: :raw_string },
+    Span { open: `"`, close: `"`, kind: :long_string },
+    Span { open: "<<EOF", close: "EOF", kind: :raw_string },
+  ],
+  escape: `\`,
 }
 
 fn generate(syntax: Syntax, write: fn(Setting) -> Text) -> Text {

@@ -1,11 +1,13 @@
 // Finds lines of the user's that would break the directives around them.
 
+import ./scanner { Place }
 import ./steps { Step }
 import ./syntax { Keywords, Syntax }
 
 // Each case holds the line that's at fault.
 pub type Clash =
   | continues_into_directive(Text)
+  | open_across_directive(Text)
   | unpaired_directive(Text)
   | empty_branch(Text)
   | indented_after_directive(Text)
@@ -14,6 +16,8 @@ Clash is Shown {
   fn text(self) -> Text {
     match self {
       :continues_into_directive(line) => "a directive would be read as the rest of the line {line}"
+      :open_across_directive(line) =>
+        "a guard changes inside a string or a comment that goes on from the line {line}"
       :unpaired_directive(line) => "the line {line} has no partner under the same guard"
       :empty_branch(line) => "the branch {line} has no statement, and the syntax has no filler"
       :indented_after_directive(line) =>
@@ -22,8 +26,9 @@ Clash is Shown {
   }
 }
 
-pub fn check_lines(steps: [Step], syntax: Syntax) fails Clash {
+pub fn check_lines(steps: [Step], places: [Place], syntax: Syntax) fails Clash {
   if syntax.continuation is some(mark) { check_continuations(steps, mark) }
+  check_spans(steps, places)
   if syntax.keywords is some(keywords) { check_pairs(steps, keywords) }
   if syntax.ends_by_indentation() { check_first_statements(steps, syntax) }
 }
@@ -54,6 +59,17 @@ fn check_continuations(steps: [Step], mark: Str) {
         and steps[at] is not :line(_)
         and text.trim_end().ends_with(mark) {
       fail Clash.continues_into_directive(text)
+    }
+  }
+}
+
+fn check_spans(steps: [Step], places: [Place]) {
+  var first_line: Str = ""
+  for at, step in steps {
+    if step is :line(text) {
+      if places[at] is :new_line | :continued_line { first_line = text }
+    } else if places[at] is :in_string | :in_comment {
+      fail Clash.open_across_directive(first_line)
     }
   }
 }

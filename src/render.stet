@@ -2,6 +2,7 @@
 
 import ./clashes { Clash, check_lines }
 import ./options { Option }
+import ./scanner { Place, places_of }
 import ./steps { Step }
 import ./syntax { Syntax }
 
@@ -14,18 +15,19 @@ pub fn render(steps: [Step], options: [Option], syntax: Syntax) -> Text {
   proved require every step in steps { has_directive_for(syntax, step) }
 
   syntax.check(options)
-  check_lines(steps, syntax)
+  places = places_of(steps, syntax)
+  check_lines(steps, places, syntax)
 
   // `unfilled` is the directive of the current branch, for as long as that has no statement.
   var out = "", depth = 0, unfilled: Text? = none
-  for step in steps {
+  for at, step in steps {
     if step is :else_if(_) | :otherwise | :close {
       if unfilled.take() is some(directive) { fill_branch(edit out, directive, depth, syntax) }
       depth -= 1
     }
 
     text = text_of(step, options, syntax) else continue
-    write_line(edit out, text, depth, syntax)
+    write_line(edit out, text, if takes_indent(places[at], syntax) { depth } else { 0 }, syntax)
     match step {
       :open(_) | :else_if(_) | :otherwise => {
         unfilled = text
@@ -37,6 +39,16 @@ pub fn render(steps: [Step], options: [Option], syntax: Syntax) -> Text {
   }
 
   out
+}
+
+// An indent would change a string, and could split a word that's continued. But if indentation ends
+// a section, a line that was wrongly taken for a continued one mustn't leave its guard.
+fn takes_indent(place: Place, syntax: Syntax) -> Bool {
+  match place {
+    :new_line | :in_comment => true
+    :continued_line => syntax.ends_by_indentation()
+    :in_string => false
+  }
 }
 
 // Indentation alone can't show where a branch ends if there's no statement in it.

@@ -41,6 +41,22 @@ pub data Syntax {
   // line that goes on in the next.
   continuation: Text? = none,
   keywords: Keywords? = none,
+
+  // The language's strings and block comments. A guard is refused inside one, and a line inside a
+  // string gets no indent. The character after an `escape` begins and ends nothing.
+  spans: List<Span> = [],
+  escape: Text? = none,
+}
+
+pub data Span { open: Text, close: Text, kind: SpanKind }
+
+// A short string ends with its line at the latest, unless the line break is escaped. The other
+// kinds can have several lines.
+pub table SpanKind | has_escapes: Bool {
+  short_string     | true
+  long_string      | true
+  raw_string       | false
+  comment          | false
 }
 
 // The words that begin the language's own directives, each with any punctuation that's before it.
@@ -56,6 +72,7 @@ pub type SyntaxError =
   | blank_otherwise
   | no_end_of_section
   | no_end_of_line
+  | empty_mark
   | same_operators
   | no_grouping
   | unwritable_name(Text)
@@ -70,6 +87,7 @@ SyntaxError is Shown {
       :blank_otherwise => "the syntax's otherwise is blank, and should be none if there isn't one"
       :no_end_of_section => "the syntax needs a close or an indent, to show where a section ends"
       :no_end_of_line => "the syntax's newline is empty"
+      :empty_mark => "the syntax has an empty mark for a comment, span, escape or continuation"
       :same_operators => "the syntax writes all_of and any_of in the same way"
       :no_grouping => "the syntax needs a group, to show where an operator inside another ends"
       :unwritable_name(name) => "the syntax can't write the name {name}"
@@ -111,6 +129,7 @@ internal fn Syntax.check(self, options: [Option]) fails SyntaxError {
   if @otherwise is some(template) and template.is_blank() { fail :blank_otherwise }
   if @ends_by_indentation() and @indent.is_empty() { fail :no_end_of_section }
   if @newline.is_empty() { fail :no_end_of_line }
+  if @has_empty_mark() { fail :empty_mark }
   if @all_of == @any_of { fail :same_operators }
   if @group.trim() == "<guard>" and not @all_of.is_enclosed() and not @any_of.is_enclosed() {
     fail :no_grouping
@@ -128,6 +147,14 @@ internal fn Syntax.check(self, options: [Option]) fails SyntaxError {
     if seen.has(written) { fail :ambiguous_test(written) }
     seen[written] = test
   }
+}
+
+// An empty mark would be found everywhere.
+fn Syntax.has_empty_mark(self) -> Bool {
+  @comment == ""
+    or @continuation == ""
+    or @escape == ""
+    or @spans.any(span => span.open.is_empty() or span.close.is_empty())
 }
 
 // A flag's tests for being off are left out, since they mean the same as its tests for being on.
@@ -241,4 +268,12 @@ pub const c_preprocessor = Syntax {
     branching: ["#elif", "#elifdef", "#elifndef", "#else"],
     closing: ["#endif"],
   },
+  comment: "//",
+  spans: [
+    Span { open: "/*", close: "*/", kind: :comment },
+    Span { open: `"`, close: `"`, kind: :short_string },
+    Span { open: "'", close: "'", kind: :short_string },
+    Span { open: `R"(`, close: `)"`, kind: :raw_string },
+  ],
+  escape: `\`,
 }

@@ -50,6 +50,19 @@ test "a syntax that would lose a guard or its end is refused" {
   expect Syntax { ..c, any_of: c.all_of }.check(declared) fails :same_operators
 }
 
+test "an empty mark is refused" {
+  c = c_preprocessor
+  syntax = each(
+    Syntax { ..c, comment: "" },
+    Syntax { ..c, continuation: "" },
+    Syntax { ..c, escape: "" },
+    Syntax { ..c, spans: c.spans + [Span { open: "", close: "'", kind: :long_string }] },
+    Syntax { ..c, spans: c.spans + [Span { open: "'", close: "", kind: :long_string }] },
+  )
+
+  expect syntax.check(declared) fails :empty_mark
+}
+
 test "a syntax has to tell all the tests of the options apart" {
   c = c_preprocessor
   expect Syntax { ..c, differs: "" }.check(declared) fails :no_test_for("OS")

@@ -1,6 +1,6 @@
 // The syntaxes of real languages, as a user would describe them.
 
-import variants { Operator, Option, Syntax }
+import variants { Operator, Option, Span, Syntax }
 import ./samples { Configuration }
 
 pub type Language = c | python | shell
@@ -22,6 +22,14 @@ pub const python = Syntax {
   indent: "    ",
   filler: "pass",
   comment: "#",
+  continuation: `\`,
+  spans: [
+    Span { open: "'", close: "'", kind: :short_string },
+    Span { open: `"`, close: `"`, kind: :short_string },
+    Span { open: "'''", close: "'''", kind: :long_string },
+    Span { open: `"""`, close: `"""`, kind: :long_string },
+  ],
+  escape: `\`,
 }
 
 // This is the demo's.
@@ -42,6 +50,13 @@ pub const shell = Syntax {
   indent: "  ",
   filler: ":",
   comment: "#",
+  continuation: `\`,
+  spans: [
+    Span { open: "'", close: "'", kind: :raw_string },
+    Span { open: `"`, close: `"`, kind: :long_string },
+    Span { open: "<<EOF", close: "EOF", kind: :raw_string },
+  ],
+  escape: `\`,
 }
 
 pub fn Language.syntax(self) -> Syntax {

@@ -21,8 +21,24 @@ test "a guard can't begin or end inside a string or a comment" {
     (c_preprocessor, "/* x", "*/"),
   )
 
-  expect rendered([(:always, start), (a, "y"), (:always, end)], syntax) fails Clash(_)
-  expect rendered([(a, start), (:off("A"), start), (:always, end)], syntax) fails Clash(_)
+  expect rendered(
+    [(:always, start), (a, "y"), (:always, end)],
+    syntax,
+  ) fails Clash.open_across_directive(_)
+  expect rendered(
+    [(a, start), (:off("A"), start), (:always, end)],
+    syntax,
+  ) fails Clash.open_across_directive(_)
+}
+
+test "the refusal names the line that the string or the comment goes on from" {
+  lines: List<(Condition, Str)> = [(:always, "int x;\nint y; /* y\nis"), (a, "z")]
+  expect rendered(lines, c_preprocessor) fails Clash.open_across_directive("int y; /* y")
+}
+
+test "a quote that's never closed ends with its line, if it can't have more" {
+  line = each("#error don't", "int n = 1'000;", `// "/*`)
+  expect rendered([(a, line)], c_preprocessor) == "#if defined(A)\n{line}\n#endif\n"
 }
 
 test "a guard's indent doesn't get into a string" {
@@ -34,6 +50,13 @@ test "a guard's indent doesn't get into a string" {
 test "a guard's indent doesn't split a word that's continued" {
   expect rendered([(a, "in\\\nt x;\nint y;")], indented_c)
     == "#if defined(A)\n  in\\\nt x;\n  int y;\n#endif\n"
+}
+
+test "a comment keeps its indent, as does a continued line where indentation ends a section" {
+  expect rendered([(a, "/*\n * x\n */")], indented_c)
+    == "#if defined(A)\n  /*\n   * x\n   */\n#endif\n"
+  expect rendered([(a, "f() # \\\ng()")], Syntax { ..python, comment: none })
+    == "if A:\n    f() # \\\n    g()\n"
 }
 
 test "the README's Python refuses a line that's continued past the end of its guard" {

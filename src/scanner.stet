@@ -1,0 +1,72 @@
+// Follows the strings, comments and continued lines in a file, since a directive or an indent that
+// landed inside one would become part of it.
+
+import ./steps { Step }
+import ./syntax { Span, Syntax }
+
+// Where a step begins, given the lines before it.
+pub type Place = new_line | continued_line | in_string | in_comment
+
+pub fn places_of(steps: [Step], syntax: Syntax) -> List<Place> {
+  var places = List<Place>(), scanner = Scanner { syntax }
+  for step in steps {
+    places.push(scanner.place())
+    if step is :line(text) { scanner.read(text) }
+  }
+
+  places
+}
+
+type Scanner { syntax: read Syntax, span: read Span? = none, is_continued: Bool = false }
+
+fn Scanner.place(self) -> Place {
+  span = @span else return if @is_continued { :continued_line } else { :new_line }
+  if span.kind is :comment { :in_comment } else { :in_string }
+}
+
+fn Scanner.read(edit self, line: Str) {
+  @is_continued = @syntax.continuation is some(mark) and line.trim_end().ends_with(mark)
+
+  var at = 0
+  while at < line.size {
+    rest = line.bytes[at..]
+    if @span is some(span) {
+      if span.kind.has_escapes and @syntax.escape is some(mark) and rest.starts_with(mark) {
+        at += mark.size + 1
+      } else if rest.starts_with(span.close) {
+        at += span.close.size
+        @span = none
+      } else {
+        at += 1
+      }
+    } else if span_opened_by(rest, @syntax) is some(span) {
+      at += span.open.size
+      @span = span
+    } else if @syntax.comment is some(mark) and rest.starts_with(mark) {
+      @is_continued = false
+      return
+    } else if @syntax.escape is some(mark) and rest.starts_with(mark) {
+      at += mark.size + 1
+    } else {
+      // No mark begins inside a word, or PRIxPTR"(" would open a raw string in C.
+      at += max(1, rest.skip(0, word_bytes))
+    }
+  }
+
+  // An escape that's last in the line takes the line break, and so goes past the end.
+  if @span is some(span) and span.kind is :short_string and at == line.size { @span = none }
+}
+
+const word_bytes = ascii_set_where(byte => byte.is_letter() or byte.is_digit() or byte == '_')
+
+// The longest mark wins, as ''' does over '.
+fn span_opened_by(text: [u8], syntax: Syntax) -> read Span? {
+  var longest: read Span? = none
+  for span in syntax.spans {
+    if text.starts_with(span.open) and span.open.size > (longest?.open.size else 0) {
+      longest = span
+    }
+  }
+
+  longest
+}
