@@ -60,6 +60,17 @@ test "a line that only resembles a directive is accepted" {
   expect in_c([(:on("A"), each("#iffy", "// #endif", "endif", "#else_", "", "é"))]) succeeds
 }
 
+test "a directive is found behind a comment, over several lines and as a digraph" {
+  text =
+    each("/* x */ #else", "# /* x */ else", "/* x\n*/ #else", "#\\\nelse", "#el\\\nse", "%:else")
+  expect in_c([(:on("A"), "a\n{text}\nb")]) fails Clash.unpaired_directive(_)
+}
+
+test "a line inside a comment, a string or another line is no directive" {
+  text = each("/*\n#if is how\n*/", "s = R\"(\n#endif\n)\";", "x /*\n*/ #else", "x \\\n#else")
+  expect in_c([(:on("A"), text)]) == "#if defined(A)\n{text}\n#endif\n"
+}
+
 test "a syntax that gives no keywords or continuation takes any line" {
   syntax = Syntax { ..c_preprocessor, continuation: none, keywords: none }
   expect in_c([(:on("A"), `#endif \`)], syntax) succeeds
