@@ -17,6 +17,12 @@ const c_snippets: List<List<Text>> = [
   [`"/*" '"' "\"/*" a@ // /* it's`, "?b@"],
   [`'\'' "\\" /*/ @`, "?a", "*/ b@"],
   [`PRIxPTR"(@" x`, "?b@"],
+  ["#if 0", "a@", "?/* @ */ # /* */ else", "b@", "#endif"],
+  ["#if 0", "a@", "?/* @\n*/ #el\\\nse", "b@", "#endif"],
+  ["%:if 0", "a@", "?%:elif 1", "b@", "%:endif"],
+  ["/**/ #if 1", "?a@", "#endif"],
+  ["/* @", "?#endif", "#if */ a@"],
+  [`QUOTE(R"(@`, "?#else", `)")`],
 ]
 
 const python_snippets: List<List<Text>> = [
