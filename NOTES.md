@@ -41,7 +41,8 @@
   refused, unless an operator has both a `before` and an `after`.
 - If the syntax has a `continuation`, a line that ends with it can't come just before a directive.
 - If the syntax has `keywords`, the user's own directives under a guard have to pair up in the same
-  branch. Those outside all guards, such as an include guard, aren't checked.
+  branch. Those outside all guards, such as an include guard, aren't checked. They're looked for
+  after continued lines are joined and block comments are left out, and never inside a string.
 - A branch with only blank lines and comments is refused if the syntax has no `close` and no
   `filler`.
 - If the syntax has no `close`, the first statement after a guard begins or ends can't be indented,

@@ -1,6 +1,6 @@
 // Finds lines of the user's that would break the directives around them.
 
-import ./scanner { Place }
+import ./scanner { Reading }
 import ./steps { Step }
 import ./syntax { Keywords, Syntax }
 
@@ -26,27 +26,28 @@ Clash is Shown {
   }
 }
 
-pub fn check_lines(steps: [Step], places: [Place], syntax: Syntax) fails Clash {
+pub fn check_lines(steps: [Step], readings: [Reading], syntax: Syntax) fails Clash {
   if syntax.continuation is some(mark) { check_continuations(steps, mark) }
-  check_spans(steps, places)
-  if syntax.keywords is some(keywords) { check_pairs(steps, keywords) }
-  if syntax.ends_by_indentation() { check_first_statements(steps, syntax) }
+  check_spans(steps, readings)
+  if syntax.keywords is some(keywords) { check_pairs(steps, readings, keywords) }
+  if syntax.ends_by_indentation() { check_first_statements(steps, readings, syntax) }
 }
 
 // With no directive to close a section, the next statement has to. One that's indented would join
 // the section, and an else of the user's would go on with its chain. As the first in a branch,
 // either would be cut off from the block that it belongs to.
-fn check_first_statements(steps: [Step], syntax: Syntax) {
+fn check_first_statements(steps: [Step], readings: [Reading], syntax: Syntax) {
   branching = [syntax.else_if, syntax.otherwise].filter_map(template => template)
   var follows_directive = false
-  for step in steps {
+  for at, step in steps {
+    code = readings[at].code
     if step is not :line(_) { follows_directive = true }
-    if follows_directive and step is :line(text) and syntax.is_statement(text) {
+    if follows_directive and step is :line(text) and syntax.is_statement(code) {
       if text[0].is_space() or text.starts_with(syntax.indent) {
         fail Clash.indented_after_directive(text)
       }
 
-      if begins_with_any(text, branching) { fail Clash.unpaired_directive(text) }
+      if begins_with_any(code, branching) { fail Clash.unpaired_directive(text) }
       follows_directive = false
     }
   }
@@ -63,12 +64,12 @@ fn check_continuations(steps: [Step], mark: Str) {
   }
 }
 
-fn check_spans(steps: [Step], places: [Place]) {
+fn check_spans(steps: [Step], readings: [Reading]) {
   var first_line: Str = ""
   for at, step in steps {
     if step is :line(text) {
-      if places[at] is :new_line | :continued_line { first_line = text }
-    } else if places[at] is :in_string | :in_comment {
+      if readings[at].place is :new_line | :continued_line { first_line = text }
+    } else if readings[at].place is :in_string | :in_comment {
       fail Clash.open_across_directive(first_line)
     }
   }
@@ -76,10 +77,10 @@ fn check_spans(steps: [Step], places: [Place]) {
 
 // The user's own directives have to pair up within each branch, or they'd pair with the package's.
 // Outside all guards they can't do that, so a file may be a fragment of a larger one.
-fn check_pairs(steps: [Step], keywords: Keywords) {
+fn check_pairs(steps: [Step], readings: [Reading], keywords: Keywords) {
   // For each open branch, the lines in it that opened a section which is still open.
   var branches = List<List<Text>>()
-  for step in steps {
+  for at, step in steps {
     if step is :else_if(_) | :otherwise | :close {
       unclosed = branches.pop() else panic("a branch ends only inside a chain")
       if unclosed.last() is some(text) { fail Clash.unpaired_directive(text) }
@@ -89,18 +90,18 @@ fn check_pairs(steps: [Step], keywords: Keywords) {
       :open(_) | :else_if(_) | :otherwise => branches.push([])
       :close => {}
       :line(text) => if not branches.is_empty() {
-        track_pairs(edit branches[branches.size - 1], text, keywords)
+        track_pairs(edit branches[branches.size - 1], text, readings[at].code, keywords)
       }
     }
   }
 }
 
-fn track_pairs(edit unclosed: List<Text>, line: Str, keywords: Keywords) {
-  if begins_with_any(line, keywords.opening) {
+fn track_pairs(edit unclosed: List<Text>, line: Str, code: Str, keywords: Keywords) {
+  if begins_with_any(code, keywords.opening) {
     unclosed.push(line)
-  } else if begins_with_any(line, keywords.branching) {
+  } else if begins_with_any(code, keywords.branching) {
     if unclosed.is_empty() { fail Clash.unpaired_directive(line) }
-  } else if begins_with_any(line, keywords.closing) {
+  } else if begins_with_any(code, keywords.closing) {
     if unclosed.pop() is none { fail Clash.unpaired_directive(line) }
   }
 }

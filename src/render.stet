@@ -2,7 +2,7 @@
 
 import ./clashes { Clash, check_lines }
 import ./options { Option }
-import ./scanner { Place, places_of }
+import ./scanner { Place, read_steps }
 import ./steps { Step }
 import ./syntax { Syntax }
 
@@ -15,8 +15,8 @@ pub fn render(steps: [Step], options: [Option], syntax: Syntax) -> Text {
   proved require every step in steps { has_directive_for(syntax, step) }
 
   syntax.check(options)
-  places = places_of(steps, syntax)
-  check_lines(steps, places, syntax)
+  readings = read_steps(steps, syntax)
+  check_lines(steps, readings, syntax)
 
   // `unfilled` is the directive of the current branch, for as long as that has no statement.
   var out = "", depth = 0, unfilled: Text? = none
@@ -27,13 +27,14 @@ pub fn render(steps: [Step], options: [Option], syntax: Syntax) -> Text {
     }
 
     text = text_of(step, options, syntax) else continue
-    write_line(edit out, text, if takes_indent(places[at], syntax) { depth } else { 0 }, syntax)
+    reading = readings[at]
+    write_line(edit out, text, if takes_indent(reading.place, syntax) { depth } else { 0 }, syntax)
     match step {
       :open(_) | :else_if(_) | :otherwise => {
         unfilled = text
         depth += 1
       }
-      :line(_) => if syntax.is_statement(text) { unfilled = none }
+      :line(_) => if syntax.is_statement(reading.code) { unfilled = none }
       :close => {}
     }
   }

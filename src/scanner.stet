@@ -7,14 +7,21 @@ import ./syntax { Span, Syntax }
 // Where a step begins, given the lines before it.
 pub type Place = new_line | continued_line | in_string | in_comment
 
-pub fn places_of(steps: [Step], syntax: Syntax) -> List<Place> {
-  var places = List<Place>(), scanner = Scanner { syntax }
-  for step in steps {
-    places.push(scanner.place())
-    if step is :line(text) { scanner.read(text) }
+// `code` is the whole of what begins at this step, with its later lines joined on and its block
+// comments left out. So it's empty for those later lines, and for a directive.
+pub data Reading { place: Place, code: Text = "" }
+
+// Returns a reading for each step.
+pub fn read_steps(steps: [Step], syntax: Syntax) -> List<Reading> {
+  var readings = List<Reading>(), scanner = Scanner { syntax }, first = 0
+  for at, step in steps {
+    place = scanner.place()
+    readings.push(Reading { place })
+    if place is :new_line { first = at }
+    if step is :line(text) { scanner.read(text, edit readings[first].code) }
   }
 
-  places
+  readings
 }
 
 type Scanner { syntax: read Syntax, span: read Span? = none, is_continued: Bool = false }
@@ -24,10 +31,9 @@ fn Scanner.place(self) -> Place {
   if span.kind is :comment { :in_comment } else { :in_string }
 }
 
-fn Scanner.read(edit self, line: Str) {
-  @is_continued = @syntax.continuation is some(mark) and line.trim_end().ends_with(mark)
-
-  var at = 0
+// Reads the next line, and adds to `code` what isn't in a block comment.
+fn Scanner.read(edit self, line: Str, edit code: Text) {
+  var at = 0, code_start = 0
   while at < line.size {
     rest = line.bytes[at..]
     if @span is some(span) {
@@ -35,14 +41,18 @@ fn Scanner.read(edit self, line: Str) {
         at += mark.size + 1
       } else if rest.starts_with(span.close) {
         at += span.close.size
+        if span.kind is :comment { code_start = at }
         @span = none
       } else {
         at += 1
       }
     } else if span_opened_by(rest, @syntax) is some(span) {
+      if span.kind is :comment { code.add("{line[code_start..at]} ") }
       at += span.open.size
       @span = span
     } else if @syntax.comment is some(mark) and rest.starts_with(mark) {
+      // The comment stays in the code, since some syntaxes write their directives as comments.
+      code.add(line[code_start..])
       @is_continued = false
       return
     } else if @syntax.escape is some(mark) and rest.starts_with(mark) {
@@ -55,6 +65,17 @@ fn Scanner.read(edit self, line: Str) {
 
   // An escape that's last in the line takes the line break, and so goes past the end.
   if @span is some(span) and span.kind is :short_string and at == line.size { @span = none }
+  if @place() is :in_comment { return }
+
+  tail = line[code_start..]
+  continued = if @syntax.continuation is some(mark) {
+    tail.trim_end().strip_suffix(mark)
+  } else {
+    none
+  }
+
+  @is_continued = continued is not none
+  code.add(continued else tail)
 }
 
 const word_bytes = ascii_set_where(byte => byte.is_letter() or byte.is_digit() or byte == '_')

@@ -33,7 +33,8 @@ pub data Syntax {
   newline: Text = "\n",
 
   // Some languages need a statement in every branch. `filler` is one that does nothing, such as
-  // Python's pass, and ends a branch that has only blank lines, or lines that begin with `comment`.
+  // Python's pass, and ends a branch that has only blank lines and comments. `comment` begins one
+  // that runs to the end of its line.
   filler: Text = "",
   comment: Text? = none,
 
@@ -248,6 +249,11 @@ fn Syntax.spell_test(self, test: Test, options: [Option]) -> Text {
   }
 }
 
+// C reads the digraph %: as #.
+fn c_directives(words: [Str]) -> List<Text> {
+  words.map(word => "#{word}") + words.map(word => "%:{word}")
+}
+
 // Tests a flag DEBUG by defined(DEBUG), and the value LINUX of a choice OS by defined(OS_LINUX).
 pub const c_preprocessor = Syntax {
   open: "#if <guard>",
@@ -264,9 +270,9 @@ pub const c_preprocessor = Syntax {
   any_of: Operator { between: " || " },
   continuation: `\`,
   keywords: Keywords {
-    opening: ["#if", "#ifdef", "#ifndef"],
-    branching: ["#elif", "#elifdef", "#elifndef", "#else"],
-    closing: ["#endif"],
+    opening: c_directives(["if", "ifdef", "ifndef"]),
+    branching: c_directives(["elif", "elifdef", "elifndef", "else"]),
+    closing: c_directives(["endif"]),
   },
   comment: "//",
   spans: [

@@ -71,6 +71,13 @@ test "a line inside a comment, a string or another line is no directive" {
   expect in_c([(:on("A"), text)]) == "#if defined(A)\n{text}\n#endif\n"
 }
 
+test "a directive is found in a syntax that writes its directives as comments" {
+  expect in_c([(:on("A"), "#endif")], Syntax {
+    ..c_preprocessor,
+    comment: "#",
+  }) fails Clash.unpaired_directive(_)
+}
+
 test "a syntax that gives no keywords or continuation takes any line" {
   syntax = Syntax { ..c_preprocessor, continuation: none, keywords: none }
   expect in_c([(:on("A"), `#endif \`)], syntax) succeeds

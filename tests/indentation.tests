@@ -37,6 +37,12 @@ test "a syntax that closes its sections may leave a branch empty, or fill it" {
     == "#if defined(A)\n\n;\n#endif\n"
 }
 
+test "a block comment is no statement, but what follows it may be" {
+  syntax = Syntax { ..c_preprocessor, filler: ";" }
+  expect rendered([(a, "/* x\ny */")], syntax) == "#if defined(A)\n/* x\ny */\n;\n#endif\n"
+  expect rendered([(a, "/* é\ny */ z")], syntax) == "#if defined(A)\n/* é\ny */ z\n#endif\n"
+}
+
 test "an indented line can't follow a section, which would take it in" {
   line = each("    y=2", " y=2", "\ty=2", "\n# note\n    y=2")
   expect rendered([(a, "x=1"), (:always, line)]) fails Clash.indented_after_directive(_)

@@ -62,3 +62,13 @@ test "a comment keeps its indent, as does a continued line where indentation end
 test "the README's Python refuses a line that's continued past the end of its guard" {
   expect rendered([(a, `f(); \`), (:always, "g()")], python) fails Clash.continues_into_directive(_)
 }
+
+// Random texts would hardly ever have these marks, or a character of several bytes next to one.
+const pieces: List<Text> = ["/*", "*/", "//", `"`, "'", `R"(`, `)"`, `\`, "é", "x", " ", "\n"]
+
+test "lines with no guard are written as they're given, whatever marks they have" (
+  picks: List<u8>,
+) {
+  text = picks.map(pick => pieces[Int(pick) % pieces.size]).join("") + "\n"
+  expect rendered([(:always, text)], each(indented_c, python, shell)) == text
+}
