@@ -1,10 +1,11 @@
 // For test/languages.sh. Prints a program in the language that its first argument names, from
-// random documents whose statements take several lines or have misleading text. With "guarded", it
-// has each rendered file, once for every allowed configuration. With "plain", it has just the lines
-// that are tagged for that configuration. The two have to print the same.
+// random documents whose statements take several lines or have misleading text, and whose options
+// may have odd names. With "guarded", it has each rendered file, once for every allowed
+// configuration. With "plain", it has just the lines that are tagged for that configuration. The
+// two have to print the same.
 
 import random { Rng }
-import variants { Clash, Condition, Document, Option, Syntax }
+import variants { Clash, Condition, Document, Option, Syntax, SyntaxError }
 import ./languages { Language }
 import ./samples { all_configurations, meets }
 
@@ -73,16 +74,29 @@ fn random_lines(
   lines
 }
 
+// Each of these means something else in some language.
+const odd_names: List<Text> = [
+  "True", "False", "None", "__debug__", "not", "and", "if", "lambda", "defined", "Größe", "x-y",
+  "3D",
+]
+
 fn print_document(seed: Int, language: Language, is_guarded: Bool) {
   var rng = random.new(seed)
-  options = samples.random_options(edit rng, 3)
+  var options = samples.random_options(edit rng, 3)
+  has_odd_name = rng.below(4) == 0
+  if has_odd_name { options.push(:flag(odd_names[rng.below(odd_names.size)])) }
   splits = rng.below(2) == 0
   lines = random_lines(edit rng, options, language, splits)
 
   var document = Document.new(options)
   for (condition, text) in lines { document.add(condition, text) }
-  file = document.render(Syntax { ..language.syntax(), indent: "  " }) catch Clash(clash) {
-    if not splits { panic("whole snippets were refused: {clash}") }
+  file = document.render(Syntax { ..language.syntax(), indent: "  " }) catch failure {
+    is_expected = match failure {
+      Clash(_) => splits
+      SyntaxError(_) => has_odd_name
+    }
+
+    if not is_expected { panic("a plain document was refused: {failure}") }
     return
   }
 
