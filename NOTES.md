@@ -30,7 +30,7 @@
 - Names and values are case-sensitive, and are written as they're given, with no quoting. One that's
   blank or has a line break is refused, as is a choice with no values.
 - Every declared name and value has to suit the syntax's `names` and `values`, even if no guard has
-  it. A word's letters may be from any script. Reserved words aren't known.
+  it. A `reserved` word can't be a name, but can be a value. The C preset reserves only `defined`.
 - A document that allows no configuration is refused.
 - A text is split at LF or CR LF, and a final line break adds no empty line. An empty text is one
   empty line. A CR with no LF after it is refused. A byte order mark is kept.

@@ -71,6 +71,12 @@ const python = variants.Syntax {
   differs: "<name> != '<value>'",
   names: :identifier,
   values: :without(`'\`),
+  reserved: """
+    False None True __debug__ and as assert async await break class continue def del elif else
+    except finally for from global if import in is lambda nonlocal not or pass raise return try
+    while with yield
+    """.words()
+    .map(word => copy word),
   all_of: variants.Operator { between: " and " },
   any_of: variants.Operator { between: " or " },
   indent: "    ",
@@ -127,9 +133,9 @@ Of the refusals:
   `allowed` has only declared names and is met by some configuration.
 - `add` succeeds exactly when the condition has only declared names and the text has no lone
   carriage return. If it fails, it changes nothing.
-- The check of a syntax passes only if each name and value suits its `names` and `values`, and no
-  two tests are written alike ([src/syntax.stet](src/syntax.stet)). Which characters suit them, and
-  that `render` makes this check, are only tested.
+- The check of a syntax passes only if each name and value suits its `names` and `values`, no name
+  is `reserved`, and no two tests are written alike ([src/syntax.stet](src/syntax.stet)). Which
+  characters suit them, and that `render` makes this check, are only tested.
 
 ## What's only tested
 - Writing the layout as text: spelling the guards, finding strings and comments, indenting, ending

@@ -40,7 +40,7 @@ const shell = Syntax {
   off: `[ -z "$<name>" ]`,
   equals: `[ "$<name>" = <value> ]`,
   differs: `[ "$<name>" != <value> ]`,
-  names: :identifier,
+  names: :ascii_identifier,
   values: :word,
   all_of: Operator { between: " && " },
   any_of: Operator { between: " || " },

@@ -1,6 +1,7 @@
 // How a language writes its conditional sections.
 
 import ./formula { Formula, Test }
+import ./meaning { name_of }
 import ./options { Option, flag_on }
 import ./spelling { Spelling }
 import ./steps { Branching }
@@ -24,6 +25,7 @@ pub data Syntax {
   // What may go in a <name> and a <value>. An option that doesn't fit is refused.
   names: Spelling = :anything,
   values: Spelling = :anything,
+  reserved: List<Text> = [],  // These words can't be a <name>.
 
   all_of: Operator,
   any_of: Operator,
@@ -189,17 +191,19 @@ fn all_tests(options: [Option]) -> List<Test> {
 }
 
 spec fn Syntax.can_spell(self, option: Option) -> Bool {
-  match option {
-    :flag(name) => @names.allows(name)
-    :choice(name, values) => @names.allows(name) and every value in values { @values.allows(value) }
-  }
+  @names.allows(name_of(option))
+    and not @reserved.has(name_of(option))
+    and if option is :choice(_, values) {
+      every value in values { @values.allows(value) }
+    }
 }
 
 fn Syntax.check_spelling(self, option: Option) fails SyntaxError {
   claim succeeds == @can_spell(option)
 
-  if not @names.allows(option.label()) { fail :unwritable_name(option.label()) }
-  :choice(name, values) = option else return
+  name = option.label()
+  if not @names.allows(name) or @reserved.has(name) { fail :unwritable_name(name) }
+  :choice(_, values) = option else return
   for value in values {
     if not @values.allows(value) { fail :unwritable_value(name, value) }
   }
@@ -266,6 +270,7 @@ pub const c_preprocessor = Syntax {
   differs: "!defined(<name>_<value>)",
   names: :identifier,
   values: :word,
+  reserved: ["defined"],
   all_of: Operator { between: " && " },
   any_of: Operator { between: " || " },
   continuation: `\`,

@@ -17,6 +17,12 @@ pub const python = Syntax {
   differs: "<name> != '<value>'",
   names: :identifier,
   values: :without(`'\`),
+  reserved: """
+    False None True __debug__ and as assert async await break class continue def del elif else
+    except finally for from global if import in is lambda nonlocal not or pass raise return try
+    while with yield
+    """.words()
+    .map(word => copy word),
   all_of: Operator { between: " and " },
   any_of: Operator { between: " or " },
   indent: "    ",
@@ -42,7 +48,7 @@ pub const shell = Syntax {
   off: `[ -z "$<name>" ]`,
   equals: `[ "$<name>" = <value> ]`,
   differs: `[ "$<name>" != <value> ]`,
-  names: :identifier,
+  names: :ascii_identifier,
   values: :word,
   all_of: Operator { between: " && " },
   any_of: Operator { between: " || " },
