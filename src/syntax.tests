@@ -50,6 +50,18 @@ test "a syntax that would lose a guard or its end is refused" {
   expect Syntax { ..c, any_of: c.all_of }.check(declared) fails :same_operators
 }
 
+test "a syntax that writes two directives alike is refused" {
+  c = c_preprocessor
+  syntax = each(
+    Syntax { ..c, else_if: c.open },
+    Syntax { ..c, else_if: " {c.open} " },
+    Syntax { ..c, otherwise: c.close },
+    Syntax { ..c, else_if: c.open, close: none, indent: "  " },
+  )
+
+  expect syntax.check(declared) fails SyntaxError(_)
+}
+
 test "an empty mark is refused" {
   c = c_preprocessor
   syntax = each(
