@@ -126,6 +126,14 @@ internal fn Syntax.check(self, options: [Option]) fails SyntaxError {
     }
   }
 
+  // A reader can tell which directive a line is.
+  spec directives = [some(@open), @else_if, @otherwise, @close]
+  claim if succeeds {
+    every i in 0..4, j in 0..i {
+      if directives[i] is some(a) and directives[j] is some(b) { a.trim() != b.trim() }
+    }
+  }
+
   check_guard_slot(@open)
   check_guard_slot(@group)
   if @else_if is some(template) { check_guard_slot(template) }
