@@ -21,7 +21,7 @@
 5. Neighbors with equivalent conditions share one guard, and a new chain never starts where the one
    before it could have gone on.
 6. A misspelled option, a name or value that the syntax says it can't write, or a syntax that writes
-   two tests alike, is reported and gives me no file.
+   two tests or two directives alike, is reported and gives me no file.
 
 ## Other rules
 - Lines are never reordered, or merged because their texts are the same.

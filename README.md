@@ -134,8 +134,9 @@ Of the refusals:
 - `add` succeeds exactly when the condition has only declared names and the text has no lone
   carriage return. If it fails, it changes nothing.
 - The check of a syntax passes only if each name and value suits its `names` and `values`, no name
-  is `reserved`, and no two tests are written alike ([src/syntax.stet](src/syntax.stet)). Which
-  characters suit them, and that `render` makes this check, are only tested.
+  is `reserved`, no two tests are written alike, and no two directives have the same template
+  ([src/syntax.stet](src/syntax.stet)). Which characters suit a name or a value, and that `render`
+  makes this check, are only tested.
 
 ## What's only tested
 - Writing the layout as text: spelling the guards, finding strings and comments, indenting, ending

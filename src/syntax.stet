@@ -76,6 +76,7 @@ pub type SyntaxError =
   | no_end_of_section
   | no_end_of_line
   | empty_mark
+  | same_directives(Text)
   | same_operators
   | no_grouping
   | unwritable_name(Text)
@@ -91,6 +92,7 @@ SyntaxError is Shown {
       :no_end_of_section => "the syntax needs a close or an indent, to show where a section ends"
       :no_end_of_line => "the syntax's newline is empty"
       :empty_mark => "the syntax has an empty mark for a comment, span, escape or continuation"
+      :same_directives(template) => "the syntax writes two different directives as {template}"
       :same_operators => "the syntax writes all_of and any_of in the same way"
       :no_grouping => "the syntax needs a group, to show where an operator inside another ends"
       :unwritable_name(name) => "the syntax can't write the name {name}"
@@ -141,6 +143,7 @@ internal fn Syntax.check(self, options: [Option]) fails SyntaxError {
   if @ends_by_indentation() and @indent.is_empty() { fail :no_end_of_section }
   if @newline.is_empty() { fail :no_end_of_line }
   if @has_empty_mark() { fail :empty_mark }
+  check_distinct([some(@open), @else_if, @otherwise, @close])
   if @all_of == @any_of { fail :same_operators }
   if @group.trim() == "<guard>" and not @all_of.is_enclosed() and not @any_of.is_enclosed() {
     fail :no_grouping
@@ -214,6 +217,19 @@ fn Syntax.check_spelling(self, option: Option) fails SyntaxError {
   :choice(_, values) = option else return
   for value in values {
     if not @values.allows(value) { fail :unwritable_value(name, value) }
+  }
+}
+
+fn check_distinct(directives: [Text?]) {
+  claim succeeds == every i in 0..directives.size, j in 0..i {
+    if directives[i] is some(a) and directives[j] is some(b) { a.trim() != b.trim() }
+  }
+
+  for at, directive in directives {
+    template = directive else continue
+    if directives[..at].any(earlier => earlier is some(other) and other.trim() == template.trim()) {
+      fail SyntaxError.same_directives(template)
+    }
   }
 }
 

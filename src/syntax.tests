@@ -59,7 +59,7 @@ test "a syntax that writes two directives alike is refused" {
     Syntax { ..c, else_if: c.open, close: none, indent: "  " },
   )
 
-  expect syntax.check(declared) fails SyntaxError(_)
+  expect syntax.check(declared) fails :same_directives(_)
 }
 
 test "an empty mark is refused" {
