@@ -33,6 +33,26 @@ test "a text is split into lines, which get the syntax's newline" {
   expect file.render(Syntax { ..c_preprocessor, newline: "\r\n" }) == "a\r\nb\r\n\r\n\r\nc\r\n"
 }
 
+test "each line of a template gets the indent and the newline" {
+  var file = header()
+  file.add(:on("DEBUG"), "a")
+  file.add(:all_of([:on("DEBUG"), :equals("OS", "MAC")]), "")
+
+  line_break = each("\n", "\r\n")
+  syntax = Syntax {
+    ..c_preprocessor,
+    open: "if <guard>{line_break}then",
+    close: "fi{line_break}",
+    filler: "skip{line_break}skip",
+    indent: " ",
+    newline: "\r\n",
+  }
+
+  expected =
+    "if defined(DEBUG)\nthen\n a\n if defined(OS_MAC)\n then\n\n  skip\n  skip\n fi\n\nfi\n\n"
+  expect file.render(syntax) == expected.replace("\n", "\r\n")
+}
+
 test "any line is written as it was given, after its indent" (texts: List<Text>) {
   var file = header(), expected = ""
   for text in texts + ["x", "x", " x\t", "", "", " ", "<guard> <name>"] {
