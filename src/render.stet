@@ -28,7 +28,7 @@ pub fn render(steps: [Step], options: [Option], syntax: Syntax) -> Text {
 
     text = text_of(step, options, syntax) else continue
     reading = readings[at]
-    write_line(edit out, text, if takes_indent(reading.place, syntax) { depth } else { 0 }, syntax)
+    write_lines(edit out, text, if takes_indent(reading.place, syntax) { depth } else { 0 }, syntax)
     match step {
       :open(_) | :else_if(_) | :otherwise => {
         unfilled = text
@@ -55,16 +55,20 @@ fn takes_indent(place: Place, syntax: Syntax) -> Bool {
 // Indentation alone can't show where a branch ends if there's no statement in it.
 fn fill_branch(edit out: Text, directive: Str, depth: Int, syntax: Syntax) {
   if not syntax.filler.is_blank() {
-    write_line(edit out, syntax.filler, depth, syntax)
+    write_lines(edit out, syntax.filler, depth, syntax)
   } else if syntax.ends_by_indentation() {
     fail Clash.empty_branch(directive)
   }
 }
 
-fn write_line(edit out: Text, text: Str, depth: Int, syntax: Syntax) {
-  if not text.is_empty() { out.add(syntax.indent.repeat(depth)) }
-  out.add(text)
-  out.add(syntax.newline)
+// A template may have several lines.
+fn write_lines(edit out: Text, text: Str, depth: Int, syntax: Syntax) {
+  for part in text.split('\n') {
+    line = part.trim_suffix("\r")
+    if not line.is_empty() { out.add(syntax.indent.repeat(depth)) }
+    out.add(line)
+    out.add(syntax.newline)
+  }
 }
 
 fn text_of(step: Step, options: [Option], syntax: Syntax) -> Text? {

@@ -9,7 +9,7 @@ import ./steps { Branching }
 // Describes a language's directives. Its templates have slots, written <guard>, <name> and <value>.
 pub data Syntax {
   // The directives. `open` and `else_if` have a <guard>. Leave out a branch that the language
-  // lacks.
+  // lacks. A directive may have several lines.
   open: Text,
   else_if: Text? = none,
   otherwise: Text? = none,
