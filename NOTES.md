@@ -12,6 +12,17 @@
 - SPEC.md says that the active lines are exactly those tagged, but Python and the shell refuse a
   branch with no statement. If the syntax has a `filler`, such as `pass`, it's written there and
   counts as part of the directives.
+- SPEC.md doesn't say how much of a line's language the package has to know. It knows what the
+  `Syntax` describes. These lines are accepted, and can give a configuration the wrong lines with no
+  error. Should any be refused, at the cost of more to describe?
+  - One that changes an option, such as `#define DEBUG`. The later guards see the new value.
+  - A statement that's open where a guard begins or ends, such as a shell line that ends in `&&`. In
+    Python, an open bracket or a decorator there is a syntax error.
+  - The user's own `else` under a guard, if the syntax has a `close` and no `keywords`. The demo's
+    shell has none, since they would refuse `if x; then y; fi` on one line.
+  - A string that `spans` can't describe, since its writer chooses its end. The C preset knows only
+    the raw strings that begin `R"(`, and the demo's shell only `<<EOF`.
+  - A Python statement that begins with a form feed, which cancels its guard's indent.
 
 ## Rules that must always hold
 1. In every allowed configuration, I get exactly the lines that I tagged for it, in my order.
@@ -48,7 +59,5 @@
 - If the syntax has no `close`, the first statement after a guard begins or ends can't be indented,
   or begin like an `else_if` or an `otherwise`. So a guard can't cover part of a Python function.
   Blank lines and comments aren't checked, and may be read as part of the section above.
-- The C preset knows comments, strings, characters and raw strings that begin `R"(`. It doesn't know
-  raw strings with a prefix or a delimiter, or trigraphs.
-- Nothing else in a line is understood. A bracket or a statement that's open across a directive is
-  the user's to avoid.
+- The C preset knows comments, strings, characters and digraphs, but not trigraphs.
+- An empty mark for a comment, a span, an escape or a continuation is refused.

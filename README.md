@@ -52,7 +52,9 @@ guards then rely on that, so the file is only right in the allowed configuration
 The package works through every combination of the options' values, so it suits a small set of
 options. The limit is 65,536 combinations (16 flags), unless you pass `max_configurations`. At that
 limit, 10,000 lines with unrelated conditions of a few tests each take about 5 seconds. With 6
-flags, 100,000 such lines take about 2. Each further flag doubles the time and the memory.
+flags, 100,000 such lines take about 2. Each further flag doubles the time and the memory. A
+chain can take time for each of its branches times its lines, which is about a second for a choice
+of 1,000 values with 20 lines each.
 
 ## Your own syntax
 `c_preprocessor` tests a flag by `defined(DEBUG)` and a choice by `defined(OS_LINUX)`, so compile
@@ -102,7 +104,12 @@ added to a branch that has only blank lines and comments.
 
 Give the language's strings and block comments as `spans`, as the C preset does. `render` then
 refuses a guard that would be inside one, and keeps its indent out of a string. Without them, a
-directive or an indent can silently become part of a string.
+directive or an indent can silently become part of a string. A syntax that starts from
+`..c_preprocessor` has C's, so replace them if it's for another language.
+
+The package knows no more of a language than its `Syntax` says. So don't add a line that changes an
+option, such as `#define DEBUG`, or let a guard begin or end inside a statement that the language
+won't split. [NOTES.md](NOTES.md) lists the known cases.
 
 [src/syntax.stet](src/syntax.stet) has the other fields, for grouping, prefix operators, line
 endings, and refusing a line that would break a directive.
@@ -143,8 +150,9 @@ Of the refusals:
   the lines and adding fillers.
 - Which failure a refusal gives, the rest of the check of a syntax, and refusing a line that would
   break a directive.
-- That common guards are nested, that an else with nothing but a chain in it is written as an
-  else-if, and that no test could be left out of a guard.
+- That guards are simplified, that common guards are nested, that an else with nothing but a chain
+  in it is written as an else-if, and that no test could be left out of a guard.
+- That the time grows in step with the number of lines.
 - That a call ends, without a panic. Indexes, sums and the depth of a condition are checked at run
   time, as is that a guard has no empty operator.
 
