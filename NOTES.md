@@ -1,20 +1,7 @@
 # Notes
 
 ## Open questions
-- SPEC.md says "a small set of options", and gives no number. The package works with every
-  combination of their values, so `max_configurations` limits those. It's 65,536 (16 flags) unless
-  the caller raises it.
-- SPEC.md speaks of "allowed" configurations, and doesn't say who allows them. Here the user gives
-  one condition that they all meet. What the file does in any other configuration isn't defined:
-  an else may take it, and no `#error` is written.
-- SPEC.md asks for both nesting and chains, which can conflict. A common guard wins, unless it would
-  split a chain that ends in an else, such as "A and B", "A and C but not B", and then the rest.
-- SPEC.md says that the active lines are exactly those tagged, but Python and the shell refuse a
-  branch with no statement. If the syntax has a `filler`, such as `pass`, it's written there and
-  counts as part of the directives.
-- SPEC.md doesn't say how much of a line's language the package has to know. It knows what the
-  `Syntax` describes. These lines are accepted, and can give a configuration the wrong lines with no
-  error. Should any be refused, at the cost of more to describe?
+- These lines are still accepted, and can give a configuration the wrong lines with no error:
   - One that changes an option, such as `#define DEBUG`. The later guards see the new value.
   - A statement that's open where a guard begins or ends, such as a shell line that ends in `&&`. In
     Python, an open bracket or a decorator there is a syntax error.
@@ -35,6 +22,17 @@
    two tests or two directives alike, is reported and gives me no file.
 
 ## Other rules
+- The options may have at most 65,536 combinations of values (16 flags), unless the caller raises
+  `max_configurations`.
+- The user gives one condition that all the allowed configurations meet. Nothing is promised in any
+  other: an else may take it, and no `#error` is written.
+- Where nesting and chains conflict, a common guard wins, unless it would split a chain that ends in
+  an else, such as "A and B", "A and C but not B", and then the rest.
+- A syntax's `filler`, such as `pass`, is written in a branch with no statement, and counts as part
+  of the directives.
+- The package knows only what a `Syntax` describes of its language.
+- A guard inside a block comment is refused.
+- A chain may take time for each of its branches times its lines.
 - Lines are never reordered, or merged because their texts are the same.
 - Guards and nesting come from greedy searches, so they aren't always the shortest possible. If a
   search finds nothing shorter than the user's wording, that stays.
