@@ -66,6 +66,19 @@ test "a directive is found behind a comment, over several lines and as a digraph
   expect in_c([(:on("A"), "a\n{text}\nb")]) fails Clash.unpaired_directive(_)
 }
 
+test "a line comment ends a line that was continued" {
+  expect in_c([(:on("A"), "#define X \\\n1 // one\n#else")]) fails Clash.unpaired_directive("#else")
+}
+
+test "a line is continued even with a space after the mark" {
+  text = "#ifdef X\n#define Y \\ \n#endif"
+  expect in_c([(:on("A"), text)]) fails Clash.unpaired_directive("#ifdef X")
+}
+
+test "a block comment parts the words around it" {
+  expect in_c([(:on("A"), "#elif/**/X")]) fails Clash.unpaired_directive("#elif/**/X")
+}
+
 test "a line inside a comment, a string or another line is no directive" {
   text = each("/*\n#if is how\n*/", "s = R\"(\n#endif\n)\";", "x /*\n*/ #else", "x \\\n#else")
   expect in_c([(:on("A"), text)]) == "#if defined(A)\n{text}\n#endif\n"
