@@ -1,0 +1,29 @@
+// Renders a few lines, for the tests of lines that could defeat their guards.
+
+import variants { Clash, Condition, Document, Syntax }
+
+pub const debug: Condition = :on("DEBUG")
+
+pub fn rendered(lines: [(Condition, Str)], syntax: Syntax) -> Text {
+  var document = Document.new([:flag("DEBUG"), :flag("TRACE"), :choice("OS", ["LINUX", "MAC"])])
+  for (condition, text) in lines { document.add(condition, text) }
+  document.render(syntax)
+}
+
+// The line that the refusal quotes, or none if the lines give a file.
+pub fn line_at_fault(lines: [(Condition, Str)], syntax: Syntax) -> Text? {
+  _ = rendered(lines, syntax) catch Clash(clash) {
+    line = line_of(clash)
+    expect "{clash}".contains(line)
+    return line
+  }
+
+  none
+}
+
+fn line_of(clash: Clash) -> Text {
+  match clash {
+    :continues_into_directive(line) | :open_across_directive(line) => line
+    :unpaired_directive(line) | :empty_branch(line) | :indented_after_directive(line) => line
+  }
+}
