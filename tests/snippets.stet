@@ -9,7 +9,8 @@ import variants { Clash, Condition, Document, Option, Syntax, SyntaxError }
 import ./languages { Language }
 import ./samples { all_configurations, meets }
 
-// A snippet is valid with or without its lines that begin with "?". Each "@" becomes a label.
+// A snippet is valid with or without its lines that begin with "?". Each "@" becomes a label, and
+// "WORD" becomes one of the `delimiters`.
 const c_snippets: List<List<Text>> = [
   ["/* @", "?it's */ a@ /* more", "*/ b@"],
   [`QUOTE(R"(@`, `?/* "`, `)")`],
@@ -24,6 +25,8 @@ const c_snippets: List<List<Text>> = [
   ["/**/ #if 1", "?a@", "#endif"],
   ["/* @", "?#endif", "#if */ a@"],
   [`QUOTE(R"(@`, "?#else", `)")`],
+  [`QUOTE(R"WORD(@`, `?)" /* WORD"`, "?#else", `)WORD")`],
+  [`QUOTE(LR"(@`, "?a", `)" u8R"+WORD(`, "?b", `)+WORD" uR""(`, "?c", `)"" UR"(`, "?d", `)")`],
 ]
 
 const python_snippets: List<List<Text>> = [
@@ -40,7 +43,15 @@ const shell_snippets: List<List<Text>> = [
   ["cat <<EOF", "?it's @", "EOF"],
   [`echo a@\`, `?b\`, "c"],
   [`echo 'it'\''s' \" "#" @ # it's`, "?echo a"],
+  ["cat <<WORD", "?no WORD yet @", "? WORD", "?\tWORD", "WORD", "?echo a"],
+  ["cat << 'WORD'|cat # it's", `?$# "@`, "WORD", "?echo a"],
+  [`cat <<-"WORD"`, "?\t@", "? WORD", "\tWORD", "?echo a"],
+  [`[ $# -eq 0 ] && cat <<\WORD; cat <<'A WORD'`, "?A WORD", "WORD", "?WORD", "@", "A WORD"],
+  [`echo a#b ${#} ${0%%*} ${1:- #}; cat <<WORD \`, "| cat", "?@", "WORD"],
+  ["echo $((1<<2)) $(( ((@)) << 1 )) '<<WORD' # <<WORD", "?echo a"],
 ]
+
+const delimiters: List<Text> = ["EOF", "END", "sql", "x", "_1", "a-b.c", "fi"]
 
 fn snippets_of(language: Language) -> [List<Text>] {
   match language {
@@ -61,13 +72,15 @@ fn random_lines(
   conditions = samples.random_conditions(edit rng, options)
   var lines = List<(Condition, Text)>()
   for label, condition in conditions {
+    word = delimiters[rng.below(delimiters.size)]
     for line in snippets[rng.below(snippets.size)] {
       var parts: List<Condition> = [condition]
       if splits and line.starts_with("?") and rng.below(3) == 0 {
         parts.push(conditions[rng.below(conditions.size)])
       }
 
-      lines.push((:all_of(parts), line.trim_prefix("?").replace("@", "{label}")))
+      text = line.trim_prefix("?").replace("@", "{label}").replace("WORD", word)
+      lines.push((:all_of(parts), text))
     }
   }
 
