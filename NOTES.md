@@ -7,8 +7,6 @@
     Python, an open bracket or a decorator there is a syntax error.
   - The user's own `else` under a guard, if the syntax has a `close` and no `keywords`. The demo's
     shell has none, since they would refuse `if x; then y; fi` on one line.
-  - A string that `spans` can't describe, since its writer chooses its end. The C preset knows only
-    the raw strings that begin `R"(`, and the demo's shell only `<<EOF`.
   - A Python statement that begins with a form feed, which cancels its guard's indent.
 
 ## Rules that must always hold
@@ -58,4 +56,8 @@
   or begin like an `else_if` or an `otherwise`. So a guard can't cover part of a Python function.
   Blank lines and comments aren't checked, and may be read as part of the section above.
 - The C preset knows comments, strings, characters and digraphs, but not trigraphs.
-- An empty mark for a comment, a span, an escape or a continuation is refused.
+- A raw string in C may have the prefix `L`, `u`, `U` or `u8`.
+- A here-document's body begins after the whole of its line, and several on one line follow each
+  other. None begins at `<<<`, or inside `((…))` or `${…}`. A shell comment begins only where a word
+  could, and not inside those two.
+- A syntax with an empty mark, such as for a comment or a span, is refused.

@@ -30,6 +30,8 @@ pub type Spelling = spelling.Spelling
 pub type Keywords = syntax.Keywords
 pub type Span = syntax.Span
 pub type SpanKind = syntax.SpanKind
+pub type HereMark = syntax.HereMark
+pub type Expansion = syntax.Expansion
 pub type SyntaxError = syntax.SyntaxError
 pub type Clash = clashes.Clash
 

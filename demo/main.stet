@@ -1,6 +1,6 @@
 // Prints a C header for three systems, and then the same settings as a shell script.
 
-import variants { Condition, Document, Operator, Option, Span, Syntax }
+import variants { Condition, Document, Expansion, HereMark, Operator, Option, Span, Syntax }
 
 const options: List<Option> = [
   :choice("OS", ["LINUX", "MAC", "WINDOWS"]),
@@ -52,9 +52,14 @@ const shell = Syntax {
   spans: [
     Span { open: "'", close: "'", kind: :raw_string },
     Span { open: `"`, close: `"`, kind: :long_string },
-    Span { open: "<<EOF", close: "EOF", kind: :raw_string },
   ],
   escape: `\`,
+  separators: ";&|()<>",
+  here_documents: [HereMark { open: "<<" }, HereMark { open: "<<-", ignores_tabs: true }],
+  expansions: [
+    Expansion { open: "((", nested: "(", close: ")" },
+    Expansion { open: `${`, nested: `${`, close: "}" },
+  ],
 }
 
 fn generate(syntax: Syntax, write: fn(Setting) -> Text) -> Text {

@@ -1,8 +1,9 @@
 // Follows the strings, comments and continued lines in a file, since a directive or an indent that
 // landed inside one would become part of it.
 
+import ./delimiters { HereDocument, OpenSpan, here_document_opened_by, span_opened_by }
 import ./steps { Step }
-import ./syntax { Span, Syntax }
+import ./syntax { Expansion, Syntax }
 
 // Where a step begins, given the lines before it.
 pub type Place = new_line | continued_line | in_string | in_comment
@@ -13,7 +14,7 @@ pub data Reading { place: Place, code: Text = "" }
 
 // Returns a reading for each step.
 pub fn read_steps(steps: [Step], syntax: Syntax) -> List<Reading> {
-  var readings = List<Reading>(), scanner = Scanner { syntax }, first = 0
+  var readings = List<Reading>(), scanner = Scanner.new(syntax), first = 0
   for at, step in steps {
     place = scanner.place()
     readings.push(Reading { place })
@@ -24,15 +25,54 @@ pub fn read_steps(steps: [Step], syntax: Syntax) -> List<Reading> {
   readings
 }
 
-type Scanner { syntax: read Syntax, span: read Span? = none, is_continued: Bool = false }
+type Scanner {
+  syntax: read Syntax,
+  begins_mark: [Bool; 256],  // Most bytes begin none, and so needn't be compared with each.
+  span: OpenSpan? = none,
+
+  // The latest line is continued if it ends with the mark, even before spaces or after an escape,
+  // as in C. It's strictly continued if the mark is last and isn't quoted or escaped.
+  is_continued: Bool = false,
+  is_strictly_continued: Bool = false,
+
+  expansion: read Expansion? = none,
+  nesting: Size = 0,  // How many closing marks the expansion still needs.
+
+  // Those that have been opened and not ended. Their bodies begin after the whole of that line.
+  here_documents: Deque<HereDocument> = Deque(),
+  is_in_body: Bool = false,
+
+  // The latest line without its comments, and with a `mask` in place of what's quoted or escaped.
+  bare: List<u8> = [],
+}
+
+const mask: u8 = 0
+
+fn Scanner.new(syntax: Syntax) -> Scanner {
+  marks = [syntax.comment, syntax.escape].filter_map(mark => mark)
+    + syntax.spans.map(span => span.open)
+    + syntax.here_documents.map(mark => mark.open)
+    + syntax.expansions.flat_map(it => [it.open, it.nested, it.close])
+
+  var begins_mark = [false; 256]
+  for mark in marks { begins_mark[mark[0]] = true }
+  Scanner { syntax, begins_mark }
+}
 
 fn Scanner.place(self) -> Place {
+  if not @here_documents.is_empty() { return :in_string }
   span = @span else return if @is_continued { :continued_line } else { :new_line }
   if span.kind is :comment { :in_comment } else { :in_string }
 }
 
-// Reads the next line, and adds to `code` what isn't in a block comment.
+// Reads the next line, and adds to `code` what isn't in a block comment or a here-document's body.
 fn Scanner.read(edit self, line: Str, edit code: Text) {
+  continues_word = @is_strictly_continued and @is_in_word()
+  @is_strictly_continued = false
+  @bare.clear()
+  if @is_in_body { return @read_body(line) }
+  if continues_word { @bare.push(mask) }
+
   var at = 0, code_start = 0
   while at < line.size {
     rest = line.bytes[at..]
@@ -42,30 +82,31 @@ fn Scanner.read(edit self, line: Str, edit code: Text) {
       } else if rest.starts_with(span.close) {
         at += span.close.size
         if span.kind is :comment { code_start = at }
+        @bare.push(if span.kind is :comment { ' ' } else { mask })
         @span = none
       } else {
         at += 1
       }
+    } else if not @begins_mark[rest[0]] {
+      at += @read_plain(rest)
     } else if span_opened_by(rest, @syntax) is some(span) {
       if span.kind is :comment { code.add("{line[code_start..at]} ") }
-      at += span.open.size
+      at += span.size
       @span = span
-    } else if @syntax.comment is some(mark) and rest.starts_with(mark) {
+    } else if @begins_comment(rest) {
       // The comment stays in the code, since some syntaxes write their directives as comments.
       code.add(line[code_start..])
       @is_continued = false
+      @is_in_body = not @here_documents.is_empty()
       return
-    } else if @syntax.escape is some(mark) and rest.starts_with(mark) {
-      at += mark.size + 1
     } else {
-      // No mark begins inside a word, or PRIxPTR"(" would open a raw string in C.
-      at += max(1, rest.skip(0, word_bytes))
+      at += @read_mark(rest) else @read_plain(rest)
     }
   }
 
   // An escape that's last in the line takes the line break, and so goes past the end.
   if @span is some(span) and span.kind is :short_string and at == line.size { @span = none }
-  if @place() is :in_comment { return }
+  if @span?.kind == :comment { return }
 
   tail = line[code_start..]
   continued = if @syntax.continuation is some(mark) {
@@ -76,18 +117,69 @@ fn Scanner.read(edit self, line: Str, edit code: Text) {
 
   @is_continued = continued is not none
   code.add(continued else tail)
+
+  if @syntax.continuation is some(mark) and @bare.ends_with(mark) {
+    @bare.truncate(@bare.size - mark.size)
+    @is_strictly_continued = true
+  } else {
+    @is_in_body = @span is none and not @here_documents.is_empty()
+  }
+}
+
+fn Scanner.read_body(edit self, line: Str) {
+  if @here_documents[0].is_ended_by(line) { _ = @here_documents.pop_front() }
+  @is_in_body = not @here_documents.is_empty()
+  @is_continued = false
+}
+
+fn Scanner.is_in_word(self) -> Bool {
+  @syntax.separators is not none and @bare.last() is some(byte) and not @syntax.ends_word(byte)
+}
+
+fn Scanner.begins_comment(self, text: [u8]) -> Bool {
+  mark = @syntax.comment else return false
+  text.starts_with(mark) and @expansion is none and not @is_in_word()
+}
+
+// Reads an escape, or the mark of an expansion or a here-document, and returns its size.
+fn Scanner.read_mark(edit self, text: [u8]) -> Size? {
+  size = try (@syntax.escaped_by(text) else @read_expansion(text) else @read_here_mark(text))
+  @bare.push(mask)
+  size
+}
+
+fn Scanner.read_expansion(edit self, text: [u8]) -> Size? {
+  current = @expansion else {
+    opened = try @syntax.expansions.first_where(it => text.starts_with(it.open))
+    @expansion = opened
+    @nesting = 1
+    return opened.open.size
+  }
+
+  if text.starts_with(current.nested) {
+    @nesting += 1
+    return current.nested.size
+  }
+
+  if not text.starts_with(current.close) { return none }
+  @nesting -= 1
+  if @nesting == 0 { @expansion = none }
+  current.close.size
+}
+
+fn Scanner.read_here_mark(edit self, text: [u8]) -> Size? {
+  // The last two characters of <<< are no mark.
+  if @expansion is not none or @bare.last() == text.first() { return none }
+  document = try here_document_opened_by(text, @syntax)
+  @here_documents.push_back(document)
+  document.size
 }
 
 const word_bytes = ascii_set_where(byte => byte.is_letter() or byte.is_digit() or byte == '_')
 
-// The longest mark wins, as ''' does over '.
-fn span_opened_by(text: [u8], syntax: Syntax) -> read Span? {
-  var longest: read Span? = none
-  for span in syntax.spans {
-    if text.starts_with(span.open) and span.open.size > (longest?.open.size else 0) {
-      longest = span
-    }
-  }
-
-  longest
+// No mark begins inside a word, or PRIxPTR"(" would open a raw string in C.
+fn Scanner.read_plain(edit self, text: [u8]) -> Size {
+  size = max(1, text.skip(0, word_bytes))
+  @bare.extend(text[..size])
+  size
 }

@@ -49,9 +49,27 @@ pub data Syntax {
   // string gets no indent. The character after an `escape` begins and ends nothing.
   spans: List<Span> = [],
   escape: Text? = none,
+
+  // For a language like the shell, whose words go on until white space or one of the `separators`.
+  // If those are given, a `comment` can't begin inside a word, such as $#.
+  separators: Text? = none,
+  here_documents: List<HereMark> = [],
+  expansions: List<Expansion> = [],
 }
 
-pub data Span { open: Text, close: Text, kind: SpanKind }
+// If the writer chooses how the span ends, both marks have a <delimiter>, as in R"<delimiter>( and
+// )<delimiter>". `delimiters` says what may go there.
+pub data Span { open: Text, close: Text, kind: SpanKind, delimiters: Spelling = :word }
+
+internal const delimiter_slot = "<delimiter>"
+
+// `open` is followed by any spaces and a word, bare or quoted. The lines after that one are a
+// string, up to the line that's only the word. With `ignores_tabs`, that may begin with tabs.
+pub data HereMark { open: Text, ignores_tabs: Bool = false }
+
+// Code in which no comment or here-document begins, such as $((1<<n)). Each `nested` mark inside it
+// needs a `close` of its own.
+pub data Expansion { open: Text, nested: Text, close: Text }
 
 // A short string ends with its line at the latest, unless the line break is escaped. The other
 // kinds can have several lines.
@@ -91,7 +109,7 @@ SyntaxError is Shown {
       :blank_otherwise => "the syntax's otherwise is blank, and should be none if there isn't one"
       :no_end_of_section => "the syntax needs a close or an indent, to show where a section ends"
       :no_end_of_line => "the syntax's newline is empty"
-      :empty_mark => "the syntax has an empty mark for a comment, span, escape or continuation"
+      :empty_mark => "the syntax has an empty mark, such as for a comment, span or escape"
       :same_directives(template) => "the syntax writes two different directives as {template}"
       :same_operators => "the syntax writes all_of and any_of in the same way"
       :no_grouping => "the syntax needs a group, to show where an operator inside another ends"
@@ -112,6 +130,16 @@ internal fn Syntax.ends_by_indentation(self) -> Bool { (@close else "").is_blank
 // Says whether a line is more than white space and a comment.
 internal fn Syntax.is_statement(self, line: Str) -> Bool {
   not line.is_blank() and not (@comment is some(mark) and line.trim_start().starts_with(mark))
+}
+
+internal fn Syntax.ends_word(self, byte: u8) -> Bool {
+  byte.is_space() or (@separators is some(separators) and separators.has(byte))
+}
+
+// If the text begins with an escape and a byte after it, returns the size of the two.
+internal fn Syntax.escaped_by(self, text: [u8]) -> Size? {
+  mark = try @escape
+  if text.size > mark.size and text.starts_with(mark) { mark.size + 1 } else { none }
 }
 
 // Refuses a syntax in which a file with these options could be misread.
@@ -168,7 +196,9 @@ fn Syntax.has_empty_mark(self) -> Bool {
   @comment == ""
     or @continuation == ""
     or @escape == ""
-    or @spans.any(span => span.open.is_empty() or span.close.is_empty())
+    or @spans.any(span => span.open.split_text(delimiter_slot).has("") or span.close.is_empty())
+    or @here_documents.any(mark => mark.open.is_empty())
+    or @expansions.any(it => it.open.is_empty() or it.nested.is_empty() or it.close.is_empty())
 }
 
 // A flag's tests for being off are left out, since they mean the same as its tests for being on.
@@ -282,6 +312,15 @@ fn c_directives(words: [Str]) -> List<Text> {
   words.map(word => "#{word}") + words.map(word => "%:{word}")
 }
 
+fn c_raw_string(prefix: Str) -> Span {
+  Span {
+    open: "{prefix}\"<delimiter>(",
+    close: `)<delimiter>"`,
+    kind: :raw_string,
+    delimiters: :without(" \t)\\"),
+  }
+}
+
 // Tests a flag DEBUG by defined(DEBUG), and the value LINUX of a choice OS by defined(OS_LINUX).
 pub const c_preprocessor = Syntax {
   open: "#if <guard>",
@@ -308,7 +347,11 @@ pub const c_preprocessor = Syntax {
     Span { open: "/*", close: "*/", kind: :comment },
     Span { open: `"`, close: `"`, kind: :short_string },
     Span { open: "'", close: "'", kind: :short_string },
-    Span { open: `R"(`, close: `)"`, kind: :raw_string },
+    c_raw_string("R"),
+    c_raw_string("LR"),
+    c_raw_string("uR"),
+    c_raw_string("UR"),
+    c_raw_string("u8R"),
   ],
   escape: `\`,
 }

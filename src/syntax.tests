@@ -70,6 +70,11 @@ test "an empty mark is refused" {
     Syntax { ..c, escape: "" },
     Syntax { ..c, spans: c.spans + [Span { open: "", close: "'", kind: :long_string }] },
     Syntax { ..c, spans: c.spans + [Span { open: "'", close: "", kind: :long_string }] },
+    Syntax { ..c, spans: [Span { open: "q<delimiter>", close: "'", kind: :raw_string }] },
+    Syntax { ..c, here_documents: [HereMark { open: "" }] },
+    Syntax { ..c, expansions: [Expansion { open: "", nested: "(", close: ")" }] },
+    Syntax { ..c, expansions: [Expansion { open: "((", nested: "", close: ")" }] },
+    Syntax { ..c, expansions: [Expansion { open: "((", nested: "(", close: "" }] },
   )
 
   expect syntax.check(declared) fails :empty_mark

@@ -57,6 +57,7 @@ test "a guard may follow what only resembles a here-document" {
     "cat <<< END",
     `echo '<<END' "<<END" ${x#<<END}`,
     "echo a;# <<END",
+    "echo a\\\\\n# <<END",
   )
 
   expect line_at_fault([(:always, line), (debug, "echo a")], shell) is none

@@ -1,6 +1,6 @@
 // The syntaxes of real languages, as a user would describe them.
 
-import variants { Operator, Option, Span, Syntax }
+import variants { Expansion, HereMark, Operator, Option, Span, Syntax }
 import ./samples { Configuration }
 
 pub type Language = c | python | shell
@@ -60,9 +60,14 @@ pub const shell = Syntax {
   spans: [
     Span { open: "'", close: "'", kind: :raw_string },
     Span { open: `"`, close: `"`, kind: :long_string },
-    Span { open: "<<EOF", close: "EOF", kind: :raw_string },
   ],
   escape: `\`,
+  separators: ";&|()<>",
+  here_documents: [HereMark { open: "<<" }, HereMark { open: "<<-", ignores_tabs: true }],
+  expansions: [
+    Expansion { open: "((", nested: "(", close: ")" },
+    Expansion { open: `${`, nested: `${`, close: "}" },
+  ],
 }
 
 pub fn Language.syntax(self) -> Syntax {

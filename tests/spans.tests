@@ -64,7 +64,28 @@ test "the README's Python refuses a line that's continued past the end of its gu
 }
 
 // Random texts would hardly ever have these marks, or a character of several bytes next to one.
-const pieces: List<Text> = ["/*", "*/", "//", `"`, "'", `R"(`, `)"`, `\`, "é", "x", " ", "\n"]
+const pieces: List<Text> = [
+  "/*",
+  "*/",
+  "//",
+  `"`,
+  "'",
+  `R"(`,
+  `)"`,
+  `\`,
+  "é",
+  "x",
+  " ",
+  "\n",
+  `R"`,
+  "(",
+  ")",
+  "<<",
+  "-",
+  "#",
+  `${`,
+  "}",
+]
 
 test "lines with no guard are written as they're given, whatever marks they have" (
   picks: List<u8>,
