@@ -9,8 +9,8 @@ import variants { Clash, Condition, Document, Option, Syntax, SyntaxError }
 import ./languages { Language }
 import ./samples { all_configurations, meets }
 
-// A snippet is valid with or without its lines that begin with "?". Each "@" becomes a label, and
-// "WORD" becomes one of the `delimiters`.
+// A snippet is valid with or without its lines that begin with "?". Each "@" becomes a label, "AT"
+// becomes an at sign, and "WORD" becomes one of the `delimiters`.
 const c_snippets: List<List<Text>> = [
   ["/* @", "?it's */ a@ /* more", "*/ b@"],
   [`QUOTE(R"(@`, `?/* "`, `)")`],
@@ -35,6 +35,10 @@ const python_snippets: List<List<Text>> = [
   [`print('a@ \`, `?b \`, "c')"],
   [`print(@); \`, `?print('a'); \`, "print('b')"],
   [`print('#', "\\", @) # ''' \`, "print('a')", "?print('b')"],
+  ["print([@, ']',  # )]", "?'a',", "", "?(1,\n2),", "])", "?print('(')"],
+  [`x = {`, "?@: [1],", "}; print(x, len(", "?'a' +", "'b'))"],
+  ["?AT(lambda f: print(@))", "", "?# a", "def f(): pass", "?print('ATa')"],
+  ["AT(lambda f:", "  print(@))", "?AT(lambda f: print('a'))", "class C: pass"],
 ]
 
 const shell_snippets: List<List<Text>> = [
@@ -49,6 +53,11 @@ const shell_snippets: List<List<Text>> = [
   [`[ $# -eq 0 ] && cat <<\WORD; cat <<'A WORD'`, "?A WORD", "WORD", "?WORD", "@", "A WORD"],
   [`echo a#b ${#} ${0%%*} ${1:- #}; cat <<WORD \`, "| cat", "?@", "WORD"],
   ["echo $((1<<2)) $(( ((@)) << 1 )) '<<WORD' # <<WORD", "?echo a"],
+  ["false &&", "?echo a@", "echo b", "echo c"],
+  ["true || # why", "", "?# a", "?echo a@", "echo b"],
+  ["echo a@ |", "?tr a b |", "tr b c"],
+  ["cat <<WORD |", "a@", "WORD", "?tr a b |", "cat"],
+  [`echo @ '&&' \| # &&`, "?echo a"],
 ]
 
 const delimiters: List<Text> = ["EOF", "END", "sql", "x", "_1", "a-b.c", "fi"]
@@ -79,7 +88,7 @@ fn random_lines(
         parts.push(conditions[rng.below(conditions.size)])
       }
 
-      text = line.trim_prefix("?").replace("@", "{label}").replace("WORD", word)
+      text = line.trim_prefix("?").replace("@", "{label}").replace("AT", "@").replace("WORD", word)
       lines.push((:all_of(parts), text))
     }
   }
