@@ -3,8 +3,6 @@
 ## Open questions
 - These lines are still accepted, and can give a configuration the wrong lines with no error:
   - One that changes an option, such as `#define DEBUG`. The later guards see the new value.
-  - A statement that's open where a guard begins or ends, such as a shell line that ends in `&&`. In
-    Python, an open bracket or a decorator there is a syntax error.
   - The user's own `else` under a guard, if the syntax has a `close` and no `keywords`. The demo's
     shell has none, since they would refuse `if x; then y; fi` on one line.
   - A Python statement that begins with a form feed, which cancels its guard's indent.
@@ -60,4 +58,7 @@
 - A here-document's body begins after the whole of its line, and several on one line follow each
   other. None begins at `<<<`, or inside `((…))` or `${…}`. A shell comment begins only where a word
   could, and not inside those two.
+- A guard can't begin, change or end in an unfinished statement, and blank lines and comments finish
+  nothing. The refusal quotes the line with the outermost open bracket, or else the last operator or
+  decorator. The C preset describes none of those, so a guard may be inside its brackets.
 - A syntax with an empty mark, such as for a comment or a span, is refused.

@@ -92,6 +92,8 @@ const python = variants.Syntax {
     variants.Span { open: `"""`, close: `"""`, kind: :long_string },
   ],
   escape: `\`,
+  brackets: [("(", ")"), ("[", "]"), (`{`, "}")],
+  decorator: "@",
 }
 ```
 

@@ -60,6 +60,7 @@ const shell = Syntax {
     Expansion { open: "((", nested: "(", close: ")" },
     Expansion { open: `${`, nested: `${`, close: "}" },
   ],
+  joiners: ["&&", "||", "|"],
 }
 
 fn generate(syntax: Syntax, write: fn(Setting) -> Text) -> Text {

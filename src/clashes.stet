@@ -11,6 +11,7 @@ pub type Clash =
   | unpaired_directive(Text)
   | empty_branch(Text)
   | indented_after_directive(Text)
+  | unfinished_statement(Text)
 
 Clash is Shown {
   fn text(self) -> Text {
@@ -22,6 +23,8 @@ Clash is Shown {
       :empty_branch(line) => "the branch {line} has no statement, and the syntax has no filler"
       :indented_after_directive(line) =>
         "the line {line} is indented, and a guard changes before it"
+      :unfinished_statement(line) =>
+        "a guard changes inside a statement that goes on from the line {line}"
     }
   }
 }
@@ -29,6 +32,7 @@ Clash is Shown {
 pub fn check_lines(steps: [Step], readings: [Reading], syntax: Syntax) fails Clash {
   if syntax.continuation is some(mark) { check_continuations(steps, mark) }
   check_spans(steps, readings)
+  check_finished(steps, readings)
   if syntax.keywords is some(keywords) { check_pairs(steps, readings, keywords) }
   if syntax.ends_by_indentation() { check_first_statements(steps, readings, syntax) }
 }
@@ -71,6 +75,15 @@ fn check_spans(steps: [Step], readings: [Reading]) {
       if readings[at].place is :new_line | :continued_line { first_line = text }
     } else if readings[at].place is :in_string | :in_comment {
       fail Clash.open_across_directive(first_line)
+    }
+  }
+}
+
+fn check_finished(steps: [Step], readings: [Reading]) {
+  for at, step in steps {
+    if step is not :line(_) and readings[at].unfinished_by is some(earlier) {
+      :line(text) = steps[earlier] else panic("only a line leaves a statement unfinished")
+      fail Clash.unfinished_statement(text)
     }
   }
 }

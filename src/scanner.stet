@@ -2,24 +2,33 @@
 // landed inside one would become part of it.
 
 import ./delimiters { HereDocument, OpenSpan, here_document_opened_by, span_opened_by }
+import ./statement { Statement }
 import ./steps { Step }
 import ./syntax { Expansion, Syntax }
 
 // Where a step begins, given the lines before it.
 pub type Place = new_line | continued_line | in_string | in_comment
 
-// `code` is the whole of what begins at this step, with its later lines joined on and its block
-// comments left out. So it's empty for those later lines, and for a directive.
-pub data Reading { place: Place, code: Text = "" }
+pub data Reading {
+  place: Place,
+  unfinished_by: Size?,  // This is the earlier step whose statement isn't finished yet.
+
+  // The whole of what begins at this step, with its later lines joined on and its block comments
+  // left out. So it's empty for those later lines, and for a directive.
+  code: Text = "",
+}
 
 // Returns a reading for each step.
 pub fn read_steps(steps: [Step], syntax: Syntax) -> List<Reading> {
-  var readings = List<Reading>(), scanner = Scanner.new(syntax), first = 0
+  var readings = List<Reading>(), first = 0
+  var scanner = Scanner.new(syntax), current = Statement.new()
   for at, step in steps {
     place = scanner.place()
-    readings.push(Reading { place })
+    readings.push(Reading { place, unfinished_by: current.unfinished_by() })
     if place is :new_line { first = at }
-    if step is :line(text) { scanner.read(text, edit readings[first].code) }
+    :line(text) = step else continue
+    scanner.read(text, edit readings[first].code)
+    current.read(at, scanner.bare, place is :new_line, syntax)
   }
 
   readings

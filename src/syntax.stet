@@ -55,6 +55,13 @@ pub data Syntax {
   separators: Text? = none,
   here_documents: List<HereMark> = [],
   expansions: List<Expansion> = [],
+
+  // A guard is refused in an unfinished statement: after a line whose code ends with one of the
+  // `joiners`, such as &&, inside a pair of `brackets`, or after a statement that begins with
+  // `decorator`.
+  joiners: List<Text> = [],
+  brackets: List<(Text, Text)> = [],
+  decorator: Text? = none,
 }
 
 // If the writer chooses how the span ends, both marks have a <delimiter>, as in R"<delimiter>( and
@@ -199,6 +206,9 @@ fn Syntax.has_empty_mark(self) -> Bool {
     or @spans.any(span => span.open.split_text(delimiter_slot).has("") or span.close.is_empty())
     or @here_documents.any(mark => mark.open.is_empty())
     or @expansions.any(it => it.open.is_empty() or it.nested.is_empty() or it.close.is_empty())
+    or @joiners.has("")
+    or @brackets.any(((open, close)) => open.is_empty() or close.is_empty())
+    or @decorator == ""
 }
 
 // A flag's tests for being off are left out, since they mean the same as its tests for being on.

@@ -75,6 +75,10 @@ test "an empty mark is refused" {
     Syntax { ..c, expansions: [Expansion { open: "", nested: "(", close: ")" }] },
     Syntax { ..c, expansions: [Expansion { open: "((", nested: "", close: ")" }] },
     Syntax { ..c, expansions: [Expansion { open: "((", nested: "(", close: "" }] },
+    Syntax { ..c, joiners: [""] },
+    Syntax { ..c, brackets: [("", ")")] },
+    Syntax { ..c, brackets: [("(", "")] },
+    Syntax { ..c, decorator: "" },
   )
 
   expect syntax.check(declared) fails :empty_mark

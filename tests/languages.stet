@@ -36,6 +36,8 @@ pub const python = Syntax {
     Span { open: `"""`, close: `"""`, kind: :long_string },
   ],
   escape: `\`,
+  brackets: [("(", ")"), ("[", "]"), (`{`, "}")],
+  decorator: "@",
 }
 
 // This is the demo's.
@@ -68,6 +70,7 @@ pub const shell = Syntax {
     Expansion { open: "((", nested: "(", close: ")" },
     Expansion { open: `${`, nested: `${`, close: "}" },
   ],
+  joiners: ["&&", "||", "|"],
 }
 
 pub fn Language.syntax(self) -> Syntax {
