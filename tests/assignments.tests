@@ -1,0 +1,96 @@
+// Lines that set or unset an option, and so would change what the later guards see.
+
+import variants { Document, Syntax, c_preprocessor }
+import ./documents { debug, line_at_fault, rendered }
+import ./languages { python, shell }
+
+test "a line can't turn on an option for the guards after it" {
+  expect line_at_fault([(:on("TRACE"), "#define DEBUG 1"), (debug, "int checks;")], c_preprocessor)
+    == "#define DEBUG 1"
+}
+
+test "C refuses to define or undefine an option's macro, even if no guard follows" {
+  line = each(
+    "#undef OS_LINUX",
+    "# define TRACE",
+    "\t#\tdefine\tOS_MAC 1",
+    "#define DEBUG(x) x",
+    "%:undef DEBUG// why",
+    "/**/#/**/define/**/DEBUG",
+    "\u{feff}#define DEBUG",
+  )
+
+  expect line_at_fault([(:always, line)], c_preprocessor) == line
+  expect line_at_fault([(:always, "#define \\\nDEB\\\nUG")], c_preprocessor) == `#define \`
+}
+
+test "Python and the shell refuse to assign to an option" {
+  (syntax, line) = each(
+    (python, "DEBUG = True"),
+    (python, "OS='MAC'"),
+    (python, "    TRACE\t=  x == 1"),
+    (shell, "DEBUG=1"),
+    (shell, "  DEBUG="),
+    (shell, "DEBUG==1"),
+    (shell, "export OS=MAC"),
+    (shell, "\texport \t OS=MAC"),
+    (shell, "unset TRACE"),
+    (shell, "unset  TRACE;ls"),
+  )
+
+  expect line_at_fault([(:always, line)], syntax) == line
+}
+
+test "an assignment is found after an operator, a bracket or a here-document" {
+  (syntax, before) = each((shell, "true &&"), (python, "f(\n)"), (shell, "cat <<END\nEND"))
+  expect line_at_fault([(:always, "{before}\nDEBUG=1")], syntax) == "DEBUG=1"
+}
+
+test "an assignment is found after a backslash that doesn't continue a shell line" {
+  before = each(`echo \\`, `echo \ `)
+  expect line_at_fault([(:always, "{before}\nDEBUG=1")], shell) == "DEBUG=1"
+}
+
+test "a line that sets no option is written as it's given" {
+  (syntax, text) = each(
+    (c_preprocessor, "#define DEBUG_LEVEL 2"),
+    (c_preprocessor, `#define OS "linux"`),
+    (c_preprocessor, "#define X DEBUG"),
+    (c_preprocessor, "/* #define DEBUG */"),
+    (c_preprocessor, "/*\n#define DEBUG\n*/"),
+    (c_preprocessor, "// #define DEBUG\n#define DEBUGé\n#defineDEBUG\n#define OS_BSD"),
+    (python, "DEBUG == 1"),
+    (python, "f(\nDEBUG=True)"),
+    (python, "OS_MAC = 1\n# DEBUG = 1\n'''\nDEBUG = 1\n'''"),
+    (shell, "APP_DEBUG=1"),
+    (shell, "DEBUG = 1\nexport DEBUG\nunset TRACE_FILE\nexportOS=MAC\nMAC=1"),
+    (shell, "make \\\nDEBUG=1\ncat <<END\nDEBUG=1\nEND"),
+  )
+
+  expect rendered([(:always, text)], syntax) == "{text}\n"
+}
+
+test "a dropped line is never at fault" {
+  expect rendered([(:all_of([debug, :off("DEBUG")]), "#define DEBUG")], c_preprocessor) == ""
+}
+
+test "what an option's tests read comes from their templates" {
+  syntax = Syntax {
+    ..c_preprocessor,
+    on: "USE_<name>",
+    off: "NO_<name>",
+    equals: "<name> == <value>",
+    differs: "<name> != <value>",
+  }
+
+  line = each("#define USE_DEBUG 1", "#undef NO_TRACE", "#define OS MAC")
+  expect line_at_fault([(:always, line)], syntax) == line
+  expect line_at_fault([(:always, "#define DEBUG\n#define OS_MAC")], syntax) is none
+}
+
+test "an option's name needn't be an ASCII word" {
+  name = each("Größe", "no-gui")
+  var document = Document.new([:flag(name)])
+  document.add(:always, "#define {name} 1")
+  expect document.render(Syntax { ..c_preprocessor, names: :anything }) fails _
+}
