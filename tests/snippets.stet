@@ -96,6 +96,27 @@ fn random_lines(
   lines
 }
 
+// Each "~" becomes some white space, or none.
+fn assignments_of(language: Language) -> List<Text> {
+  match language {
+    :c => ["~#~define ~NAME", "~#~undef ~NAME // a", "%:/**/undef\\\n ~NAME"]
+    :python => ["NAME~=~True", "NAME~=~''", "if True:\n ~NAME~= None", "NAME \\\n~= 'MAC'"]
+    :shell => ["~NAME=MAC", "~export ~NAME=", "~unset ~NAME", "true &&\n~NAME=1"]
+  }
+}
+
+// Sets or unsets the variable that holds the option. With a suffix, that's some other variable.
+fn random_assignment(edit rng: Rng, option: Option, suffix: Str, language: Language) -> Text {
+  variable = match option {
+    :choice(name, values) if language is :c => "{name}_{values[rng.below(values.size)]}"
+    :choice(name, _) | :flag(name) => name
+  }
+
+  forms = assignments_of(language)
+  space = ["", " ", "\t "][rng.below(3)]
+  forms[rng.below(forms.size)].replace("~", space).replace("NAME", "{variable}{suffix}")
+}
+
 // Each of these means something else in some language.
 const odd_names: List<Text> = [
   "True", "False", "None", "__debug__", "not", "and", "if", "lambda", "defined", "Größe", "x-y",
@@ -108,13 +129,18 @@ fn print_document(seed: Int, language: Language, is_guarded: Bool) {
   has_odd_name = rng.below(4) == 0
   if has_odd_name { options.push(:flag(odd_names[rng.below(odd_names.size)])) }
   splits = rng.below(2) == 0
-  lines = random_lines(edit rng, options, language, splits)
+  var lines = random_lines(edit rng, options, language, splits)
+  sets_option = rng.below(5) == 0 and not options.is_empty()
+  if rng.choice(options) is some(option) {
+    text = random_assignment(edit rng, option, if sets_option { "" } else { "_X" }, language)
+    lines.insert(0, (samples.random_rule(edit rng, options), text))
+  }
 
   var document = Document.new(options)
   for (condition, text) in lines { document.add(condition, text) }
   file = document.render(Syntax { ..language.syntax(), indent: "  " }) catch failure {
     is_expected = match failure {
-      Clash(_) => splits
+      Clash(_) => splits or sets_option
       SyntaxError(_) => has_odd_name
     }
 
@@ -138,7 +164,7 @@ fn main() {
   [name, form] = Env.args() else panic("give a language, and guarded or plain")
   language = Language.from_name("{name}") else panic("give c, python or shell")
   if language is :c { Console.print("#define QUOTE(text) #text") }
-  for seed in 0..400 {
+  for seed in 0..500 {
     print_document(seed, language, is_guarded: "{form}" == "guarded")
   }
 }
