@@ -2,7 +2,6 @@
 
 ## Open questions
 - These lines are still accepted, and can give a configuration the wrong lines with no error:
-  - One that changes an option, such as `#define DEBUG`. The later guards see the new value.
   - The user's own `else` under a guard, if the syntax has a `close` and no `keywords`. The demo's
     shell has none, since they would refuse `if x; then y; fi` on one line.
   - A Python statement that begins with a form feed, which cancels its guard's indent.
@@ -61,4 +60,10 @@
 - A guard can't begin, change or end in an unfinished statement, and blank lines and comments finish
   nothing. The refusal quotes the line with the outermost open bracket, or else the last operator or
   decorator. The C preset describes none of those, so a guard may be inside its brackets.
-- A syntax with an empty mark, such as for a comment or a span, is refused.
+- A statement is refused if it begins by setting or unsetting what a declared option's tests read,
+  even if no guard follows, and even inside a function. In C that's `OS_LINUX` and not `OS`. A line
+  after the shell's `&&` counts, and one inside Python's brackets doesn't. The shell's `DEBUG = 1`
+  sets nothing, and is accepted.
+- A dropped line is never at fault. A refusal of a statement with several lines quotes its first.
+- A syntax with an empty mark, such as for a comment or a span, is refused. So is one with a form
+  of assignment or comparison that has no `<variable>`.

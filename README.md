@@ -94,6 +94,8 @@ const python = variants.Syntax {
   escape: `\`,
   brackets: [("(", ")"), ("[", "]"), (`{`, "}")],
   decorator: "@",
+  assignments: ["<variable> ="],
+  comparisons: ["<variable> =="],
 }
 ```
 

@@ -49,6 +49,7 @@ const shell = Syntax {
   filler: ":",
   comment: "#",
   continuation: `\`,
+  is_continuation_strict: true,
   spans: [
     Span { open: "'", close: "'", kind: :raw_string },
     Span { open: `"`, close: `"`, kind: :long_string },
@@ -61,6 +62,7 @@ const shell = Syntax {
     Expansion { open: `${`, nested: `${`, close: "}" },
   ],
   joiners: ["&&", "||", "|"],
+  assignments: ["<variable>=", "export <variable>=", "unset <variable>"],
 }
 
 fn generate(syntax: Syntax, write: fn(Setting) -> Text) -> Text {

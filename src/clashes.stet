@@ -1,5 +1,7 @@
 // Finds lines of the user's that would break the directives around them.
 
+import ./assignments { Variables }
+import ./options { Option }
 import ./scanner { Reading }
 import ./steps { Step }
 import ./syntax { Keywords, Syntax }
@@ -12,6 +14,7 @@ pub type Clash =
   | empty_branch(Text)
   | indented_after_directive(Text)
   | unfinished_statement(Text)
+  | changes_option(Text)
 
 Clash is Shown {
   fn text(self) -> Text {
@@ -25,16 +28,31 @@ Clash is Shown {
         "the line {line} is indented, and a guard changes before it"
       :unfinished_statement(line) =>
         "a guard changes inside a statement that goes on from the line {line}"
+      :changes_option(line) => "the line {line} sets or unsets an option"
     }
   }
 }
 
-pub fn check_lines(steps: [Step], readings: [Reading], syntax: Syntax) fails Clash {
+pub fn check_lines(steps: [Step], readings: [Reading], options: [Option], syntax: Syntax)
+    fails Clash {
   if syntax.continuation is some(mark) { check_continuations(steps, mark) }
   check_spans(steps, readings)
   check_finished(steps, readings)
   if syntax.keywords is some(keywords) { check_pairs(steps, readings, keywords) }
   if syntax.ends_by_indentation() { check_first_statements(steps, readings, syntax) }
+  if not syntax.assignments.is_empty() { check_assignments(steps, readings, options, syntax) }
+}
+
+// Inside brackets, DEBUG=True is an argument and not a statement.
+fn check_assignments(steps: [Step], readings: [Reading], options: [Option], syntax: Syntax) {
+  variables = Variables.new(options, syntax)
+  for at, reading in readings {
+    if steps[at] is :line(text)
+        and not reading.is_in_brackets
+        and variables.are_set_by(reading.code, syntax) {
+      fail Clash.changes_option(text)
+    }
+  }
 }
 
 // With no directive to close a section, the next statement has to. One that's indented would join

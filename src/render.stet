@@ -16,7 +16,7 @@ pub fn render(steps: [Step], options: [Option], syntax: Syntax) -> Text {
 
   syntax.check(options)
   readings = read_steps(steps, syntax)
-  check_lines(steps, readings, syntax)
+  check_lines(steps, readings, options, syntax)
 
   // `unfilled` is the directive of the current branch, for as long as that has no statement.
   var out = "", depth = 0, unfilled: Text? = none

@@ -11,6 +11,7 @@ pub type Place = new_line | continued_line | in_string | in_comment
 
 pub data Reading {
   place: Place,
+  is_in_brackets: Bool,
   unfinished_by: Size?,  // This is the earlier step whose statement isn't finished yet.
 
   // The whole of what begins at this step, with its later lines joined on and its block comments
@@ -24,11 +25,17 @@ pub fn read_steps(steps: [Step], syntax: Syntax) -> List<Reading> {
   var scanner = Scanner.new(syntax), current = Statement.new()
   for at, step in steps {
     place = scanner.place()
-    readings.push(Reading { place, unfinished_by: current.unfinished_by() })
-    if place is :new_line { first = at }
+    readings.push(Reading {
+      place,
+      is_in_brackets: current.is_in_brackets(),
+      unfinished_by: current.unfinished_by(),
+    })
+
+    is_new_line = scanner.is_at_new_line()
+    if is_new_line { first = at }
     :line(text) = step else continue
     scanner.read(text, edit readings[first].code)
-    current.read(at, scanner.bare, place is :new_line, syntax)
+    current.read(at, scanner.bare, is_new_line, syntax)
   }
 
   readings
@@ -72,6 +79,14 @@ fn Scanner.place(self) -> Place {
   if not @here_documents.is_empty() { return :in_string }
   span = @span else return if @is_continued { :continued_line } else { :new_line }
   if span.kind is :comment { :in_comment } else { :in_string }
+}
+
+fn Scanner.is_at_new_line(self) -> Bool {
+  match @place() {
+    :new_line => true
+    :continued_line => @syntax.is_continuation_strict and not @is_strictly_continued
+    :in_string | :in_comment => false
+  }
 }
 
 // Reads the next line, and adds to `code` what isn't in a block comment or a here-document's body.

@@ -26,6 +26,11 @@ fn is_in_word(character: Char) -> Bool {
   unicode.is_letter(character) or character.is_digit() or character == '_'
 }
 
+// A byte outside ASCII is taken for part of a letter.
+internal fn is_name_byte(byte: u8) -> Bool {
+  byte.is_letter() or byte.is_digit() or byte == '_' or byte >= 128
+}
+
 test Spelling.allows {
   :anything, "a b)"           => true
   :word, "64_bit"             => true

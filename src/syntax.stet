@@ -3,7 +3,7 @@
 import ./formula { Formula, Test }
 import ./meaning { name_of }
 import ./options { Option, flag_on }
-import ./spelling { Spelling }
+import ./spelling { Spelling, is_name_byte }
 import ./steps { Branching }
 
 // Describes a language's directives. Its templates have slots, written <guard>, <name> and <value>.
@@ -41,8 +41,10 @@ pub data Syntax {
   comment: Text? = none,
 
   // Give these to have a line refused if it would break a directive. `continuation` is what ends a
-  // line that goes on in the next.
+  // line that goes on in the next. If it's strict, as in the shell, a new statement follows one
+  // that's escaped or has a space after it.
   continuation: Text? = none,
+  is_continuation_strict: Bool = false,
   keywords: Keywords? = none,
 
   // The language's strings and block comments. A guard is refused inside one, and a line inside a
@@ -62,7 +64,15 @@ pub data Syntax {
   joiners: List<Text> = [],
   brackets: List<(Text, Text)> = [],
   decorator: Text? = none,
+
+  // A statement is refused if it begins like one of the `assignments`, such as "<variable> =", and
+  // not like one of the `comparisons`, such as "<variable> ==". A space stands for any white space,
+  // or none. A <variable> is a word of a test that has a declared option's <name> in it.
+  assignments: List<Text> = [],
+  comparisons: List<Text> = [],
 }
+
+internal const variable_slot = "<variable>"
 
 // If the writer chooses how the span ends, both marks have a <delimiter>, as in R"<delimiter>( and
 // )<delimiter>". `delimiters` says what may go there.
@@ -97,6 +107,7 @@ fn Operator.is_enclosed(self) -> Bool { not @before.is_blank() and not @after.is
 
 pub type SyntaxError =
   | no_guard_slot(Text)
+  | no_variable_slot(Text)
   | blank_otherwise
   | no_end_of_section
   | no_end_of_line
@@ -113,6 +124,7 @@ SyntaxError is Shown {
   fn text(self) -> Text {
     match self {
       :no_guard_slot(template) => "the template \"{template}\" has no <guard>"
+      :no_variable_slot(template) => "the template \"{template}\" has no <variable>"
       :blank_otherwise => "the syntax's otherwise is blank, and should be none if there isn't one"
       :no_end_of_section => "the syntax needs a close or an indent, to show where a section ends"
       :no_end_of_line => "the syntax's newline is empty"
@@ -178,6 +190,7 @@ internal fn Syntax.check(self, options: [Option]) fails SyntaxError {
   if @ends_by_indentation() and @indent.is_empty() { fail :no_end_of_section }
   if @newline.is_empty() { fail :no_end_of_line }
   if @has_empty_mark() { fail :empty_mark }
+  check_variable_slots(@assignments + @comparisons)
   check_distinct([some(@open), @else_if, @otherwise, @close])
   if @all_of == @any_of { fail :same_operators }
   if @group.trim() == "<guard>" and not @all_of.is_enclosed() and not @any_of.is_enclosed() {
@@ -277,6 +290,44 @@ fn check_guard_slot(template: Str) {
   if not template.contains("<guard>") { fail SyntaxError.no_guard_slot(template) }
 }
 
+fn check_variable_slots(forms: [Text]) {
+  for form in forms {
+    if not form.contains(variable_slot) { fail SyntaxError.no_variable_slot(form) }
+  }
+}
+
+// What the tests of these options read.
+internal fn Syntax.variables_of(self, options: [Option]) -> List<Text> {
+  of_flag = variables_in(@on) + variables_in(@off)
+  of_choice = variables_in(@equals) + variables_in(@differs)
+  options.flat_map(option => match option {
+    :flag(name) => of_flag.map(word => word.replace("<name>", name))
+    :choice(name, values) =>
+      values.flat_map(value => of_choice.map(word => fill_choice(word, name, value)))
+  })
+}
+
+// The words of a test's template that have its <name>, or its <value> if it has no <name>.
+fn variables_in(template: Str) -> List<Text> {
+  var words = List<Text>(), start = 0, at = 0
+  while at <= template.size {
+    rest = template.bytes[at..]
+    if ["<name>", "<value>"].first_where(slot => rest.starts_with(slot)) is some(slot) {
+      at += slot.size
+    } else if rest.first() is some(byte) and is_name_byte(byte) {
+      at += 1
+    } else {
+      words.push(template[start..at])
+      at += 1
+      start = at
+    }
+  }
+
+  words.filter(
+    word => word.contains(if template.contains("<name>") { "<name>" } else { "<value>" })
+  )
+}
+
 // Fills the <guard> of a template. The guard has no empty all_of or any_of in it.
 internal fn Syntax.fill(self, template: Str, guard: Formula, options: [Option]) -> Text {
   template.replace("<guard>", @spell(guard, options))
@@ -308,13 +359,15 @@ fn Syntax.spell_test(self, test: Test, options: [Option]) -> Text {
       template.replace("<name>", name)
     }
     :choice(name, values) => {
-      // Filling one slot after the other would mistake a "<value>" in the name for a slot.
       template = if test.is_equal { @equals } else { @differs }
-      template.split_text("<name>")
-        .map(part => part.replace("<value>", values[test.value]))
-        .join(name)
+      fill_choice(template, name, values[test.value])
     }
   }
+}
+
+// Filling one slot after the other would mistake a "<value>" in the name for a slot.
+fn fill_choice(template: Str, name: Str, value: Str) -> Text {
+  template.split_text("<name>").map(part => part.replace("<value>", value)).join(name)
 }
 
 // C reads the digraph %: as #.
@@ -364,4 +417,5 @@ pub const c_preprocessor = Syntax {
     c_raw_string("u8R"),
   ],
   escape: `\`,
+  assignments: c_directives([" define <variable>", " undef <variable>"]),
 }

@@ -38,6 +38,8 @@ pub const python = Syntax {
   escape: `\`,
   brackets: [("(", ")"), ("[", "]"), (`{`, "}")],
   decorator: "@",
+  assignments: ["<variable> ="],
+  comparisons: ["<variable> =="],
 }
 
 // This is the demo's.
@@ -59,6 +61,7 @@ pub const shell = Syntax {
   filler: ":",
   comment: "#",
   continuation: `\`,
+  is_continuation_strict: true,
   spans: [
     Span { open: "'", close: "'", kind: :raw_string },
     Span { open: `"`, close: `"`, kind: :long_string },
@@ -71,6 +74,7 @@ pub const shell = Syntax {
     Expansion { open: `${`, nested: `${`, close: "}" },
   ],
   joiners: ["&&", "||", "|"],
+  assignments: ["<variable>=", "export <variable>=", "unset <variable>"],
 }
 
 pub fn Language.syntax(self) -> Syntax {
