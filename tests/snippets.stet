@@ -58,6 +58,10 @@ const shell_snippets: List<List<Text>> = [
   ["echo a@ |", "?tr a b |", "tr b c"],
   ["cat <<WORD |", "a@", "WORD", "?tr a b |", "cat"],
   [`echo @ '&&' \| # &&`, "?echo a"],
+  ["if true; then", "echo a@", "?echo b\nelse\necho c", "fi"],
+  ["if false; then echo wifi # fi", "?echo b\n elif true; then echo c@", "fi;"],
+  ["if false; then :", "?if true; then echo a; fi # a\nelse echo b@", "fi", "?fi=1"],
+  ["if true; then echo a@", "?echo b\nfi\nif false; then :", "echo c", "fi"],
 ]
 
 const delimiters: List<Text> = ["EOF", "END", "sql", "x", "_1", "a-b.c", "fi"]
