@@ -2,8 +2,6 @@
 
 ## Open questions
 - These lines are still accepted, and can give a configuration the wrong lines with no error:
-  - The user's own `else` under a guard, if the syntax has a `close` and no `keywords`. The demo's
-    shell has none, since they would refuse `if x; then y; fi` on one line.
   - A Python statement that begins with a form feed, which cancels its guard's indent.
 
 ## Rules that must always hold
@@ -47,6 +45,8 @@
 - If the syntax has `keywords`, the user's own directives under a guard have to pair up in the same
   branch. Those outside all guards, such as an include guard, aren't checked. They're looked for
   after continued lines are joined and block comments are left out, and never inside a string.
+- In the shell, a keyword is a statement's whole first word, so `fi=1` has none. A statement that
+  begins with `if` is whole if its last word is `fi`, before any separators and comment.
 - A branch with only blank lines and comments is refused if the syntax has no `close` and no
   `filler`.
 - If the syntax has no `close`, the first statement after a guard begins or ends can't be indented,

@@ -1,6 +1,8 @@
 // Prints a C header for three systems, and then the same settings as a shell script.
 
-import variants { Condition, Document, Expansion, HereMark, Operator, Option, Span, Syntax }
+import variants {
+  Condition, Document, Expansion, HereMark, Keywords, Operator, Option, Span, Syntax,
+}
 
 const options: List<Option> = [
   :choice("OS", ["LINUX", "MAC", "WINDOWS"]),
@@ -50,6 +52,12 @@ const shell = Syntax {
   comment: "#",
   continuation: `\`,
   is_continuation_strict: true,
+  keywords: Keywords {
+    opening: ["if"],
+    branching: ["elif", "else"],
+    closing: ["fi"],
+    closes_inline: true,
+  },
   spans: [
     Span { open: "'", close: "'", kind: :raw_string },
     Span { open: `"`, close: `"`, kind: :long_string },

@@ -38,7 +38,7 @@ pub fn check_lines(steps: [Step], readings: [Reading], options: [Option], syntax
   if syntax.continuation is some(mark) { check_continuations(steps, mark) }
   check_spans(steps, readings)
   check_finished(steps, readings)
-  if syntax.keywords is some(keywords) { check_pairs(steps, readings, keywords) }
+  if syntax.keywords is some(keywords) { check_pairs(steps, readings, keywords, syntax) }
   if syntax.ends_by_indentation() { check_first_statements(steps, readings, syntax) }
   if not syntax.assignments.is_empty() { check_assignments(steps, readings, options, syntax) }
 }
@@ -108,7 +108,7 @@ fn check_finished(steps: [Step], readings: [Reading]) {
 
 // The user's own directives have to pair up within each branch, or they'd pair with the package's.
 // Outside all guards they can't do that, so a file may be a fragment of a larger one.
-fn check_pairs(steps: [Step], readings: [Reading], keywords: Keywords) {
+fn check_pairs(steps: [Step], readings: [Reading], keywords: Keywords, syntax: Syntax) {
   // For each open branch, the lines in it that opened a section which is still open.
   var branches = List<List<Text>>()
   for at, step in steps {
@@ -120,21 +120,30 @@ fn check_pairs(steps: [Step], readings: [Reading], keywords: Keywords) {
     match step {
       :open(_) | :else_if(_) | :otherwise => branches.push([])
       :close => {}
-      :line(text) => if not branches.is_empty() {
-        track_pairs(edit branches[branches.size - 1], text, readings[at].code, keywords)
+      :line(text) => if not branches.is_empty() and can_be_keyword(readings[at].code, syntax) {
+        track_pairs(edit branches[branches.size - 1], text, readings[at], keywords)
       }
     }
   }
 }
 
-fn track_pairs(edit unclosed: List<Text>, line: Str, code: Str, keywords: Keywords) {
+fn track_pairs(edit unclosed: List<Text>, line: Str, reading: Reading, keywords: Keywords) {
+  code = reading.code
   if begins_with_any(code, keywords.opening) {
-    unclosed.push(line)
+    if not reading.is_closed_inline { unclosed.push(line) }
   } else if begins_with_any(code, keywords.branching) {
     if unclosed.is_empty() { fail Clash.unpaired_directive(line) }
   } else if begins_with_any(code, keywords.closing) {
     if unclosed.pop() is none { fail Clash.unpaired_directive(line) }
   }
+}
+
+// If words go on until a separator, then fi=1 and if-up are no keywords.
+fn can_be_keyword(code: Str, syntax: Syntax) -> Bool {
+  if syntax.separators is none { return true }
+  text = code.trim_start().bytes
+  word = text[..text.find_where(byte => syntax.ends_word(byte)) else text.size]
+  keyword_of(word) == word
 }
 
 fn begins_with_any(line: Str, keywords: [Text]) -> Bool {
@@ -143,9 +152,9 @@ fn begins_with_any(line: Str, keywords: [Text]) -> Bool {
 }
 
 // A line's first word and the punctuation before it, with no spaces: "#ifdef" for " # ifdef X".
-fn keyword_of(line: Str) -> List<u8> {
+fn keyword_of(line: [u8]) -> List<u8> {
   var keyword = List<u8>(), is_in_word = false
-  for byte in line.bytes {
+  for byte in line {
     is_word_byte = byte.is_letter() or byte.is_digit() or byte == '_'
     if is_in_word and not is_word_byte { break }
     is_in_word = is_word_byte

@@ -17,6 +17,7 @@ pub data Reading {
   // The whole of what begins at this step, with its later lines joined on and its block comments
   // left out. So it's empty for those later lines, and for a directive.
   code: Text = "",
+  is_closed_inline: Bool = false,  // The last word of that code is a closing keyword.
 }
 
 // Returns a reading for each step.
@@ -36,9 +37,20 @@ pub fn read_steps(steps: [Step], syntax: Syntax) -> List<Reading> {
     :line(text) = step else continue
     scanner.read(text, edit readings[first].code)
     current.read(at, scanner.bare, is_new_line, syntax)
+    if syntax.keywords is some(keywords)
+        and keywords.closes_inline
+        and last_word(scanner.bare, syntax) is some(word) {
+      readings[first].is_closed_inline = keywords.closing.any(keyword => keyword.bytes == word)
+    }
   }
 
   readings
+}
+
+fn last_word(code: [u8], syntax: Syntax) -> [u8]? {
+  last = try code.find_last_where(byte => not syntax.ends_word(byte))
+  before = code[..last].find_last_where(byte => syntax.ends_word(byte)) else -1
+  code[before + 1..last + 1]
 }
 
 type Scanner {

@@ -98,7 +98,14 @@ pub table SpanKind | has_escapes: Bool {
 }
 
 // The words that begin the language's own directives, each with any punctuation that's before it.
-pub data Keywords { opening: List<Text>, branching: List<Text>, closing: List<Text> }
+pub data Keywords {
+  opening: List<Text>,
+  branching: List<Text>,
+  closing: List<Text>,
+
+  // With this, an opening statement whose last word is a closing one is whole: if x; then y; fi.
+  closes_inline: Bool = false,
+}
 
 // Joins the parts of a guard. Only a prefix form, such as all(a, b), needs `before` and `after`.
 pub data Operator { between: Text, before: Text = "", after: Text = "" }

@@ -41,6 +41,7 @@ test "a directive that would pair with the package's is refused" {
     "#ifdef X",
     "#ifndef X",
     "#if(X)",
+    "#if X #endif",
   )
   expect in_c([(:on("A"), line)]) fails Clash.unpaired_directive(_)
 }

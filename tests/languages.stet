@@ -1,6 +1,6 @@
 // The syntaxes of real languages, as a user would describe them.
 
-import variants { Expansion, HereMark, Operator, Option, Span, Syntax }
+import variants { Expansion, HereMark, Keywords, Operator, Option, Span, Syntax }
 import ./samples { Configuration }
 
 pub type Language = c | python | shell
@@ -62,6 +62,12 @@ pub const shell = Syntax {
   comment: "#",
   continuation: `\`,
   is_continuation_strict: true,
+  keywords: Keywords {
+    opening: ["if"],
+    branching: ["elif", "else"],
+    closing: ["fi"],
+    closes_inline: true,
+  },
   spans: [
     Span { open: "'", close: "'", kind: :raw_string },
     Span { open: `"`, close: `"`, kind: :long_string },
