@@ -121,6 +121,11 @@ fn random_assignment(edit rng: Rng, option: Option, suffix: Str, language: Langu
   forms[rng.below(forms.size)].replace("~", space).replace("NAME", "{variable}{suffix}")
 }
 
+// White space that Python takes for no indent at all.
+fn random_page_break(edit rng: Rng) -> Text {
+  List.filled_by(rng.below(3), _ => [" ", "\t", "\u{c}"][rng.below(3)]).join("") + "\u{c}"
+}
+
 // Each of these means something else in some language.
 const odd_names: List<Text> = [
   "True", "False", "None", "__debug__", "not", "and", "if", "lambda", "defined", "Größe", "x-y",
@@ -140,11 +145,17 @@ fn print_document(seed: Int, language: Language, is_guarded: Bool) {
     lines.insert(0, (samples.random_rule(edit rng, options), text))
   }
 
+  has_page_break = language is not :shell and rng.below(5) == 0
+  if has_page_break {
+    text = "print('a')\n{random_page_break(edit rng)}print('b')"
+    lines.push((samples.random_rule(edit rng, options), text))
+  }
+
   var document = Document.new(options)
   for (condition, text) in lines { document.add(condition, text) }
   file = document.render(Syntax { ..language.syntax(), indent: "  " }) catch failure {
     is_expected = match failure {
-      Clash(_) => splits or sets_option
+      Clash(_) => splits or sets_option or (has_page_break and language is :python)
       SyntaxError(_) => has_odd_name
     }
 
