@@ -1,8 +1,7 @@
 # Notes
 
 ## Open questions
-- These lines are still accepted, and can give a configuration the wrong lines with no error:
-  - A Python statement that begins with a form feed, which cancels its guard's indent.
+None.
 
 ## Rules that must always hold
 1. In every allowed configuration, I get exactly the lines that I tagged for it, in my order.
@@ -52,6 +51,7 @@
 - If the syntax has no `close`, the first statement after a guard begins or ends can't be indented,
   or begin like an `else_if` or an `otherwise`. So a guard can't cover part of a Python function.
   Blank lines and comments aren't checked, and may be read as part of the section above.
+- If the syntax has no `close`, a guarded statement can't have a form feed anywhere in its indent.
 - The C preset knows comments, strings, characters and digraphs, but not trigraphs.
 - A raw string in C may have the prefix `L`, `u`, `U` or `u8`.
 - A here-document's body begins after the whole of its line, and several on one line follow each

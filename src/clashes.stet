@@ -15,6 +15,7 @@ pub type Clash =
   | indented_after_directive(Text)
   | unfinished_statement(Text)
   | changes_option(Text)
+  | cancels_indent(Text)
 
 Clash is Shown {
   fn text(self) -> Text {
@@ -29,6 +30,7 @@ Clash is Shown {
       :unfinished_statement(line) =>
         "a guard changes inside a statement that goes on from the line {line}"
       :changes_option(line) => "the line {line} sets or unsets an option"
+      :cancels_indent(line) => "the line {line} has a form feed, which cancels its guard's indent"
     }
   }
 }
@@ -39,7 +41,11 @@ pub fn check_lines(steps: [Step], readings: [Reading], options: [Option], syntax
   check_spans(steps, readings)
   check_finished(steps, readings)
   if syntax.keywords is some(keywords) { check_pairs(steps, readings, keywords, syntax) }
-  if syntax.ends_by_indentation() { check_first_statements(steps, readings, syntax) }
+  if syntax.ends_by_indentation() {
+    check_first_statements(steps, readings, syntax)
+    check_form_feeds(steps, readings, syntax)
+  }
+
   if not syntax.assignments.is_empty() { check_assignments(steps, readings, options, syntax) }
 }
 
@@ -71,6 +77,24 @@ fn check_first_statements(steps: [Step], readings: [Reading], syntax: Syntax) {
 
       if begins_with_any(code, branching) { fail Clash.unpaired_directive(text) }
       follows_directive = false
+    }
+  }
+}
+
+// Python counts a statement's indent from the last form feed in it.
+fn check_form_feeds(steps: [Step], readings: [Reading], syntax: Syntax) {
+  var depth = 0
+  for at, reading in readings {
+    match steps[at] {
+      :open(_) => depth += 1
+      :close => depth -= 1
+      :else_if(_) | :otherwise => {}
+      :line(text) => if depth > 0
+          and not reading.is_in_brackets
+          and syntax.is_statement(reading.code) {
+        indent = text[..text.size - text.trim_start().size]
+        if indent.contains("\u{c}") { fail Clash.cancels_indent(text) }
+      }
     }
   }
 }
