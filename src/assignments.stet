@@ -4,34 +4,47 @@ import ./options { Option }
 import ./spelling { is_name_byte }
 import ./syntax { Syntax, variable_slot }
 
-// What the tests of the declared options read, such as DEBUG and OS_LINUX in C.
-pub type Variables { names: Set<List<u8>>, longest: Size }
+pub type Assignments {
+  forms: List<Form>,
+  comparisons: List<Form>,
+  variables: Set<List<u8>>,  // What the options' tests read, such as DEBUG and OS_LINUX in C.
+  longest_variable: Size,
+}
 
-pub fn Variables.new(options: [Option], syntax: Syntax) -> Variables {
+// What comes before and after the variable.
+data Form { before: Text, after: Text }
+
+fn Form.new(template: Str) -> Form {
+  (before, after) = template.cut_text(variable_slot)
+  Form { before, after: after else panic("the syntax has been checked") }
+}
+
+pub fn Assignments.new(options: [Option], syntax: Syntax) -> Assignments {
   names = syntax.variables_of(options)
-  Variables {
-    names: Set.of(names.map(name => copy name.bytes)),
-    longest: names.map(name => name.size).max() else 0,
+  Assignments {
+    forms: syntax.assignments.map(template => Form.new(template)),
+    comparisons: syntax.comparisons.map(template => Form.new(template)),
+    variables: Set.of(names.map(name => copy name.bytes)),
+    longest_variable: names.map(name => name.size).max() else 0,
   }
 }
 
-pub fn Variables.are_set_by(self, code: Str, syntax: Syntax) -> Bool {
+// Says whether the code begins by setting or unsetting an option.
+pub fn Assignments.matches(self, code: Str) -> Bool {
   statement = code.trim_prefix("\u{feff}").trim_start()
-  syntax.assignments.any(form => @begins_with(statement, form))
-    and not syntax.comparisons.any(form => @begins_with(statement, form))
+  @forms.any(form => @begins_with(statement, form))
+    and not @comparisons.any(form => @begins_with(statement, form))
 }
 
-fn Variables.begins_with(self, code: [u8], form: Str) -> Bool {
-  (before, rest) = form.cut_text(variable_slot)
-  after = rest else panic("the syntax has been checked")
-  start = end_of_match(code, 0, before) else return false
+fn Assignments.begins_with(self, code: [u8], form: Form) -> Bool {
+  start = end_of_match(code, 0, form.before) else return false
 
   // A name needn't be a single word, so each place where it could end is tried.
-  for end in start..=min(code.size, start + @longest) {
+  for end in start..=min(code.size, start + @longest_variable) {
     if not splits_word(code, end)
-        and end_of_match(code, end, after) is some(last)
+        and end_of_match(code, end, form.after) is some(last)
         and not splits_word(code, last)
-        and @names.has(code[start..end]) {
+        and @variables.has(code[start..end]) {
       return true
     }
   }

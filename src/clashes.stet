@@ -1,6 +1,6 @@
 // Finds lines of the user's that would break the directives around them.
 
-import ./assignments { Variables }
+import ./assignments { Assignments }
 import ./options { Option }
 import ./scanner { Reading }
 import ./steps { Step }
@@ -51,11 +51,9 @@ pub fn check_lines(steps: [Step], readings: [Reading], options: [Option], syntax
 
 // Inside brackets, DEBUG=True is an argument and not a statement.
 fn check_assignments(steps: [Step], readings: [Reading], options: [Option], syntax: Syntax) {
-  variables = Variables.new(options, syntax)
+  changes = Assignments.new(options, syntax)
   for at, reading in readings {
-    if steps[at] is :line(text)
-        and not reading.is_in_brackets
-        and variables.are_set_by(reading.code, syntax) {
+    if steps[at] is :line(text) and not reading.is_in_brackets and changes.matches(reading.code) {
       fail Clash.changes_option(text)
     }
   }

@@ -213,9 +213,14 @@ fn Scanner.read_here_mark(edit self, text: [u8]) -> Size? {
 
 const word_bytes = ascii_set_where(byte => byte.is_letter() or byte.is_digit() or byte == '_')
 
-// No mark begins inside a word, or PRIxPTR"(" would open a raw string in C.
+// Reads up to where the next mark could begin. None begins inside a word, or PRIxPTR"(" would open
+// a raw string in C.
 fn Scanner.read_plain(edit self, text: [u8]) -> Size {
-  size = max(1, text.skip(0, word_bytes))
+  var size = 0
+  while size < text.size and (size == 0 or not @begins_mark[text[size]]) {
+    size = max(size + 1, text.skip(size, word_bytes))
+  }
+
   @bare.extend(text[..size])
   size
 }
