@@ -37,7 +37,8 @@ None.
   empty line. A CR with no LF after it is refused. A byte order mark is kept.
 - Every line of the file ends with the syntax's newline. Its indent goes before each line and
   directive once for each guard around it, but not before an empty line or inside a string. Nor does
-  it go before a continued line, if the syntax has a `close`.
+  it go before a continued line, if the syntax has a `close`. The exception is a shell line that's
+  continued after a `#` inside a word, such as `$#`, where the indent stays if it splits nothing.
 - An operator inside another is always put in the syntax's group. A group that adds nothing is
   refused, unless an operator has both a `before` and an `after`.
 - If the syntax has a `continuation`, a line that ends with it can't come just before a directive.

@@ -2,7 +2,7 @@
 
 import ./clashes { Clash, check_lines }
 import ./options { Option }
-import ./scanner { Place, read_steps }
+import ./scanner { Reading, read_steps }
 import ./steps { Step }
 import ./syntax { Syntax }
 
@@ -28,7 +28,7 @@ pub fn render(steps: [Step], options: [Option], syntax: Syntax) -> Text {
 
     text = text_of(step, options, syntax) else continue
     reading = readings[at]
-    write_lines(edit out, text, if takes_indent(reading.place, syntax) { depth } else { 0 }, syntax)
+    write_lines(edit out, text, if takes_indent(reading, syntax) { depth } else { 0 }, syntax)
     match step {
       :open(_) | :else_if(_) | :otherwise => {
         unfilled = text
@@ -44,10 +44,10 @@ pub fn render(steps: [Step], options: [Option], syntax: Syntax) -> Text {
 
 // An indent would change a string, and could split a word that's continued. But if indentation ends
 // a section, a line that was wrongly taken for a continued one mustn't leave its guard.
-fn takes_indent(place: Place, syntax: Syntax) -> Bool {
-  match place {
+fn takes_indent(reading: Reading, syntax: Syntax) -> Bool {
+  match reading.place {
     :new_line | :in_comment => true
-    :continued_line => syntax.ends_by_indentation()
+    :continued_line => reading.keeps_indent or syntax.ends_by_indentation()
     :in_string => false
   }
 }

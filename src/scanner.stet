@@ -11,6 +11,7 @@ pub type Place = new_line | continued_line | in_string | in_comment
 
 pub data Reading {
   place: Place,
+  keeps_indent: Bool = false,  // The line gets its guard's indent even if it's a continued one.
   is_in_brackets: Bool,
   unfinished_by: Size?,  // This is the earlier step whose statement isn't finished yet.
 
@@ -35,6 +36,7 @@ pub fn read_steps(steps: [Step], syntax: Syntax) -> List<Reading> {
     is_new_line = scanner.is_at_new_line()
     if is_new_line { first = at }
     :line(text) = step else continue
+    readings[at].keeps_indent = scanner.keeps_indent(text)
     scanner.read(text, edit readings[first].code)
     current.read(at, scanner.bare, is_new_line, syntax)
     if syntax.keywords is some(keywords)
@@ -62,6 +64,7 @@ type Scanner {
   // as in C. It's strictly continued if the mark is last and isn't quoted or escaped.
   is_continued: Bool = false,
   is_strictly_continued: Bool = false,
+  has_mark_in_word: Bool = false,  // It has a comment's mark that begins none, as in $#.
 
   expansion: read Expansion? = none,
   nesting: Size = 0,  // How many closing marks the expansion still needs.
@@ -101,10 +104,24 @@ fn Scanner.is_at_new_line(self) -> Bool {
   }
 }
 
+// A syntax with no separators takes $# for a comment, and so indents the next line. Describing them
+// mustn't change a file that's right without them, so that indent stays unless it would split a
+// word or an operator.
+fn Scanner.keeps_indent(self, next_line: Str) -> Bool {
+  if not @has_mark_in_word { return false }
+  before = @bare.last() else return true
+  after = next_line.get(0) else return true
+  not @is_strictly_continued
+    or before.is_space()
+    or after.is_space()
+    or @syntax.ends_word(before) != @syntax.ends_word(after)
+}
+
 // Reads the next line, and adds to `code` what isn't in a block comment or a here-document's body.
 fn Scanner.read(edit self, line: Str, edit code: Text) {
   continues_word = @is_strictly_continued and @is_in_word()
   @is_strictly_continued = false
+  @has_mark_in_word = false
   @bare.clear()
   if @is_in_body { return @read_body(line) }
   if continues_word { @bare.push(mask) }
@@ -136,6 +153,7 @@ fn Scanner.read(edit self, line: Str, edit code: Text) {
       @is_in_body = not @here_documents.is_empty()
       return
     } else {
+      if @syntax.comment is some(mark) and rest.starts_with(mark) { @has_mark_in_word = true }
       at += @read_mark(rest) else @read_plain(rest)
     }
   }

@@ -59,6 +59,16 @@ test "a comment keeps its indent, as does a continued line where indentation end
     == "if A:\n    f() # \\\n    g()\n"
 }
 
+test "describing the shell's words changes no indent that's harmless" {
+  text = each("[ $# = 0 ] && \\\nls", "[ $# = 0 ] &&\\\nls", "echo $#\\\n a", "echo $# \\\\\nls")
+  expect rendered([(a, text)], shell) == rendered([(a, text)], Syntax { ..shell, separators: none })
+}
+
+test "an indent doesn't split a word or an operator after $#" {
+  text = each("echo $# a\\\nb", "[ $# = 0 ] &\\\n& ls")
+  expect rendered([(a, text)], shell) == "if [ -n \"$A\" ]; then\n  {text}\nfi\n"
+}
+
 test "the README's Python refuses a line that's continued past the end of its guard" {
   expect rendered([(a, `f(); \`), (:always, "g()")], python) fails Clash.continues_into_directive(_)
 }
