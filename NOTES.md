@@ -1,7 +1,10 @@
 # Notes
 
 ## Open questions
-None.
+- The shell's keywords count only where they begin a line, or as the `fi` that ends a line which
+  begins with `if`. So some valid shell is refused under a guard, such as `a | if x; then`,
+  `else y; fi` or the `case` pattern `fi)`. That's 9 of 631 real scripts. Should a keyword count
+  wherever a command can begin, at the cost of more to describe?
 
 ## Rules that must always hold
 1. In every allowed configuration, I get exactly the lines that I tagged for it, in my order.
@@ -12,6 +15,9 @@ None.
    before it could have gone on.
 6. A misspelled option, a name or value that the syntax says it can't write, or a syntax that writes
    two tests or two directives alike, is reported and gives me no file.
+7. With the lines that my syntax describes, every allowed configuration gets exactly my lines with
+   their meaning kept, or I get a refusal that quotes the line at fault, and no file.
+8. Describing those lines doesn't change the file of a document that has none of their faults.
 
 ## Other rules
 - The options may have at most 65,536 combinations of values (16 flags), unless the caller raises
@@ -65,6 +71,7 @@ None.
   even if no guard follows, and even inside a function. In C that's `OS_LINUX` and not `OS`. A line
   after the shell's `&&` counts, and one inside Python's brackets doesn't. The shell's `DEBUG = 1`
   sets nothing, and is accepted.
-- A dropped line is never at fault. A refusal of a statement with several lines quotes its first.
+- A dropped line is never at fault. An assignment or a directive of several lines is quoted by its
+  first.
 - A syntax with an empty mark, such as for a comment or a span, is refused. So is one with a form
   of assignment or comparison that has no `<variable>`.

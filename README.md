@@ -109,11 +109,8 @@ added to a branch that has only blank lines and comments.
 Give the language's strings and block comments as `spans`, as the C preset does. `render` then
 refuses a guard that would be inside one, and keeps its indent out of a string. Without them, a
 directive or an indent can silently become part of a string. A syntax that starts from
-`..c_preprocessor` has C's, so replace them if it's for another language.
-
-The package knows no more of a language than its `Syntax` says. So don't add a line that changes an
-option, such as `#define DEBUG`, or let a guard begin or end inside a statement that the language
-won't split. [NOTES.md](NOTES.md) lists the known cases.
+`..c_preprocessor` has C's spans, keywords and assignments, so replace them if it's for another
+language.
 
 [src/syntax.stet](src/syntax.stet) has the other fields, for grouping, prefix operators, line
 endings, and refusing a line that would break a directive.
@@ -121,6 +118,38 @@ endings, and refusing a line that would break a directive.
 `new` and `add` fail if a name is unknown or declared twice, and `render` fails if the syntax is
 ambiguous, a name doesn't suit it, or a line would break a directive. Each failure prints as a
 sentence.
+
+## Lines that would defeat their guards
+`render` refuses these, and quotes the line at fault. A line that no allowed configuration gets is
+never at fault. The C preset, the Python above and the demo's shell each describe what they need.
+
+| What's refused | For example | What describes it |
+|-|-|-|
+| A statement that begins by setting or unsetting what an option's tests read | `#define DEBUG`, `OS = 'MAC'`, `unset DEBUG` | `assignments`, `comparisons` |
+| A guard inside a string, a here-document or a block comment | after `R"sql(` or `cat <<'END'` | `spans`, `here_documents`, `separators`, `expansions` |
+| A guard in an unfinished statement | after `false &&`, `APPS = [` or `@trace` | `continuation`, `joiners`, `brackets`, `decorator` |
+| A directive of yours under a guard, with no partner in that branch | `#else`, or the shell's `fi` | `keywords` |
+| A guarded statement with a form feed in its indent | | `close: none` |
+
+The package knows no more of a language than its `Syntax` says, and these rules are simple. They
+miss the following, which can give a wrong file with no error:
+- Other ways to assign, or an assignment that isn't first in its line. In C, those include an
+  `#include` or `#pragma pop_macro`. In Python, `DEBUG: bool = True`, `DEBUG |= x`, `a, DEBUG = …`,
+  `del DEBUG` or an import. In the shell, `x; DEBUG=1`, `export A=1 DEBUG=1`, `unset -v DEBUG`,
+  `readonly`, `read`, `eval` or `${DEBUG:=1}`.
+- A change to a value's own macro, if you test by `<name> == <value>`. Only the words of a test that
+  have its `<name>` count as what it reads.
+- Other unfinished statements, such as a shell `if x` before its `then`, a `case` between its
+  patterns, or an open `$(` or array.
+- A shell keyword that isn't first in its line, as in `echo a; else`. And `if x; then echo fi` is
+  taken for whole.
+- A here-document inside double quotes, as in `"$(cat <<END`, which is read as part of that string.
+  Also one whose word is on the next line, or whose last line of text ends with a backslash.
+- Quotes that nest, as in `"$(echo "'")"` or an f-string, bash's `$'…'`, and C's trigraphs.
+
+Under a guard, they also refuse some valid shell: an `if` that begins or ends in the middle of a
+line, as in `a | if x; then`, `else y; fi` or `if x; then y; fi >log`, and a `case` pattern such as
+`fi)`. Begin a line with each keyword, and quote the pattern.
 
 ## What's proved
 The proofs go from what you pass to `new` and `add` as far as the layout, which is the list of lines
@@ -153,7 +182,7 @@ Of the refusals:
 - Writing the layout as text: spelling the guards, finding strings and comments, indenting, ending
   the lines and adding fillers.
 - Which failure a refusal gives, the rest of the check of a syntax, and refusing a line that would
-  break a directive.
+  break a directive or defeat its guard. The proofs take it that no line does.
 - That guards are simplified, that common guards are nested, that an else with nothing but a chain
   in it is written as an else-if, and that no test could be left out of a guard.
 - That the time grows in step with the number of lines.
@@ -163,5 +192,6 @@ Of the refusals:
 The tests render random documents with random options, read them back with a separate reader, and
 try every allowed configuration. They do that with and without else and else-if, with infix and
 prefix operators, and with sections that end by a directive or by indentation. Random documents
-also go through a real C preprocessor, Python and shell, some with strings, comments and continued
-lines that go on for several lines.
+also go through a real C preprocessor, Python and shell, some with assignments, form feeds, and
+strings, comments and statements that go on for several lines. Each has to be refused, or do just
+what its tagged lines do with no guards.
