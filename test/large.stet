@@ -43,7 +43,20 @@ fn render_parity() {
   if document.render(c_preprocessor).count("defined") > 256 { panic("the guard has grown") }
 }
 
+// Every line has to be told apart from the macros of all the values.
+fn render_definitions() {
+  var document = Document.new([:choice("OS", List.filled_by(65_536, i => "V{i}"))])
+  text = List.filled_by(20_000, i => "#define OS_W{i} 1\n").join("")
+  document.add(:always, text)
+  expect_text(document.render(c_preprocessor), text)
+
+  document.add(:always, "#undef OS_V65535")
+  refusal = document.render(c_preprocessor) catch failure { "{failure}" }
+  expect_text(refusal, "the line #undef OS_V65535 sets or unsets an option")
+}
+
 fn main() {
   render_chains(300)
   render_parity()
+  render_definitions()
 }
