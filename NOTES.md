@@ -1,10 +1,10 @@
 # Notes
 
 ## Open questions
-- The shell's keywords count only where they begin a line, or as the `fi` that ends a line which
-  begins with `if`. So some valid shell is refused under a guard, such as `a | if x; then`,
-  `else y; fi` or the `case` pattern `fi)`. That's 9 of 631 real scripts. Should a keyword count
-  wherever a command can begin, at the cost of more to describe?
+- The checks are accepted inside a section that the user wrote as plain lines, as a guard is, so
+  that they can follow an include guard's `#ifndef`. But inside the user's `#if 0`, or a shell
+  function that's never called, they stop nothing. Should they be refused there, at the cost of
+  having to go before an include guard?
 
 ## Rules that must always hold
 1. In every allowed configuration, I get exactly the lines that I tagged for it, in my order.
@@ -18,12 +18,32 @@
 7. With the lines that my syntax describes, every allowed configuration gets exactly my lines with
    their meaning kept, or I get a refusal that quotes the line at fault, and no file.
 8. Describing those lines doesn't change the file of a document that has none of their faults.
+9. A file with checks stops exactly when its options aren't an allowed configuration, and first
+   gives the first message that applies. If the syntax has an else or an else-if, it gives no other.
+10. Take the checks out, and the file is byte for byte the one I get without asking for them.
+11. A document with no requirements and no checks gives the same file, whatever its syntax says
+    about stopping.
+
+For the checks, rules 3 and 4 are judged over every setting that can reach them, allowed or not.
+Rule 5 is about my lines: the checks stand outside all their guards, and share no chain with them.
 
 ## Other rules
 - The options may have at most 65,536 combinations of values (16 flags), unless the caller raises
   `max_configurations`.
-- The user gives one condition that all the allowed configurations meet. Nothing is promised in any
-  other: an else may take it, and no `#error` is written.
+- A configuration is allowed if it meets `allowed` and every requirement. Without checks, nothing is
+  promised in any other: an else may take it. With them, a preprocessor that reads on after the
+  error may still be given such lines.
+- A message that's blank, or has an LF or a CR, is refused when the document is made.
+- If a document asks for checks, every message has to suit the syntax, even the package's own and
+  even if its check is left out. If it doesn't ask, the syntax's stop isn't looked at.
+- If the checks come after several lines that only some allowed configurations get, the refusal
+  quotes the first.
+- If every check is left out, nothing is written, so they may be asked for even inside a string. The
+  syntax still needs a stop.
+- A stop may have several lines. They're read like the user's lines under a guard, so one that would
+  break a directive, as by leaving a comment open, is refused.
+- The checks see only declared names and values. `-DOS_LINUX -DOS_WIN` passes, and a misspelled flag
+  is taken to be off.
 - Where nesting and chains conflict, a common guard wins, unless it would split a chain that ends in
   an else, such as "A and B", "A and C but not B", and then the rest.
 - A syntax's `filler`, such as `pass`, is written in a branch with no statement, and counts as part
@@ -52,7 +72,8 @@
   branch. Those outside all guards, such as an include guard, aren't checked. They're looked for
   after continued lines are joined and block comments are left out, and never inside a string.
 - In the shell, a keyword is a statement's whole first word, so `fi=1` has none. A statement that
-  begins with `if` is whole if its last word is `fi`, before any separators and comment.
+  begins with `if` is whole if its last word is `fi`, before any separators and comment. A keyword
+  counts nowhere else, so some valid shell is refused under a guard, such as `a | if x; then`.
 - A branch with only blank lines and comments is refused if the syntax has no `close` and no
   `filler`.
 - If the syntax has no `close`, the first statement after a guard begins or ends can't be indented,
