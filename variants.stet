@@ -12,17 +12,20 @@ import ./src/clashes
 import ./src/layout { lay_out }
 import ./src/lines { Line, are_resolved, same_lines, split_lines, tagged_lines, tagging }
 import ./src/meaning {
-  Setting, Tagged, are_options, count_of, is_configuration, is_declared, lines_for, lines_of, meets,
+  Setting, Tagged, are_options, count_of, is_configuration, is_declared, is_requirement, lines_for,
+  lines_of, meets, meets_all,
 }
 import ./src/numbering { product }
 import ./src/options { Options, has_a_number, is_a_configuration }
 import ./src/render
+import ./src/requirements { Rule, allowed_by, are_rules_for, rules_for }
 import ./src/spelling
 import ./src/steps { Step, active_lines, activity, are_all_needed, is_joined, open_count }
 import ./src/syntax { branching_of }
 
 pub type Option = options.Option
 pub type Condition = options.Condition
+pub type Requirement = requirements.Requirement
 pub type OptionError = options.OptionError
 pub type Syntax = syntax.Syntax
 pub type Operator = syntax.Operator
@@ -48,47 +51,63 @@ LoneCarriageReturn is Shown {
 // A file's options and its tagged lines.
 pub type Document {
   options: Options,
+  rules: List<Rule>,
   allowed: BitSet,
   lines: List<Line> = [],
 
-  // What the user passed to `new` and `add`, which only the claims need.
-  rule: ProofOnly<Condition>,
+  // What the user passed to `new` and `add`, which only the claims need. The condition `allowed`
+  // counts as the last requirement.
+  required: ProofOnly<List<Requirement>>,
   added: ProofOnly<List<Tagged>> = proof_only([]),
 }
   claim every c: Int {
-    @allowed.has(c) == (0 <= c < @options.space.size and meets(@options.configuration(c), @rule))
+    @allowed.has(c)
+      == (0 <= c < @options.space.size and meets_all(@options.configuration(c), @required))
   }
 
+  claim are_rules_for(@options, @rules, @required)
   claim are_resolved(@options, @lines, @added)
 
-// The file only has to be right in the configurations that meet `allowed`, and the guards leave out
-// whatever follows from it. Time and memory grow with the number of combinations of the options'
-// values, allowed or not, so there may be at most `max_configurations` of those.
+const not_allowed = "this configuration is not allowed"
+
+// The lines only have to be right in the configurations that meet `allowed` and every requirement,
+// and their guards leave out whatever follows from those. Time and memory grow with the number of
+// combinations of the options' values, allowed or not, so there may be at most `max_configurations`
+// of those.
 pub fn Document.new(
   declared: [Option],
   allowed: Condition = :always,
   max_configurations: Size = 65_536,
+  requirements: [Requirement] = [],
 ) -> Document fails OptionError {
   claim succeeds
     == (are_options(declared)
       and product(declared.map(count_of)) <= max_configurations
       and is_declared(allowed, declared)
+      and (every each in requirements { is_requirement(each, declared) })
       and any settings: List<Setting> {
-        is_configuration(settings, declared) and meets(settings, allowed)
+        is_configuration(settings, declared)
+          and meets(settings, allowed)
+          and meets_all(settings, requirements)
       })
 
   claim if succeeds {
-    result.options.declared == declared and result.rule == allowed and result.added.is_empty()
+    result.options.declared == declared
+      and result.required
+        == requirements + [Requirement { condition: allowed, message: not_allowed }]
+      and result.added.is_empty()
   }
 
   known = Options.new(declared, max_configurations)
-  configurations = known.space.select(known.resolve(allowed), known.space.everything())
+  required = requirements + [Requirement { condition: allowed, message: not_allowed }]
+  rules = rules_for(known, required)
+  configurations = allowed_by(known.space, rules)
   prove every c in 0..known.space.size { is_configuration(known.configuration(c), declared) } by {
     is_a_configuration(known, c)
   }
 
   prove every settings: List<Setting> {
-    if is_configuration(settings, declared) and meets(settings, allowed) {
+    if is_configuration(settings, declared) and meets_all(settings, required) {
       not configurations.is_empty()
     }
   } by {
@@ -96,7 +115,7 @@ pub fn Document.new(
   }
 
   if configurations.is_empty() { fail :nothing_allowed }
-  Document { options: known, allowed: configurations, rule: proof_only(allowed) }
+  Document { options: known, rules, allowed: configurations, required: proof_only(required) }
 }
 
 // Adds a line for the configurations that meet the condition. A text with line breaks adds each of
@@ -110,7 +129,7 @@ pub fn Document.add(edit self, condition: Condition, text: Str)
     @added == old @added + lines_of(text).map(line => Tagged { condition, text: line })
   }
 
-  claim identical(@options, old @options) and @rule == old @rule
+  claim identical(@options, old @options) and @required == old @required
   claim if fails { identical(self, old self) }
 
   formula = @options.resolve(condition)
@@ -137,7 +156,7 @@ fn Document.steps(self, language: Syntax) -> List<Step> {
 
   // Each allowed configuration gets exactly the lines that were added for it, in their order.
   claim every settings: List<Setting> {
-    if is_configuration(settings, @options.declared) and meets(settings, @rule) {
+    if is_configuration(settings, @options.declared) and meets_all(settings, @required) {
       any c in 0..space.size {
         @options.configuration(c) == settings
           and active_lines(space, result, c) == lines_for(settings, @added)

@@ -2,6 +2,7 @@
 // these terms, which share nothing with the code that numbers and looks up the options.
 
 import ./options { Condition, Option }
+import ./requirements { Requirement }
 
 // A flag that's on or off, or a choice and its value. A configuration is a list of these.
 pub type Setting = flag(Text, Bool) | choice(Text, Text)
@@ -57,15 +58,15 @@ pub spec fn count_of(option: Option) -> Size {
   if option is :choice(_, values) { values.size } else { 2 }
 }
 
-spec fn is_name(text: Str) -> Bool {
+spec fn is_one_line(text: Str) -> Bool {
   not text.is_blank() and not text.has('\n') and not text.has('\r')
 }
 
 pub spec fn is_option(option: Option) -> Bool {
-  is_name(name_of(option))
+  is_one_line(name_of(option))
     and if option is :choice(_, values) {
       values.size > 0
-        and every at, value in values { is_name(value) and not values[..at].has(value) }
+        and every at, value in values { is_one_line(value) and not values[..at].has(value) }
     }
 }
 
@@ -74,6 +75,14 @@ pub spec fn are_options(declared: [Option]) -> Bool {
   every at, option in declared {
     is_option(option) and every earlier in 0..at { name_of(declared[earlier]) != name_of(option) }
   }
+}
+
+pub spec fn is_requirement(requirement: Requirement, declared: [Option]) -> Bool {
+  is_declared(requirement.condition, declared) and is_one_line(requirement.message)
+}
+
+pub spec fn meets_all(configuration: [Setting], requirements: [Requirement]) -> Bool {
+  every requirement in requirements { meets(configuration, requirement.condition) }
 }
 
 // A line as the user added it.

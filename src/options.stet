@@ -23,6 +23,7 @@ pub type Condition =
 
 pub type OptionError =
   | bad_name(Text)
+  | bad_message(Text)
   | repeated_option(Text)
   | repeated_value(Text, Text)
   | no_values(Text)
@@ -36,6 +37,7 @@ OptionError is Shown {
   fn text(self) -> Text {
     match self {
       :bad_name(name) => "the name \"{name}\" is blank or has a line break"
+      :bad_message(message) => "the message \"{message}\" is blank or has a line break"
       :repeated_option(name) => "the option {name} is declared twice"
       :repeated_value(name, value) => "the choice {name} has the value {value} twice"
       :no_values(name) => "the choice {name} has no values"

@@ -1,0 +1,28 @@
+// The options and requirements that the tests of requirements and checks share.
+
+import variants { Condition, Document, Option, Requirement }
+
+pub const options: List<Option> = [
+  :choice("OS", ["LINUX", "MAC", "WINDOWS"]),
+  :flag("DEBUG"),
+  :flag("ASAN"),
+]
+
+pub const needs_debug = Requirement {
+  condition: :any_of([:off("ASAN"), :on("DEBUG")]),
+  message: "ASAN needs DEBUG",
+}
+
+pub const not_on_windows = Requirement {
+  condition: :any_of([:off("ASAN"), :differs("OS", "WINDOWS")]),
+  message: "no ASAN on Windows",
+}
+
+pub const asan_on_windows: Condition = :all_of([:on("ASAN"), :equals("OS", "WINDOWS")])
+
+pub fn sanitized(
+  requirements: [Requirement] = [needs_debug, not_on_windows],
+  allowed: Condition = :always,
+) -> Document {
+  Document.new(options, allowed, requirements: requirements)
+}
