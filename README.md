@@ -96,6 +96,8 @@ const python = variants.Syntax {
   decorator: "@",
   assignments: ["<variable> ="],
   comparisons: ["<variable> =="],
+  stop: "raise RuntimeError('<message>')",
+  messages: :without(`'\`),
 }
 ```
 

@@ -8,6 +8,7 @@
 pub module
 
 import bitset { BitSet }
+import ./src/checks { chain_of, choice_checks }
 import ./src/clashes
 import ./src/layout { lay_out }
 import ./src/lines { Line, are_resolved, same_lines, split_lines, tagged_lines, tagging }
@@ -21,7 +22,7 @@ import ./src/render
 import ./src/requirements { Rule, allowed_by, are_rules_for, rules_for }
 import ./src/spelling
 import ./src/steps { Step, active_lines, activity, are_all_needed, is_joined, open_count }
-import ./src/syntax { branching_of }
+import ./src/syntax { branching_of, stop_for }
 
 pub type Option = options.Option
 pub type Condition = options.Condition
@@ -48,12 +49,26 @@ LoneCarriageReturn is Shown {
   fn text(self) -> Text { "the text has a carriage return with no line feed after it" }
 }
 
+// `after_guarded_line` holds the first line that only some allowed configurations get.
+pub type ChecksError = asked_twice | after_guarded_line(Text)
+
+ChecksError is Shown {
+  fn text(self) -> Text {
+    match self {
+      :asked_twice => "the checks have been asked for already"
+      :after_guarded_line(line) =>
+        "the checks come too late, as only some configurations get the line {line}"
+    }
+  }
+}
+
 // A file's options and its tagged lines.
 pub type Document {
   options: Options,
   rules: List<Rule>,
   allowed: BitSet,
   lines: List<Line> = [],
+  checks_at: Size? = none,  // This counts the lines that are written before the checks.
 
   // What the user passed to `new` and `add`, which only the claims need. The condition `allowed`
   // counts as the last requirement.
@@ -139,6 +154,22 @@ pub fn Document.add(edit self, condition: Condition, text: Str)
   @lines.append(texts.map(line => Line { condition: formula, text: line }))
 }
 
+// Puts the checks here. They stop a build whose options aren't an allowed configuration, so they
+// have to come before every line that needs a guard.
+pub fn Document.add_checks(edit self) fails ChecksError {
+  if @checks_at is not none { fail :asked_twice }
+
+  var written: Size = 0
+  for line in @lines {
+    wanted = @options.space.select(line.condition, copy @allowed)
+    if wanted.is_empty() { continue }
+    if not wanted.has_all(@allowed) { fail :after_guarded_line(line.text) }
+    written += 1
+  }
+
+  @checks_at = written
+}
+
 // Returns the file, in which every line ends with the syntax's newline.
 pub fn Document.render(self, language: Syntax) -> Text fails SyntaxError | Clash {
   // These only tie the file to the claims of `steps`. Writing the text is tested, and not proved.
@@ -151,7 +182,16 @@ pub fn Document.render(self, language: Syntax) -> Text fails SyntaxError | Clash
 }
 
 // The file's lines and directives, before they become text.
-fn Document.steps(self, language: Syntax) -> List<Step> {
+fn Document.steps(self, language: Syntax) -> List<Step> fails SyntaxError {
+  plain = @plain_steps(language)
+  at = @checks_at else return plain
+  checks = choice_checks(@options.declared, language.can_have_several_values)
+  stop = stop_for(language, checks.map(check => check.message))
+  plain[..at] + chain_of(checks, stop, branching_of(language)) + plain[at..]
+}
+
+// The steps without any checks.
+fn Document.plain_steps(self, language: Syntax) -> List<Step> {
   spec space = @options.space
 
   // Each allowed configuration gets exactly the lines that were added for it, in their order.

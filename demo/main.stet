@@ -71,6 +71,8 @@ const shell = Syntax {
   ],
   joiners: ["&&", "||", "|"],
   assignments: ["<variable>=", "export <variable>=", "unset <variable>"],
+  stop: "echo '<message>' >&2; exit 1",
+  messages: :without(`'\`),
 }
 
 fn generate(syntax: Syntax, write: fn(Setting) -> Text) -> Text {

@@ -6,7 +6,7 @@ import ./options { Option, flag_on }
 import ./spelling { Spelling, is_name_byte }
 import ./steps { Branching }
 
-// Describes a language's directives. Its templates have slots, written <guard>, <name> and <value>.
+// Describes a language's directives. Its templates have slots, such as <guard>, <name> and <value>.
 pub data Syntax {
   // The directives. `open` and `else_if` have a <guard>. Leave out a branch that the language
   // lacks. A directive may have several lines.
@@ -70,7 +70,16 @@ pub data Syntax {
   // or none. A <variable> is a word of a test that has a declared option's <name> in it.
   assignments: List<Text> = [],
   comparisons: List<Text> = [],
+
+  // Only the checks need these. `stop` ends a build with a <message>, and may have several lines.
+  // `messages` says what may go there. If a build can give a choice several values at once, as by
+  // defining a macro for each, the checks test for that too.
+  stop: Text? = none,
+  messages: Spelling = :anything,
+  can_have_several_values: Bool = false,
 }
+
+internal const message_slot = "<message>"
 
 internal const variable_slot = "<variable>"
 
@@ -126,6 +135,9 @@ pub type SyntaxError =
   | unwritable_value(Text, Text)
   | no_test_for(Text)
   | ambiguous_test(Text)
+  | no_stop
+  | no_message_slot(Text)
+  | unwritable_message(Text)
 
 SyntaxError is Shown {
   fn text(self) -> Text {
@@ -143,6 +155,9 @@ SyntaxError is Shown {
       :unwritable_value(name, value) => "the syntax can't write the value {value} of {name}"
       :no_test_for(name) => "the syntax lacks a template to test the option {name}"
       :ambiguous_test(test) => "the syntax writes two different tests as {test}"
+      :no_stop => "the document asks for checks, and the syntax has no stop"
+      :no_message_slot(template) => "the template \"{template}\" has no <message>"
+      :unwritable_message(message) => "the syntax can't write the message {message}"
     }
   }
 }
@@ -303,6 +318,17 @@ fn check_variable_slots(forms: [Text]) {
   }
 }
 
+// Returns the template of the stop, if it can give each of these messages.
+pub fn stop_for(syntax: Syntax, messages: [Text]) -> Text fails SyntaxError {
+  template = syntax.stop else fail :no_stop
+  if not template.contains(message_slot) { fail :no_message_slot(template) }
+  for message in messages {
+    if not syntax.messages.allows(message) { fail :unwritable_message(message) }
+  }
+
+  template
+}
+
 // What the tests of these options read.
 internal fn Syntax.variables_of(self, options: [Option]) -> List<Text> {
   of_flag = variables_in(@on) + variables_in(@off)
@@ -425,4 +451,7 @@ pub const c_preprocessor = Syntax {
   ],
   escape: `\`,
   assignments: c_directives([" define <variable>", " undef <variable>"]),
+  stop: `#error "<message>"`,
+  messages: :without(`"\`),
+  can_have_several_values: true,
 }

@@ -40,6 +40,8 @@ pub const python = Syntax {
   decorator: "@",
   assignments: ["<variable> ="],
   comparisons: ["<variable> =="],
+  stop: "raise RuntimeError('<message>')",
+  messages: :without(`'\`),
 }
 
 // This is the demo's.
@@ -81,6 +83,8 @@ pub const shell = Syntax {
   ],
   joiners: ["&&", "||", "|"],
   assignments: ["<variable>=", "export <variable>=", "unset <variable>"],
+  stop: "echo '<message>' >&2; exit 1",
+  messages: :without(`'\`),
 }
 
 pub fn Language.syntax(self) -> Syntax {

@@ -1,0 +1,63 @@
+// The checks that stop a build whose options aren't an allowed configuration.
+
+import ./formula { Formula, Test, conjunction, disjunction }
+import ./options { Option }
+import ./steps { Branching, Step }
+import ./syntax { message_slot }
+
+// A build stops with the message if it has passed the earlier checks, and the guard holds.
+pub data Check { guard: Formula, message: Text }
+
+// Returns a check for each choice. A build can always leave a choice unset, so each is needed.
+pub fn choice_checks(declared: [Option], can_have_several: Bool) -> List<Check> {
+  var checks = List<Check>()
+  for option, each in declared {
+    :choice(name, values) = each else continue
+    tests = List.filled_by(values.size, value => Formula.test(Test { option, value }))
+    has_none = disjunction(tests).negated()
+    checks.push(Check {
+      guard: if can_have_several { disjunction([has_none, at_least_two(tests)]) } else { has_none },
+      message: "{name} must be exactly one of {values.join(", ")}",
+    })
+  }
+
+  checks
+}
+
+// Either each half has one, or a half has two. That takes n log n tests, where a list of all the
+// pairs would take n squared.
+fn at_least_two(tests: [Formula]) -> Formula {
+  if tests.size < 2 { return :any_of([]) }
+
+  left = tests[..tests.size / 2]
+  right = tests[tests.size / 2..]
+  in_both = conjunction([disjunction(left), disjunction(right)])
+  disjunction([in_both, at_least_two(left), at_least_two(right)])
+}
+
+// Each check is a later branch of the one before it, if the syntax has any such branch. So a
+// preprocessor that reads on after an error reaches no second stop.
+pub fn chain_of(checks: [Check], stop: Str, branching: Branching) -> List<Step> {
+  var steps = List<Step>(), depth: Size = 0
+  for check in checks {
+    if depth == 0 {
+      steps.push(:open(check.guard))
+      depth = 1
+    } else if branching.has_else_if {
+      steps.push(:else_if(check.guard))
+    } else if branching.has_otherwise {
+      steps.extend([:otherwise, :open(check.guard)])
+      depth += 1
+    } else {
+      steps.extend([:close, :open(check.guard)])
+    }
+
+    for line in stop_lines(stop, check.message) { steps.push(:line(line)) }
+  }
+
+  steps + List.filled(depth, Step.close)
+}
+
+fn stop_lines(stop: Str, message: Str) -> List<Text> {
+  stop.split('\n').map(line => line.trim_suffix("\r").replace(message_slot, message))
+}
