@@ -8,7 +8,7 @@
 pub module
 
 import bitset { BitSet }
-import ./src/checks { chain_of, choice_checks }
+import ./src/checks { chain_of, choice_checks, rule_checks }
 import ./src/clashes
 import ./src/layout { lay_out }
 import ./src/lines { Line, are_resolved, same_lines, split_lines, tagged_lines, tagging }
@@ -185,8 +185,10 @@ pub fn Document.render(self, language: Syntax) -> Text fails SyntaxError | Clash
 fn Document.steps(self, language: Syntax) -> List<Step> fails SyntaxError {
   plain = @plain_steps(language)
   at = @checks_at else return plain
-  checks = choice_checks(@options.declared, language.can_have_several_values)
-  stop = stop_for(language, checks.map(check => check.message))
+  of_choices = choice_checks(@options.declared, language.can_have_several_values)
+  messages = of_choices.map(check => check.message) + @rules.map(rule => rule.message)
+  stop = stop_for(language, messages)
+  checks = of_choices + rule_checks(@options.space, @rules)
   plain[..at] + chain_of(checks, stop, branching_of(language)) + plain[at..]
 }
 

@@ -2,6 +2,9 @@
 
 import ./formula { Formula, Test, conjunction, disjunction }
 import ./options { Option }
+import ./requirements { Rule }
+import ./simplify { simplify }
+import ./space { Space }
 import ./steps { Branching, Step }
 import ./syntax { message_slot }
 
@@ -33,6 +36,20 @@ fn at_least_two(tests: [Formula]) -> Formula {
   right = tests[tests.size / 2..]
   in_both = conjunction([disjunction(left), disjunction(right)])
   disjunction([in_both, at_least_two(left), at_least_two(right)])
+}
+
+// These follow the checks of the choices, so only configurations pass those and come to them. A
+// rule that follows from the earlier ones needs no check.
+pub fn rule_checks(space: Space, rules: [Rule]) -> List<Check> {
+  var checks = List<Check>(), passing = space.everything()
+  for rule in rules {
+    if space.holds_throughout(rule.condition, passing) { continue }
+    guard = simplify(space, rule.condition.negated(), passing)
+    checks.push(Check { guard, message: rule.message })
+    passing = space.select(rule.condition, passing)
+  }
+
+  checks
 }
 
 // Each check is a later branch of the one before it, if the syntax has any such branch. So a

@@ -1,10 +1,11 @@
 // Where the checks go, and how they're written. test/checks.sh runs them.
 
-import variants { ChecksError, Clash, Document, Syntax, SyntaxError, c_preprocessor }
+import variants { ChecksError, Clash, Document, Requirement, Syntax, SyntaxError, c_preprocessor }
 import ./languages { python, shell }
-import ./sanitizer { asan_on_windows, needs_debug, sanitized }
+import ./sanitizer { asan_on_windows, needs_debug, not_on_windows, sanitized }
 
 const one_os = "OS must be exactly one of LINUX, MAC, WINDOWS"
+const not_allowed = "this configuration is not allowed"
 
 fn checks_of(take document: Document, syntax: Syntax = c_preprocessor) -> Text {
   document.add_checks()
@@ -60,6 +61,40 @@ test "flags need no check, but a choice of one value does" {
   expect checks_of(Document.new([:flag("DEBUG"), :flag("ASAN")])) == ""
   expect checks_of(Document.new([:choice("ARCH", ["X86"])]))
     == "#if !defined(ARCH_X86)\n#error \"ARCH must be exactly one of X86\"\n#endif\n"
+}
+
+test "a check that could never be the first to apply is left out" {
+  on_linux = Requirement {
+    condition: :any_of([:off("ASAN"), :on("DEBUG"), :differs("OS", "LINUX")]),
+    message: "Linux ASAN needs DEBUG",
+  }
+
+  expect errors_in(checks_of(sanitized([needs_debug, not_on_windows, on_linux])))
+    == [one_os, "ASAN needs DEBUG", "no ASAN on Windows"]
+  expect errors_in(checks_of(sanitized([on_linux, needs_debug, not_on_windows])))
+    == [one_os, "Linux ASAN needs DEBUG", "ASAN needs DEBUG", "no ASAN on Windows"]
+  expect checks_of(sanitized(allowed: on_linux.condition)) == checks_of(sanitized())
+}
+
+fn errors_in(file: Str) -> List<Text> {
+  file.lines().filter_map(line => copy (try line.strip_prefix("#error ")).trim_chars(`"`))
+}
+
+test "each guard takes it that the earlier checks passed, in any kind of chain" {
+  file = Document.new([:flag("DEBUG"), :flag("ASAN"), :flag("LOG")], :on("LOG"), requirements: [
+    Requirement { condition: :on("DEBUG"), message: "a" },
+    Requirement { condition: :any_of([:off("DEBUG"), :off("ASAN")]), message: "b" },
+  ])
+
+  a = "!defined(DEBUG)\n#error \"a\""
+  b = "defined(ASAN)\n#error \"b\""
+  c = "!defined(LOG)\n#error \"{not_allowed}\""
+  expect checks_of(file) == "#if {a}\n#elif {b}\n#elif {c}\n#endif\n"
+  expect checks_of(file, Syntax { ..c_preprocessor, otherwise: none }) == checks_of(file)
+  expect checks_of(file, Syntax { ..c_preprocessor, else_if: none })
+    == "#if {a}\n#else\n#if {b}\n#else\n#if {c}\n#endif\n#endif\n#endif\n"
+  expect checks_of(file, Syntax { ..c_preprocessor, else_if: none, otherwise: none })
+    == "#if {a}\n#endif\n#if {b}\n#endif\n#if {c}\n#endif\n"
 }
 
 test "each line of a stop gets the indent and the newline" {
@@ -127,6 +162,30 @@ test "only a document that asks for checks needs a stop with a message" {
   expect plain.render(syntax) == plain.render(c_preprocessor)
   expect pollers(has_checks: true).render(syntax) fails SyntaxError(failure)
   expect checks_of(Document.new([:flag("DEBUG")]), syntax) fails SyntaxError(failure)
+}
+
+test "with checks, a message has to suit the syntax, even if its check is left out" {
+  (syntax, quote) = each((c_preprocessor, `"`), (python, "'"), (shell, "'"))
+  message = each("don't", `say "no"`, `a\b`, "<message> /* (a # <<b &&")
+  file = sanitized([Requirement { condition: each(needs_debug.condition, :always), message }])
+  expect file.render(syntax) == ""
+  if message.contains(quote) or message.contains(`\`) {
+    expect checks_of(file, syntax) fails SyntaxError.unwritable_message(message)
+  } else {
+    expect checks_of(file, syntax) succeeds
+  }
+}
+
+test "the package's own messages have to suit the syntax too" {
+  one_word = Syntax { ..c_preprocessor, messages: :word }
+  expect checks_of(sanitized(), one_word) fails SyntaxError.unwritable_message(one_os)
+  expect checks_of(Document.new([]), one_word) fails SyntaxError.unwritable_message(not_allowed)
+}
+
+test "a stop that would hide the next directive is refused" {
+  file = sanitized([Requirement { ..needs_debug, message: "see docs/*" }])
+  unquoted = Syntax { ..c_preprocessor, stop: "#error <message>" }
+  expect checks_of(file, unquoted) fails Clash.open_across_directive("#error see docs/*")
 }
 
 test "a refusal of the checks names what's at fault" {
