@@ -1,9 +1,9 @@
 // Renders random documents, reads them back, and tries every configuration on them.
 
 import random
-import variants { Condition, Document, Option, Syntax }
+import variants { Condition, Document, Option, Requirement, Syntax }
 import ./reader { Branch, Guard, Node, active_lines, read_file, terse }
-import ./samples { Configuration, all_configurations, meets }
+import ./samples { Configuration, all_builds, all_configurations, meets }
 
 // Three values make strides that aren't powers of two, and one value makes a test that can't fail.
 const platforms: List<Option> = [
@@ -146,5 +146,104 @@ test "a random document with random options keeps the rules" (seed: u32) {
   for _ in 0..5 {
     declared = samples.random_options(edit rng, 6)
     check_random_document(edit rng, declared)
+  }
+}
+
+// The stops whose messages apply to a build, in their order.
+fn stops_for(
+  build: Configuration,
+  declared: [Option],
+  requirements: [Requirement],
+  rule: Condition,
+) -> List<Text> {
+  var stops = List<Text>()
+  for option in declared {
+    if option is :choice(name, values) and values.count(value => build.has("{name}_{value}")) != 1 {
+      stops.push("stop {name} must be exactly one of {values.join(", ")}")
+    }
+  }
+
+  for requirement in requirements {
+    if not meets(build, requirement.condition) { stops.push("stop {requirement.message}") }
+  }
+
+  if not meets(build, rule) { stops.push("stop this configuration is not allowed") }
+  stops
+}
+
+fn check_checks(
+  declared: [Option],
+  requirements: [Requirement],
+  rule: Condition,
+  conditions: [Condition],
+  syntax: Syntax,
+) {
+  builds = all_builds(declared, syntax.can_have_several_values)
+  applying = builds.map(build => stops_for(build, declared, requirements, rule))
+  if not applying.has([]) {
+    expect Document.new(declared, rule, requirements: requirements) fails :nothing_allowed
+    return
+  }
+
+  var document = Document.new(declared, rule, requirements: requirements), alone = copy document
+  alone.add_checks()
+  checks = alone.render(syntax)
+  nodes = read_file(checks)
+  for at, build in builds {
+    stops = active_lines(nodes, build)
+    expect stops.first() == applying[at].first()
+    expect stops.size <= 1 or (syntax.else_if is none and syntax.otherwise is none)
+  }
+
+  // Each check is the first to apply to some build, and its guard has nothing to spare.
+  for line in checks.lines() {
+    if line.starts_with("stop ") { expect applying.any(stops => stops.first() == line) }
+  }
+
+  check_body(nodes, builds, syntax)
+  check_other_spellings(alone, nodes, syntax)
+
+  // The same lines with no checks, and with the requirements as a part of `allowed`.
+  whole_rule = Condition.all_of(requirements.map(it => it.condition) + [rule])
+  var plain = Document.new(declared, whole_rule)
+  for i, condition in conditions { plain.add(condition, "{i}") }
+
+  // The checks are asked for before each line in turn.
+  allowed = all_configurations(declared).filter(configuration => meets(configuration, whole_rule))
+  var head = "", first_guarded: Text? = none
+  for at, condition in conditions {
+    var checked = copy document
+    if first_guarded is some(line) {
+      expect checked.add_checks() fails :after_guarded_line(line)
+    } else {
+      checked.add_checks()
+      for i in at..conditions.size { checked.add(conditions[i], "{i}") }
+      expect checked.render(syntax) == head + checks + try plain.render(syntax).strip_prefix(head)
+    }
+
+    document.add(condition, "{at}")
+    getting = allowed.count(configuration => meets(configuration, condition))
+    if getting == allowed.size { head.add("{at}\n") }
+    if 0 < getting < allowed.size and first_guarded is none { first_guarded = "{at}" }
+  }
+}
+
+test "random checks give every build the first message that applies" (seed: u32) {
+  var rng = random.new(seed)
+  declared = [Option.flag("X")] + samples.random_options(edit rng, 2) + [Option.flag("Y")]
+  rule = samples.random_rule(edit rng, declared)
+  ruled_out = samples.random_conditions(edit rng, declared).filter(it => it != :all_of([]))
+  requirements = List.filled_by(min(ruled_out.size, 4), i => Requirement {
+    condition: :none_of([ruled_out[i]]),
+    message: "{i}",
+  })
+
+  conditions = samples.random_conditions(edit rng, declared)
+  can_have_several_values = rng.below(2) == 0
+  for syntax in syntaxes {
+    check_checks(declared, requirements, rule, conditions, Syntax {
+      ..syntax,
+      can_have_several_values,
+    })
   }
 }

@@ -19,6 +19,7 @@ pub const terse = Syntax {
   all_of: Operator { between: " & " },
   any_of: Operator { between: " | " },
   group: "( <guard> )",
+  stop: "stop <message>",
 }
 
 pub fn with_prefix_operators(syntax: Syntax) -> Syntax {

@@ -19,6 +19,15 @@ pub fn all_configurations(options: [Option]) -> List<Configuration> {
   found
 }
 
+// Every way to set the options, including those that give a choice none of its values.
+pub fn all_builds(options: [Option], can_have_several: Bool) -> List<Configuration> {
+  all_configurations(options.flat_map(option => match option {
+    :flag(_) => List.filled(1, option)
+    :choice(name, values) if can_have_several => values.map(value => Option.flag("{name}_{value}"))
+    :choice(name, values) => [:choice(name, values + ["UNKNOWN"])]
+  }))
+}
+
 pub fn meets(configuration: Configuration, condition: Condition) -> Bool {
   match condition {
     :always => true
