@@ -55,8 +55,17 @@ fn render_definitions() {
   expect_text(refusal, "the line #undef OS_V65535 sets or unsets an option")
 }
 
+// Each value is tested once for being unset, and once at each of the 16 halvings.
+fn render_checks() {
+  var document = Document.new([:choice("OS", List.filled_by(65_536, i => "V{i}"))])
+  document.add_checks()
+  tests = document.render(c_preprocessor).count("defined")
+  if tests != 65_536 * 17 { panic("the check of the choice has {tests} tests") }
+}
+
 fn main() {
   render_chains(300)
   render_parity()
   render_definitions()
+  render_checks()
 }

@@ -1,0 +1,97 @@
+#!/bin/sh
+# Gives files with checks to a real C preprocessor, shell and Python.
+set -eu
+
+if ! command -v cpp >/dev/null || ! command -v python3 >/dev/null; then
+  echo "there's no C preprocessor, or no Python" >"$SKIP_FILE"
+  exit 0
+fi
+
+work=$(mktemp -d)
+trap 'rm -r "$work"' EXIT
+stet run tests/checked.stet >"$work/files"
+cd "$work"
+awk '/^==> / { file = $2; next } { print > file }' files
+
+# expect STATUS OUTPUT ERRORS COMMAND...
+expect() {
+  expected="$1|$2|$3"
+  shift 3
+  status=0
+  "$@" >output 2>errors || status=$?
+  actual="$status|$(cat output)|$(cat errors)"
+  if [ "$actual" != "$expected" ]; then
+    printf '%s\n' "$*: expected" "$expected" "but got" "$actual" >&2
+    exit 1
+  fi
+}
+
+# passes OUTPUT COMMAND...
+passes() {
+  output=$1
+  shift
+  expect 0 "$output" "" "$@"
+}
+
+# stops MESSAGE COMMAND...
+stops() {
+  message=$1
+  shift
+  expect 1 "" "$message" "$@"
+}
+
+# in_c HEADER MACROS... prints the header's lines, or else the message of each error.
+in_c() {
+  if cpp -Werror -P -include "$@" /dev/null >lines 2>log; then
+    sed '/^ *$/d' lines # The pragma leaves a blank one.
+  else
+    grep 'error: ' log | sed 's/.*error: #error "\(.*\)"$/\1/' >&2
+    return 1
+  fi
+}
+
+# in_shell VARIABLES...
+in_shell() {
+  env -i "$@" /bin/sh ready.sh
+}
+
+# in_python OS DEBUG ASAN
+in_python() {
+  python3 -c "
+OS, DEBUG, ASAN = '$1', $2, $3
+try: exec(open('ready.py').read())
+except RuntimeError as error: raise SystemExit(error)"
+}
+
+one_os="OS must be exactly one of LINUX, MAC, WINDOWS"
+for header in poller.h no_elif.h no_mac_debug.h; do
+  passes "int kqueue;" in_c $header -DOS_MAC
+  passes "int epoll;" in_c $header -DOS_LINUX -DASAN -DDEBUG
+  stops "$one_os" in_c $header
+  stops "$one_os" in_c $header -DOS_WIN
+  stops "$one_os" in_c $header -DOS_LINUX -DOS_WINDOWS
+  stops "$one_os" in_c $header -DOS_LINUX -DOS_MAC -DOS_WINDOWS
+  stops "$one_os" in_c $header -DASAN
+  stops "ASAN needs DEBUG" in_c $header -DOS_WINDOWS -DASAN
+  stops "no ASAN on Windows" in_c $header -DOS_WINDOWS -DASAN -DDEBUG
+done
+passes "int kqueue;" in_c poller.h -DOS_MAC -DDEBUG
+stops "this configuration is not allowed" in_c no_mac_debug.h -DOS_MAC -DDEBUG
+
+passes ready in_shell OS=LINUX
+stops "$one_os" in_shell OS=BSD
+stops "$one_os" in_shell
+stops "no ASAN on Windows" in_shell OS=WINDOWS DEBUG=1 ASAN=1
+
+passes ready in_python MAC True True
+stops "$one_os" in_python BSD False True
+stops "ASAN needs DEBUG" in_python MAC False True
+
+passes ready in_c one.h -DARCH_X86
+stops "ARCH must be exactly one of X86" in_c one.h
+
+one_board="BOARD must be exactly one of $(seq -f 'MODEL_%g,' 0 998 | tr '\n' ' ')MODEL_999"
+test "$(wc -c <many.h)" -lt 1000000
+passes ready in_c many.h -DBOARD_MODEL_999
+stops "$one_board" in_c many.h -DBOARD_MODEL_0 -DBOARD_MODEL_999
+stops "$one_board" in_c many.h
