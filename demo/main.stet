@@ -1,7 +1,8 @@
-// Prints a C header for three systems, and then the same settings as a shell script.
+// Prints a C header for three systems, and then the same settings as a shell script. Both begin
+// with checks, which stop a build that isn't allowed.
 
 import variants {
-  Condition, Document, Expansion, HereMark, Keywords, Operator, Option, Span, Syntax,
+  Condition, Document, Expansion, HereMark, Keywords, Operator, Option, Requirement, Span, Syntax,
 }
 
 const options: List<Option> = [
@@ -15,8 +16,10 @@ const mac: Condition = :equals("OS", "MAC")
 const windows: Condition = :equals("OS", "WINDOWS")
 const posix: Condition = :any_of([linux, mac])
 
-// The address sanitizer is only used in debug builds, and never on Windows.
-const allowed: Condition = :any_of([:off("ASAN"), :all_of([:on("DEBUG"), posix])])
+const requirements: List<Requirement> = [
+  Requirement { condition: :any_of([:off("ASAN"), :on("DEBUG")]), message: "ASAN needs DEBUG" },
+  Requirement { condition: :any_of([:off("ASAN"), posix]), message: "no ASAN on Windows" },
+]
 
 data Setting { condition: Condition, name: Text, value: Text }
 
@@ -76,7 +79,8 @@ const shell = Syntax {
 }
 
 fn generate(syntax: Syntax, write: fn(Setting) -> Text) -> Text {
-  var document = Document.new(options, allowed)
+  var document = Document.new(options, requirements: requirements)
+  document.add_checks()
   for setting in settings { document.add(setting.condition, write(setting)) }
   document.render(syntax)
 }
