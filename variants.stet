@@ -11,7 +11,9 @@ import bitset { BitSet }
 import ./src/checks { chain_of, choice_checks, rule_checks }
 import ./src/clashes
 import ./src/layout { lay_out }
-import ./src/lines { Line, are_resolved, same_lines, split_lines, tagged_lines, tagging }
+import ./src/lines {
+  Line, are_resolved, begins_unguarded, is_possible, same_lines, split_lines, tagged_lines, tagging,
+}
 import ./src/meaning {
   Setting, Tagged, are_options, count_of, is_configuration, is_declared, is_requirement, lines_for,
   lines_of, meets, meets_all,
@@ -21,7 +23,9 @@ import ./src/options { Options, has_a_number, is_a_configuration }
 import ./src/render
 import ./src/requirements { Rule, allowed_by, are_rules_for, rules_for }
 import ./src/spelling
-import ./src/steps { Step, active_lines, activity, are_all_needed, is_joined, open_count }
+import ./src/steps {
+  Step, active_lines, activity, are_all_needed, begins_with_lines, is_joined, open_count,
+}
 import ./src/syntax { branching_of, stop_for }
 
 pub type Option = options.Option
@@ -80,8 +84,10 @@ pub type Document {
       == (0 <= c < @options.space.size and meets_all(@options.configuration(c), @required))
   }
 
+  claim not @allowed.is_empty()
   claim are_rules_for(@options, @rules, @required)
   claim are_resolved(@options, @lines, @added)
+  claim if @checks_at is some(at) { begins_unguarded(@options.space, @allowed, @lines, at) }
 
 const not_allowed = "this configuration is not allowed"
 
@@ -111,6 +117,7 @@ pub fn Document.new(
       and result.required
         == requirements + [Requirement { condition: allowed, message: not_allowed }]
       and result.added.is_empty()
+      and result.checks_at is none
   }
 
   known = Options.new(declared, max_configurations)
@@ -130,6 +137,11 @@ pub fn Document.new(
   }
 
   if configurations.is_empty() { fail :nothing_allowed }
+  spec example = known.configuration(configurations.first_from(0) else 0)
+  prove meets_all(example, required)
+  prove is_configuration(example, declared)
+    and meets(example, allowed)
+    and meets_all(example, requirements)
   Document { options: known, rules, allowed: configurations, required: proof_only(required) }
 }
 
@@ -144,7 +156,9 @@ pub fn Document.add(edit self, condition: Condition, text: Str)
     @added == old @added + lines_of(text).map(line => Tagged { condition, text: line })
   }
 
-  claim identical(@options, old @options) and @required == old @required
+  claim identical(@options, old @options)
+    and @required == old @required
+    and @checks_at == old @checks_at
   claim if fails { identical(self, old self) }
 
   formula = @options.resolve(condition)
@@ -157,10 +171,29 @@ pub fn Document.add(edit self, condition: Condition, text: Str)
 // Puts the checks here. They stop a build whose options aren't an allowed configuration, so they
 // have to come before every line that needs a guard.
 pub fn Document.add_checks(edit self) fails ChecksError {
+  spec space = (old @options).space
+
+  claim succeeds
+    == (old @checks_at is none
+      and every line in @lines { not space.divides(line.condition, @allowed) })
+  claim if succeeds {
+    @checks_at == @lines.count(line => is_possible(space, @allowed, line))
+  }
+
+  claim identical(self, Document { ..old self, checks_at: @checks_at })
+  claim if fails { identical(self, old self) }
+
   if @checks_at is not none { fail :asked_twice }
 
   var written: Size = 0
-  for line in @lines {
+  for at, line in @lines {
+    invariant written == @lines[..at].count(earlier => is_possible(space, @allowed, earlier))
+    invariant every c: Int {
+      if @allowed.has(c) {
+        tagging(space, @allowed, @lines[..at], c) == List.filled(written, true)
+      }
+    }
+
     wanted = @options.space.select(line.condition, copy @allowed)
     if wanted.is_empty() { continue }
     if not wanted.has_all(@allowed) { fail :after_guarded_line(line.text) }
@@ -173,7 +206,9 @@ pub fn Document.add_checks(edit self) fails ChecksError {
 // Returns the file, in which every line ends with the syntax's newline.
 pub fn Document.render(self, language: Syntax) -> Text fails SyntaxError | Clash {
   // These only tie the file to the claims of `steps`. Writing the text is tested, and not proved.
-  claim succeeds == (render.render(@steps(language), @options.declared, language) succeeds)
+  claim succeeds
+    == (@steps(language) succeeds
+      and render.render(@steps(language), @options.declared, language) succeeds)
   claim if succeeds {
     result == render.render(@steps(language), @options.declared, language)
   }
@@ -183,13 +218,35 @@ pub fn Document.render(self, language: Syntax) -> Text fails SyntaxError | Clash
 
 // The file's lines and directives, before they become text.
 fn Document.steps(self, language: Syntax) -> List<Step> fails SyntaxError {
+  // The checks stand outside all other guards, and change nothing around them.
+  claim match @checks_at {
+    none => succeeds and result == @plain_steps(language)
+    some(at) => succeeds == (@check_steps(language) succeeds)
+      and if succeeds {
+        begins_with_lines(@plain_steps(language), at)
+          and result
+            == @plain_steps(language)[..at] + @check_steps(language) + @plain_steps(language)[at..]
+      }
+  }
+
+  claim if succeeds {
+    open_count(result) == 0 and every step in result { branching_of(language).allows(step) }
+  }
+
   plain = @plain_steps(language)
   at = @checks_at else return plain
+  plain[..at] + @check_steps(language) + plain[at..]
+}
+
+fn Document.check_steps(self, language: Syntax) -> List<Step> fails SyntaxError {
+  claim if succeeds {
+    open_count(result) == 0 and every step in result { branching_of(language).allows(step) }
+  }
+
   of_choices = choice_checks(@options.declared, language.can_have_several_values)
   messages = of_choices.map(check => check.message) + @rules.map(rule => rule.message)
   stop = stop_for(language, messages)
-  checks = of_choices + rule_checks(@options.space, @rules)
-  plain[..at] + chain_of(checks, stop, branching_of(language)) + plain[at..]
+  chain_of(of_choices + rule_checks(@options.space, @rules), stop, branching_of(language))
 }
 
 // The steps without any checks.

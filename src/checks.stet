@@ -5,7 +5,7 @@ import ./options { Option }
 import ./requirements { Rule }
 import ./simplify { simplify }
 import ./space { Space }
-import ./steps { Branching, Step }
+import ./steps { Branching, Step, open_count }
 import ./syntax { message_slot }
 
 // A build stops with the message if it has passed the earlier checks, and the guard holds.
@@ -55,8 +55,12 @@ pub fn rule_checks(space: Space, rules: [Rule]) -> List<Check> {
 // Each check is a later branch of the one before it, if the syntax has any such branch. So a
 // preprocessor that reads on after an error reaches no second stop.
 pub fn chain_of(checks: [Check], stop: Str, branching: Branching) -> List<Step> {
+  claim open_count(result) == 0 and every step in result { branching.allows(step) }
+
   var steps = List<Step>(), depth: Size = 0
   for check in checks {
+    invariant open_count(steps) == depth
+
     if depth == 0 {
       steps.push(:open(check.guard))
       depth = 1
@@ -69,7 +73,7 @@ pub fn chain_of(checks: [Check], stop: Str, branching: Branching) -> List<Step> 
       steps.extend([:close, :open(check.guard)])
     }
 
-    for line in stop_lines(stop, check.message) { steps.push(:line(line)) }
+    steps.append(stop_lines(stop, check.message).map(line => Step.line(line)))
   }
 
   steps + List.filled(depth, Step.close)

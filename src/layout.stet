@@ -2,12 +2,14 @@
 
 import bitset { BitSet }
 import ./formula { Formula }
-import ./lines { Line, is_possible, possible_lines, tagged_lines, tagging }
+import ./lines { Line, begins_unguarded, is_possible, possible_lines, tagged_lines, tagging }
 import ./lookahead { Lookahead }
 import ./outline { Outline }
 import ./simplify { simplify }
 import ./space { Space }
-import ./steps { Branching, Step, active_lines, activity, are_all_needed, is_joined, open_count }
+import ./steps {
+  Branching, Step, active_lines, activity, are_all_needed, begins_with_lines, is_joined, open_count,
+}
 
 pub fn lay_out(space: Space, allowed: BitSet, lines: [Line], branching: Branching) -> List<Step> {
   claim every c: Int {
@@ -28,6 +30,13 @@ pub fn lay_out(space: Space, allowed: BitSet, lines: [Line], branching: Branchin
   claim every step in result { branching.allows(step) }
   claim is_joined(space, allowed, branching, result)
 
+  // No directive comes before the first line that needs a guard.
+  claim every count: Int {
+    if not allowed.is_empty() and begins_unguarded(space, allowed, lines, count) {
+      begins_with_lines(result, count)
+    }
+  }
+
   possible = possible_lines(space, allowed, lines)
   var outline = Outline.new(space, allowed, branching)
   for at, line in possible {
@@ -39,14 +48,48 @@ pub fn lay_out(space: Space, allowed: BitSet, lines: [Line], branching: Branchin
     }
 
     invariant outline.steps.last() is none | some(:line(_))
+    invariant if are_for_all(space, allowed, possible, at) {
+      outline.steps.size == at and outline.chains.is_empty()
+    }
+
+    invariant every count in 0..=at {
+      if are_for_all(space, allowed, possible, count) { begins_with_lines(outline.steps, count) }
+    }
 
     ahead = Lookahead { space, allowed, lines: possible[at..] }
     leave_branches(edit outline, ahead)
     open_guards(edit outline, ahead)
+    spec guarded = outline.steps
+    prove every count in 0..=at {
+      if are_for_all(space, allowed, possible, count) { begins_with_lines(guarded, count) }
+    }
+
+    prove if are_for_all(space, allowed, possible, at + 1) {
+      guarded.size == at and begins_with_lines(guarded, at)
+    }
+
     outline.add_line(line.text)
+    prove outline.steps == guarded + [:line(line.text)]
+  }
+
+  prove every c: Int {
+    tagging(space, allowed, possible, c) == possible.map(line => space.holds(line.condition, c))
+  }
+
+  prove every count: Int {
+    if not allowed.is_empty() and begins_unguarded(space, allowed, lines, count) {
+      are_for_all(space, allowed, possible, count)
+    }
   }
 
   outline.finish()
+}
+
+// Whether the first `count` of these lines are tagged for every allowed configuration.
+spec fn are_for_all(space: Space, allowed: BitSet, lines: [Line], count: Int) -> Bool {
+  count <= lines.size and every at in 0..count, c: Int {
+    if allowed.has(c) { space.holds(lines[at].condition, c) }
+  }
 }
 
 // Whether the next line is for some allowed configuration of this outline.

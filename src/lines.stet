@@ -51,6 +51,16 @@ pub spec fn tagging(space: Space, allowed: BitSet, lines: [Line], configuration:
     .map(line => space.holds(line.condition, configuration))
 }
 
+// Whether every allowed configuration gets the first `count` of the possible lines.
+pub spec fn begins_unguarded(space: Space, allowed: BitSet, lines: [Line], count: Int) -> Bool {
+  every c: Int {
+    tags = tagging(space, allowed, lines, c)
+    if allowed.has(c) {
+      count <= tags.size and every at in 0..count { tags[at] }
+    }
+  }
+}
+
 // Drops the lines that no allowed configuration gets, so that they don't come between neighbors.
 // The others' conditions are simplified, which brings out the factors that they have in common.
 pub fn possible_lines(space: Space, allowed: BitSet, lines: [Line]) -> List<Line> {

@@ -121,6 +121,7 @@ pub fn Outline.close(edit self) {
 pub fn Outline.finish(take self) -> List<Step> {
   claim open_count(result) == 0 and are_all_needed(old @space, old @allowed, result)
   claim every step in result { (old @branching).allows(step) }
+  claim through_last_line(result) == through_last_line(old @steps)
   claim is_joined(old @space, old @allowed, old @branching, result)
   claim every c: Int {
     active_lines(old @space, result, c) == active_lines(old @space, old @steps, c)

@@ -98,8 +98,17 @@ pub spec fn are_all_needed(space: Space, allowed: BitSet, steps: [Step]) -> Bool
   are_all_needed(space, allowed, before) and is_needed(space, allowed, before, last)
 }
 
+// Whether the first `count` steps are lines, with no directive among them.
+pub spec fn begins_with_lines(steps: [Step], count: Int) -> Bool {
+  count <= steps.size and every at in 0..count { steps[at] is :line(_) }
+}
+
 // The steps up to and including the last line, which are none if there's no line.
 pub spec fn through_last_line(steps: [Step]) -> [Step] {
+  claim every count: Int {
+    begins_with_lines(result, count) == begins_with_lines(steps, count)
+  }
+
   last = steps.last() else return []
   if last is :line(_) { steps } else { through_last_line(steps[..steps.size - 1]) }
 }

@@ -320,6 +320,12 @@ fn check_variable_slots(forms: [Text]) {
 
 // Returns the template of the stop, if it can give each of these messages.
 pub fn stop_for(syntax: Syntax, messages: [Text]) -> Text fails SyntaxError {
+  claim succeeds
+    == (syntax.stop is some(stop)
+      and stop.contains("<message>")
+      and every message in messages { syntax.messages.allows(message) })
+  claim if succeeds { result == syntax.stop }
+
   template = syntax.stop else fail :no_stop
   if not template.contains(message_slot) { fail :no_message_slot(template) }
   for message in messages {
