@@ -8,15 +8,18 @@
 pub module
 
 import bitset { BitSet }
-import ./src/checks { chain_of, choice_checks, rule_checks }
+import ./src/builds { Build, has_its_number }
+import ./src/checks {
+  Check, chain_of, choice_checks, first_message, first_of_both, rule_checks, same_message,
+}
 import ./src/clashes
 import ./src/layout { lay_out }
 import ./src/lines {
   Line, are_resolved, begins_unguarded, is_possible, same_lines, split_lines, tagged_lines, tagging,
 }
 import ./src/meaning {
-  Setting, Tagged, are_options, count_of, is_configuration, is_declared, is_requirement, lines_for,
-  lines_of, meets, meets_all,
+  Setting, Tagged, are_options, count_of, first_bad_choice, first_unmet, has_one_value,
+  is_configuration, is_declared, is_requirement, lines_for, lines_of, meets, meets_all,
 }
 import ./src/numbering { product }
 import ./src/options { Options, has_a_number, is_a_configuration }
@@ -243,10 +246,50 @@ fn Document.check_steps(self, language: Syntax) -> List<Step> fails SyntaxError 
     open_count(result) == 0 and every step in result { branching_of(language).allows(step) }
   }
 
-  of_choices = choice_checks(@options.declared, language.can_have_several_values)
-  messages = of_choices.map(check => check.message) + @rules.map(rule => rule.message)
-  stop = stop_for(language, messages)
-  chain_of(of_choices + rule_checks(@options.space, @rules), stop, branching_of(language))
+  needed = @needed_checks(language.can_have_several_values)
+  stop = stop_for(language, needed.map(check => check.message) + @rules.map(rule => rule.message))
+  chain_of(needed, stop, branching_of(language))
+}
+
+fn Document.needed_checks(self, can_have_several: Bool) -> List<Check> {
+  // The first guard that holds has the first message that applies.
+  claim every build: Build {
+    if build.can_be(@options.declared, can_have_several) {
+      first_message(build, result)
+        == (first_bad_choice(build.settings, @options.declared)
+          else first_unmet(build.settings, @required))
+    }
+  }
+
+  // No allowed build is stopped, and no other gets through.
+  claim every build: Build {
+    if build.can_be(@options.declared, can_have_several) {
+      (first_message(build, result) is none)
+        == (meets_all(build.settings, @required)
+          and every option in @options.declared { has_one_value(build.settings, option) })
+    }
+  }
+
+  of_choices = choice_checks(@options.declared, can_have_several)
+  of_rules = rule_checks(@options.space, @rules)
+  prove every build: Build {
+    if build.declared == @options.declared
+        and first_bad_choice(build.settings, build.declared) is none {
+      first_message(build, of_rules) == first_unmet(build.settings, @required)
+    }
+  } by {
+    has_its_number(build, @options)
+    same_message(build, @options, @rules, @required)
+  }
+
+  prove every build: Build {
+    first_message(build, of_choices + of_rules)
+      == (first_message(build, of_choices) else first_message(build, of_rules))
+  } by {
+    first_of_both(build, of_choices, of_rules)
+  }
+
+  of_choices + of_rules
 }
 
 // The steps without any checks.

@@ -1,27 +1,67 @@
 // The checks that stop a build whose options aren't an allowed configuration.
 
+import ./builds { Build, same_conditions_met, same_formulas_hold }
 import ./formula { Formula, Test, conjunction, disjunction }
-import ./options { Option }
-import ./requirements { Rule }
+import ./meaning { first_bad_choice, first_unmet, has_one_value }
+import ./options { Option, Options }
+import ./requirements { Requirement, Rule, are_rules_for }
 import ./simplify { simplify }
 import ./space { Space }
-import ./steps { Branching, Step, open_count }
+import ./steps { Branching, Step, is_active, is_waiting, open_count, states_after }
 import ./syntax { message_slot }
 
 // A build stops with the message if it has passed the earlier checks, and the guard holds.
 pub data Check { guard: Formula, message: Text }
 
+// The message of the first check whose guard holds.
+pub spec fn first_message(build: Build, checks: [Check]) -> Text? {
+  last = try checks.last()
+  if first_message(build, checks[..checks.size - 1]) is some(earlier) { return earlier }
+  if build.holds(last.guard) { last.message } else { none }
+}
+
+pub proof fn first_of_both(build: Build, earlier: [Check], later: [Check]) {
+  claim first_message(build, earlier + later)
+    == (first_message(build, earlier) else first_message(build, later))
+
+  if later.size > 0 { first_of_both(build, earlier, later[..later.size - 1]) }
+}
+
 // Returns a check for each choice. A build can always leave a choice unset, so each is needed.
 pub fn choice_checks(declared: [Option], can_have_several: Bool) -> List<Check> {
+  claim every build: Build {
+    if build.can_be(declared, can_have_several) {
+      first_message(build, result) == first_bad_choice(build.settings, declared)
+    }
+  }
+
   var checks = List<Check>()
   for option, each in declared {
+    invariant every build: Build {
+      if build.can_be(declared, can_have_several) {
+        first_message(build, checks) == first_bad_choice(build.settings, declared[..option])
+      }
+    }
+
     :choice(name, values) = each else continue
     tests = List.filled_by(values.size, value => Formula.test(Test { option, value }))
+    prove every build: Build {
+      if build.declared == declared {
+        every value, test in tests {
+          build.holds(test) == build.settings.has(:choice(name, values[value]))
+        }
+      }
+    }
+
     has_none = disjunction(tests).negated()
-    checks.push(Check {
-      guard: if can_have_several { disjunction([has_none, at_least_two(tests)]) } else { has_none },
-      message: "{name} must be exactly one of {values.join(", ")}",
-    })
+    guard = if can_have_several { disjunction([has_none, at_least_two(tests)]) } else { has_none }
+    prove every build: Build {
+      if build.can_be(declared, can_have_several) {
+        build.holds(guard) != has_one_value(build.settings, each)
+      }
+    }
+
+    checks.push(Check { guard, message: "{name} must be exactly one of {values.join(", ")}" })
   }
 
   checks
@@ -30,6 +70,11 @@ pub fn choice_checks(declared: [Option], can_have_several: Bool) -> List<Check> 
 // Either each half has one, or a half has two. That takes n log n tests, where a list of all the
 // pairs would take n squared.
 fn at_least_two(tests: [Formula]) -> Formula {
+  claim every build: Build {
+    build.holds(result)
+      == any j in 0..tests.size, i in 0..j { build.holds(tests[i]) and build.holds(tests[j]) }
+  }
+
   if tests.size < 2 { return :any_of([]) }
 
   left = tests[..tests.size / 2]
@@ -38,13 +83,56 @@ fn at_least_two(tests: [Formula]) -> Formula {
   disjunction([in_both, at_least_two(left), at_least_two(right)])
 }
 
+// The message of the first rule that a configuration doesn't meet.
+spec fn first_broken(space: Space, rules: [Rule], c: Int) -> Text? {
+  last = try rules.last()
+  if first_broken(space, rules[..rules.size - 1], c) is some(earlier) { return earlier }
+  if space.holds(last.condition, c) { none } else { last.message }
+}
+
+pub proof fn same_message(build: Build, options: Options, rules: [Rule], required: [Requirement]) {
+  require build.declared == options.declared and are_rules_for(options, rules, required)
+  require build.is_numbered(options.space, build.number(options.space))
+  claim first_broken(options.space, rules, build.number(options.space))
+    == first_unmet(build.settings, required)
+
+  if required.last() is some(last) {
+    same_message(build, options, rules[..rules.size - 1], required[..required.size - 1])
+    same_conditions_met(build, options, build.number(options.space), last.condition)
+  }
+}
+
 // These follow the checks of the choices, so only configurations pass those and come to them. A
 // rule that follows from the earlier ones needs no check.
 pub fn rule_checks(space: Space, rules: [Rule]) -> List<Check> {
+  claim every build: Build {
+    if build.is_numbered(space, build.number(space)) {
+      first_message(build, result) == first_broken(space, rules, build.number(space))
+    }
+  }
+
   var checks = List<Check>(), passing = space.everything()
-  for rule in rules {
+  for at, rule in rules {
+    invariant every c in 0..space.size {
+      passing.has(c) == (first_broken(space, rules[..at], c) is none)
+    }
+
+    invariant every build: Build {
+      if build.is_numbered(space, build.number(space)) {
+        first_message(build, checks) == first_broken(space, rules[..at], build.number(space))
+      }
+    }
+
     if space.holds_throughout(rule.condition, passing) { continue }
     guard = simplify(space, rule.condition.negated(), passing)
+    prove every build: Build {
+      if build.is_numbered(space, build.number(space)) {
+        build.holds(guard) == space.holds(guard, build.number(space))
+      }
+    } by {
+      same_formulas_hold(build, space, build.number(space), guard)
+    }
+
     checks.push(Check { guard, message: rule.message })
     passing = space.select(rule.condition, passing)
   }

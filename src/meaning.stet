@@ -85,6 +85,37 @@ pub spec fn meets_all(configuration: [Setting], requirements: [Requirement]) -> 
   every requirement in requirements { meets(configuration, requirement.condition) }
 }
 
+// Whether these settings give the option exactly one of its values. A flag always has one.
+pub spec fn has_one_value(settings: [Setting], option: Option) -> Bool {
+  :choice(name, values) = option else return true
+  any at in 0..values.size {
+    every other, value in values { settings.has(:choice(name, value)) == (other == at) }
+  }
+}
+
+// The message for the first choice that has none of its values, or several.
+pub spec fn first_bad_choice(settings: [Setting], declared: [Option]) -> List<u8>? {
+  claim (result is none) == every option in declared { has_one_value(settings, option) }
+
+  last = try declared.last()
+  if first_bad_choice(settings, declared[..declared.size - 1]) is some(earlier) { return earlier }
+  :choice(name, values) = last else return none
+  if has_one_value(settings, last) { return none }
+  name.bytes + " must be exactly one of ".bytes + values.join(", ")
+}
+
+// The message of the first requirement that isn't met.
+pub spec fn first_unmet(settings: [Setting], requirements: [Requirement]) -> List<u8>? {
+  claim (result is none) == meets_all(settings, requirements)
+
+  last = try requirements.last()
+  if first_unmet(settings, requirements[..requirements.size - 1]) is some(earlier) {
+    return earlier
+  }
+
+  if meets(settings, last.condition) { none } else { last.message.bytes }
+}
+
 // A line as the user added it.
 pub spec data Tagged { condition: Condition, text: List<u8> }
 

@@ -2,7 +2,7 @@
 
 import bitset { BitSet }
 import ./formula { Formula }
-import ./meaning { is_requirement }
+import ./meaning { is_declared, is_requirement }
 import ./options { Condition, OptionError, Options }
 import ./space { Space }
 
@@ -16,6 +16,7 @@ pub data Rule { condition: Formula, message: Text }
 pub spec fn are_rules_for(options: Options, rules: [Rule], requirements: [Requirement]) -> Bool {
   rules.size == requirements.size and every at, rule in rules {
     rule.message == requirements[at].message
+      and is_declared(requirements[at].condition, options.declared)
       and options.stands_for(rule.condition, requirements[at].condition)
   }
 }
