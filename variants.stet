@@ -10,7 +10,8 @@ pub module
 import bitset { BitSet }
 import ./src/builds { Build, has_its_number }
 import ./src/checks {
-  Check, chain_of, choice_checks, first_message, first_of_both, rule_checks, same_message,
+  Check, chain_of, choice_checks, first_message, first_of_both, is_stopped_by, rule_checks,
+  same_message, stop_lines,
 }
 import ./src/clashes
 import ./src/layout { lay_out }
@@ -244,6 +245,25 @@ fn Document.steps(self, language: Syntax) -> List<Step> fails SyntaxError {
 fn Document.check_steps(self, language: Syntax) -> List<Step> fails SyntaxError {
   claim if succeeds {
     open_count(result) == 0 and every step in result { branching_of(language).allows(step) }
+  }
+
+  claim every build: Build {
+    if succeeds { build.states(@options.space, result).is_empty() }
+  }
+
+  // A build gets the stop of the first check whose guard holds, or nothing if there's none.
+  claim every build: Build {
+    if succeeds and language.stop is some(template) {
+      got = build.gets(@options.space, result)
+      match first_message(build, @needed_checks(language.can_have_several_values)) {
+        none => got.is_empty()
+        some(message) => is_stopped_by(got, stop_lines(template, message), branching_of(language))
+      }
+    }
+  }
+
+  claim if succeeds {
+    language.stop is some(template) and template.contains("<message>")
   }
 
   needed = @needed_checks(language.can_have_several_values)

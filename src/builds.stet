@@ -6,7 +6,7 @@ import ./meaning { Setting, are_options, has_one_value, is_declared, meets }
 import ./numbering { number_with }
 import ./options { Condition, Option, Options, flag_on }
 import ./space { Space, has_combination }
-import ./steps { Step, active_lines }
+import ./steps { State, Step, active_lines, is_active, states_after }
 
 // `settings` may be any list at all.
 pub spec data Build { declared: List<Option>, settings: List<Setting> }
@@ -56,6 +56,40 @@ spec fn constant(is_true: Bool) -> Formula {
 // The lines that the build gets. Once the guards are constants, any configuration gets the same.
 pub spec fn Build.gets(self, space: Space, steps: [Step]) -> [Text] {
   active_lines(space, steps.map(step => @decides(step)), 0)
+}
+
+pub spec fn Build.states(self, space: Space, steps: [Step]) -> [State] {
+  states_after(space, steps.map(step => @decides(step)), 0)
+}
+
+pub proof fn after_lines(build: Build, space: Space, before: [Step], lines: [Text]) {
+  spec steps = before + lines.map(line => Step.line(line))
+  claim build.states(space, steps) == build.states(space, before)
+  claim build.gets(space, steps)
+    == build.gets(space, before) + if is_active(build.states(space, before)) { lines } else { [] }
+
+  if lines.size > 0 { after_lines(build, space, before, lines[..lines.size - 1]) }
+}
+
+pub proof fn after_directives(build: Build, space: Space, before: [Step], directives: [Step]) {
+  require every step in directives { step is not :line(_) }
+  claim build.gets(space, before + directives) == build.gets(space, before)
+
+  if directives.size > 0 {
+    after_directives(build, space, before, directives[..directives.size - 1])
+  }
+}
+
+pub proof fn after_closes(build: Build, space: Space, before: [Step], closes: [Step]) {
+  spec depth = build.states(space, before).size
+
+  require closes.size <= depth and every step in closes { step is :close }
+
+  claim build.states(space, before + closes).size == depth - closes.size
+
+  if closes.size > 0 {
+    after_closes(build, space, before, closes[..closes.size - 1])
+  }
 }
 
 // Whether each option has just the value that it has in this configuration.

@@ -1,6 +1,8 @@
 // The checks that stop a build whose options aren't an allowed configuration.
 
-import ./builds { Build, same_conditions_met, same_formulas_hold }
+import ./builds {
+  Build, after_closes, after_directives, after_lines, same_conditions_met, same_formulas_hold,
+}
 import ./formula { Formula, Test, conjunction, disjunction }
 import ./meaning { first_bad_choice, first_unmet, has_one_value }
 import ./options { Option, Options }
@@ -15,6 +17,10 @@ pub data Check { guard: Formula, message: Text }
 
 // The message of the first check whose guard holds.
 pub spec fn first_message(build: Build, checks: [Check]) -> Text? {
+  claim if result is some(message) {
+    any check in checks { check.message == message }
+  }
+
   last = try checks.last()
   if first_message(build, checks[..checks.size - 1]) is some(earlier) { return earlier }
   if build.holds(last.guard) { last.message } else { none }
@@ -140,14 +146,50 @@ pub fn rule_checks(space: Space, rules: [Rule]) -> List<Check> {
   checks
 }
 
+// Whether a build gets the lines of this stop first. It may get others only after those, and only
+// if the syntax has no later branch.
+pub spec fn is_stopped_by(got: [Text], lines: [Text], branching: Branching) -> Bool {
+  got == lines
+    or (not branching.has_else_if
+      and not branching.has_otherwise
+      and lines.size <= got.size
+      and got[..lines.size] == lines)
+}
+
 // Each check is a later branch of the one before it, if the syntax has any such branch. So a
 // preprocessor that reads on after an error reaches no second stop.
 pub fn chain_of(checks: [Check], stop: Str, branching: Branching) -> List<Step> {
   claim open_count(result) == 0 and every step in result { branching.allows(step) }
+  claim every build: Build, space: Space { build.states(space, result).is_empty() }
+
+  claim every build: Build, space: Space {
+    match first_message(build, checks) {
+      none => build.gets(space, result).is_empty()
+      some(message) =>
+        is_stopped_by(build.gets(space, result), stop_lines(stop, message), branching)
+    }
+  }
 
   var steps = List<Step>(), depth: Size = 0
-  for check in checks {
-    invariant open_count(steps) == depth
+  for at, check in checks {
+    invariant open_count(steps) == depth and (depth == 0) == (at == 0)
+    invariant branching.has_else_if or branching.has_otherwise or depth <= 1
+    invariant every build: Build, space: Space { build.states(space, steps).size == depth }
+    invariant every build: Build, space: Space {
+      if at > 0 and (branching.has_else_if or branching.has_otherwise) {
+        is_waiting(build.states(space, steps)) == (first_message(build, checks[..at]) is none)
+      }
+    }
+
+    invariant every build: Build, space: Space {
+      match first_message(build, checks[..at]) {
+        none => build.gets(space, steps).is_empty()
+        some(message) =>
+          is_stopped_by(build.gets(space, steps), stop_lines(stop, message), branching)
+      }
+    }
+
+    spec before = steps
 
     if depth == 0 {
       steps.push(:open(check.guard))
@@ -161,12 +203,49 @@ pub fn chain_of(checks: [Check], stop: Str, branching: Branching) -> List<Step> 
       steps.extend([:close, :open(check.guard)])
     }
 
-    steps.append(stop_lines(stop, check.message).map(line => Step.line(line)))
+    prove steps == before + steps[before.size..]
+    prove every build: Build, space: Space {
+      build.gets(space, steps) == build.gets(space, before)
+    } by {
+      after_directives(build, space, before, steps[before.size..])
+    }
+
+    prove every build: Build, space: Space {
+      states = build.states(space, steps)
+      is_reached = first_message(build, checks[..at]) is none
+        or not (branching.has_else_if or branching.has_otherwise)
+      states.size == depth
+        and is_active(states) == (is_reached and build.holds(check.guard))
+        and is_waiting(states) == (is_reached and not build.holds(check.guard))
+    } by {
+      unfold states_after(space, steps.map(step => build.decides(step)), 0) 2
+    }
+
+    lines = stop_lines(stop, check.message)
+    spec opened = steps
+    steps.append(lines.map(line => Step.line(line)))
+    prove every build: Build, space: Space {
+      build.states(space, steps) == build.states(space, opened)
+        and build.gets(space, steps)
+          == build.gets(space, opened)
+            + if is_active(build.states(space, opened)) { lines } else { [] }
+    } by {
+      after_lines(build, space, opened, lines)
+    }
   }
 
-  steps + List.filled(depth, Step.close)
+  closes = List.filled(depth, Step.close)
+  prove every build: Build, space: Space {
+    build.gets(space, steps + closes) == build.gets(space, steps)
+      and build.states(space, steps + closes).is_empty()
+  } by {
+    after_closes(build, space, steps, closes)
+    after_directives(build, space, steps, closes)
+  }
+
+  steps + closes
 }
 
-fn stop_lines(stop: Str, message: Str) -> List<Text> {
+pub fn stop_lines(stop: Str, message: Str) -> List<Text> {
   stop.split('\n').map(line => line.trim_suffix("\r").replace(message_slot, message))
 }
