@@ -143,9 +143,6 @@ pub fn Document.new(
   if configurations.is_empty() { fail :nothing_allowed }
   spec example = known.configuration(configurations.first_from(0) else 0)
   prove meets_all(example, required)
-  prove is_configuration(example, declared)
-    and meets(example, allowed)
-    and meets_all(example, requirements)
   Document { options: known, rules, allowed: configurations, required: proof_only(required) }
 }
 

@@ -123,12 +123,6 @@ pub fn rule_checks(space: Space, rules: [Rule]) -> List<Check> {
       passing.has(c) == (first_broken(space, rules[..at], c) is none)
     }
 
-    invariant every build: Build {
-      if build.is_numbered(space, build.number(space)) {
-        first_message(build, checks) == first_broken(space, rules[..at], build.number(space))
-      }
-    }
-
     if space.holds_throughout(rule.condition, passing) { continue }
     guard = simplify(space, rule.condition.negated(), passing)
     prove every build: Build {

@@ -69,7 +69,6 @@ pub fn lay_out(space: Space, allowed: BitSet, lines: [Line], branching: Branchin
     }
 
     outline.add_line(line.text)
-    prove outline.steps == guarded + [:line(line.text)]
   }
 
   prove every c: Int {

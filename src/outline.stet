@@ -74,6 +74,7 @@ pub fn Outline.waiting(self) -> read BitSet {
 pub fn Outline.add_line(edit self, text: Str) {
   proved require any c: Int { @active().has(c) }
   proved require not parts_equal_lines(@space, @allowed, @steps)
+  claim @steps == old @steps + [:line(text)]
   claim every c: Int {
     if @allowed.has(c) {
       active_lines(@space, @steps, c)
