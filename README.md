@@ -33,7 +33,8 @@ fn main() {
 #endif
 ```
 
-[demo/main.stet](demo/main.stet) writes one list of settings as both a header and a shell script.
+[demo/main.stet](demo/main.stet) writes one list of settings as both a header and a shell script,
+each with checks that stop a build which isn't allowed.
 
 ## Options and conditions
 An option is a `:flag(name)`, which is on or off, or a `:choice(name, values)`, which has exactly
@@ -47,7 +48,8 @@ one of its values.
 | `:all_of([…])`, `:any_of([…])`, `:none_of([…])` | if all, any or none of those conditions do |
 
 If some combinations never happen, say which may: `Document.new(options, allowed: condition)`. The
-guards then rely on that, so the file is only right in the allowed configurations.
+guards then rely on that, so your lines are only right in the allowed configurations. To stop a build
+in any other, ask for [checks](#requirements-and-checks).
 
 The package works through every combination of the options' values, so it suits a small set of
 options. The limit is 65,536 combinations (16 flags), unless you pass `max_configurations`. At that
@@ -55,6 +57,64 @@ limit, 10,000 lines with unrelated conditions of a few tests each take about 5 s
 flags, 100,000 such lines take about 2. Each further flag doubles the time and the memory. A
 chain can take time for each of its branches times its lines, which is about a second for a choice
 of 1,000 values with 20 lines each.
+
+## Requirements and checks
+With no `-DOS_LINUX`, or a misspelled one, an else would quietly give you another system's lines.
+`add_checks` puts directives at that point of the file, which stop such a build.
+
+```stet
+import local/variants { Document, Requirement }
+
+fn main() {
+  var header = Document.new(
+    [:choice("OS", ["LINUX", "MAC"]), :flag("DEBUG"), :flag("ASAN")],
+    requirements: [
+      Requirement { condition: :any_of([:off("ASAN"), :on("DEBUG")]), message: "ASAN needs DEBUG" },
+    ],
+  )
+
+  header.add(:always, "#pragma once")
+  header.add_checks()
+  header.add(:equals("OS", "LINUX"), "int epoll;")
+  header.add(:equals("OS", "MAC"), "int kqueue;")
+  Console.print(header.render(variants.c_preprocessor))
+}
+```
+```c
+#pragma once
+#if (!defined(OS_LINUX) && !defined(OS_MAC)) || (defined(OS_LINUX) && defined(OS_MAC))
+#error "OS must be exactly one of LINUX, MAC"
+#elif defined(ASAN) && !defined(DEBUG)
+#error "ASAN needs DEBUG"
+#endif
+#if defined(OS_LINUX)
+int epoll;
+#else
+int kqueue;
+#endif
+```
+
+A configuration is allowed if it meets `allowed` and every requirement. So requirements drop lines
+and shorten guards, whether or not you ask for checks. A message can't be blank or have a line
+break.
+
+The checks give the first of these that applies. A syntax with neither else nor else-if may report
+later ones too.
+1. For each choice that has none of its values or several, `OS must be exactly one of LINUX, MAC`.
+2. For each requirement that isn't met, its message.
+3. If `allowed` isn't met, `this configuration is not allowed`.
+
+A check that could never be the first to apply is left out, and the rest of the file is the same as
+without checks. They see only the names that you declared, so a misspelled flag is just off. In C, a
+choice of 1,000 values takes about 11,000 tests, or 300 KB.
+
+- `add_checks` fails if you call it twice, or after a line that only some allowed configurations
+  get.
+- `render` then fails if the syntax has no `stop` with a `<message>`, or can't write a message, even
+  one whose check is left out. It also refuses checks
+  [where it would refuse a guard](#lines-that-would-defeat-their-guards).
+- Like a guard, the checks may be inside a section that you wrote yourself, such as an include
+  guard. They stop nothing if a build skips that section.
 
 ## Your own syntax
 `c_preprocessor` tests a flag by `defined(DEBUG)` and a choice by `defined(OS_LINUX)`, so compile
@@ -108,10 +168,14 @@ Leave out `else_if` or `otherwise` if the language lacks it, and the file is lai
 Give a `filler` if the language needs a statement in every branch, as Python and the shell do. It's
 added to a branch that has only blank lines and comments.
 
+For checks, give a `stop`, and say in `messages` which characters it can't write. The C preset has
+`#error "<message>"`, without `"` or `\`. Set `can_have_several_values` if a build can give a choice
+two values at once, as it can with the preset's macros.
+
 Give the language's strings and block comments as `spans`, as the C preset does. `render` then
 refuses a guard that would be inside one, and keeps its indent out of a string. Without them, a
 directive or an indent can silently become part of a string. A syntax that starts from
-`..c_preprocessor` has C's spans, keywords and assignments, so replace them if it's for another
+`..c_preprocessor` has C's spans, keywords, assignments and stop, so replace them if it's for another
 language.
 
 [src/syntax.stet](src/syntax.stet) has the other fields, for grouping, prefix operators, line
@@ -157,11 +221,12 @@ line, as in `a | if x; then`, `else y; fi` or `if x; then y; fi >log`, and a `ca
 The proofs go from what you pass to `new` and `add` as far as the layout, which is the list of lines
 and directives that `render` turns into text. They hold for any options, conditions, texts and
 syntax, whenever the calls return. The claims are in [variants.stet](variants.stet), in the terms of
-[src/meaning.stet](src/meaning.stet) and [src/steps.stet](src/steps.stet).
+[src/meaning.stet](src/meaning.stet), [src/steps.stet](src/steps.stet) and
+[src/builds.stet](src/builds.stet).
 
-Of the layout:
-- Each combination of the declared values that meets `allowed` gets exactly the lines that you added
-  for it, in their order.
+Of the layout of your lines:
+- Each combination of the declared values that meets `allowed` and every requirement gets exactly
+  the lines that you added for it, in their order.
 - Each line that some allowed configuration gets is there once, and no other line is.
 - Every chain that's opened is closed, and no branch is outside a chain or after its else.
 - Every guard is true in one allowed configuration that reaches it, and false in another. So none is
@@ -170,23 +235,37 @@ Of the layout:
 - No chain starts right after one that could have taken it as a further branch.
 - There's an else or an else-if only if the syntax has one.
 
+Of the checks, for any build, even one that gives a choice none of its values, or several if the
+syntax says that it can:
+- It reaches a stop exactly when it isn't an allowed configuration, and the first stop that it
+  reaches is the one for the first message that applies.
+- If the syntax has an else or an else-if, it reaches no other stop.
+- The checks close every chain that they open, and use only the branches that the syntax has.
+- They stand where you asked for them, with none of the package's directives before them. The rest
+  of the layout is what it is without them.
+
 Of the refusals:
-- `new` succeeds exactly when the options make sense, their combinations are within the limit, and
-  `allowed` has only declared names and is met by some configuration.
+- `new` succeeds exactly when the options make sense, their combinations are within the limit,
+  `allowed` and the requirements have only declared names and are all met by some configuration, and
+  no message is blank or has a line break.
 - `add` succeeds exactly when the condition has only declared names and the text has no lone
   carriage return. If it fails, it changes nothing.
+- `add_checks` succeeds exactly when it hasn't before, and each line so far is for all the allowed
+  configurations or for none. If it fails, it changes nothing.
 - The check of a syntax passes only if each name and value suits its `names` and `values`, no name
   is `reserved`, no two tests are written alike, and no two directives have the same template
   ([src/syntax.stet](src/syntax.stet)). Which characters suit a name or a value, and that `render`
   makes this check, are only tested.
 
 ## What's only tested
-- Writing the layout as text: spelling the guards, finding strings and comments, indenting, ending
-  the lines and adding fillers.
+- Writing the layout as text: spelling the guards and the stops, finding strings and comments,
+  indenting, ending the lines and adding fillers.
 - Which failure a refusal gives, the rest of the check of a syntax, and refusing a line that would
   break a directive or defeat its guard. The proofs take it that no line does.
 - That guards are simplified, that common guards are nested, that an else with nothing but a chain
   in it is written as an else-if, and that no test could be left out of a guard.
+- That a check which could never be the first is left out, that no check's guard is always true or
+  has a test to spare, and which stops and messages `render` refuses.
 - That the time grows in step with the number of lines.
 - That a call ends, without a panic. Indexes, sums and the depth of a condition are checked at run
   time, as is that a guard has no empty operator.
@@ -197,3 +276,6 @@ prefix operators, and with sections that end by a directive or by indentation. R
 also go through a real C preprocessor, Python and shell, some with assignments, form feeds, and
 strings, comments and statements that go on for several lines. Each has to be refused, or do just
 what its tagged lines do with no guards.
+
+Random checks are read back too, and tried on every way to set their options. A few files with
+checks go through the real C preprocessor, Python and shell.
