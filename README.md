@@ -48,8 +48,8 @@ one of its values.
 | `:all_of([…])`, `:any_of([…])`, `:none_of([…])` | if all, any or none of those conditions do |
 
 If some combinations never happen, say which may: `Document.new(options, allowed: condition)`. The
-guards then rely on that, so your lines are only right in the allowed configurations. To stop a build
-in any other, ask for [checks](#requirements-and-checks).
+guards then rely on that, so your lines are only right in the allowed configurations. To stop a
+build in any other, ask for [checks](#requirements-and-checks).
 
 The package works through every combination of the options' values, so it suits a small set of
 options. The limit is 65,536 combinations (16 flags), unless you pass `max_configurations`. At that
@@ -175,8 +175,8 @@ two values at once, as it can with the preset's macros.
 Give the language's strings and block comments as `spans`, as the C preset does. `render` then
 refuses a guard that would be inside one, and keeps its indent out of a string. Without them, a
 directive or an indent can silently become part of a string. A syntax that starts from
-`..c_preprocessor` has C's spans, keywords, assignments and stop, so replace them if it's for another
-language.
+`..c_preprocessor` has C's spans, keywords, assignments and stop, so replace them if it's for
+another language.
 
 [src/syntax.stet](src/syntax.stet) has the other fields, for grouping, prefix operators, line
 endings, and refusing a line that would break a directive.
