@@ -1,10 +1,9 @@
 # Notes
 
 ## Open questions
-- The checks are accepted inside a section that the user wrote as plain lines, as a guard is, so
-  that they can follow an include guard's `#ifndef`. But inside the user's `#if 0`, or a shell
-  function that's never called, they stop nothing. Should they be refused there, at the cost of
-  having to go before an include guard?
+- For a choice of two values, it's natural to give one the other's pair in reverse, such as
+  `defined(_WIN32)` for both "is WINDOWS" and "isn't POSIX". Rule 6 refuses that, as two tests that
+  are written alike. Should it be accepted? A flag does the same job today.
 
 ## Rules that must always hold
 1. In every allowed configuration, I get exactly the lines that I tagged for it, in my order.
@@ -23,6 +22,9 @@
 10. Take the checks out, and the file is byte for byte the one I get without asking for them.
 11. A document with no requirements and no checks gives the same file, whatever its syntax says
     about stopping.
+12. A flag or value that has a pair of my own tests is never tested in the usual way.
+13. My lines keep the order, nesting and chains that they have without the pairs.
+14. A syntax with no pairs gives the same file, or the same refusal, as if pairs didn't exist.
 
 For the checks, rules 3 and 4 are judged over every setting that can reach them, allowed or not.
 Rule 5 is about my lines: the checks stand outside all their guards, and share no chain with them.
@@ -40,6 +42,8 @@ Rule 5 is about my lines: the checks stand outside all their guards, and share n
   quotes the first.
 - If every check is left out, nothing is written, so they may be asked for even inside a string. The
   syntax still needs a stop.
+- The checks are accepted inside a section that the user wrote as plain lines, as a guard is. They
+  stop nothing if a build skips it.
 - A stop may have several lines. They're read like the user's lines under a guard, so one that would
   break a directive, as by leaving a comment open, is refused.
 - The checks see only declared names and values. `-DOS_LINUX -DOS_WIN` passes, and a misspelled flag
@@ -96,3 +100,17 @@ Rule 5 is about my lines: the checks stand outside all their guards, and share n
   first.
 - A syntax with an empty mark, such as for a comment or a span, is refused. So is one with a form
   of assignment or comparison that has no `<variable>`.
+- A pair is refused if it's for a flag or value that isn't declared, if an earlier pair is for the
+  same one, or if a text is blank or has an LF or a CR, even if no guard would use it.
+- Rule 6 compares the pairs' texts and the usual tests that no pair replaces. A template may be left
+  out if pairs replace all its tests.
+- A pair's texts are written as they're given. The package doesn't check that they're tests in the
+  file's language, or that they're opposites.
+- A pair's text may have operators of its own, so inside an operator it's always put in the group. If
+  the group adds nothing, it goes between the `before` and `after` of an operator that has both,
+  unless the two operators have the same `between`, as `all(a, b)` and `any(a, b)` do.
+- A pair is taken to read every word in its texts, even a quoted one, so a line that sets one is
+  refused. Of `sys.platform` it reads that and `sys`, but not `platform`. What only the replaced
+  tests would read, such as `OS_LINUX`, may be set.
+- If any value of a choice has a pair, the checks test that choice for several values, whatever
+  `can_have_several_values` says.
