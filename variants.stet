@@ -24,6 +24,7 @@ import ./src/meaning {
 }
 import ./src/numbering { product }
 import ./src/options { Options, has_a_number, is_a_configuration }
+import ./src/pairs
 import ./src/render
 import ./src/requirements { Rule, allowed_by, are_rules_for, rules_for }
 import ./src/spelling
@@ -38,6 +39,8 @@ pub type Requirement = requirements.Requirement
 pub type OptionError = options.OptionError
 pub type Syntax = syntax.Syntax
 pub type Operator = syntax.Operator
+pub type Pair = pairs.Pair
+pub type Subject = pairs.Subject
 pub type Spelling = spelling.Spelling
 pub type Keywords = syntax.Keywords
 pub type Span = syntax.Span

@@ -2,6 +2,7 @@
 
 import ./clashes { Clash, check_lines }
 import ./options { Option }
+import ./pairs { Pairs }
 import ./scanner { Reading, read_steps }
 import ./steps { Step }
 import ./syntax { Syntax }
@@ -14,7 +15,7 @@ spec fn has_directive_for(syntax: Syntax, step: Step) -> Bool {
 pub fn render(steps: [Step], options: [Option], syntax: Syntax) -> Text {
   proved require every step in steps { has_directive_for(syntax, step) }
 
-  syntax.check(options)
+  own = syntax.check(options)
   readings = read_steps(steps, syntax)
   check_lines(steps, readings, options, syntax)
 
@@ -26,7 +27,7 @@ pub fn render(steps: [Step], options: [Option], syntax: Syntax) -> Text {
       depth -= 1
     }
 
-    text = text_of(step, options, syntax) else continue
+    text = text_of(step, options, own, syntax) else continue
     reading = readings[at]
     write_lines(edit out, text, if takes_indent(reading, syntax) { depth } else { 0 }, syntax)
     match step {
@@ -71,14 +72,14 @@ fn write_lines(edit out: Text, text: Str, depth: Int, syntax: Syntax) {
   }
 }
 
-fn text_of(step: Step, options: [Option], syntax: Syntax) -> Text? {
+fn text_of(step: Step, options: [Option], own: Pairs, syntax: Syntax) -> Text? {
   proved require has_directive_for(syntax, step)
 
   match step {
     :line(text) => text
-    :open(guard) => syntax.fill(syntax.open, guard, options)
+    :open(guard) => syntax.fill(syntax.open, guard, options, own)
     :else_if(guard) =>
-      syntax.fill(syntax.else_if else panic("the syntax has no else_if"), guard, options)
+      syntax.fill(syntax.else_if else panic("the syntax has no else_if"), guard, options, own)
     :otherwise => syntax.otherwise else panic("the syntax has no otherwise")
     :close => syntax.close
   }

@@ -3,6 +3,7 @@
 import ./formula { Formula, Test }
 import ./meaning { name_of }
 import ./options { Option, flag_on }
+import ./pairs { Pair, Pairs, Subject, by_subject, subject_of }
 import ./spelling { Spelling, is_name_byte }
 import ./steps { Branching }
 
@@ -15,12 +16,13 @@ pub data Syntax {
   otherwise: Text? = none,
   close: Text?,  // This is none if indentation ends a section, as in Python.
 
-  // The tests. A flag's have a <name>, and a choice's have a <name> and a <value>. Leave out a pair
-  // if no option is of its kind.
+  // The tests. A flag's have a <name>, and a choice's have a <name> and a <value>. Leave out those
+  // that no option needs.
   on: Text = "",
   off: Text = "",
   equals: Text = "",
   differs: Text = "",
+  pairs: List<Pair> = [],  // Each takes the place of those tests for one flag or value.
 
   // What may go in a <name> and a <value>. An option that doesn't fit is refused.
   names: Spelling = :anything,
@@ -135,6 +137,9 @@ pub type SyntaxError =
   | unwritable_value(Text, Text)
   | no_test_for(Text)
   | ambiguous_test(Text)
+  | undeclared_pair(Subject)
+  | repeated_pair(Subject)
+  | bad_pair(Subject)
   | no_stop
   | no_message_slot(Text)
   | unwritable_message(Text)
@@ -155,6 +160,9 @@ SyntaxError is Shown {
       :unwritable_value(name, value) => "the syntax can't write the value {value} of {name}"
       :no_test_for(name) => "the syntax lacks a template to test the option {name}"
       :ambiguous_test(test) => "the syntax writes two different tests as {test}"
+      :undeclared_pair(subject) => "the syntax has a pair for {subject}, which isn't declared"
+      :repeated_pair(subject) => "the syntax has two pairs for {subject}"
+      :bad_pair(subject) => "the pair for {subject} has a text that's blank or has a line break"
       :no_stop => "the document asks for checks, and the syntax has no stop"
       :no_message_slot(template) => "the template \"{template}\" has no <message>"
       :unwritable_message(message) => "the syntax can't write the message {message}"
@@ -183,8 +191,9 @@ internal fn Syntax.escaped_by(self, text: [u8]) -> Size? {
   if text.size > mark.size and text.starts_with(mark) { mark.size + 1 } else { none }
 }
 
-// Refuses a syntax in which a file with these options could be misread.
-internal fn Syntax.check(self, options: [Option]) fails SyntaxError {
+// Refuses a syntax in which a file with these options could be misread. Returns its pairs, for
+// spelling the guards.
+internal fn Syntax.check(self, options: [Option]) -> Pairs fails SyntaxError {
   claim if succeeds {
     every option in options { @can_spell(option) }
   }
@@ -192,7 +201,7 @@ internal fn Syntax.check(self, options: [Option]) fails SyntaxError {
   claim if succeeds {
     every a: Test, b: Test {
       if is_test_of(a, options) and is_test_of(b, options) and a != b {
-        @spell_test(a, options) != @spell_test(b, options)
+        @spell_test(a, options, result) != @spell_test(b, options, result)
       }
     }
   }
@@ -221,16 +230,19 @@ internal fn Syntax.check(self, options: [Option]) fails SyntaxError {
 
   for option in options { @check_spelling(option) }
 
+  own = by_subject(@pairs, options)
   tests = all_tests(options)
   var seen = Map<Text, Test>()
   for at, test in tests {
-    invariant every done in tests[..at] { seen.get(@spell_test(done, options)) == done }
+    invariant every done in tests[..at] { seen.get(@spell_test(done, options, own)) == done }
 
-    written = @spell_test(test, options)
+    written = @spell_test(test, options, own)
     if written.is_blank() { fail :no_test_for(options[test.option].label()) }
     if seen.has(written) { fail :ambiguous_test(written) }
     seen[written] = test
   }
+
+  own
 }
 
 // An empty mark would be found everywhere.
@@ -368,39 +380,51 @@ fn variables_in(template: Str) -> List<Text> {
 }
 
 // Fills the <guard> of a template. The guard has no empty all_of or any_of in it.
-internal fn Syntax.fill(self, template: Str, guard: Formula, options: [Option]) -> Text {
-  template.replace("<guard>", @spell(guard, options))
+internal fn Syntax.fill(
+  self,
+  template: Str,
+  guard: Formula,
+  options: [Option],
+  own: Pairs,
+) -> Text {
+  template.replace("<guard>", @spell(guard, options, own))
 }
 
-fn Syntax.spell(self, guard: Formula, options: [Option]) -> Text {
+fn Syntax.spell(self, guard: Formula, options: [Option], own: Pairs) -> Text {
   match guard {
-    :test(test) => @spell_test(test, options)
-    :all_of(parts) => @spell_parts(@all_of, parts, options)
-    :any_of(parts) => @spell_parts(@any_of, parts, options)
+    :test(test) => @spell_test(test, options, own)
+    :all_of(parts) => @spell_parts(@all_of, parts, options, own)
+    :any_of(parts) => @spell_parts(@any_of, parts, options, own)
   }
 }
 
 // Languages differ on which operator binds tighter, so every inner one gets a group.
-fn Syntax.spell_parts(self, operator: Operator, parts: [Formula], options: [Option]) -> Text {
+fn Syntax.spell_parts(
+  self,
+  operator: Operator,
+  parts: [Formula],
+  options: [Option],
+  own: Pairs,
+) -> Text {
   require not parts.is_empty()
 
   written = parts.map(part => {
-    if part is :test(_) { @spell(part, options) } else { @fill(@group, part, options) }
+    if part is :test(_) { @spell(part, options, own) } else { @fill(@group, part, options, own) }
   })
 
   "{operator.before}{written.join(operator.between)}{operator.after}"
 }
 
-fn Syntax.spell_test(self, test: Test, options: [Option]) -> Text {
-  match options[test.option] {
-    :flag(name) => {
-      template = if (test.value == flag_on) == test.is_equal { @on } else { @off }
-      template.replace("<name>", name)
-    }
-    :choice(name, values) => {
-      template = if test.is_equal { @equals } else { @differs }
-      fill_choice(template, name, values[test.value])
-    }
+fn Syntax.spell_test(self, test: Test, options: [Option], own: Pairs) -> Text {
+  subject = subject_of(test, options)
+  is_so = if subject is :flag(_) { (test.value == flag_on) == test.is_equal } else { test.is_equal }
+  if own.get(subject) is some(pair) {
+    return if is_so { pair.test } else { pair.opposite }
+  }
+
+  match subject {
+    :flag(name) => (if is_so { @on } else { @off }).replace("<name>", name)
+    :value(name, value) => fill_choice(if is_so { @equals } else { @differs }, name, value)
   }
 }
 

@@ -2,7 +2,9 @@ const declared: List<Option> = [:choice("OS", ["LINUX", "MAC"]), :flag("DEBUG")]
 const mac: Formula = :test(Test { option: 0, value: 1 })
 const debug: Formula = :test(Test { option: 1, value: 1 })
 
-fn in_c(guard: Formula) -> Text { c_preprocessor.fill(c_preprocessor.open, guard, declared) }
+fn in_c(guard: Formula) -> Text {
+  c_preprocessor.fill(c_preprocessor.open, guard, declared, Pairs())
+}
 
 test "each kind of test has its template" {
   expect in_c(mac) == "#if defined(OS_MAC)"
@@ -28,13 +30,13 @@ test "an operator can come before its parts" {
     group: "<guard>",
   }
 
-  expect syntax.fill("cfg(<guard>)", :any_of([mac, :all_of([debug, mac])]), declared)
+  expect syntax.fill("cfg(<guard>)", :any_of([mac, :all_of([debug, mac])]), declared, Pairs())
     == `cfg(any(OS = "MAC", all(DEBUG, OS = "MAC")))`
 }
 
 test "a name or a value that looks like a slot isn't filled" {
   odd = [Option.choice("<value><guard>", ["x", "<name>"])]
-  expect c_preprocessor.fill("<guard>", mac, odd) == "defined(<value><guard>_<name>)"
+  expect c_preprocessor.fill("<guard>", mac, odd, Pairs()) == "defined(<value><guard>_<name>)"
 }
 
 test "a syntax that would lose a guard or its end is refused" {

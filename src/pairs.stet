@@ -1,0 +1,62 @@
+// The tests that a user writes for one flag or value, in place of those from a syntax's templates.
+
+import ./formula { Test }
+import ./options { Option }
+import ./syntax { SyntaxError }
+
+// A flag, or a choice and then one of its values.
+pub type Subject = flag(Text) | value(Text, Text)
+
+Subject is Shown {
+  fn text(self) -> Text {
+    match self {
+      :flag(name) => "the flag {name}"
+      :value(name, value) => "the value {value} of {name}"
+    }
+  }
+}
+
+// `test` says that the flag is on, or that the choice has the value, and `opposite` has to say that
+// it isn't so. Both are in the file's own language, and have no slots.
+pub data Pair { subject: Subject, test: Text, opposite: Text }
+
+pub type Pairs = Map<Subject, Pair>
+
+pub fn by_subject(pairs: [Pair], options: [Option]) -> Pairs fails SyntaxError {
+  var found = Pairs()
+  if pairs.is_empty() { return found }
+
+  declared = Set.of(all_subjects(options))
+  for pair in pairs {
+    if not declared.has(pair.subject) { fail :undeclared_pair(pair.subject) }
+    if found.has(pair.subject) { fail :repeated_pair(pair.subject) }
+    if breaks_directive(pair.test) or breaks_directive(pair.opposite) {
+      fail :bad_pair(pair.subject)
+    }
+
+    found[pair.subject] = pair
+  }
+
+  found
+}
+
+fn breaks_directive(text: Str) -> Bool { text.is_blank() or text.has('\n') or text.has('\r') }
+
+fn all_subjects(options: [Option]) -> List<Subject> {
+  var subjects = List<Subject>()
+  for option in options {
+    match option {
+      :flag(name) => subjects.push(:flag(name))
+      :choice(name, values) => subjects.append(values.map(value => Subject.value(name, value)))
+    }
+  }
+
+  subjects
+}
+
+pub fn subject_of(test: Test, options: [Option]) -> Subject {
+  match options[test.option] {
+    :flag(name) => :flag(name)
+    :choice(name, values) => :value(name, values[test.value])
+  }
+}

@@ -1,0 +1,128 @@
+// The user's own tests for a flag or a value.
+
+import variants { Condition, Document, Pair, Syntax, SyntaxError, c_preprocessor }
+import ./native { apple, for_flag, for_os, native_c, native_python, native_shell, with_pairs }
+import ./sanitizer { needs_debug, sanitized }
+
+const linux: Condition = :equals("OS", "LINUX")
+const mac: Condition = :equals("OS", "MAC")
+const windows: Condition = :equals("OS", "WINDOWS")
+
+fn with_pollers(take file: Document) -> Document {
+  file.add(linux, "int epoll;")
+  file.add(mac, "int kqueue;")
+  file.add(windows, "int iocp;")
+  file
+}
+
+fn directive_for(condition: Condition, syntax: Syntax) -> Text {
+  var file = sanitized([])
+  file.add(condition, "x")
+  file.render(syntax).lines()[0]
+}
+
+// The sentence that refuses a document with no lines.
+fn refusal(syntax: Syntax) -> Text? {
+  _ = sanitized([]).render(syntax) catch SyntaxError(error) { return "{error}" }
+  none
+}
+
+test "a pair replaces the tests of its own value, and no other's" {
+  file = with_pollers(sanitized([]))
+  rest = "int epoll;\n#elif defined(__APPLE__)\nint kqueue;\n#else\nint iocp;\n#endif\n"
+  expect file.render(native_c) == "#if defined(__linux__)\n{rest}"
+  expect file.render(with_pairs([apple])) == "#if defined(OS_LINUX)\n{rest}"
+  expect file.render(c_preprocessor) == """
+    #if defined(OS_LINUX)
+    int epoll;
+    #elif defined(OS_MAC)
+    int kqueue;
+    #else
+    int iocp;
+    #endif
+
+    """
+}
+
+test "a pair has a text for each way round" {
+  expect directive_for(:any_of([linux, mac]), native_c) == "#if !defined(_WIN32)"
+  expect directive_for(:on("DEBUG"), native_c) == "#if !defined(NDEBUG)"
+  expect directive_for(:off("DEBUG"), native_c) == "#if defined(NDEBUG)"
+  expect directive_for(:on("ASAN"), native_c) == "#if defined(ASAN)"
+  expect directive_for(:on("DEBUG"), native_shell) == `if [ "$LOG" = debug ]; then`
+}
+
+test "Python can ask which system it's on" {
+  var file = sanitized([])
+  file.add(:always, "import sys")
+  file.add(windows, "SEP = ';'")
+  file.add(:any_of([linux, mac]), "SEP = ':'")
+  expect file.render(native_python)
+    == "import sys\nif sys.platform == 'win32':\n    SEP = ';'\nelse:\n    SEP = ':'\n"
+}
+
+test "the checks use the pairs, and their messages use the declared names" {
+  var file = sanitized([needs_debug])
+  file.add_checks()
+  text = with_pollers(file).render(native_c)
+  expect not text.contains("OS_") and not text.contains("defined(DEBUG)")
+  expect text.contains(`#error "OS must be exactly one of LINUX, MAC, WINDOWS"`)
+}
+
+test "a pair's texts have no slots" {
+  slots = "<name> <value> <guard> <message>"
+  syntax = with_pairs([for_os("MAC", slots, "not"), for_flag("DEBUG", "on", "!{slots}")])
+  expect directive_for(mac, syntax) == "#if {slots}"
+  expect directive_for(:off("DEBUG"), syntax) == "#if !{slots}"
+}
+
+test "a pair has to be for a declared flag or value" {
+  (pair, named) = each(
+    (for_flag("DEBUGG", "A", "!A"), "the flag DEBUGG"),
+    (for_os("BSD", "A", "!A"), "the value BSD of OS"),
+    (for_flag("OS", "A", "!A"), "the flag OS"),
+    (Pair { ..apple, subject: :value("DEBUG", "ON") }, "the value ON of DEBUG"),
+    (Pair { ..apple, subject: :value("os", "MAC") }, "the value MAC of os"),
+  )
+
+  expect refusal(with_pairs(native_c.pairs + [pair]))
+    == "the syntax has a pair for {named}, which isn't declared"
+}
+
+test "a flag or a value can't have two pairs" {
+  second = each(apple, for_os("MAC", "A", "!A"))
+  expect refusal(with_pairs(native_c.pairs + [second]))
+    == "the syntax has two pairs for the value MAC of OS"
+}
+
+test "a pair's text can't be blank or have a line break" {
+  bad = each("", " \t", "A\nB", "A\n", "A\rB")
+  pair = each(for_flag("ASAN", bad, "!A"), for_flag("ASAN", "A", bad))
+  expect refusal(with_pairs(native_c.pairs + [pair]))
+    == "the pair for the flag ASAN has a text that's blank or has a line break"
+}
+
+test "a name or a value has to suit the syntax even if it has a pair" {
+  expect Document.new([:flag("no-gui")])
+    .render(with_pairs([for_flag("no-gui", "A", "!A")])) fails SyntaxError(
+      :unwritable_name("no-gui")
+    )
+  expect Document.new([:choice("OS", ["OS/2"])])
+    .render(with_pairs([for_os("OS/2", "A", "!A")])) fails SyntaxError(
+      :unwritable_value("OS", "OS/2")
+    )
+}
+
+test "a pair's text can't be that of another test" {
+  text = each("!A", "defined(__APPLE__)", "defined(DEBUG)")
+  expect refusal(with_pairs([apple, for_flag("ASAN", text, "!A")]))
+    == "the syntax writes two different tests as {text}"
+}
+
+test "the tests that a pair replaces needn't be distinct, or have a template" {
+  reversed = with_pairs([for_flag("DEBUG", "!defined(DEBUG)", "defined(DEBUG)")])
+  expect directive_for(:on("DEBUG"), reversed) == "#if !defined(DEBUG)"
+  expect refusal(Syntax { ..native_c, equals: "", differs: "" }) is none
+  expect refusal(Syntax { ..native_c, on: "", off: "" })
+    == "the syntax lacks a template to test the option ASAN"
+}
