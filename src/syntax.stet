@@ -31,7 +31,7 @@ pub data Syntax {
 
   all_of: Operator,
   any_of: Operator,
-  group: Text = "(<guard>)",  // This goes around an operator that's inside another.
+  group: Text = "(<guard>)",  // Inside an operator, this goes around another, or a pair's text.
 
   indent: Text = "",  // This is written once for each guard that a line is inside.
   newline: Text = "\n",
@@ -224,7 +224,7 @@ internal fn Syntax.check(self, options: [Option]) -> Pairs fails SyntaxError {
   check_variable_slots(@assignments + @comparisons)
   check_distinct([some(@open), @else_if, @otherwise, @close])
   if @all_of == @any_of { fail :same_operators }
-  if @group.trim() == "<guard>" and not @all_of.is_enclosed() and not @any_of.is_enclosed() {
+  if not @has_group() and not @all_of.is_enclosed() and not @any_of.is_enclosed() {
     fail :no_grouping
   }
 
@@ -409,11 +409,25 @@ fn Syntax.spell_parts(
   require not parts.is_empty()
 
   written = parts.map(part => {
-    if part is :test(_) { @spell(part, options, own) } else { @fill(@group, part, options, own) }
+    :test(test) = part else return @fill(@group, part, options, own)
+    text = @spell_test(test, options, own)
+    if own.has(subject_of(test, options)) { @as_operand(text) } else { text }
   })
 
   "{operator.before}{written.join(operator.between)}{operator.after}"
 }
+
+// A pair's text may have operators of its own, even ones that the syntax doesn't describe.
+fn Syntax.as_operand(self, text: Str) -> Text {
+  if @has_group() { return @group.replace("<guard>", text) }
+
+  // With only prefix forms, such as all(a, b) and any(a, b), nothing can bind to a part of it.
+  if @all_of.between == @any_of.between { return text }
+  around = if @any_of.is_enclosed() { @any_of } else { @all_of }
+  "{around.before}{text}{around.after}"
+}
+
+fn Syntax.has_group(self) -> Bool { @group.trim() != "<guard>" }
 
 fn Syntax.spell_test(self, test: Test, options: [Option], own: Pairs) -> Text {
   subject = subject_of(test, options)

@@ -1,6 +1,6 @@
 // The user's own tests for a flag or a value.
 
-import variants { Condition, Document, Pair, Syntax, SyntaxError, c_preprocessor }
+import variants { Condition, Document, Operator, Pair, Syntax, SyntaxError, c_preprocessor }
 import ./native { apple, for_flag, for_os, native_c, native_python, native_shell, with_pairs }
 import ./sanitizer { needs_debug, sanitized }
 
@@ -125,4 +125,34 @@ test "the tests that a pair replaces needn't be distinct, or have a template" {
   expect refusal(Syntax { ..native_c, equals: "", differs: "" }) is none
   expect refusal(Syntax { ..native_c, on: "", off: "" })
     == "the syntax lacks a template to test the option ASAN"
+}
+
+const either = for_flag("DEBUG", "A || B", "!A && !B")
+const debug_and_asan: Condition = :all_of([:on("DEBUG"), :on("ASAN")])
+
+test "a pair's text is grouped inside an operator" {
+  syntax = with_pairs([either])
+  expect directive_for(:on("DEBUG"), syntax) == "#if A || B"
+  expect directive_for(debug_and_asan, syntax) == "#if (A || B) && defined(ASAN)"
+  expect directive_for(:none_of([debug_and_asan]), syntax) == "#if (!A && !B) || !defined(ASAN)"
+}
+
+test "with no group, an operator's own brackets keep a pair's text together" {
+  bare = Syntax { ..with_pairs([either]), group: "<guard>" }
+  any_of = Operator { before: "(", between: " || ", after: ")" }
+  all_of = Operator { ..any_of, between: " && " }
+  expect directive_for(debug_and_asan, Syntax { ..bare, any_of }) == "#if (A || B) && defined(ASAN)"
+  expect directive_for(debug_and_asan, Syntax { ..bare, all_of })
+    == "#if ((A || B) && defined(ASAN))"
+}
+
+test "prefix operators need nothing around a pair's text" {
+  syntax = Syntax {
+    ..with_pairs([for_flag("DEBUG", "any(a, b)", "not(any(a, b))")]),
+    all_of: Operator { before: "all(", between: ", ", after: ")" },
+    any_of: Operator { before: "any(", between: ", ", after: ")" },
+    group: "<guard>",
+  }
+
+  expect directive_for(debug_and_asan, syntax) == "#if all(any(a, b), defined(ASAN))"
 }
