@@ -1,6 +1,7 @@
 // Finds a statement that sets or unsets an option, which would change what the later guards see.
 
 import ./options { Option }
+import ./pairs { Pairs }
 import ./spelling { is_name_byte }
 import ./syntax { Syntax, variable_slot }
 
@@ -19,8 +20,8 @@ fn Form.new(template: Str) -> Form {
   Form { before, after: after else panic("the syntax has been checked") }
 }
 
-pub fn Assignments.new(options: [Option], syntax: Syntax) -> Assignments {
-  names = syntax.variables_of(options)
+pub fn Assignments.new(options: [Option], own: Pairs, syntax: Syntax) -> Assignments {
+  names = syntax.variables_of(options, own)
   Assignments {
     forms: syntax.assignments.map(template => Form.new(template)),
     comparisons: syntax.comparisons.map(template => Form.new(template)),

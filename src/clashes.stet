@@ -2,6 +2,7 @@
 
 import ./assignments { Assignments }
 import ./options { Option }
+import ./pairs { Pairs }
 import ./scanner { Reading }
 import ./steps { Step }
 import ./syntax { Keywords, Syntax }
@@ -35,8 +36,13 @@ Clash is Shown {
   }
 }
 
-pub fn check_lines(steps: [Step], readings: [Reading], options: [Option], syntax: Syntax)
-    fails Clash {
+pub fn check_lines(
+  steps: [Step],
+  readings: [Reading],
+  options: [Option],
+  own: Pairs,
+  syntax: Syntax,
+) fails Clash {
   if syntax.continuation is some(mark) { check_continuations(steps, mark) }
   check_spans(steps, readings)
   check_finished(steps, readings)
@@ -46,12 +52,18 @@ pub fn check_lines(steps: [Step], readings: [Reading], options: [Option], syntax
     check_form_feeds(steps, readings, syntax)
   }
 
-  if not syntax.assignments.is_empty() { check_assignments(steps, readings, options, syntax) }
+  if not syntax.assignments.is_empty() { check_assignments(steps, readings, options, own, syntax) }
 }
 
 // Inside brackets, DEBUG=True is an argument and not a statement.
-fn check_assignments(steps: [Step], readings: [Reading], options: [Option], syntax: Syntax) {
-  changes = Assignments.new(options, syntax)
+fn check_assignments(
+  steps: [Step],
+  readings: [Reading],
+  options: [Option],
+  own: Pairs,
+  syntax: Syntax,
+) {
+  changes = Assignments.new(options, own, syntax)
   for at, reading in readings {
     if steps[at] is :line(text) and not reading.is_in_brackets and changes.matches(reading.code) {
       fail Clash.changes_option(text)

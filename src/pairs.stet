@@ -2,6 +2,7 @@
 
 import ./formula { Test }
 import ./options { Option }
+import ./spelling { is_name_byte }
 import ./syntax { SyntaxError }
 
 // A flag, or a choice and then one of its values.
@@ -42,7 +43,7 @@ pub fn by_subject(pairs: [Pair], options: [Option]) -> Pairs fails SyntaxError {
 
 fn breaks_directive(text: Str) -> Bool { text.is_blank() or text.has('\n') or text.has('\r') }
 
-fn all_subjects(options: [Option]) -> List<Subject> {
+pub fn all_subjects(options: [Option]) -> List<Subject> {
   var subjects = List<Subject>()
   for option in options {
     match option {
@@ -59,4 +60,29 @@ pub fn subject_of(test: Test, options: [Option]) -> Subject {
     :flag(name) => :flag(name)
     :choice(name, values) => :value(name, values[test.value])
   }
+}
+
+// What the pair's tests may read. No slot shows which words those are, so all of them count, even a
+// quoted one, as in "$LOG".
+internal fn Pair.variables(self) -> List<Text> { words_in(@test) + words_in(@opposite) }
+
+// A word that a dot joins to the one before it is a member of that, and is given by its whole path.
+fn words_in(text: Str) -> List<Text> {
+  var words = List<Text>(), start = 0, at = 0
+  while at < text.size {
+    var end = at
+    while text.get(end) is some(byte) and is_name_byte(byte) { end += 1 }
+    if end > at { words.push(text[start..end]) }
+    if end == at or text.get(end) != '.' { start = end + 1 }
+    at = end + 1
+  }
+
+  words
+}
+
+test words_in {
+  "!defined(NDEBUG)"        => ["defined", "NDEBUG"]
+  `[ "$LOG" = debug ]`      => ["LOG", "debug"]
+  "os.name.startswith('p')" => ["os", "os.name", "os.name.startswith", "p"]
+  "a. b or .c or Größe"     => ["a", "b", "or", "c", "or", "Größe"]
 }

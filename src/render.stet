@@ -17,7 +17,7 @@ pub fn render(steps: [Step], options: [Option], syntax: Syntax) -> Text {
 
   own = syntax.check(options)
   readings = read_steps(steps, syntax)
-  check_lines(steps, readings, options, syntax)
+  check_lines(steps, readings, options, own, syntax)
 
   // `unfilled` is the directive of the current branch, for as long as that has no statement.
   var out = "", depth = 0, unfilled: Text? = none

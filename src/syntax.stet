@@ -3,7 +3,7 @@
 import ./formula { Formula, Test }
 import ./meaning { name_of }
 import ./options { Option, flag_on }
-import ./pairs { Pair, Pairs, Subject, by_subject, subject_of }
+import ./pairs { Pair, Pairs, Subject, all_subjects, by_subject, subject_of }
 import ./spelling { Spelling, is_name_byte }
 import ./steps { Branching }
 
@@ -69,7 +69,8 @@ pub data Syntax {
 
   // A statement is refused if it begins like one of the `assignments`, such as "<variable> =", and
   // not like one of the `comparisons`, such as "<variable> ==". A space stands for any white space,
-  // or none. A <variable> is a word of a test that has a declared option's <name> in it.
+  // or none. A <variable> is a word of a test that has a declared option's <name> in it, or any
+  // word of a pair.
   assignments: List<Text> = [],
   comparisons: List<Text> = [],
 
@@ -348,13 +349,15 @@ pub fn stop_for(syntax: Syntax, messages: [Text]) -> Text fails SyntaxError {
 }
 
 // What the tests of these options read.
-internal fn Syntax.variables_of(self, options: [Option]) -> List<Text> {
+internal fn Syntax.variables_of(self, options: [Option], own: Pairs) -> List<Text> {
   of_flag = variables_in(@on) + variables_in(@off)
   of_choice = variables_in(@equals) + variables_in(@differs)
-  options.flat_map(option => match option {
-    :flag(name) => of_flag.map(word => word.replace("<name>", name))
-    :choice(name, values) =>
-      values.flat_map(value => of_choice.map(word => fill_choice(word, name, value)))
+  all_subjects(options).flat_map(subject => {
+    if own.get(subject) is some(pair) { return pair.variables() }
+    match subject {
+      :flag(name) => of_flag.map(word => word.replace("<name>", name))
+      :value(name, value) => of_choice.map(word => fill_choice(word, name, value))
+    }
   })
 }
 

@@ -3,6 +3,7 @@
 import variants { Document, Syntax, c_preprocessor }
 import ./documents { debug, line_at_fault, rendered }
 import ./languages { python, shell }
+import ./native { apple, for_flag, for_os, native_shell, with_pairs }
 
 test "a line can't turn on an option for the guards after it" {
   expect line_at_fault([(:on("TRACE"), "#define DEBUG 1"), (debug, "int checks;")], c_preprocessor)
@@ -93,4 +94,37 @@ test "an option's name needn't be an ASCII word" {
   var document = Document.new([:flag(name)])
   document.add(:always, "#define {name} 1")
   expect document.render(Syntax { ..c_preprocessor, names: :anything }) fails _
+}
+
+const paired_c = with_pairs([apple, for_flag("DEBUG", "!defined(NDEBUG)", "RELEASE > 0")])
+const darwin = for_os("MAC", "sys.platform == 'darwin'", "sys.platform != 'darwin'")
+const paired_python = with_pairs([darwin], python)
+
+test "a line can't set what a pair reads, or what a test with no pair does" {
+  (syntax, line) = each(
+    (paired_c, "#define NDEBUG"),
+    (paired_c, "#define RELEASE 1"),
+    (paired_c, "#undef __APPLE__"),
+    (paired_c, "#define OS_LINUX"),
+    (paired_c, "#define TRACE"),
+    (paired_python, "sys = None"),
+    (paired_python, "sys.platform = 'darwin'"),
+    (paired_python, "OS = 'LINUX'"),
+    (native_shell, "LOG=debug"),
+    (native_shell, "unset LOG"),
+  )
+
+  expect line_at_fault([(:always, line)], syntax) == line
+}
+
+test "a line may set what only the replaced tests would have read" {
+  all_paired = with_pairs([darwin, for_os("LINUX", "is_linux", "not is_linux")], python)
+  (syntax, text) = each(
+    (paired_c, "#define DEBUG 1\n#define OS_MAC 1\n#define NDEBUG_LEVEL 1"),
+    (paired_python, "platform = sys.platform\nsys.path = []\nsys.platform == 'darwin'"),
+    (all_paired, "OS = 'MAC'"),
+    (native_shell, "DEBUG=1"),
+  )
+
+  expect rendered([(:always, text)], syntax) == "{text}\n"
 }
