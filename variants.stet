@@ -255,7 +255,7 @@ fn Document.check_steps(self, language: Syntax) -> List<Step> fails SyntaxError 
   claim every build: Build {
     if succeeds and language.stop is some(template) {
       got = build.gets(@options.space, result)
-      match first_message(build, @needed_checks(language.can_have_several_values)) {
+      match first_message(build, @needed_checks(language)) {
         none => got.is_empty()
         some(message) => is_stopped_by(got, stop_lines(template, message), branching_of(language))
       }
@@ -266,15 +266,15 @@ fn Document.check_steps(self, language: Syntax) -> List<Step> fails SyntaxError 
     language.stop is some(template) and template.contains("<message>")
   }
 
-  needed = @needed_checks(language.can_have_several_values)
+  needed = @needed_checks(language)
   stop = stop_for(language, needed.map(check => check.message) + @rules.map(rule => rule.message))
   chain_of(needed, stop, branching_of(language))
 }
 
-fn Document.needed_checks(self, can_have_several: Bool) -> List<Check> {
+fn Document.needed_checks(self, language: Syntax) -> List<Check> {
   // The first guard that holds has the first message that applies.
   claim every build: Build {
-    if build.can_be(@options.declared, can_have_several) {
+    if build.can_be(@options.declared, language) {
       first_message(build, result)
         == (first_bad_choice(build.settings, @options.declared)
           else first_unmet(build.settings, @required))
@@ -283,14 +283,14 @@ fn Document.needed_checks(self, can_have_several: Bool) -> List<Check> {
 
   // No allowed build is stopped, and no other gets through.
   claim every build: Build {
-    if build.can_be(@options.declared, can_have_several) {
+    if build.can_be(@options.declared, language) {
       (first_message(build, result) is none)
         == (meets_all(build.settings, @required)
           and every option in @options.declared { has_one_value(build.settings, option) })
     }
   }
 
-  of_choices = choice_checks(@options.declared, can_have_several)
+  of_choices = choice_checks(@options.declared, language)
   of_rules = rule_checks(@options.space, @rules)
   prove every build: Build {
     if build.declared == @options.declared

@@ -7,18 +7,20 @@ import ./numbering { number_with }
 import ./options { Condition, Option, Options, flag_on }
 import ./space { Space, has_combination }
 import ./steps { State, Step, active_lines, is_active, states_after }
+import ./syntax { Syntax }
 
 // `settings` may be any list at all.
 pub spec data Build { declared: List<Option>, settings: List<Setting> }
 
-// Whether it's a build of these options, in a language where a choice can have several values at
-// once, or can't.
-pub spec fn Build.can_be(self, declared: [Option], can_have_several: Bool) -> Bool {
+// Whether it's a build of these options. It can give a choice several values at once only if the
+// syntax says so, or if a value has a pair, whose test may read anything.
+pub spec fn Build.can_be(self, declared: [Option], syntax: Syntax) -> Bool {
   @declared == declared
-    and (can_have_several or every option in declared {
+    and (syntax.can_have_several_values or every option in declared {
       if option is :choice(name, values)
           and any value in values { @settings.has(:choice(name, value)) } {
         has_one_value(@settings, option)
+          or any pair in syntax.pairs { pair.subject is :value(choice, _) and choice == name }
       }
     })
 }

@@ -10,7 +10,7 @@ import ./requirements { Requirement, Rule, are_rules_for }
 import ./simplify { simplify }
 import ./space { Space }
 import ./steps { Branching, Step, is_active, is_waiting, open_count, states_after }
-import ./syntax { message_slot }
+import ./syntax { Syntax, message_slot }
 
 // A build stops with the message if it has passed the earlier checks, and the guard holds.
 pub data Check { guard: Formula, message: Text }
@@ -34,9 +34,9 @@ pub proof fn first_of_both(build: Build, earlier: [Check], later: [Check]) {
 }
 
 // Returns a check for each choice. A build can always leave a choice unset, so each is needed.
-pub fn choice_checks(declared: [Option], can_have_several: Bool) -> List<Check> {
+pub fn choice_checks(declared: [Option], syntax: Syntax) -> List<Check> {
   claim every build: Build {
-    if build.can_be(declared, can_have_several) {
+    if build.can_be(declared, syntax) {
       first_message(build, result) == first_bad_choice(build.settings, declared)
     }
   }
@@ -44,7 +44,7 @@ pub fn choice_checks(declared: [Option], can_have_several: Bool) -> List<Check> 
   var checks = List<Check>()
   for option, each in declared {
     invariant every build: Build {
-      if build.can_be(declared, can_have_several) {
+      if build.can_be(declared, syntax) {
         first_message(build, checks) == first_bad_choice(build.settings, declared[..option])
       }
     }
@@ -60,9 +60,10 @@ pub fn choice_checks(declared: [Option], can_have_several: Bool) -> List<Check> 
     }
 
     has_none = disjunction(tests).negated()
+    can_have_several = syntax.can_give_several_values(name)
     guard = if can_have_several { disjunction([has_none, at_least_two(tests)]) } else { has_none }
     prove every build: Build {
-      if build.can_be(declared, can_have_several) {
+      if build.can_be(declared, syntax) {
         build.holds(guard) != has_one_value(build.settings, each)
       }
     }

@@ -76,7 +76,7 @@ pub data Syntax {
 
   // Only the checks need these. `stop` ends a build with a <message>, and may have several lines.
   // `messages` says what may go there. If a build can give a choice several values at once, as by
-  // defining a macro for each, the checks test for that too.
+  // defining a macro for each, the checks test for that too. They always do if a value has a pair.
   stop: Text? = none,
   messages: Spelling = :anything,
   can_have_several_values: Bool = false,
@@ -346,6 +346,11 @@ pub fn stop_for(syntax: Syntax, messages: [Text]) -> Text fails SyntaxError {
   }
 
   template
+}
+
+// A pair needn't read what the tests of the choice's other values do, so both could be true.
+internal fn Syntax.can_give_several_values(self, choice: Str) -> Bool {
+  @can_have_several_values or @pairs.any(pair => pair.subject is :value(name, _) and name == choice)
 }
 
 // What the tests of these options read.

@@ -1,6 +1,7 @@
 // The user's own tests for a flag or a value.
 
 import variants { Condition, Document, Operator, Pair, Syntax, SyntaxError, c_preprocessor }
+import ./languages { python }
 import ./native { apple, for_flag, for_os, native_c, native_python, native_shell, with_pairs }
 import ./sanitizer { needs_debug, sanitized }
 
@@ -155,4 +156,16 @@ test "prefix operators need nothing around a pair's text" {
   }
 
   expect directive_for(debug_and_asan, syntax) == "#if all(any(a, b), defined(ASAN))"
+}
+
+test "a choice with a pair is checked for several values, and another choice is as it was" {
+  var file = Document.new([:choice("OS", ["LINUX", "MAC"]), :choice("BITS", ["32", "64"])])
+  file.add_checks()
+  expect file.render(with_pairs([for_os("MAC", "is_mac", "not is_mac")], python)) == """
+    if (OS != 'LINUX' and (not is_mac)) or (OS == 'LINUX' and (is_mac)):
+        raise RuntimeError('OS must be exactly one of LINUX, MAC')
+    elif BITS != '32' and BITS != '64':
+        raise RuntimeError('BITS must be exactly one of 32, 64')
+
+    """
 }
