@@ -1,7 +1,7 @@
 // Renders random documents, reads them back, and tries every configuration on them.
 
 import random
-import variants { Condition, Document, Option, Requirement, Syntax }
+import variants { Condition, Document, Option, Pair, Requirement, Subject, Syntax }
 import ./reader { Branch, Guard, Node, active_lines, read_file, terse }
 import ./samples { Configuration, all_builds, all_configurations, meets }
 
@@ -149,6 +149,34 @@ test "a random document with random options keeps the rules" (seed: u32) {
   }
 }
 
+// Its texts are the terse syntax's own, with a mark after each.
+fn marked_pair(subject: Subject, mark: Str) -> Pair {
+  word = match subject {
+    :flag(name) => name
+    :value(name, value) => "{name}_{value}"
+  }
+
+  Pair { subject, test: "{word}{mark}", opposite: "!{word}{mark}" }
+}
+
+test "random pairs replace all of their own tests, and change nothing else" (seed: u32) {
+  var rng = random.new(seed)
+  declared = samples.random_options(edit rng, 6)
+  pairs = samples.random_subjects(edit rng, declared).map(subject => marked_pair(subject, "*"))
+  var document = Document.new(declared)
+  for i, condition in samples.random_conditions(edit rng, declared) {
+    document.add(condition, "{i}")
+  }
+
+  for syntax in syntaxes {
+    file = document.render(Syntax { ..syntax, pairs })
+    expect read_file(file.replace("*", "")) == read_file(document.render(syntax))
+    for word in file.words() {
+      expect not pairs.any(pair => pair.test == "{word}*" or pair.opposite == "{word}*")
+    }
+  }
+}
+
 // The stops whose messages apply to a build, in their order.
 fn stops_for(
   build: Configuration,
@@ -178,7 +206,7 @@ fn check_checks(
   conditions: [Condition],
   syntax: Syntax,
 ) {
-  builds = all_builds(declared, syntax.can_have_several_values)
+  builds = all_builds(declared, syntax)
   applying = builds.map(build => stops_for(build, declared, requirements, rule))
   if not applying.has([]) {
     expect Document.new(declared, rule, requirements: requirements) fails :nothing_allowed
@@ -240,10 +268,10 @@ test "random checks give every build the first message that applies" (seed: u32)
 
   conditions = samples.random_conditions(edit rng, declared)
   can_have_several_values = rng.below(2) == 0
+  pairs = samples.random_subjects(edit rng, declared).map(subject => marked_pair(subject, ""))
   for syntax in syntaxes {
-    check_checks(declared, requirements, rule, conditions, Syntax {
-      ..syntax,
-      can_have_several_values,
-    })
+    unpaired = Syntax { ..syntax, can_have_several_values }
+    check_checks(declared, requirements, rule, conditions, unpaired)
+    check_checks(declared, requirements, rule, conditions, Syntax { ..unpaired, pairs })
   }
 }

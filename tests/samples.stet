@@ -1,7 +1,7 @@
 // Makes random documents, and says what their conditions mean, using none of the package's code.
 
 import random { Rng }
-import variants { Condition, Option }
+import variants { Condition, Option, Subject, Syntax }
 
 // A configuration is the words that it defines, such as "A" and "OS_MAC".
 pub type Configuration = List<Text>
@@ -20,12 +20,18 @@ pub fn all_configurations(options: [Option]) -> List<Configuration> {
 }
 
 // Every way to set the options, including those that give a choice none of its values.
-pub fn all_builds(options: [Option], can_have_several: Bool) -> List<Configuration> {
+pub fn all_builds(options: [Option], syntax: Syntax) -> List<Configuration> {
   all_configurations(options.flat_map(option => match option {
     :flag(_) => List.filled(1, option)
-    :choice(name, values) if can_have_several => values.map(value => Option.flag("{name}_{value}"))
+    :choice(name, values) if can_have_several(name, syntax) =>
+      values.map(value => Option.flag("{name}_{value}"))
     :choice(name, values) => [:choice(name, values + ["UNKNOWN"])]
   }))
+}
+
+fn can_have_several(choice: Str, syntax: Syntax) -> Bool {
+  syntax.can_have_several_values
+    or syntax.pairs.any(pair => pair.subject is :value(name, _) and name == choice)
 }
 
 pub fn meets(configuration: Configuration, condition: Condition) -> Bool {
@@ -51,6 +57,17 @@ pub fn random_options(edit rng: Rng, max_count: Size) -> List<Option> {
     rng.shuffle(edit values)
     if rng.below(2) == 0 { Option.flag(name) } else { :choice(name, values[..1 + rng.below(5)]) }
   })
+}
+
+// Some of the flags and values, in any order.
+pub fn random_subjects(edit rng: Rng, options: [Option]) -> List<Subject> {
+  var subjects = options.flat_map(option => match option {
+    :flag(name) => List.filled(1, Subject.flag(name))
+    :choice(name, values) => values.map(value => Subject.value(name, value))
+  })
+
+  rng.shuffle(edit subjects)
+  subjects.first_items(rng.below(subjects.size + 1))
 }
 
 // Half of the documents allow every configuration.
