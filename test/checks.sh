@@ -1,5 +1,5 @@
 #!/bin/sh
-# Gives files with checks to a real C preprocessor, shell and Python.
+# Gives files with checks or pairs to a real C preprocessor, shell and Python.
 set -eu
 
 if ! command -v cpp >/dev/null || ! command -v python3 >/dev/null; then
@@ -95,3 +95,31 @@ test "$(wc -c <many.h)" -lt 1000000
 passes ready in_c many.h -DBOARD_MODEL_999
 stops "$one_board" in_c many.h -DBOARD_MODEL_0 -DBOARD_MODEL_999
 stops "$one_board" in_c many.h
+
+passes "int trace;" in_c trace.h -undef -D_WIN32 -DASAN
+passes "" in_c trace.h -undef -D_WIN32
+passes "" in_c trace.h -undef -D_WIN32 -DASAN -DNDEBUG
+passes "" in_c trace.h -undef -D__APPLE__ -DASAN
+
+passes "int kqueue;" in_c native.h -undef -D__APPLE__
+stops "$one_os" in_c native.h -undef
+stops "$one_os" in_c native.h -undef -DOS_MAC
+stops "$one_os" in_c native.h -undef -D__linux__ -D_WIN32
+stops "ASAN needs DEBUG" in_c native.h -undef -D_WIN32 -DASAN -DNDEBUG
+
+passes on env -i LOG=debug /bin/sh log.sh
+passes "" env -i DEBUG=1 /bin/sh log.sh
+
+# on_platform PLATFORM CODE
+on_platform() {
+  python3 -c "
+import sys
+sys.platform = '$1'
+try: $2
+except RuntimeError as error: raise SystemExit(error)"
+}
+
+passes ":" on_platform linux "exec(open('separator.py').read()); print(SEP)"
+passes ";" on_platform win32 "exec(open('separator.py').read()); print(SEP)"
+passes ready on_platform linux "OS = 'LINUX'; exec(open('native.py').read())"
+stops "$one_os" on_platform win32 "OS = 'LINUX'; exec(open('native.py').read())"

@@ -1,6 +1,6 @@
 // Renders long files with as many configurations as the default limit allows.
 
-import variants { Condition, Document, Option, c_preprocessor }
+import variants { Condition, Document, Option, Pair, Syntax, c_preprocessor }
 
 fn sixteen_flags() -> Document { Document.new(List.filled_by(16, i => Option.flag("F{i}"))) }
 
@@ -63,9 +63,26 @@ fn render_checks() {
   if tests != 65_536 * 17 { panic("the check of the choice has {tests} tests") }
 }
 
+// Each of those tests is looked up among as many pairs as there are values.
+fn render_pairs() {
+  var document = Document.new([:choice("OS", List.filled_by(65_536, i => "V{i}"))])
+  document.add_checks()
+  pairs = List.filled_by(65_536, i => Pair {
+    subject: :value("OS", "V{i}"),
+    test: "IS_{i}",
+    opposite: "!IS_{i}",
+  })
+
+  tests = document.render(Syntax { ..c_preprocessor, pairs }).count("IS_")
+  if tests != 65_536 * 17 {
+    panic("the check of the choice has {tests} of the pairs' tests")
+  }
+}
+
 fn main() {
   render_chains(300)
   render_parity()
   render_definitions()
   render_checks()
+  render_pairs()
 }

@@ -1,8 +1,9 @@
-// For test/checks.sh. Prints files with checks, each after a line that has its name.
+// For test/checks.sh. Prints files with checks or pairs, each after a line that has its name.
 
 import variants { Document, Syntax, c_preprocessor }
 import ./languages { python, shell }
-import ./sanitizer { sanitized }
+import ./native { native_c, native_python, native_shell }
+import ./sanitizer { needs_debug, sanitized }
 
 fn print_header(name: Str, take file: Document, syntax: Syntax) {
   file.add(:always, "#pragma once")
@@ -19,6 +20,25 @@ fn print_ending_with(last_line: Str, name: Str, take file: Document, syntax: Syn
   Console.print("==> {name}\n{file.render(syntax)}")
 }
 
+fn print_with_pairs() {
+  print_header("native.h", sanitized([needs_debug]), native_c)
+
+  var header = sanitized([])
+  header.add(:all_of([:equals("OS", "WINDOWS"), :on("DEBUG"), :on("ASAN")]), "int trace;")
+  Console.print("==> trace.h\n{header.render(native_c)}")
+
+  var script = sanitized([])
+  script.add(:on("DEBUG"), "echo on")
+  Console.print("==> log.sh\n{script.render(native_shell)}")
+
+  var program = sanitized([])
+  program.add(:always, "import sys")
+  print_ending_with("print('ready')", "native.py", program, native_python)
+  program.add(:equals("OS", "WINDOWS"), "SEP = ';'")
+  program.add(:differs("OS", "WINDOWS"), "SEP = ':'")
+  Console.print("==> separator.py\n{program.render(native_python)}")
+}
+
 fn main() {
   print_header("poller.h", sanitized(), c_preprocessor)
   print_header("no_elif.h", sanitized(), Syntax { ..c_preprocessor, else_if: none })
@@ -33,4 +53,5 @@ fn main() {
   print_ending_with("ready", "one.h", Document.new([:choice("ARCH", ["X86"])]), c_preprocessor)
   many = Document.new([:choice("BOARD", List.filled_by(1000, i => "MODEL_{i}"))])
   print_ending_with("ready", "many.h", many, c_preprocessor)
+  print_with_pairs()
 }

@@ -3,7 +3,7 @@
 // to print.
 
 import random
-import variants { Document }
+import variants { Document, Pair, Subject, Syntax }
 import ./languages { Language }
 import ./samples { all_configurations, meets }
 
@@ -24,7 +24,29 @@ fn text_of(language: Language, kind: Kind, label: Str) -> Text {
   }
 }
 
-fn print_document(seed: Int, wanted: Language?) {
+// Each text is "false or" the usual test, which would go wrong after an "and" if it weren't
+// grouped.
+fn pair_for(language: Language, subject: Subject) -> Pair {
+  syntax = language.syntax()
+  (test, opposite, name, value) = match subject {
+    :flag(flag) => (syntax.on, syntax.off, flag, "")
+    :value(choice, chosen) => (syntax.equals, syntax.differs, choice, chosen)
+  }
+
+  false_or = match language {
+    :c => "0||"
+    :python => "False or "
+    :shell => "false||"
+  }
+
+  Pair {
+    subject,
+    test: false_or + test.replace("<name>", name).replace("<value>", value),
+    opposite: false_or + opposite.replace("<name>", name).replace("<value>", value),
+  }
+}
+
+fn print_document(seed: Int, wanted: Language?, has_pairs: Bool) {
   var rng = random.new(seed)
   options = samples.random_options(edit rng, 4)
   rule = samples.random_rule(edit rng, options)
@@ -36,7 +58,9 @@ fn print_document(seed: Int, wanted: Language?) {
   if wanted is some(language) {
     var document = Document.new(options, rule)
     for i, (condition, kind) in lines { document.add(condition, text_of(language, kind, "{i}")) }
-    file = document.render(language.syntax())
+    subjects = if has_pairs { samples.random_subjects(edit rng, options) } else { [] }
+    pairs = subjects.map(subject => pair_for(language, subject))
+    file = document.render(Syntax { ..language.syntax(), pairs })
     for number, configuration in allowed {
       language.print_settings(options, configuration)
       Console.print(text_of(language, :statement, "seed_{seed}_configuration_{number}"))
@@ -54,5 +78,7 @@ fn print_document(seed: Int, wanted: Language?) {
 
 fn main() {
   [name] = Env.args() else panic("give c, python, shell or expected")
-  for seed in 0..300 { print_document(seed, Language.from_name("{name}")) }
+  for seed in 0..450 {
+    print_document(seed, Language.from_name("{name}"), has_pairs: seed >= 300)
+  }
 }
