@@ -2,6 +2,7 @@
 // these terms, which share nothing with the code that numbers and looks up the options.
 
 import ./options { Condition, Option }
+import ./pairs { Pair, Subject }
 import ./requirements { Requirement }
 
 // A flag that's on or off, or a choice and its value. A configuration is a list of these.
@@ -79,6 +80,23 @@ pub spec fn are_options(declared: [Option]) -> Bool {
 
 pub spec fn is_requirement(requirement: Requirement, declared: [Option]) -> Bool {
   is_declared(requirement.condition, declared) and is_one_line(requirement.message)
+}
+
+pub spec fn condition_of(subject: Subject) -> Condition {
+  match subject {
+    :flag(name) => :on(name)
+    :value(name, value) => :equals(name, value)
+  }
+}
+
+// Whether each pair is for a different flag or value that's declared, and has texts of one line.
+pub spec fn are_pairs(given: [Pair], declared: [Option]) -> Bool {
+  every at, pair in given {
+    is_declared(condition_of(pair.subject), declared)
+      and is_one_line(pair.test)
+      and is_one_line(pair.opposite)
+      and every earlier in 0..at { given[earlier].subject != pair.subject }
+  }
 }
 
 pub spec fn meets_all(configuration: [Setting], requirements: [Requirement]) -> Bool {

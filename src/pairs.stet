@@ -1,6 +1,7 @@
 // The tests that a user writes for one flag or value, in place of those from a syntax's templates.
 
 import ./formula { Test }
+import ./meaning { are_pairs, condition_of, is_declared }
 import ./options { Option }
 import ./spelling { is_name_byte }
 import ./syntax { SyntaxError }
@@ -24,6 +25,17 @@ pub data Pair { subject: Subject, test: Text, opposite: Text }
 pub type Pairs = Map<Subject, Pair>
 
 pub fn by_subject(pairs: [Pair], options: [Option]) -> Pairs fails SyntaxError {
+  claim succeeds == are_pairs(pairs, options)
+  claim if succeeds {
+    every pair in pairs { result.get(pair.subject) == pair }
+  }
+
+  claim every subject: Subject {
+    if succeeds {
+      result.has(subject) == any pair in pairs { pair.subject == subject }
+    }
+  }
+
   var found = Pairs()
   if pairs.is_empty() { return found }
 
@@ -44,6 +56,10 @@ pub fn by_subject(pairs: [Pair], options: [Option]) -> Pairs fails SyntaxError {
 fn breaks_directive(text: Str) -> Bool { text.is_blank() or text.has('\n') or text.has('\r') }
 
 pub fn all_subjects(options: [Option]) -> List<Subject> {
+  claim every subject: Subject {
+    result.has(subject) == is_declared(condition_of(subject), options)
+  }
+
   var subjects = List<Subject>()
   for option in options {
     match option {

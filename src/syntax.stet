@@ -1,7 +1,7 @@
 // How a language writes its conditional sections.
 
 import ./formula { Formula, Test }
-import ./meaning { name_of }
+import ./meaning { are_pairs, name_of }
 import ./options { Option, flag_on }
 import ./pairs { Pair, Pairs, Subject, all_subjects, by_subject, subject_of }
 import ./spelling { Spelling, is_name_byte }
@@ -207,6 +207,25 @@ internal fn Syntax.check(self, options: [Option]) -> Pairs fails SyntaxError {
     }
   }
 
+  claim if succeeds { are_pairs(@pairs, options) }
+
+  // Every test of a flag or a value that has a pair is the right one of that pair's texts.
+  claim if succeeds {
+    every pair in @pairs, test: Test {
+      if text_for(pair, test, options) is some(text) { @spell_test(test, options, result) == text }
+    }
+  }
+
+  // Any other test is what it would be with no pairs.
+  claim if succeeds {
+    every test: Test {
+      if is_test_of(test, options)
+          and every pair in @pairs { text_for(pair, test, options) is none } {
+        @spell_test(test, options, result) == @spell_test(test, options, Pairs())
+      }
+    }
+  }
+
   // A reader can tell which directive a line is.
   spec directives = [some(@open), @else_if, @otherwise, @close]
   claim if succeeds {
@@ -266,6 +285,23 @@ spec fn is_test_of(test: Test, options: [Option]) -> Bool {
     :flag(_) => test.value == flag_on
     :choice(_, values) => test.value < values.size
   }
+}
+
+// Which of the pair's texts says what the test does, if either.
+spec fn text_for(pair: Pair, test: Test, options: [Option]) -> Text? {
+  match try options.get(test.option) {
+    :flag(name) => {
+      if pair.subject != :flag(name) { return none }
+      if test.value != flag_on {
+        return if test.is_equal { pair.opposite } else { pair.test }
+      }
+    }
+    :choice(name, values) => if pair.subject != :value(name, try values.get(test.value)) {
+      return none
+    }
+  }
+
+  if test.is_equal { pair.test } else { pair.opposite }
 }
 
 fn all_tests(options: [Option]) -> List<Test> {
