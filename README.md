@@ -185,6 +185,68 @@ endings, and refusing a line that would break a directive.
 ambiguous, a name doesn't suit it, or a line would break a directive. Each failure prints as a
 sentence.
 
+## Your own test for a flag or a value
+Your compiler may already say which system it's on. Give the syntax a `Pair` for any flag, or any
+one value of a choice, and its two texts replace the usual tests, in your guards and in the checks.
+This header needs no `-D` for its system, and takes a build without `NDEBUG` for a debug build.
+
+```stet
+import local/variants { Document, Pair, Syntax }
+
+fn for_system(value: Str, macro: Str) -> Pair {
+  Pair { subject: :value("OS", value), test: "defined({macro})", opposite: "!defined({macro})" }
+}
+
+fn main() {
+  native = Syntax {
+    ..variants.c_preprocessor,
+    pairs: [
+      for_system("LINUX", "__linux__"),
+      for_system("MAC", "__APPLE__"),
+      for_system("WINDOWS", "_WIN32"),
+      Pair { subject: :flag("DEBUG"), test: "!defined(NDEBUG)", opposite: "defined(NDEBUG)" },
+    ],
+  }
+
+  var header = Document.new([:choice("OS", ["LINUX", "MAC", "WINDOWS"]), :flag("DEBUG")])
+  header.add(:equals("OS", "LINUX"), "int epoll;")
+  header.add(:equals("OS", "MAC"), "int kqueue;")
+  header.add(:equals("OS", "WINDOWS"), "int iocp;")
+  header.add(:on("DEBUG"), "int trace;")
+  Console.print(header.render(native))
+}
+```
+```c
+#if defined(__linux__)
+int epoll;
+#elif defined(__APPLE__)
+int kqueue;
+#else
+int iocp;
+#endif
+#if !defined(NDEBUG)
+int trace;
+#endif
+```
+
+Any other system gets the else, unless you ask for [checks](#requirements-and-checks).
+
+- The texts have no slots, and are written as you give them. It's up to you that each is a whole
+  test in the file's language, and that `opposite` says the opposite.
+- A text may have operators of its own, as in `defined(__linux__) || defined(__CYGWIN__)`. So it's
+  put in the syntax's group whenever it's joined to another test.
+- A flag or value with no pair is tested as usual, even if other values of its choice have one.
+  Conditions and messages use your declared names and values, which still have to suit the syntax.
+- If a value has a pair, the checks test its choice for several values, even without
+  `can_have_several_values`. In Python, `sys.platform == 'win32'` and `OS == 'MAC'` can both hold.
+- A line is [refused](#lines-that-would-defeat-their-guards) if it sets any word of a pair's texts,
+  such as `NDEBUG` or `sys.platform`. The package can't tell which words are variables, so
+  `[ "$LOG" = debug ]` rules out `debug=1` too. A line may set what only the replaced tests would
+  read, such as `OS_LINUX` here.
+- `render` fails if a pair is for a flag or value that isn't declared, if two are for the same one,
+  or if a text is blank, has a line break or is the same as another test. That's so even if no guard
+  would use it. So to tell just two systems apart by one macro, use a flag and not a choice.
+
 ## Lines that would defeat their guards
 `render` refuses these, and quotes the line at fault. A line that no allowed configuration gets is
 never at fault. The C preset, the Python above and the demo's shell each describe what they need.
@@ -205,6 +267,7 @@ miss the following, which can give a wrong file with no error:
   `readonly`, `read`, `eval` or `${DEBUG:=1}`.
 - A change to a value's own macro, if you test by `<name> == <value>`. Only the words of a test that
   have its `<name>` count as what it reads.
+- A change to what a pair reads without naming it, as through a function or another macro.
 - Other unfinished statements, such as a shell `if x` before its `then`, a `case` between its
   patterns, or an open `$(` or array.
 - A shell keyword that isn't first in its line, as in `echo a; else`. And `if x; then echo fi` is
@@ -236,7 +299,7 @@ Of the layout of your lines:
 - There's an else or an else-if only if the syntax has one.
 
 Of the checks, for any build, even one that gives a choice none of its values, or several if the
-syntax says that it can:
+syntax says that it can or one of them has a pair:
 - It reaches a stop exactly when it isn't an allowed configuration, and the first stop that it
   reaches is the one for the first message that applies.
 - If the syntax has an else or an else-if, it reaches no other stop.
@@ -256,6 +319,12 @@ Of the refusals:
   is `reserved`, no two tests are written alike, and no two directives have the same template
   ([src/syntax.stet](src/syntax.stet)). Which characters suit a name or a value, and that `render`
   makes this check, are only tested.
+- That check also passes only if each pair is for a different flag or value that's declared, and has
+  no text that's blank or has a line break.
+
+Of pairs, once that check has passed:
+- Each single test of a flag or value that has a pair is spelled as the right one of its two texts,
+  and any other as it is with no pairs. Putting those tests together into a guard is only tested.
 
 ## What's only tested
 - Writing the layout as text: spelling the guards and the stops, finding strings and comments,
@@ -266,6 +335,7 @@ Of the refusals:
   in it is written as an else-if, and that no test could be left out of a guard.
 - That a check which could never be the first is left out, that no check's guard is always true or
   has a test to spare, and which stops and messages `render` refuses.
+- That your lines keep the nesting and chains that they have without pairs.
 - That the time grows in step with the number of lines.
 - That a call ends, without a panic. Indexes, sums and the depth of a condition are checked at run
   time, as is that a guard has no empty operator.
@@ -278,4 +348,5 @@ strings, comments and statements that go on for several lines. Each has to be re
 what its tagged lines do with no guards.
 
 Random checks are read back too, and tried on every way to set their options. A few files with
-checks go through the real C preprocessor, Python and shell.
+checks go through the real C preprocessor, Python and shell. Random documents and checks are also
+tried with random pairs, whose texts have operators of their own in the real languages.
