@@ -4,6 +4,8 @@
 - For a choice of two values, it's natural to give one the other's pair in reverse, such as
   `defined(_WIN32)` for both "is WINDOWS" and "isn't POSIX". Rule 6 refuses that, as two tests that
   are written alike. Should it be accepted? A flag does the same job today.
+- A pair has no slot to show what it reads, so every word in it counts, and `[ "$LOG" = debug ]` has
+  a harmless `debug=1` refused. Should a pair be able to list its variables?
 
 ## Rules that must always hold
 1. In every allowed configuration, I get exactly the lines that I tagged for it, in my order.
@@ -106,8 +108,8 @@ Rule 5 is about my lines: the checks stand outside all their guards, and share n
   out if pairs replace all its tests.
 - A pair's texts are written as they're given. The package doesn't check that they're tests in the
   file's language, or that they're opposites.
-- A pair's text may have operators of its own, so inside an operator it's always put in the group. If
-  the group adds nothing, it goes between the `before` and `after` of an operator that has both,
+- A pair's text may have operators of its own, so inside an operator it's always put in the group.
+  If the group adds nothing, it goes between the `before` and `after` of an operator that has both,
   unless the two operators have the same `between`, as `all(a, b)` and `any(a, b)` do.
 - A pair is taken to read every word in its texts, even a quoted one, so a line that sets one is
   refused. Of `sys.platform` it reads that and `sys`, but not `platform`. What only the replaced
