@@ -1,0 +1,89 @@
+# Reviews
+
+## 2027-01-08, of d5ff240
+I drove the package from a caller of my own, and ran its files in GCC 12's cpp, Python 3.11, dash
+and bash. The syntaxes are the C preset, the README's Python and the demo's shell.
+
+These showed no bug:
+- About 16,000 random documents with requirements, checks and pairs, with and without else and
+  else-if, in 170,000 builds, allowed or not. Most were Python, and 900 were C or shell. Each build
+  got the right lines or the right first message, and pairs never changed the nesting.
+- 8,095 files from the system's include folder, 1,068 Python files and 406 shell scripts, each whole
+  under one guard. The Python kept its syntax trees. Two of the first group were rightly refused,
+  and three scripts by gaps that README.md names.
+- The package's own file inside another, no options, empty operators, CRs and NULs, bad pairs, and
+  slots' names in a pair or a message.
+- The README's times for 16 flags, 6 flags and a long chain, and 1,500 repeating patterns of
+  conditions at 4,000 lines each.
+
+### Bugs, worst first
+A line is for every configuration unless it's said to be for some. README.md's list of what the
+rules miss has none of 1 to 4.
+
+1. **In the shell, a guard silently turns a failure into a success.** The lines are `false`, then
+   `echo built` for DEBUG, then `exit $?`. Without DEBUG, the tagged lines exit with 1, so by rule 7
+   the file should too, or be refused. It renders, and exits with 0. Likewise `false`, then
+   `echo "status $?"` for DEBUG, prints `status 0` and should print `status 1`. Checks between
+   `false` and `exit $?` lose the status too, as does a skipped guard at the end of a script.
+2. **In C++, a number such as `5'000` lets a guard into a string or a comment.** The lines are
+   `auto q = f(5'000, R"(`, then `hello` for DEBUG, then `)");`. That should be refused, as it is
+   with `5000`. It renders, and in every build the string holds `#if defined(DEBUG)`, `hello` and
+   `#endif`. A guard is also accepted inside the comment of `int n = 1'000; /* the limit,`. The
+   reverse happens too: `int n = 1'000; // don't scan logs/*.txt`, then `int dbg;` for DEBUG, is
+   valid, but is refused as a guard inside a comment.
+3. **In the shell, `#` straight after `$(…)` or `$((…))` hides the rest of the line.** The lines are
+   `false $(echo page)#top &&`, then `echo a` for DEBUG, then `echo b`. NOTES.md says that a comment
+   begins only where a word could, so this is a guard after `&&`, and should be refused. It renders,
+   and without DEBUG prints `b`, where the tagged lines print nothing. A here-document that's opened
+   after such a `#` gets the guard's indent, and never ends.
+4. **In C, the line after a `//` comment that ends with a backslash is taken for code.** The lines
+   are `// #define OLD \`, `logs/*.txt`, `#define DEBUG`, `/* x */`, and then `int a;` for DEBUG.
+   The third sets an option, and should be refused. It renders, and a build without DEBUG gets
+   `int a;`. In reverse, `// #define OLD \`, `#endif` and `int a;`, all for DEBUG, are valid, but
+   the commented `#endif` is refused as having no partner.
+5. **Python accepts a guard that cuts a `try` from its `except` or `finally`.** The lines are `try:`
+   with a body and `except ImportError:` with a body, and then `finally:` with a body for DEBUG.
+   Each configuration's lines are valid. README.md says that a section can only hold whole
+   statements, so this should be refused, as an `else:` is. It renders, and is a SyntaxError in
+   every configuration. So is one `try:` for DEBUG and another for the rest, before a shared
+   `except`. README.md's "other unfinished statements" gives only shell examples.
+6. **A Python file can be nested too deeply to run.** A choice has the values V0 to V100, and for
+   each k, one line is for any of Vk to V100, as in "since version k". Each configuration should get
+   its lines, or there should be a refusal. The file has 100 levels, and Python stops with "too many
+   levels of indentation". With 100 values it runs. A chain for a choice of 3,000 values is a
+   RecursionError, while one for 1,000 runs.
+7. **An `any_of` with many values of a choice takes minutes.** Bug 6's document, in C, takes 2 s
+   with 500 values, 24 s with 1,000 and 223 s with 2,000, for a file of 82 KB with one test in each
+   guard. One line for every second value takes 8 s and 530 MB with 8,000 values, and 30 s and
+   2.1 GB with 16,000, which is a quarter of the limit. Seconds should do, and README.md names no
+   such cost.
+
+### For the owner to decide
+README.md or NOTES.md names these gaps. I saw each give a wrong result with no error:
+- `DEBUG: bool = True` and `: ${DEBUG:=1}` turn on the DEBUG lines. With the pair
+  `'LOG' in os.environ`, so does `os.environ['LOG'] = '1'`.
+- A guarded `echo b; else`, inside my own `if`, becomes the guard's else. So a build without DEBUG
+  runs the next line, which is tagged for DEBUG.
+- With quotes that nest, as in `echo "$(echo "a` and then `b")"`, the guard's indent gets into the
+  string. That also happens to quoted text in a here-document inside `"$(…)"`.
+- A guard after bash's `|&` takes the pipe, and where it's skipped, the output is lost.
+- A pair's text isn't read. `!defined(NDEBUG) /* dbg` swallows my lines up to the next `*/`.
+
+These fail loudly, or no rule covers them:
+- A line that has to come first is accepted under a guard or after the checks. A guarded `#!` line
+  or Python docstring silently stops being one. A guarded byte order mark, or a
+  `from __future__` after the checks, is a SyntaxError in Python. In C, that mark silently stops
+  the `#define` after it from being a directive.
+- In Python, with checks and a pair for only LINUX, a run on Linux raises NameError unless OS is
+  set as well.
+- Python reads the flags `µ` (U+00B5) and `μ` (U+03BC) as one name. Both are accepted, and setting
+  one gives the lines of both.
+- A pair's text that ends with a `//` comment works alone, and breaks once it's joined to a test.
+- After `set -u`, the demo's shell fails at the guard of a flag that's unset.
+- NOTES.md's two open questions stand as described. The ticket allows a pair for any value, and its
+  list of refusals doesn't have mirrored pairs.
+
+### What's called proved
+In a copy, I made three slips together: the stops lost their messages, `render` ignored the pairs,
+and every syntax with a pair was refused. All 159 claims were still proved. README.md now says
+plainly that those parts are only tested.
