@@ -287,6 +287,10 @@ syntax, whenever the calls return. The claims are in [variants.stet](variants.st
 [src/meaning.stet](src/meaning.stet), [src/steps.stet](src/steps.stet) and
 [src/builds.stet](src/builds.stet).
 
+They say which lines a build gets, if each test means what it should and no line changes an option
+or breaks a directive. They don't say that a line does the same beside a guard. In the shell, for
+one, a guard resets `$?`.
+
 Of the layout of your lines:
 - Each combination of the declared values that meets `allowed` and every requirement gets exactly
   the lines that you added for it, in their order.
@@ -298,39 +302,45 @@ Of the layout of your lines:
 - No chain starts right after one that could have taken it as a further branch.
 - There's an else or an else-if only if the syntax has one.
 
-Of the checks, for any build, even one that gives a choice none of its values, or several if the
-syntax says that it can or one of them has a pair:
-- It reaches a stop exactly when it isn't an allowed configuration, and the first stop that it
-  reaches is the one for the first message that applies.
-- If the syntax has an else or an else-if, it reaches no other stop.
+Of the checks:
+- A build reaches a stop exactly when it isn't an allowed configuration. That covers a choice with
+  no value. It covers one with several if the syntax has `can_have_several_values`, or a pair for
+  one of that choice's values.
+- The first stop that it reaches is that of the first check that applies. If the syntax has an else
+  or an else-if, it reaches no other. That a stop has the check's message in it, and ends the build,
+  is only tested.
 - The checks close every chain that they open, and use only the branches that the syntax has.
 - They stand where you asked for them, with none of the package's directives before them. The rest
   of the layout is what it is without them.
 
 Of the refusals:
-- `new` succeeds exactly when the options make sense, their combinations are within the limit,
-  `allowed` and the requirements have only declared names and are all met by some configuration, and
-  no message is blank or has a line break.
+- `new` succeeds exactly when all of these hold:
+  - No name, value or message is blank or has a line break.
+  - The options have different names, and each choice has values, all different.
+  - The combinations are within the limit.
+  - `allowed` and the requirements have only declared names, and some configuration meets them all.
 - `add` succeeds exactly when the condition has only declared names and the text has no lone
   carriage return. If it fails, it changes nothing.
 - `add_checks` succeeds exactly when it hasn't before, and each line so far is for all the allowed
   configurations or for none. If it fails, it changes nothing.
-- The check of a syntax passes only if each name and value suits its `names` and `values`, no name
-  is `reserved`, no two tests are written alike, and no two directives have the same template
-  ([src/syntax.stet](src/syntax.stet)). Which characters suit a name or a value, and that `render`
-  makes this check, are only tested.
-- That check also passes only if each pair is for a different flag or value that's declared, and has
-  no text that's blank or has a line break.
 
-Of pairs, once that check has passed:
-- Each single test of a flag or value that has a pair is spelled as the right one of its two texts,
-  and any other as it is with no pairs. Putting those tests together into a guard is only tested.
+Of a syntax that the package has found fit for your options ([src/syntax.stet](src/syntax.stet)):
+- Each name and value suits its `names` and `values`, and no name is `reserved`. Which characters
+  suit them is only tested.
+- No two tests are written alike, and no two directives have the same template.
+- Each pair is for a different flag or value that's declared, and has no text that's blank or has a
+  line break.
+- A single test of a flag or value that has a pair is spelled as the right one of its two texts. Any
+  other is spelled as it is with no pairs.
+
+It's only tested that a good syntax is found fit, that `render` refuses any other, and that the
+file's guards are made of those single tests.
 
 ## What's only tested
 - Writing the layout as text: spelling the guards and the stops, finding strings and comments,
   indenting, ending the lines and adding fillers.
-- Which failure a refusal gives, the rest of the check of a syntax, and refusing a line that would
-  break a directive or defeat its guard. The proofs take it that no line does.
+- Which failure a refusal gives, the other reasons to refuse a syntax, and refusing a line that
+  would break a directive or defeat its guard.
 - That guards are simplified, that common guards are nested, that an else with nothing but a chain
   in it is written as an else-if, and that no test could be left out of a guard.
 - That a check which could never be the first is left out, that no check's guard is always true or
