@@ -10,7 +10,7 @@ These showed no bug:
   got the right lines or the right first message, and pairs never changed the nesting.
 - 8,095 files from the system's include folder, 1,068 Python files and 406 shell scripts, each whole
   under one guard. The Python kept its syntax trees. Two of the first group were rightly refused,
-  and three scripts by gaps that README.md names.
+  and three scripts by gaps that README.md or NOTES.md names.
 - The package's own file inside another, no options, empty operators, CRs and NULs, bad pairs, and
   slots' names in a pair or a message.
 - The README's times for 16 flags, 6 flags and a long chain, and 1,500 repeating patterns of
@@ -79,6 +79,8 @@ These fail loudly, or no rule covers them:
 - Python reads the flags `µ` (U+00B5) and `μ` (U+03BC) as one name. Both are accepted, and setting
   one gives the lines of both.
 - A pair's text that ends with a `//` comment works alone, and breaks once it's joined to a test.
+- Under a guard, an `if` on the line after `x || \` has its `fi` refused, as in git-instaweb.
+  NOTES.md allows that, but the script already follows README.md's "Begin a line with each keyword".
 - After `set -u`, the demo's shell fails at the guard of a flag that's unset.
 - NOTES.md's two open questions stand as described. The ticket allows a pair for any value, and its
   list of refusals doesn't have mirrored pairs.
