@@ -1,5 +1,5 @@
 #!/bin/sh
-# Gives files with checks or pairs to a real C preprocessor, shell and Python.
+# Gives files with checks or a user's own tests to a real C preprocessor, shell and Python.
 set -eu
 
 if ! command -v cpp >/dev/null || ! command -v python3 >/dev/null; then
@@ -123,3 +123,15 @@ passes ":" on_platform linux "exec(open('separator.py').read()); print(SEP)"
 passes ";" on_platform win32 "exec(open('separator.py').read()); print(SEP)"
 passes ready on_platform linux "OS = 'LINUX'; exec(open('native.py').read())"
 stops "$one_os" on_platform win32 "OS = 'LINUX'; exec(open('native.py').read())"
+
+for header in nonzero.h unspaced.h; do
+  passes "int a;" in_c $header -DASAN
+  passes "int a;" in_c $header -DASAN -DDEBUG=0
+  passes "" in_c $header
+  passes "" in_c $header -DASAN=0
+  passes "" in_c $header -DASAN -DDEBUG
+  passes ready in_c checked_$header -DOS_MAC
+  stops "ASAN needs DEBUG" in_c checked_$header -DOS_MAC -DASAN -DDEBUG=0
+done
+passes a env -i DEBUG=1 ASAN=yes /bin/sh yes.sh
+passes "" env -i ASAN=yes /bin/sh yes.sh

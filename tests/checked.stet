@@ -1,8 +1,8 @@
-// For test/checks.sh. Prints files with checks or pairs, each after a line that has its name.
+// For test/checks.sh. Prints files with checks or a user's own tests, each after its name.
 
 import variants { Document, Syntax, c_preprocessor }
 import ./languages { python, shell }
-import ./native { native_c, native_python, native_shell }
+import ./native { native_c, native_python, native_shell, nonzero_c, unspaced_c }
 import ./sanitizer { needs_debug, sanitized }
 
 fn print_header(name: Str, take file: Document, syntax: Syntax) {
@@ -39,6 +39,20 @@ fn print_with_pairs() {
   Console.print("==> separator.py\n{program.render(native_python)}")
 }
 
+fn print_with_templates() {
+  var header = sanitized([])
+  header.add(:all_of([:off("DEBUG"), :on("ASAN")]), "int a;")
+  for (name, syntax) in [("nonzero.h", nonzero_c), ("unspaced.h", unspaced_c)] {
+    Console.print("==> {name}\n{header.render(syntax)}")
+    print_ending_with("ready", "checked_{name}", sanitized([needs_debug]), syntax)
+  }
+
+  var script = sanitized([])
+  script.add(:all_of([:on("DEBUG"), :on("ASAN")]), "echo a")
+  one_or_yes = Syntax { ..shell, on: `[ "$<name>" = 1 ] || [ "$<name>" = yes ]` }
+  Console.print("==> yes.sh\n{script.render(one_or_yes)}")
+}
+
 fn main() {
   print_header("poller.h", sanitized(), c_preprocessor)
   print_header("no_elif.h", sanitized(), Syntax { ..c_preprocessor, else_if: none })
@@ -54,4 +68,5 @@ fn main() {
   many = Document.new([:choice("BOARD", List.filled_by(1000, i => "MODEL_{i}"))])
   print_ending_with("ready", "many.h", many, c_preprocessor)
   print_with_pairs()
+  print_with_templates()
 }

@@ -1,4 +1,4 @@
-// The syntaxes that the tests of pairs share. They're for the options of sanitizer.stet.
+// Syntaxes with a user's own pairs or templates. They're for the options of sanitizer.stet.
 
 import variants { Pair, Syntax, c_preprocessor }
 import ./languages { python, shell }
@@ -29,3 +29,16 @@ pub const native_python =
 
 pub const native_shell =
   with_pairs([for_flag("DEBUG", `[ "$LOG" = debug ]`, `[ "$LOG" != debug ]`)], shell)
+
+// These take -DDEBUG=0 for off.
+pub const nonzero_c = Syntax {
+  ..c_preprocessor,
+  on: "defined(<name>) && <name>",
+  off: "!defined(<name>) || !<name>",
+}
+
+pub const unspaced_c = Syntax {
+  ..c_preprocessor,
+  on: "defined(<name>)&&<name>",
+  off: "!defined(<name>)||!<name>",
+}

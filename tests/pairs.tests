@@ -3,7 +3,7 @@
 import variants { Condition, Document, Operator, Pair, Syntax, SyntaxError, c_preprocessor }
 import ./languages { python }
 import ./native { apple, for_flag, for_os, native_c, native_python, native_shell, with_pairs }
-import ./sanitizer { needs_debug, sanitized }
+import ./sanitizer { directive_for, needs_debug, sanitized }
 
 const linux: Condition = :equals("OS", "LINUX")
 const mac: Condition = :equals("OS", "MAC")
@@ -14,12 +14,6 @@ fn with_pollers(take file: Document) -> Document {
   file.add(mac, "int kqueue;")
   file.add(windows, "int iocp;")
   file
-}
-
-fn directive_for(condition: Condition, syntax: Syntax) -> Text {
-  var file = sanitized([])
-  file.add(condition, "x")
-  file.render(syntax).lines()[0]
 }
 
 // The sentence that refuses a document with no lines.

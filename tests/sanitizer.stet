@@ -1,6 +1,6 @@
 // The options and requirements that the tests of requirements and checks share.
 
-import variants { Condition, Document, Option, Requirement }
+import variants { Condition, Document, Option, Requirement, Syntax }
 
 pub const options: List<Option> = [
   :choice("OS", ["LINUX", "MAC", "WINDOWS"]),
@@ -25,4 +25,10 @@ pub fn sanitized(
   allowed: Condition = :always,
 ) -> Document {
   Document.new(options, allowed, requirements: requirements)
+}
+
+pub fn directive_for(condition: Condition, syntax: Syntax) -> Text {
+  var file = sanitized([])
+  file.add(condition, "x")
+  file.render(syntax).lines()[0]
 }

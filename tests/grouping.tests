@@ -1,0 +1,48 @@
+// A test or an operator has to mean the same inside an operator as it does alone.
+
+import variants { Condition, Operator, Syntax, c_preprocessor }
+import ./languages { python, shell }
+import ./native { nonzero_c }
+import ./sanitizer { directive_for }
+
+const asan_alone: Condition = :all_of([:off("DEBUG"), :on("ASAN")])
+
+test "a template with an operator is grouped inside another, and not alone" {
+  expect directive_for(asan_alone, nonzero_c)
+    == "#if (!defined(DEBUG) || !DEBUG) && (defined(ASAN) && ASAN)"
+  expect directive_for(:off("DEBUG"), nonzero_c) == "#if !defined(DEBUG) || !DEBUG"
+  expect directive_for(asan_alone, c_preprocessor) == "#if !defined(DEBUG) && defined(ASAN)"
+}
+
+test "an operator needs no spaces, and only the template that has it is grouped" {
+  expect directive_for(asan_alone, Syntax { ..python, on: "(<name>)or(ALL)" })
+    == "if not DEBUG and ((ASAN)or(ALL)):"
+  expect directive_for(asan_alone, Syntax { ..shell, on: "is <name>||is ALL" })
+    == `if [ -z "$DEBUG" ] && { is ASAN||is ALL; }; then`
+}
+
+test "an operator that's a word counts only as a whole one" {
+  on = each("vendor.<name>", "order.<name>", "<name>_or_x", "<name>or", "and<name>", "éor.<name>")
+  syntax = Syntax { ..python, on, off: "not {on}" }
+  expect directive_for(:all_of([:on("DEBUG"), :on("ASAN")]), syntax)
+    == "if {on.replace("<name>", "DEBUG")} and {on.replace("<name>", "ASAN")}:"
+}
+
+test "the comma of two prefix forms is no operator" {
+  syntax = Syntax {
+    ..c_preprocessor,
+    on: "any(<name>, ALL)",
+    off: "eq(<name>, 0)",
+    all_of: Operator { before: "all(", between: ", ", after: ")" },
+    any_of: Operator { before: "any(", between: ", ", after: ")" },
+  }
+
+  expect directive_for(asan_alone, syntax) == "#if all(eq(DEBUG, 0), (any(ASAN, ALL)))"
+  expect directive_for(asan_alone, Syntax { ..syntax, group: "<guard>" })
+    == "#if all(eq(DEBUG, 0), any(ASAN, ALL))"
+}
+
+test "an operator that's only a space isn't found in every template" {
+  syntax = Syntax { ..c_preprocessor, on: "<name> ALL", any_of: Operator { between: " " } }
+  expect directive_for(asan_alone, syntax) == "#if !defined(DEBUG) && (ASAN ALL)"
+}
