@@ -1,8 +1,11 @@
 // A test or an operator has to mean the same inside an operator as it does alone.
 
-import variants { Condition, Operator, Syntax, c_preprocessor }
+import random { Rng }
+import variants { Condition, Document, Operator, Syntax, c_preprocessor }
 import ./languages { python, shell }
 import ./native { nonzero_c }
+import ./reader { active_lines, read_file, terse }
+import ./samples { all_configurations, meets }
 import ./sanitizer { directive_for }
 
 const asan_alone: Condition = :all_of([:off("DEBUG"), :on("ASAN")])
@@ -45,4 +48,35 @@ test "the comma of two prefix forms is no operator" {
 test "an operator that's only a space isn't found in every template" {
   syntax = Syntax { ..c_preprocessor, on: "<name> ALL", any_of: Operator { between: " " } }
   expect directive_for(asan_alone, syntax) == "#if !defined(DEBUG) && (ASAN ALL)"
+}
+
+// It means what the plain template does, since no configuration has NEVER.
+fn random_template(edit rng: Rng, plain: Str) -> Text {
+  forms = ["@", "NEVER | @", "@ | NEVER", "!NEVER & @", "@ & @", "( NEVER ) | ( @ & @ )"]
+  spaced = forms[rng.below(forms.size)].replace("@", plain)
+  if rng.below(2) == 0 { spaced } else { spaced.replace(" | ", "|").replace(" & ", "&") }
+}
+
+// The reader gives neither operator precedence, and panics if they're mixed without a group.
+test "every configuration gets its lines, however the tests are written" (seed: u32) {
+  var rng = random.new(seed)
+  syntax = Syntax {
+    ..terse,
+    on: random_template(edit rng, terse.on),
+    off: random_template(edit rng, terse.off),
+    equals: random_template(edit rng, terse.equals),
+    differs: random_template(edit rng, terse.differs),
+  }
+
+  options = samples.random_options(edit rng, 5)
+  conditions = samples.random_conditions(edit rng, options)
+  lines = List.filled_by(conditions.size, i => (conditions[i], "{i}"))
+  var document = Document.new(options)
+  for (condition, text) in lines { document.add(condition, text) }
+
+  nodes = read_file(document.render(syntax).replace("|", " | ").replace("&", " & "))
+  for configuration in all_configurations(options) {
+    tagged = lines.filter(((condition, _)) => meets(configuration, condition))
+    expect active_lines(nodes, configuration) == tagged.map(((_, text)) => text)
+  }
 }

@@ -24,8 +24,24 @@ fn text_of(language: Language, kind: Kind, label: Str) -> Text {
   }
 }
 
-// Each text is "false or" the usual test, which would go wrong after an "and" if it weren't
-// grouped.
+// A test that begins with this would go wrong after an "and" if it weren't grouped.
+table false_or(language: Language) -> Str {
+  :c      => "0||"
+  :python => "False or "
+  :shell  => "false||"
+}
+
+fn with_operators_in_templates(language: Language) -> Syntax {
+  syntax = language.syntax()
+  Syntax {
+    ..syntax,
+    on: false_or(language) + syntax.on,
+    off: false_or(language) + syntax.off,
+    equals: false_or(language) + syntax.equals,
+    differs: false_or(language) + syntax.differs,
+  }
+}
+
 fn pair_for(language: Language, subject: Subject) -> Pair {
   syntax = language.syntax()
   (test, opposite, name, value) = match subject {
@@ -33,20 +49,14 @@ fn pair_for(language: Language, subject: Subject) -> Pair {
     :value(choice, chosen) => (syntax.equals, syntax.differs, choice, chosen)
   }
 
-  false_or = match language {
-    :c => "0||"
-    :python => "False or "
-    :shell => "false||"
-  }
-
   Pair {
     subject,
-    test: false_or + test.replace("<name>", name).replace("<value>", value),
-    opposite: false_or + opposite.replace("<name>", name).replace("<value>", value),
+    test: false_or(language) + test.replace("<name>", name).replace("<value>", value),
+    opposite: false_or(language) + opposite.replace("<name>", name).replace("<value>", value),
   }
 }
 
-fn print_document(seed: Int, wanted: Language?, has_pairs: Bool) {
+fn print_document(seed: Int, wanted: Language?, has_pairs: Bool, has_operators: Bool) {
   var rng = random.new(seed)
   options = samples.random_options(edit rng, 4)
   rule = samples.random_rule(edit rng, options)
@@ -60,7 +70,8 @@ fn print_document(seed: Int, wanted: Language?, has_pairs: Bool) {
     for i, (condition, kind) in lines { document.add(condition, text_of(language, kind, "{i}")) }
     subjects = if has_pairs { samples.random_subjects(edit rng, options) } else { [] }
     pairs = subjects.map(subject => pair_for(language, subject))
-    file = document.render(Syntax { ..language.syntax(), pairs })
+    syntax = if has_operators { with_operators_in_templates(language) } else { language.syntax() }
+    file = document.render(Syntax { ..syntax, pairs })
     for number, configuration in allowed {
       language.print_settings(options, configuration)
       Console.print(text_of(language, :statement, "seed_{seed}_configuration_{number}"))
@@ -78,7 +89,8 @@ fn print_document(seed: Int, wanted: Language?, has_pairs: Bool) {
 
 fn main() {
   [name] = Env.args() else panic("give c, python, shell or expected")
-  for seed in 0..450 {
-    print_document(seed, Language.from_name("{name}"), has_pairs: seed >= 300)
+  language = Language.from_name("{name}")
+  for seed in 0..600 {
+    print_document(seed, language, has_pairs: seed >= 300, has_operators: seed >= 450)
   }
 }
