@@ -27,6 +27,7 @@
 12. A flag or value that has a pair of my own tests is never tested in the usual way.
 13. My lines keep the order, nesting and chains that they have without the pairs.
 14. A syntax with no pairs gives the same file, or the same refusal, as if pairs didn't exist.
+15. A test means the same when it's joined to another as it does alone, within README.md's limits.
 
 For the checks, rules 3 and 4 are judged over every setting that can reach them, allowed or not.
 Rule 5 is about my lines: the checks stand outside all their guards, and share no chain with them.
@@ -73,6 +74,9 @@ Rule 5 is about my lines: the checks stand outside all their guards, and share n
   continued after a `#` inside a word, such as `$#`, where the indent stays if it splits nothing.
 - An operator inside another is always put in the syntax's group. A group that adds nothing is
   refused, unless an operator has both a `before` and an `after`.
+- A test is grouped like a pair's text if its own template has an operator's `between`, even inside
+  quotes or brackets. A name or value that fills a slot doesn't count. If the two operators have the
+  same `between`, as `all(a, b)` and `any(a, b)` do, it's their `before` that counts.
 - If the syntax has a `continuation`, a line that ends with it can't come just before a directive.
 - If the syntax has `keywords`, the user's own directives under a guard have to pair up in the same
   branch. Those outside all guards, such as an include guard, aren't checked. They're looked for

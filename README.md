@@ -168,6 +168,10 @@ Leave out `else_if` or `otherwise` if the language lacks it, and the file is lai
 Give a `filler` if the language needs a statement in every branch, as Python and the shell do. It's
 added to a branch that has only blank lines and comments.
 
+If a template has either of the syntax's operators, as `defined(<name>) && <name>` does, it's put in
+the syntax's `group` whenever it's joined to another test. Spaces don't matter, and an operator such
+as `or` counts only as a whole word. Any other operator, such as C's `?:`, is yours to group.
+
 For checks, give a `stop`, and say in `messages` which characters it can't write. The C preset has
 `#error "<message>"`, without `"` or `\`. Set `can_have_several_values` if a build can give a choice
 two values at once, as it can with the preset's macros.

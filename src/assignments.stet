@@ -2,7 +2,7 @@
 
 import ./options { Option }
 import ./pairs { Pairs }
-import ./spelling { is_name_byte }
+import ./patterns { end_of_match, splits_word }
 import ./syntax { Syntax, variable_slot }
 
 pub type Assignments {
@@ -51,24 +51,4 @@ fn Assignments.begins_with(self, code: [u8], form: Form) -> Bool {
   }
 
   false
-}
-
-// A space in the pattern matches any white space, and has to have some only between two words.
-fn end_of_match(code: [u8], start: Size, pattern: [u8]) -> Size? {
-  var at = start
-  for byte in pattern {
-    if byte == ' ' {
-      at = code.size - code[at..].trim_start().size
-      if splits_word(code, at) { return none }
-    } else {
-      if code.get(at) != byte { return none }
-      at += 1
-    }
-  }
-
-  at
-}
-
-fn splits_word(code: [u8], at: Int) -> Bool {
-  0 < at < code.size and is_name_byte(code[at - 1]) and is_name_byte(code[at])
 }

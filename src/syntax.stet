@@ -4,6 +4,7 @@ import ./formula { Formula, Test }
 import ./meaning { are_pairs, name_of }
 import ./options { Option, flag_on }
 import ./pairs { Pair, Pairs, Subject, all_subjects, by_subject, subject_of }
+import ./patterns { has_whole }
 import ./spelling { Spelling, is_name_byte }
 import ./steps { Branching }
 
@@ -31,7 +32,9 @@ pub data Syntax {
 
   all_of: Operator,
   any_of: Operator,
-  group: Text = "(<guard>)",  // Inside an operator, this goes around another, or a pair's text.
+
+  // Inside an operator, this goes around another, a pair's text, or a test whose template has one.
+  group: Text = "(<guard>)",
 
   indent: Text = "",  // This is written once for each guard that a line is inside.
   newline: Text = "\n",
@@ -123,6 +126,12 @@ pub data Keywords {
 pub data Operator { between: Text, before: Text = "", after: Text = "" }
 
 fn Operator.is_enclosed(self) -> Bool { not @before.is_blank() and not @after.is_blank() }
+
+// What shows that a text has this operator. The comma of all(a, b) doesn't, if any(a, b) has it
+// too.
+fn Operator.mark(self, other: Operator) -> Str {
+  if @is_enclosed() and @between == other.between { @before } else { @between }
+}
 
 pub type SyntaxError =
   | no_guard_slot(Text)
@@ -455,13 +464,21 @@ fn Syntax.spell_parts(
   written = parts.map(part => {
     :test(test) = part else return @fill(@group, part, options, own)
     text = @spell_test(test, options, own)
-    if own.has(subject_of(test, options)) { @as_operand(text) } else { text }
+    subject = subject_of(test, options)
+    needs_group = own.has(subject) or @has_operator(@template_for(subject, test))
+    if needs_group { @as_operand(text) } else { text }
   })
 
   "{operator.before}{written.join(operator.between)}{operator.after}"
 }
 
-// A pair's text may have operators of its own, even ones that the syntax doesn't describe.
+// A slot is part of the word that it's in, whatever fills it.
+fn Syntax.has_operator(self, template: Str) -> Bool {
+  text = fill_choice(template, "name", "value")
+  has_whole(text, @all_of.mark(@any_of)) or has_whole(text, @any_of.mark(@all_of))
+}
+
+// Keeps together a text that may have operators of its own.
 fn Syntax.as_operand(self, text: Str) -> Text {
   if @has_group() { return @group.replace("<guard>", text) }
 
@@ -475,15 +492,27 @@ fn Syntax.has_group(self) -> Bool { @group.trim() != "<guard>" }
 
 fn Syntax.spell_test(self, test: Test, options: [Option], own: Pairs) -> Text {
   subject = subject_of(test, options)
-  is_so = if subject is :flag(_) { (test.value == flag_on) == test.is_equal } else { test.is_equal }
   if own.get(subject) is some(pair) {
-    return if is_so { pair.test } else { pair.opposite }
+    return if affirms(subject, test) { pair.test } else { pair.opposite }
   }
 
+  template = @template_for(subject, test)
   match subject {
-    :flag(name) => (if is_so { @on } else { @off }).replace("<name>", name)
-    :value(name, value) => fill_choice(if is_so { @equals } else { @differs }, name, value)
+    :flag(name) => template.replace("<name>", name)
+    :value(name, value) => fill_choice(template, name, value)
   }
+}
+
+fn Syntax.template_for(self, subject: Subject, test: Test) -> Str {
+  match subject {
+    :flag(_) => if affirms(subject, test) { @on } else { @off }
+    :value(_, _) => if affirms(subject, test) { @equals } else { @differs }
+  }
+}
+
+// Whether the test says that the flag is on, or that the choice has the value.
+fn affirms(subject: Subject, test: Test) -> Bool {
+  if subject is :flag(_) { (test.value == flag_on) == test.is_equal } else { test.is_equal }
 }
 
 // Filling one slot after the other would mistake a "<value>" in the name for a slot.
