@@ -62,6 +62,9 @@ const shell_snippets: List<List<Text>> = [
   ["if false; then echo wifi # fi", "?echo b\n elif true; then echo c@", "fi;"],
   ["if false; then :", "?if true; then echo a; fi # a\nelse echo b@", "fi", "?fi=1"],
   ["if true; then echo a@", "?echo b\nfi\nif false; then :", "echo c", "fi"],
+  ["(exit 3)", "?# a", "?(exit 4)", `echo "@ $?"`],
+  ["(exit 3)", "?cat <<WORD; echo '$?'\n@; '$?'\nWORD"],
+  ["if true; then", "(exit 3)", "?echo a", "else", "echo b", "fi", `echo @ ${?}`],
 ]
 
 const delimiters: List<Text> = ["EOF", "END", "sql", "x", "_1", "a-b.c", "fi"]
