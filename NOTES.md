@@ -102,6 +102,10 @@ Rule 5 is about my lines: the checks stand outside all their guards, and share n
   even if no guard follows, and even inside a function. In C that's `OS_LINUX` and not `OS`. A line
   after the shell's `&&` counts, and one inside Python's brackets doesn't. The shell's `DEBUG = 1`
   sets nothing, and is accepted.
+- A line that reads the status is refused after a test even if no statement comes before it. A mark
+  counts in the later lines of a statement too, such as a pipeline's or an unquoted here-document's,
+  unless one of its own commands has ended before that. `$$?` reads no status, and a stop may read it.
+- For the status, a line that's only one of `kept_by`, such as `{` or `fi`, is no statement.
 - A dropped line is never at fault. An assignment or a directive of several lines is quoted by its
   first.
 - A syntax with an empty mark, such as for a comment or a span, is refused. So is one with a form

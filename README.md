@@ -261,6 +261,7 @@ never at fault. The C preset, the Python above and the demo's shell each describ
 | A guard inside a string, a here-document or a block comment | after `R"sql(` or `cat <<'END'` | `spans`, `here_documents`, `separators`, `expansions` |
 | A guard in an unfinished statement | after `false &&`, `APPS = [` or `@trace` | `continuation`, `joiners`, `brackets`, `decorator` |
 | A directive of yours under a guard, with no partner in that branch | `#else`, or the shell's `fi` | `keywords` |
+| A line that reads the status, if some allowed configuration would run a guard's test or a filler between your previous statement and it | `exit $?` after a guard with no else | `status` |
 | A guarded statement with a form feed in its indent | | `close: none` |
 
 The package knows no more of a language than its `Syntax` says, and these rules are simple. They
@@ -272,6 +273,11 @@ miss the following, which can give a wrong file with no error:
 - A change to a value's own macro, if you test by `<name> == <value>`. Only the words of a test that
   have its `<name>` count as what it reads.
 - A change to what a pair reads without naming it, as through a function or another macro.
+- Other ways to read the shell's status than `$?` and `${?}`, such as a bare `exit` or `return`, the
+  end of a script or a function, a trap, or bash's `PIPESTATUS`. A guard changes `$_` too.
+- A `$?` after an unquoted `;`, `&` or `|` in its line, even where no command has ended, as in
+  `echo >&2 $?` or `$((rc | $?))`. Also one that a loop comes back to, or that follows a line such
+  as `case $1 in`, `;;` or `done <file`, which is taken for a statement.
 - Other unfinished statements, such as a shell `if x` before its `then`, a `case` between its
   patterns, or an open `$(` or array.
 - A shell keyword that isn't first in its line, as in `echo a; else`. And `if x; then echo fi` is
@@ -293,7 +299,7 @@ syntax, whenever the calls return. The claims are in [variants.stet](variants.st
 
 They say which lines a build gets, if each test means what it should and no line changes an option
 or breaks a directive. They don't say that a line does the same beside a guard. In the shell, for
-one, a guard resets `$?`.
+one, a guard resets `$?`, and it's only tested that a line which would read that is refused.
 
 Of the layout of your lines:
 - Each combination of the declared values that meets `allowed` and every requirement gets exactly

@@ -25,9 +25,10 @@ import ./src/meaning {
 import ./src/numbering { product }
 import ./src/options { Options, has_a_number, is_a_configuration }
 import ./src/pairs
-import ./src/render
+import ./src/render { Draft }
 import ./src/requirements { Rule, allowed_by, are_rules_for, rules_for }
 import ./src/spelling
+import ./src/status
 import ./src/steps {
   Step, active_lines, activity, are_all_needed, begins_with_lines, is_joined, open_count,
 }
@@ -47,6 +48,7 @@ pub type Span = syntax.Span
 pub type SpanKind = syntax.SpanKind
 pub type HereMark = syntax.HereMark
 pub type Expansion = syntax.Expansion
+pub type Status = status.Status
 pub type SyntaxError = syntax.SyntaxError
 pub type Clash = clashes.Clash
 
@@ -211,35 +213,37 @@ pub fn Document.add_checks(edit self) fails ChecksError {
 pub fn Document.render(self, language: Syntax) -> Text fails SyntaxError | Clash {
   // These only tie the file to the claims of `steps`. Writing the text is tested, and not proved.
   claim succeeds
-    == (@steps(language) succeeds
-      and render.render(@steps(language), @options.declared, language) succeeds)
+    == (@draft(language) succeeds
+      and render.render(@draft(language), @options.declared, language) succeeds)
   claim if succeeds {
-    result == render.render(@steps(language), @options.declared, language)
+    result == render.render(@draft(language), @options.declared, language)
   }
 
-  render.render(@steps(language), @options.declared, language)
+  render.render(@draft(language), @options.declared, language)
 }
 
-// The file's lines and directives, before they become text.
-fn Document.steps(self, language: Syntax) -> List<Step> fails SyntaxError {
+fn Document.draft(self, language: Syntax) -> Draft fails SyntaxError {
   // The checks stand outside all other guards, and change nothing around them.
   claim match @checks_at {
-    none => succeeds and result == @plain_steps(language)
+    none => succeeds and result.steps == @plain_steps(language) and result.checks_end == 0
     some(at) => succeeds == (@check_steps(language) succeeds)
       and if succeeds {
         begins_with_lines(@plain_steps(language), at)
-          and result
+          and result.checks_end == at + @check_steps(language).size
+          and result.steps
             == @plain_steps(language)[..at] + @check_steps(language) + @plain_steps(language)[at..]
       }
   }
 
   claim if succeeds {
-    open_count(result) == 0 and every step in result { branching_of(language).allows(step) }
+    open_count(result.steps) == 0
+      and every step in result.steps { branching_of(language).allows(step) }
   }
 
   plain = @plain_steps(language)
-  at = @checks_at else return plain
-  plain[..at] + @check_steps(language) + plain[at..]
+  at = @checks_at else return Draft { steps: plain }
+  chain = @check_steps(language)
+  Draft { steps: plain[..at] + chain + plain[at..], checks_end: at + chain.size }
 }
 
 fn Document.check_steps(self, language: Syntax) -> List<Step> fails SyntaxError {

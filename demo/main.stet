@@ -2,7 +2,8 @@
 // with checks, which stop a build that isn't allowed.
 
 import variants {
-  Condition, Document, Expansion, HereMark, Keywords, Operator, Option, Requirement, Span, Syntax,
+  Condition, Document, Expansion, HereMark, Keywords, Operator, Option, Requirement, Span, Status,
+  Syntax,
 }
 
 const options: List<Option> = [
@@ -74,6 +75,12 @@ const shell = Syntax {
   ],
   joiners: ["&&", "||", "|"],
   assignments: ["<variable>=", "export <variable>=", "unset <variable>"],
+  status: Status {
+    marks: ["$?", `${?}`],
+    ignored_after: [";", "&", "|"],
+    set_after: [";", "&&", "||"],
+    kept_by: [`{`, "}", "(", ")", "fi", "done", "esac"],
+  },
   stop: "echo '<message>' >&2; exit 1",
   messages: :without(`'\`),
 }

@@ -17,6 +17,7 @@ pub type Clash =
   | unfinished_statement(Text)
   | changes_option(Text)
   | cancels_indent(Text)
+  | reads_lost_status(Text)
 
 Clash is Shown {
   fn text(self) -> Text {
@@ -32,12 +33,15 @@ Clash is Shown {
         "a guard changes inside a statement that goes on from the line {line}"
       :changes_option(line) => "the line {line} sets or unsets an option"
       :cancels_indent(line) => "the line {line} has a form feed, which cancels its guard's indent"
+      :reads_lost_status(line) =>
+        "the line {line} would read a guard's status, and not that of the statement before it"
     }
   }
 }
 
 pub fn check_lines(
   steps: [Step],
+  checks_end: Size,
   readings: [Reading],
   options: [Option],
   own: Pairs,
@@ -46,13 +50,58 @@ pub fn check_lines(
   if syntax.continuation is some(mark) { check_continuations(steps, mark) }
   check_spans(steps, readings)
   check_finished(steps, readings)
-  if syntax.keywords is some(keywords) { check_pairs(steps, readings, keywords, syntax) }
+  if syntax.keywords is not none { check_pairs(steps, readings, syntax) }
   if syntax.ends_by_indentation() {
     check_first_statements(steps, readings, syntax)
     check_form_feeds(steps, readings, syntax)
   }
 
   if not syntax.assignments.is_empty() { check_assignments(steps, readings, options, own, syntax) }
+  if not syntax.status.marks.is_empty() { check_status(steps, checks_end, readings, syntax) }
+}
+
+// An open chain, either the package's or the user's. Each field is a way to leave it with the
+// status of a guard's test.
+data Exits { by_branch: Bool = false, by_no_branch: Bool = false }
+
+// Some allowed configuration takes each branch, and some takes none if there's no else, so there's
+// no need to follow them one by one. A filler only ever follows a test.
+fn check_status(steps: [Step], checks_end: Size, readings: [Reading], syntax: Syntax) {
+  // The status is lost if some configuration has run a test since its last statement.
+  var is_lost = false, was_lost_at_statement = false, chains = List<Exits>()
+  for at, step in steps {
+    reading = readings[at]
+    is_directive = step is not :line(_)
+    match role_of(step, reading, syntax) {
+      none => {}
+      some(:opening) => {
+        chains.push(Exits { by_no_branch: is_directive })
+        if is_directive { is_lost = true }
+      }
+      some(:branching) => {
+        if chains.pop() is some(exits) {
+          by_branch = exits.by_branch or is_lost
+          chains.push(Exits { by_branch, by_no_branch: step is :else_if(_) })
+        }
+
+        is_lost = is_directive
+      }
+      some(:closing) => if chains.pop() is some(exits) {
+        is_lost = is_lost or exits.by_branch or exits.by_no_branch
+      }
+    }
+
+    :line(text) = step else continue
+    if syntax.is_statement(reading.code) and reading.unfinished_by is none {
+      was_lost_at_statement = is_lost
+      if not reading.keeps_status { is_lost = false }
+    }
+
+    // No allowed configuration runs a stop.
+    if reading.reads_status and was_lost_at_statement and at >= checks_end {
+      fail Clash.reads_lost_status(text)
+    }
+  }
 }
 
 // Inside brackets, DEBUG=True is an argument and not a statement.
@@ -142,7 +191,7 @@ fn check_finished(steps: [Step], readings: [Reading]) {
 
 // The user's own directives have to pair up within each branch, or they'd pair with the package's.
 // Outside all guards they can't do that, so a file may be a fragment of a larger one.
-fn check_pairs(steps: [Step], readings: [Reading], keywords: Keywords, syntax: Syntax) {
+fn check_pairs(steps: [Step], readings: [Reading], syntax: Syntax) {
   // For each open branch, the lines in it that opened a section which is still open.
   var branches = List<List<Text>>()
   for at, step in steps {
@@ -154,21 +203,41 @@ fn check_pairs(steps: [Step], readings: [Reading], keywords: Keywords, syntax: S
     match step {
       :open(_) | :else_if(_) | :otherwise => branches.push([])
       :close => {}
-      :line(text) => if not branches.is_empty() and can_be_keyword(readings[at].code, syntax) {
-        track_pairs(edit branches[branches.size - 1], text, readings[at], keywords)
+      :line(text) => if not branches.is_empty()
+          and role_of(step, readings[at], syntax) is some(role) {
+        track_pairs(edit branches[branches.size - 1], text, role)
       }
     }
   }
 }
 
-fn track_pairs(edit unclosed: List<Text>, line: Str, reading: Reading, keywords: Keywords) {
-  code = reading.code
-  if begins_with_any(code, keywords.opening) {
-    if not reading.is_closed_inline { unclosed.push(line) }
-  } else if begins_with_any(code, keywords.branching) {
-    if unclosed.is_empty() { fail Clash.unpaired_directive(line) }
-  } else if begins_with_any(code, keywords.closing) {
-    if unclosed.pop() is none { fail Clash.unpaired_directive(line) }
+fn track_pairs(edit unclosed: List<Text>, line: Str, role: Role) {
+  match role {
+    :opening => unclosed.push(line)
+    :branching => if unclosed.is_empty() { fail Clash.unpaired_directive(line) }
+    :closing => if unclosed.pop() is none { fail Clash.unpaired_directive(line) }
+  }
+}
+
+// What a directive does to its chain, whether it's the package's or one of the user's lines.
+type Role = opening | branching | closing
+
+fn role_of(step: Step, reading: Reading, syntax: Syntax) -> Role? {
+  match step {
+    :open(_) => :opening
+    :else_if(_) | :otherwise => :branching
+    :close => :closing
+    :line(_) => {
+      keywords = try syntax.keywords
+      code = reading.code
+      if not can_be_keyword(code, syntax) { return none }
+      if begins_with_any(code, keywords.opening) {
+        return if reading.is_closed_inline { none } else { :opening }
+      }
+
+      if begins_with_any(code, keywords.branching) { return :branching }
+      if begins_with_any(code, keywords.closing) { :closing } else { none }
+    }
   }
 }
 

@@ -33,7 +33,7 @@ fn opened(span: Span, text: [u8]) -> OpenSpan? {
 }
 
 // `size` is that of the opening mark, up to the end of its word.
-pub data HereDocument { size: Size, word: List<u8>, ignores_tabs: Bool }
+pub data HereDocument { size: Size, word: List<u8>, is_quoted: Bool, ignores_tabs: Bool }
 
 pub fn HereDocument.is_ended_by(self, line: Str) -> Bool {
   @word == if @ignores_tabs { line.trim_start_chars("\t").bytes } else { line.bytes }
@@ -65,5 +65,6 @@ pub fn here_document_opened_by(text: [u8], syntax: Syntax) -> HereDocument? {
 
   // There's no word, as in <<<, or its quote isn't closed.
   if at == start or at > text.size { return none }
-  HereDocument { size: at, word, ignores_tabs: longest.ignores_tabs }
+  is_quoted = word.size < at - start
+  HereDocument { size: at, word, is_quoted, ignores_tabs: longest.ignores_tabs }
 }

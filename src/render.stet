@@ -12,12 +12,16 @@ spec fn has_directive_for(syntax: Syntax, step: Step) -> Bool {
     and (if step is :otherwise { syntax.otherwise is not none })
 }
 
-pub fn render(steps: [Step], options: [Option], syntax: Syntax) -> Text {
-  proved require every step in steps { has_directive_for(syntax, step) }
+// A file's lines and directives, before they become text. Any checks end before step `checks_end`.
+pub data Draft { steps: List<Step>, checks_end: Size = 0 }
 
+pub fn render(draft: Draft, options: [Option], syntax: Syntax) -> Text {
+  proved require every step in draft.steps { has_directive_for(syntax, step) }
+
+  steps = draft.steps
   own = syntax.check(options)
   readings = read_steps(steps, syntax)
-  check_lines(steps, readings, options, own, syntax)
+  check_lines(steps, draft.checks_end, readings, options, own, syntax)
 
   // `unfilled` is the directive of the current branch, for as long as that has no statement.
   var out = "", depth = 0, unfilled: Text? = none

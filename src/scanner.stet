@@ -3,6 +3,7 @@
 
 import ./delimiters { HereDocument, OpenSpan, here_document_opened_by, span_opened_by }
 import ./statement { Statement }
+import ./status { StatusReader }
 import ./steps { Step }
 import ./syntax { Expansion, Syntax }
 
@@ -19,6 +20,9 @@ pub data Reading {
   // left out. So it's empty for those later lines, and for a directive.
   code: Text = "",
   is_closed_inline: Bool = false,  // The last word of that code is a closing keyword.
+  keeps_status: Bool = false,      // That code runs no command.
+
+  reads_status: Bool = false,  // This line reads the status from before its statement.
 }
 
 // Returns a reading for each step.
@@ -37,7 +41,12 @@ pub fn read_steps(steps: [Step], syntax: Syntax) -> List<Reading> {
     if is_new_line { first = at }
     :line(text) = step else continue
     readings[at].keeps_indent = scanner.keeps_indent(text)
+    scanner.status.begin_line(is_new_line and current.unfinished_by() is none)
     scanner.read(text, edit readings[first].code)
+    readings[at].reads_status = scanner.status.is_read
+    readings[first].keeps_status =
+      is_new_line and syntax.status.kept_by.any(line => line.bytes == scanner.bare.trim())
+
     current.read(at, scanner.bare, is_new_line, syntax)
     if syntax.keywords is some(keywords)
         and keywords.closes_inline
@@ -70,12 +79,17 @@ type Scanner {
   nesting: Size = 0,  // How many closing marks the expansion still needs.
 
   // Those that have been opened and not ended. Their bodies begin after the whole of that line.
-  here_documents: Deque<HereDocument> = Deque(),
+  here_documents: Deque<OpenDocument> = Deque(),
   is_in_body: Bool = false,
+
+  status: StatusReader,
 
   // The latest line without its comments, and with a `mask` in place of what's quoted or escaped.
   bare: List<u8> = [],
 }
+
+// A body reads the status that there was at its mark, whatever follows that in the line.
+data OpenDocument { document: HereDocument, can_read_status: Bool }
 
 const mask: u8 = 0
 
@@ -84,10 +98,11 @@ fn Scanner.new(syntax: Syntax) -> Scanner {
     + syntax.spans.map(span => span.open)
     + syntax.here_documents.map(mark => mark.open)
     + syntax.expansions.flat_map(it => [it.open, it.nested, it.close])
+    + syntax.status.marks
 
   var begins_mark = [false; 256]
   for mark in marks { begins_mark[mark[0]] = true }
-  Scanner { syntax, begins_mark }
+  Scanner { syntax, begins_mark, status: StatusReader.new(syntax.status) }
 }
 
 fn Scanner.place(self) -> Place {
@@ -129,6 +144,7 @@ fn Scanner.read(edit self, line: Str, edit code: Text) {
   var at = 0, code_start = 0
   while at < line.size {
     rest = line.bytes[at..]
+    if not @status.is_set and (@span?.kind.has_escapes else true) { @status.look_at(rest) }
     if @span is some(span) {
       if span.kind.has_escapes and @syntax.escape is some(mark) and rest.starts_with(mark) {
         at += mark.size + 1
@@ -181,7 +197,16 @@ fn Scanner.read(edit self, line: Str, edit code: Text) {
 }
 
 fn Scanner.read_body(edit self, line: Str) {
-  if @here_documents[0].is_ended_by(line) { _ = @here_documents.pop_front() }
+  if @here_documents[0].document.is_ended_by(line) {
+    _ = @here_documents.pop_front()
+  } else if @here_documents[0].can_read_status {
+    var at = 0
+    while at < line.size {
+      @status.look_at(line.bytes[at..])
+      at += @syntax.escaped_by(line.bytes[at..]) else 1
+    }
+  }
+
   @is_in_body = not @here_documents.is_empty()
   @is_continued = false
 }
@@ -225,7 +250,8 @@ fn Scanner.read_here_mark(edit self, text: [u8]) -> Size? {
   // The last two characters of <<< are no mark.
   if @expansion is not none or @bare.last() == text.first() { return none }
   document = try here_document_opened_by(text, @syntax)
-  @here_documents.push_back(document)
+  can_read_status = not document.is_quoted and not @status.is_set
+  @here_documents.push_back(OpenDocument { document, can_read_status })
   document.size
 }
 
@@ -240,5 +266,6 @@ fn Scanner.read_plain(edit self, text: [u8]) -> Size {
   }
 
   @bare.extend(text[..size])
+  @status.read_plain(text[..size], @expansion is not none)
   size
 }

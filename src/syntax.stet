@@ -6,6 +6,7 @@ import ./options { Option, flag_on }
 import ./pairs { Pair, Pairs, Subject, all_subjects, by_subject, subject_of }
 import ./patterns { has_whole }
 import ./spelling { Spelling, is_name_byte }
+import ./status { Status }
 import ./steps { Branching }
 
 // Describes a language's directives. Its templates have slots, such as <guard>, <name> and <value>.
@@ -76,6 +77,9 @@ pub data Syntax {
   // word of a pair.
   assignments: List<Text> = [],
   comparisons: List<Text> = [],
+
+  // A line is refused if it would read the status of a guard's test, and not of a statement.
+  status: Status = Status {},
 
   // Only the checks need these. `stop` ends a build with a <message>, and may have several lines.
   // `messages` says what may go there. If a build can give a choice several values at once, as by
@@ -285,6 +289,7 @@ fn Syntax.has_empty_mark(self) -> Bool {
     or @joiners.has("")
     or @brackets.any(((open, close)) => open.is_empty() or close.is_empty())
     or @decorator == ""
+    or (@status.marks + @status.ignored_after + @status.set_after + @status.kept_by).has("")
 }
 
 // A flag's tests for being off are left out, since they mean the same as its tests for being on.

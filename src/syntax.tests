@@ -81,6 +81,10 @@ test "an empty mark is refused" {
     Syntax { ..c, brackets: [("", ")")] },
     Syntax { ..c, brackets: [("(", "")] },
     Syntax { ..c, decorator: "" },
+    Syntax { ..c, status: Status { marks: [""] } },
+    Syntax { ..c, status: Status { ignored_after: [""] } },
+    Syntax { ..c, status: Status { set_after: [""] } },
+    Syntax { ..c, status: Status { kept_by: [""] } },
   )
 
   expect syntax.check(declared) fails :empty_mark

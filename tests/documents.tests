@@ -27,5 +27,6 @@ fn line_of(clash: Clash) -> Text {
     :continues_into_directive(line) | :open_across_directive(line) => line
     :unpaired_directive(line) | :empty_branch(line) | :indented_after_directive(line) => line
     :unfinished_statement(line) | :changes_option(line) | :cancels_indent(line) => line
+    :reads_lost_status(line) => line
   }
 }

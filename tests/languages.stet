@@ -1,6 +1,6 @@
 // The syntaxes of real languages, as a user would describe them.
 
-import variants { Expansion, HereMark, Keywords, Operator, Option, Span, Syntax }
+import variants { Expansion, HereMark, Keywords, Operator, Option, Span, Status, Syntax }
 import ./samples { Configuration }
 
 pub type Language = c | python | shell
@@ -83,6 +83,12 @@ pub const shell = Syntax {
   ],
   joiners: ["&&", "||", "|"],
   assignments: ["<variable>=", "export <variable>=", "unset <variable>"],
+  status: Status {
+    marks: ["$?", `${?}`],
+    ignored_after: [";", "&", "|"],
+    set_after: [";", "&&", "||"],
+    kept_by: [`{`, "}", "(", ")", "fi", "done", "esac"],
+  },
   stop: "echo '<message>' >&2; exit 1",
   messages: :without(`'\`),
 }

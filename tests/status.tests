@@ -36,6 +36,12 @@ test "the status can be read if no configuration runs a test in between" {
     == "if [ -n \"$DEBUG\" ]; then\n  {text.replace("\n", "\n  ")}\nfi\n"
 }
 
+test "a guard that ends a branch of the user's is seen after its fi, and not in its else" {
+  start: List<(Condition, Str)> = [(:always, "if a; then\nfalse"), (debug, "echo built")]
+  end = each("fi\nexit $?", "elif [ $? = 2 ]; then :\nelse\necho $?\nfi\nexit $?")
+  expect line_at_fault(start + [(:always, end)], shell) == "exit $?"
+}
+
 test "a stop may read the status, since no allowed configuration runs it" {
   var script = sanitized()
   script.add_checks()
