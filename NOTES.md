@@ -91,6 +91,8 @@ Rule 5 is about my lines: the checks stand outside all their guards, and share n
   Blank lines and comments aren't checked, and may be read as part of the section above.
 - If the syntax has no `close`, a guarded statement can't have a form feed anywhere in its indent.
 - The C preset knows comments, strings, characters and digraphs, but not trigraphs.
+- In C, an apostrophe is within a number if the word began with a digit, and a letter, a digit or an
+  underscore follows. So `u8'a'` and `1'"'` have characters.
 - A raw string in C may have the prefix `L`, `u`, `U` or `u8`.
 - A here-document's body begins after the whole of its line, and several on one line follow each
   other. None begins at `<<<`, or inside `((…))` or `${…}`. A shell comment begins only where a word

@@ -179,8 +179,8 @@ two values at once, as it can with the preset's macros.
 Give the language's strings and block comments as `spans`, as the C preset does. `render` then
 refuses a guard that would be inside one, and keeps its indent out of a string. Without them, a
 directive or an indent can silently become part of a string. A syntax that starts from
-`..c_preprocessor` has C's spans, keywords, assignments and stop, so replace them if it's for
-another language.
+`..c_preprocessor` has C's spans, digit separator, keywords, assignments and stop, so replace them
+if it's for another language.
 
 [src/syntax.stet](src/syntax.stet) has the other fields, for grouping, prefix operators, line
 endings, and refusing a line that would break a directive.
@@ -258,7 +258,7 @@ never at fault. The C preset, the Python above and the demo's shell each describ
 | What's refused | For example | What describes it |
 |-|-|-|
 | A statement that begins by setting or unsetting what an option's tests read | `#define DEBUG`, `OS = 'MAC'`, `unset DEBUG` | `assignments`, `comparisons` |
-| A guard inside a string, a here-document or a block comment | after `R"sql(` or `cat <<'END'` | `spans`, `here_documents`, `separators`, `expansions` |
+| A guard inside a string, a here-document or a block comment | after `R"sql(` or `cat <<'END'` | `spans`, `digit_separator`, `here_documents`, `separators`, `expansions` |
 | A guard in an unfinished statement | after `false &&`, `APPS = [` or `@trace` | `continuation`, `joiners`, `brackets`, `decorator` |
 | A directive of yours under a guard, with no partner in that branch | `#else`, or the shell's `fi` | `keywords` |
 | A line that reads the status, if some allowed configuration would run a guard's test or a filler between your previous statement and it | `exit $?` after a guard with no else | `status` |

@@ -2,6 +2,7 @@
 // landed inside one would become part of it.
 
 import ./delimiters { HereDocument, OpenSpan, here_document_opened_by, span_opened_by }
+import ./patterns { splits_word }
 import ./statement { Statement }
 import ./status { StatusReader }
 import ./steps { Step }
@@ -262,10 +263,29 @@ const word_bytes = ascii_set_where(byte => byte.is_letter() or byte.is_digit() o
 fn Scanner.read_plain(edit self, text: [u8]) -> Size {
   var size = 0
   while size < text.size and (size == 0 or not @begins_mark[text[size]]) {
-    size = max(size + 1, text.skip(size, word_bytes))
+    size = end_of_number(text, size, @syntax) else max(size + 1, text.skip(size, word_bytes))
   }
 
   @bare.extend(text[..size])
   @status.read_plain(text[..size], @expansion is not none)
   size
+}
+
+// A number begins with a digit, and may have letters and points, as in 0x1.A'Bp0. Unless the syntax
+// has a separator for its digits, it needn't be told from other words.
+fn end_of_number(text: [u8], start: Size, syntax: Syntax) -> Size? {
+  separator = try syntax.digit_separator
+  if not text[start].is_digit() or splits_word(text, start) { return none }
+
+  var at = start
+  loop {
+    at = text.skip(at, word_bytes)
+    if text.get(at) == '.' {
+      at += 1
+    } else if text[at..].strip_prefix(separator)?.first() is some(next) and word_bytes.has(next) {
+      at += separator.size
+    } else {
+      return at
+    }
+  }
 }

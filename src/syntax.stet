@@ -54,9 +54,11 @@ pub data Syntax {
   keywords: Keywords? = none,
 
   // The language's strings and block comments. A guard is refused inside one, and a line inside a
-  // string gets no indent. The character after an `escape` begins and ends nothing.
+  // string gets no indent. The character after an `escape` begins and ends nothing, and nor does a
+  // `digit_separator` within a number, as in 5'000.
   spans: List<Span> = [],
   escape: Text? = none,
+  digit_separator: Text? = none,
 
   // For a language like the shell, whose words go on until white space or one of the `separators`.
   // If those are given, a `comment` can't begin inside a word, such as $#.
@@ -283,6 +285,7 @@ fn Syntax.has_empty_mark(self) -> Bool {
   @comment == ""
     or @continuation == ""
     or @escape == ""
+    or @digit_separator == ""
     or @spans.any(span => span.open.split_text(delimiter_slot).has("") or span.close.is_empty())
     or @here_documents.any(mark => mark.open.is_empty())
     or @expansions.any(it => it.open.is_empty() or it.nested.is_empty() or it.close.is_empty())
@@ -572,6 +575,7 @@ pub const c_preprocessor = Syntax {
     c_raw_string("u8R"),
   ],
   escape: `\`,
+  digit_separator: "'",
   assignments: c_directives([" define <variable>", " undef <variable>"]),
   stop: `#error "<message>"`,
   messages: :without(`"\`),

@@ -70,6 +70,7 @@ test "an empty mark is refused" {
     Syntax { ..c, comment: "" },
     Syntax { ..c, continuation: "" },
     Syntax { ..c, escape: "" },
+    Syntax { ..c, digit_separator: "" },
     Syntax { ..c, spans: c.spans + [Span { open: "", close: "'", kind: :long_string }] },
     Syntax { ..c, spans: c.spans + [Span { open: "'", close: "", kind: :long_string }] },
     Syntax { ..c, spans: [Span { open: "q<delimiter>", close: "'", kind: :raw_string }] },
