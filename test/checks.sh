@@ -135,3 +135,8 @@ for header in nonzero.h unspaced.h; do
 done
 passes a env -i DEBUG=1 ASAN=yes /bin/sh yes.sh
 passes "" env -i ASAN=yes /bin/sh yes.sh
+
+passes "int a;" in_c groupless.h -DOS_MAC -DDEBUG
+passes "int a;" in_c groupless.h -DOS_MAC -DASAN
+passes "" in_c groupless.h -DOS_MAC
+passes "" in_c groupless.h -DOS_LINUX -DDEBUG

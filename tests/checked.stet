@@ -2,7 +2,7 @@
 
 import variants { Document, Syntax, c_preprocessor }
 import ./languages { python, shell }
-import ./native { native_c, native_python, native_shell, nonzero_c, unspaced_c }
+import ./native { groupless_c, native_c, native_python, native_shell, nonzero_c, unspaced_c }
 import ./sanitizer { needs_debug, sanitized }
 
 fn print_header(name: Str, take file: Document, syntax: Syntax) {
@@ -53,6 +53,12 @@ fn print_with_templates() {
   Console.print("==> yes.sh\n{script.render(one_or_yes)}")
 }
 
+fn print_with_no_group() {
+  var header = sanitized([])
+  header.add(:all_of([:any_of([:on("DEBUG"), :on("ASAN")]), :equals("OS", "MAC")]), "int a;")
+  Console.print("==> groupless.h\n{header.render(groupless_c)}")
+}
+
 fn main() {
   print_header("poller.h", sanitized(), c_preprocessor)
   print_header("no_elif.h", sanitized(), Syntax { ..c_preprocessor, else_if: none })
@@ -69,4 +75,5 @@ fn main() {
   print_ending_with("ready", "many.h", many, c_preprocessor)
   print_with_pairs()
   print_with_templates()
+  print_with_no_group()
 }

@@ -1,9 +1,9 @@
 // A test or an operator has to mean the same inside an operator as it does alone.
 
 import random { Rng }
-import variants { Condition, Document, Operator, Syntax, c_preprocessor }
+import variants { Condition, Document, Operator, Syntax, SyntaxError, c_preprocessor }
 import ./languages { python, shell }
-import ./native { nonzero_c }
+import ./native { groupless_c, nonzero_c }
 import ./reader { active_lines, read_file, terse }
 import ./samples { all_configurations, meets }
 import ./sanitizer { directive_for }
@@ -48,6 +48,28 @@ test "the comma of two prefix forms is no operator" {
 test "an operator that's only a space isn't found in every template" {
   syntax = Syntax { ..c_preprocessor, on: "<name> ALL", any_of: Operator { between: " " } }
   expect directive_for(asan_alone, syntax) == "#if !defined(DEBUG) && (ASAN ALL)"
+}
+
+const mac: Condition = :equals("OS", "MAC")
+const either_and_mac: Condition = :all_of([:any_of([:on("DEBUG"), :on("ASAN")]), mac])
+const both_or_mac: Condition = :any_of([:all_of([:on("DEBUG"), :on("ASAN")]), mac])
+
+test "with no group, an inner operator borrows the other's brackets if it has none" {
+  expect directive_for(either_and_mac, groupless_c)
+    == "#if ((defined(DEBUG) || defined(ASAN)) && defined(OS_MAC))"
+  expect directive_for(both_or_mac, groupless_c)
+    == "#if (defined(DEBUG) && defined(ASAN)) || defined(OS_MAC)"
+}
+
+test "an inner operator is refused if those brackets would make it the other operator" {
+  syntax = Syntax {
+    ..groupless_c,
+    all_of: Operator { before: "all(", between: ", ", after: ")" },
+    any_of: Operator { between: each(", ", ",") },
+  }
+
+  expect directive_for(either_and_mac, syntax) fails SyntaxError(:no_grouping)
+  expect directive_for(both_or_mac, syntax) succeeds
 }
 
 // It means what the plain template does, since no configuration has NEVER.

@@ -1,6 +1,6 @@
-// Syntaxes with a user's own pairs or templates. They're for the options of sanitizer.stet.
+// Syntaxes with a user's own tests or operators. They're for the options of sanitizer.stet.
 
-import variants { Pair, Syntax, c_preprocessor }
+import variants { Operator, Pair, Syntax, c_preprocessor }
 import ./languages { python, shell }
 
 pub fn with_pairs(pairs: [Pair], syntax: Syntax = c_preprocessor) -> Syntax {
@@ -41,4 +41,10 @@ pub const unspaced_c = Syntax {
   ..c_preprocessor,
   on: "defined(<name>)&&<name>",
   off: "!defined(<name>)||!<name>",
+}
+
+pub const groupless_c = Syntax {
+  ..c_preprocessor,
+  group: "<guard>",
+  all_of: Operator { before: "(", between: " && ", after: ")" },
 }
