@@ -79,11 +79,23 @@ fn random_template(edit rng: Rng, plain: Str) -> Text {
   if rng.below(2) == 0 { spaced } else { spaced.replace(" | ", "|").replace(" & ", "&") }
 }
 
-// The reader gives neither operator precedence, and panics if they're mixed without a group.
-test "every configuration gets its lines, however the tests are written" (seed: u32) {
-  var rng = random.new(seed)
-  syntax = Syntax {
+// With a group, any operator will do. With none, at least one has to be enclosed.
+fn random_grouping(edit rng: Rng) -> Syntax {
+  ways = 1 + rng.below(7)
+  Syntax {
     ..terse,
+    group: if ways & 1 == 0 { "<guard>" } else { terse.group },
+    all_of: if ways & 2 == 0 { terse.all_of } else { enclosed(terse.all_of) },
+    any_of: if ways & 4 == 0 { terse.any_of } else { enclosed(terse.any_of) },
+  }
+}
+
+fn enclosed(operator: Operator) -> Operator { Operator { ..operator, before: "( ", after: " )" } }
+
+// The reader gives neither operator precedence, and panics if they're mixed without a group.
+fn check_random_spelling(edit rng: Rng) {
+  syntax = Syntax {
+    ..random_grouping(edit rng),
     on: random_template(edit rng, terse.on),
     off: random_template(edit rng, terse.off),
     equals: random_template(edit rng, terse.equals),
@@ -101,4 +113,9 @@ test "every configuration gets its lines, however the tests are written" (seed: 
     tagged = lines.filter(((condition, _)) => meets(configuration, condition))
     expect active_lines(nodes, configuration) == tagged.map(((_, text)) => text)
   }
+}
+
+test "every configuration gets its lines, however tests and operators are written" (seed: u32) {
+  var rng = random.new(seed)
+  for _ in 0..20 { check_random_spelling(edit rng) }
 }
