@@ -73,7 +73,9 @@ Rule 5 is about my lines: the checks stand outside all their guards, and share n
   it go before a continued line, if the syntax has a `close`. The exception is a shell line that's
   continued after a `#` inside a word, such as `$#`, where the indent stays if it splits nothing.
 - An operator inside another is always put in the syntax's group. A group that adds nothing is
-  refused, unless an operator has both a `before` and an `after`.
+  refused, unless an operator has both a `before` and an `after`. Those then go around an inner
+  operator that lacks its own. But if the two have the same `between`, that would turn one into the
+  other, so a document that needs it is refused.
 - A test is grouped like a pair's text if its own template has an operator's `between`, even inside
   quotes or brackets. A name or value that fills a slot doesn't count. If the two operators have the
   same `between`, as `all(a, b)` and `any(a, b)` do, it's their `before` that counts.

@@ -459,7 +459,6 @@ fn Syntax.spell(self, guard: Formula, options: [Option], own: Pairs) -> Text {
   }
 }
 
-// Languages differ on which operator binds tighter, so every inner one gets a group.
 fn Syntax.spell_parts(
   self,
   operator: Operator,
@@ -469,15 +468,30 @@ fn Syntax.spell_parts(
 ) -> Text {
   require not parts.is_empty()
 
-  written = parts.map(part => {
-    :test(test) = part else return @fill(@group, part, options, own)
-    text = @spell_test(test, options, own)
-    subject = subject_of(test, options)
-    needs_group = own.has(subject) or @has_operator(@template_for(subject, test))
-    if needs_group { @as_operand(text) } else { text }
-  })
-
+  written = parts.map(part => @spell_operand(part, options, own))
   "{operator.before}{written.join(operator.between)}{operator.after}"
+}
+
+fn Syntax.spell_operand(self, part: Formula, options: [Option], own: Pairs) -> Text {
+  text = @spell(part, options, own)
+  match part {
+    :test(test) => {
+      subject = subject_of(test, options)
+      needs_group = own.has(subject) or @has_operator(@template_for(subject, test))
+      if needs_group { @as_operand(text) } else { text }
+    }
+    :all_of(_) => @as_inner(@all_of, text)
+    :any_of(_) => @as_inner(@any_of, text)
+  }
+}
+
+// Languages differ on which operator binds tighter, so every inner one is kept together.
+fn Syntax.as_inner(self, operator: Operator, text: Str) -> Text fails SyntaxError {
+  if @has_group() or operator.is_enclosed() { return @group.replace("<guard>", text) }
+
+  // Between the other operator's `before` and `after`, this one would become that one.
+  if @all_of.between.trim() == @any_of.between.trim() { fail :no_grouping }
+  @as_operand(text)
 }
 
 // A slot is part of the word that it's in, whatever fills it.
