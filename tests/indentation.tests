@@ -76,3 +76,37 @@ test "the user's blocks are accepted if no guard changes inside them" {
     == "if A:\n    if x:\n      f()\n    else:\n      g()\n  # note\nelsewhere=1\n"
   expect rendered([(a, "  x;"), (:always, "  y;")], c_preprocessor) succeeds
 }
+
+const attempt = "try:\n  import x"
+const handler = "except ImportError:\n  x = None"
+
+test "a guard can't cut a try from its except or its finally" {
+  expect rendered([
+    (:always, attempt),
+    (a, handler),
+    (:off("A"), handler),
+  ]) fails Clash.unpaired_directive("except ImportError:")
+  expect rendered([
+    (a, attempt),
+    (:off("A"), attempt),
+    (:always, handler),
+  ]) fails Clash.unpaired_directive("except ImportError:")
+  expect rendered([
+    (:always, attempt),
+    (:always, handler),
+    (a, "finally:\n  f()"),
+  ]) fails Clash.unpaired_directive("finally:")
+}
+
+test "the checks can't cut a try from its except" {
+  var document = Document.new([:choice("OS", ["LINUX", "MAC"])])
+  document.add(:always, attempt)
+  document.add_checks()
+  document.add(:always, handler)
+  expect document.render(python) fails Clash.unpaired_directive("except ImportError:")
+}
+
+test "a guard may hold a whole try, or a name that only begins like a clause" {
+  text = each("{attempt}\n{handler}\nfinally: f()", "exceptions = 1", "finally_ = 1", "excepté = 1")
+  expect rendered([(a, text)]) == "if A:\n    {text.replace("\n", "\n    ")}\n"
+}
