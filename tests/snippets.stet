@@ -39,6 +39,12 @@ const python_snippets: List<List<Text>> = [
   [`x = {`, "?@: [1],", "}; print(x, len(", "?'a' +", "'b'))"],
   ["?AT(lambda f: print(@))", "", "?# a", "def f(): pass", "?print('ATa')"],
   ["AT(lambda f:", "  print(@))", "?AT(lambda f: print('a'))", "class C: pass"],
+  ["if 0: pass", "?elif @: print('a')", "?else: print('b')"],
+  ["for x in [@]: print(x)", "?else: print('a')", "while 0: pass", "?else: print('b')"],
+  ["try:\n  1/0", "?except(OSError): pass", "?# a", "except: print(@)", "?else: print('a')"],
+  ["try: 1/0", "except* ArithmeticError: print(@)", "?except\\\n* OSError: pass", "?excepted = 1"],
+  ["try: print(@)", "except OSError: pass", "", "?finally :\n  print('a')"],
+  ["match @:", "?  case 1: print('a')", "  case _: print('b')"],
 ]
 
 const shell_snippets: List<List<Text>> = [
