@@ -89,8 +89,9 @@ Rule 5 is about my lines: the checks stand outside all their guards, and share n
 - A branch with only blank lines and comments is refused if the syntax has no `close` and no
   `filler`.
 - If the syntax has no `close`, the first statement after a guard begins or ends can't be indented,
-  or begin like an `else_if` or an `otherwise`. So a guard can't cover part of a Python function.
-  Blank lines and comments aren't checked, and may be read as part of the section above.
+  or begin like an `else_if`, an `otherwise` or one of the `clauses`. So a guard can't cover part of
+  a Python function or `try`. Blank lines and comments aren't checked, and may be read as part of
+  the section above.
 - If the syntax has no `close`, a guarded statement can't have a form feed anywhere in its indent.
 - The C preset knows comments, strings, characters and digraphs, but not trigraphs.
 - In C, an apostrophe is within a number if the word began with a digit, and a letter, a digit or an

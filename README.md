@@ -154,6 +154,7 @@ const python = variants.Syntax {
   escape: `\`,
   brackets: [("(", ")"), ("[", "]"), (`{`, "}")],
   decorator: "@",
+  clauses: ["except", "finally"],
   assignments: ["<variable> ="],
   comparisons: ["<variable> =="],
   stop: "raise RuntimeError('<message>')",
@@ -162,7 +163,7 @@ const python = variants.Syntax {
 ```
 
 A section that ends by indentation can only hold whole statements, at the file's top level. So
-`render` refuses an indented line where a guard begins or ends.
+`render` refuses an indented line, an else or one of the `clauses` where a guard begins or ends.
 
 Leave out `else_if` or `otherwise` if the language lacks it, and the file is laid out without it.
 Give a `filler` if the language needs a statement in every branch, as Python and the shell do. It's
@@ -260,6 +261,7 @@ never at fault. The C preset, the Python above and the demo's shell each describ
 | A statement that begins by setting or unsetting what an option's tests read | `#define DEBUG`, `OS = 'MAC'`, `unset DEBUG` | `assignments`, `comparisons` |
 | A guard inside a string, a here-document or a block comment | after `R"sql(` or `cat <<'END'` | `spans`, `digit_separator`, `here_documents`, `separators`, `expansions` |
 | A guard in an unfinished statement | after `false &&`, `APPS = [` or `@trace` | `continuation`, `joiners`, `brackets`, `decorator` |
+| A guard that cuts a statement from a later clause | before `except OSError:` or `finally:` | `close: none`, `clauses` |
 | A directive of yours under a guard, with no partner in that branch | `#else`, or the shell's `fi` | `keywords` |
 | A line that reads the status, if some allowed configuration would run a guard's test or a filler between your previous statement and it | `exit $?` after a guard with no else | `status` |
 | A guarded statement with a form feed in its indent | | `close: none` |

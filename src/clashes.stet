@@ -3,6 +3,7 @@
 import ./assignments { Assignments }
 import ./options { Option }
 import ./pairs { Pairs }
+import ./patterns { is_whole_at }
 import ./scanner { Reading }
 import ./steps { Step }
 import ./syntax { Keywords, Syntax }
@@ -134,7 +135,8 @@ fn check_first_statements(steps: [Step], readings: [Reading], syntax: Syntax) {
         fail Clash.indented_after_directive(text)
       }
 
-      if begins_with_any(code, branching) { fail Clash.unpaired_directive(text) }
+      is_clause = syntax.clauses.any(word => is_whole_at(code, 0, word))
+      if is_clause or begins_with_any(code, branching) { fail Clash.unpaired_directive(text) }
       follows_directive = false
     }
   }

@@ -22,11 +22,16 @@ pub fn splits_word(code: [u8], at: Int) -> Bool {
   0 < at < code.size and is_name_byte(code[at - 1]) and is_name_byte(code[at])
 }
 
-// Says whether the mark is in the text, and isn't just a part of some word.
+// Says whether the mark comes next, and isn't just a part of some word.
+pub fn is_whole_at(text: Str, at: Size, mark: Str) -> Bool {
+  end_of_match(text, at, " {mark.trim()} ") is not none
+}
+
+// A mark that's only white space has to be inside the text.
 pub fn has_whole(text: Str, mark: Str) -> Bool {
   first = mark.trim().get(0) else return not mark.is_empty() and text.trim().contains(mark)
   for at, byte in text.bytes {
-    if byte == first and end_of_match(text, at, " {mark.trim()} ") is not none { return true }
+    if byte == first and is_whole_at(text, at, mark) { return true }
   }
 
   false

@@ -73,6 +73,10 @@ pub data Syntax {
   brackets: List<(Text, Text)> = [],
   decorator: Text? = none,
 
+  // These words go on with an earlier statement, as Python's except does. If there's no `close`, a
+  // guard is refused before one, as it is before an else of the user's.
+  clauses: List<Text> = [],
+
   // A statement is refused if it begins like one of the `assignments`, such as "<variable> =", and
   // not like one of the `comparisons`, such as "<variable> ==". A space stands for any white space,
   // or none. A <variable> is a word of a test that has a declared option's <name> in it, or any
@@ -292,6 +296,7 @@ fn Syntax.has_empty_mark(self) -> Bool {
     or @joiners.has("")
     or @brackets.any(((open, close)) => open.is_empty() or close.is_empty())
     or @decorator == ""
+    or @clauses.any(word => word.is_blank())
     or (@status.marks + @status.ignored_after + @status.set_after + @status.kept_by).has("")
 }
 

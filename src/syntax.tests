@@ -82,6 +82,7 @@ test "an empty mark is refused" {
     Syntax { ..c, brackets: [("", ")")] },
     Syntax { ..c, brackets: [("(", "")] },
     Syntax { ..c, decorator: "" },
+    Syntax { ..c, clauses: [""] },
     Syntax { ..c, status: Status { marks: [""] } },
     Syntax { ..c, status: Status { ignored_after: [""] } },
     Syntax { ..c, status: Status { set_after: [""] } },

@@ -38,6 +38,7 @@ pub const python = Syntax {
   escape: `\`,
   brackets: [("(", ")"), ("[", "]"), (`{`, "}")],
   decorator: "@",
+  clauses: ["except", "finally"],
   assignments: ["<variable> ="],
   comparisons: ["<variable> =="],
   stop: "raise RuntimeError('<message>')",
