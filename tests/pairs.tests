@@ -1,7 +1,7 @@
 // The user's own tests for a flag or a value.
 
 import variants { Condition, Document, Operator, Pair, Syntax, SyntaxError, c_preprocessor }
-import ./languages { python }
+import ./languages { python, shell }
 import ./native { apple, for_flag, for_os, native_c, native_python, native_shell, with_pairs }
 import ./sanitizer { directive_for, needs_debug, sanitized }
 
@@ -95,6 +95,34 @@ test "a pair's text can't be blank or have a line break" {
   pair = each(for_flag("ASAN", bad, "!A"), for_flag("ASAN", "A", bad))
   expect refusal(with_pairs(native_c.pairs + [pair]))
     == "the pair for the flag ASAN has a text that's blank or has a line break"
+}
+
+const line_comment = "has a comment to the end of the line"
+const open_comment = "leaves a comment open"
+const open_string = "leaves a string open"
+const continued = "ends with a continuation"
+
+test "a pair's text can't take in what's written after it" {
+  (syntax, bad, fault) = each(
+    (c_preprocessor, "defined(X) /* gcc", open_comment),
+    (c_preprocessor, "defined(X) // gcc", line_comment),
+    (c_preprocessor, `defined(X) \`, continued),
+    (python, "X # c", line_comment),
+    (python, "X == 'a", open_string),
+    (shell, "true # c", line_comment),
+  )
+
+  pair = each(for_flag("DEBUG", bad, "A"), for_flag("DEBUG", "A", bad))
+  expect refusal(with_pairs([pair], syntax))
+    == "the pair for the flag DEBUG has a text that {fault}"
+}
+
+test "a pair's text may have a whole comment, or a mark that begins none" {
+  (syntax, text) =
+    each((c_preprocessor, "defined(X) /* gcc */"), (python, "X == '#'"), (shell, "[ $# -gt 0 ]"))
+
+  pair = each(for_flag("DEBUG", text, "A"), for_flag("DEBUG", "A", text))
+  expect refusal(with_pairs([pair], syntax)) is none
 }
 
 test "a name or a value has to suit the syntax even if it has a pair" {
