@@ -1,7 +1,7 @@
 // The user's own tests for a flag or a value.
 
 import variants { Condition, Document, Operator, Pair, Syntax, SyntaxError, c_preprocessor }
-import ./languages { python, shell }
+import ./languages { Language, python, shell }
 import ./native { apple, for_flag, for_os, native_c, native_python, native_shell, with_pairs }
 import ./sanitizer { directive_for, needs_debug, sanitized }
 
@@ -123,6 +123,54 @@ test "a pair's text may have a whole comment, or a mark that begins none" {
 
   pair = each(for_flag("DEBUG", text, "A"), for_flag("DEBUG", "A", text))
   expect refusal(with_pairs([pair], syntax)) is none
+}
+
+fn whole_pieces(language: Language) -> List<Text> {
+  match language {
+    :c => ["é", "1'000", `'"'`, `"//\""`, "/* // ' */", `R"x()")x"`, "*/", `\ x`]
+    :python => ["é", "'#'", `"'\\"`, "''''#'''", `"""a"b"""`, "//"]
+    :shell => ["é", "$#", `${#x}`, `'\'`, `"\" #"`, `\#`, `\'`, `\\`, `\ `, "$((1<<2))", "<<<a"]
+  }
+}
+
+fn overruns(language: Language) -> List<(Text, Text)> {
+  match language {
+    :c => [
+      ("// /* */", line_comment),
+      ("/*/", open_comment),
+      (`"a\"`, open_string),
+      (`'a\`, open_string),
+      (`R"x()"`, open_string),
+      (`\ `, continued),
+    ]
+    :python => [
+      ("#'a'", line_comment),
+      (`"`, open_string),
+      ("'''a'", open_string),
+      (`\`, continued),
+    ]
+    :shell => [
+      (";#", line_comment),
+      ("'", open_string),
+      (`"\"`, open_string),
+      ("<<END", open_string),
+      (`\\\`, continued),
+    ]
+  }
+}
+
+test "a pair is refused exactly if its text doesn't end in plain code" (picks: List<u8>) {
+  language = each(Language.all)
+  pieces = whole_pieces(language)
+  whole = "x" + picks.map(pick => " {pieces[Int(pick) % pieces.size]}").join("")
+  expect refusal(with_pairs([for_os("MAC", whole, "A")], language.syntax())) is none
+
+  // What one text leaves open mustn't change how the next is read.
+  earlier = for_flag("DEBUG", "B", `(( ${`)
+  for (end, fault) in overruns(language) {
+    expect refusal(with_pairs([earlier, for_os("MAC", "A", "{whole} {end}")], language.syntax()))
+      == "the pair for the value MAC of OS has a text that {fault}"
+  }
 }
 
 test "a name or a value has to suit the syntax even if it has a pair" {
