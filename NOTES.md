@@ -117,6 +117,8 @@ Rule 5 is about my lines: the checks stand outside all their guards, and share n
   of assignment or comparison that has no `<variable>`.
 - A pair is refused if it's for a flag or value that isn't declared, if an earlier pair is for the
   same one, or if a text is blank or has an LF or a CR, even if no guard would use it.
+- Each text of a pair is read by itself, like a line. A here-document that it opens counts as an open
+  string. Open brackets and expansions aren't refused, and templates aren't read in this way.
 - Rule 6 compares the pairs' texts and the usual tests that no pair replaces. A template may be left
   out if pairs replace all its tests.
 - A pair's texts are written as they're given. The package doesn't check that they're tests in the

@@ -251,6 +251,9 @@ Any other system gets the else, unless you ask for [checks](#requirements-and-ch
 - `render` fails if a pair is for a flag or value that isn't declared, if two are for the same one,
   or if a text is blank, has a line break or is the same as another test. That's so even if no guard
   would use it. So to tell just two systems apart by one macro, use a flag and not a choice.
+- It fails likewise if a text has a comment to the end of the line, leaves a string or a comment
+  open, or ends with a continuation, as your syntax describes those. Your templates aren't checked
+  for that, and nor is a text for open brackets.
 
 ## Lines that would defeat their guards
 `render` refuses these, and quotes the line at fault. A line that no allowed configuration gets is

@@ -27,6 +27,7 @@ import ./src/options { Options, has_a_number, is_a_configuration }
 import ./src/pairs
 import ./src/render { Draft }
 import ./src/requirements { Rule, allowed_by, are_rules_for, rules_for }
+import ./src/scanner
 import ./src/spelling
 import ./src/status
 import ./src/steps {
@@ -50,6 +51,7 @@ pub type HereMark = syntax.HereMark
 pub type Expansion = syntax.Expansion
 pub type Status = status.Status
 pub type SyntaxError = syntax.SyntaxError
+pub type Overrun = scanner.Overrun
 pub type Clash = clashes.Clash
 
 // Tests a flag DEBUG by defined(DEBUG), and the value LINUX of a choice OS by defined(OS_LINUX).

@@ -3,7 +3,7 @@
 import ./clashes { Clash, check_lines }
 import ./options { Option }
 import ./pairs { Pairs }
-import ./scanner { Reading, read_steps }
+import ./scanner { Reading, check_pair_texts, read_steps }
 import ./steps { Step }
 import ./syntax { Syntax }
 
@@ -20,6 +20,7 @@ pub fn render(draft: Draft, options: [Option], syntax: Syntax) -> Text {
 
   steps = draft.steps
   own = syntax.check(options)
+  check_pair_texts(syntax)
   readings = read_steps(steps, syntax)
   check_lines(steps, draft.checks_end, readings, options, own, syntax)
 

@@ -6,7 +6,7 @@ import ./patterns { splits_word }
 import ./statement { Statement }
 import ./status { StatusReader }
 import ./steps { Step }
-import ./syntax { Expansion, Syntax }
+import ./syntax { Expansion, Syntax, SyntaxError }
 
 // Where a step begins, given the lines before it.
 pub type Place = new_line | continued_line | in_string | in_comment
@@ -59,6 +59,24 @@ pub fn read_steps(steps: [Step], syntax: Syntax) -> List<Reading> {
   readings
 }
 
+// How a text would take in what's written after it.
+pub table Overrun | description: Str {
+  line_comment    | "has a comment to the end of the line"
+  open_comment    | "leaves a comment open"
+  open_string     | "leaves a string open"
+  continuation    | "ends with a continuation"
+}
+
+// A pair's text is only a part of a directive, so it mustn't take in the rest, or the lines below.
+pub fn check_pair_texts(syntax: Syntax) fails SyntaxError {
+  fresh = Scanner.new(syntax)
+  for pair in syntax.pairs {
+    if (fresh.overrun_of(pair.test) else fresh.overrun_of(pair.opposite)) is some(overrun) {
+      fail :overrunning_pair(pair.subject, overrun)
+    }
+  }
+}
+
 fn last_word(code: [u8], syntax: Syntax) -> [u8]? {
   last = try code.find_last_where(byte => not syntax.ends_word(byte))
   before = code[..last].find_last_where(byte => syntax.ends_word(byte)) else -1
@@ -74,7 +92,8 @@ type Scanner {
   // as in C. It's strictly continued if the mark is last and isn't quoted or escaped.
   is_continued: Bool = false,
   is_strictly_continued: Bool = false,
-  has_mark_in_word: Bool = false,  // It has a comment's mark that begins none, as in $#.
+  has_mark_in_word: Bool = false,    // It has a comment's mark that begins none, as in $#.
+  ended_with_line: Overrun? = none,  // It has a comment or a short string that only its end closed.
 
   expansion: read Expansion? = none,
   nesting: Size = 0,  // How many closing marks the expansion still needs.
@@ -120,6 +139,16 @@ fn Scanner.is_at_new_line(self) -> Bool {
   }
 }
 
+fn Scanner.overrun_of(take self, text: Str) -> Overrun? {
+  var code = ""
+  @read(text, edit code)
+  match @place() {
+    :in_string => :open_string
+    :in_comment => :open_comment
+    :new_line | :continued_line => if @is_at_new_line() { @ended_with_line } else { :continuation }
+  }
+}
+
 // A syntax with no separators takes $# for a comment, and so indents the next line. Describing them
 // mustn't change a file that's right without them, so that indent stays unless it would split a
 // word or an operator.
@@ -138,6 +167,7 @@ fn Scanner.read(edit self, line: Str, edit code: Text) {
   continues_word = @is_strictly_continued and @is_in_word()
   @is_strictly_continued = false
   @has_mark_in_word = false
+  @ended_with_line = none
   @bare.clear()
   if @is_in_body { return @read_body(line) }
   if continues_word { @bare.push(mask) }
@@ -166,6 +196,7 @@ fn Scanner.read(edit self, line: Str, edit code: Text) {
     } else if @begins_comment(rest) {
       // The comment stays in the code, since some syntaxes write their directives as comments.
       code.add(line[code_start..])
+      @ended_with_line = :line_comment
       @is_continued = false
       @is_in_body = not @here_documents.is_empty()
       return
@@ -176,7 +207,11 @@ fn Scanner.read(edit self, line: Str, edit code: Text) {
   }
 
   // An escape that's last in the line takes the line break, and so goes past the end.
-  if @span is some(span) and span.kind is :short_string and at == line.size { @span = none }
+  if @span is some(span) and span.kind is :short_string and at == line.size {
+    @span = none
+    @ended_with_line = :open_string
+  }
+
   if @span?.kind == :comment { return }
 
   tail = line[code_start..]

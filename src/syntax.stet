@@ -5,6 +5,7 @@ import ./meaning { are_pairs, name_of }
 import ./options { Option, flag_on }
 import ./pairs { Pair, Pairs, Subject, all_subjects, by_subject, subject_of }
 import ./patterns { has_whole }
+import ./scanner { Overrun }
 import ./spelling { Spelling, is_name_byte }
 import ./status { Status }
 import ./steps { Branching }
@@ -160,6 +161,7 @@ pub type SyntaxError =
   | undeclared_pair(Subject)
   | repeated_pair(Subject)
   | bad_pair(Subject)
+  | overrunning_pair(Subject, Overrun)
   | no_stop
   | no_message_slot(Text)
   | unwritable_message(Text)
@@ -183,6 +185,8 @@ SyntaxError is Shown {
       :undeclared_pair(subject) => "the syntax has a pair for {subject}, which isn't declared"
       :repeated_pair(subject) => "the syntax has two pairs for {subject}"
       :bad_pair(subject) => "the pair for {subject} has a text that's blank or has a line break"
+      :overrunning_pair(subject, overrun) =>
+        "the pair for {subject} has a text that {overrun.description}"
       :no_stop => "the document asks for checks, and the syntax has no stop"
       :no_message_slot(template) => "the template \"{template}\" has no <message>"
       :unwritable_message(message) => "the syntax can't write the message {message}"
