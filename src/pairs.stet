@@ -20,7 +20,14 @@ Subject is Shown {
 
 // `test` says that the flag is on, or that the choice has the value, and `opposite` has to say that
 // it isn't so. Both are in the file's own language, and have no slots.
-pub data Pair { subject: Subject, test: Text, opposite: Text }
+pub data Pair {
+  subject: Subject,
+  test: Text,
+  opposite: Text,
+
+  // What the two read, which no line may set. With no list, that's every word in them.
+  variables: List<Text>? = none,
+}
 
 pub type Pairs = Map<Subject, Pair>
 
@@ -80,7 +87,7 @@ pub fn subject_of(test: Test, options: [Option]) -> Subject {
 
 // What the pair's tests may read. No slot shows which words those are, so all of them count, even a
 // quoted one, as in "$LOG".
-internal fn Pair.variables(self) -> List<Text> { words_in(@test) + words_in(@opposite) }
+internal fn Pair.variables_read(self) -> List<Text> { words_in(@test) + words_in(@opposite) }
 
 // A word that a dot joins to the one before it is a member of that, and is given by its whole path.
 fn words_in(text: Str) -> List<Text> {

@@ -420,7 +420,7 @@ internal fn Syntax.variables_of(self, options: [Option], own: Pairs) -> List<Tex
   of_flag = variables_in(@on) + variables_in(@off)
   of_choice = variables_in(@equals) + variables_in(@differs)
   all_subjects(options).flat_map(subject => {
-    if own.get(subject) is some(pair) { return pair.variables() }
+    if own.get(subject) is some(pair) { return pair.variables_read() }
     match subject {
       :flag(name) => of_flag.map(word => word.replace("<name>", name))
       :value(name, value) => of_choice.map(word => fill_choice(word, name, value))

@@ -124,6 +124,9 @@ passes ";" on_platform win32 "exec(open('separator.py').read()); print(SEP)"
 passes ready on_platform linux "OS = 'LINUX'; exec(open('native.py').read())"
 stops "$one_os" on_platform win32 "OS = 'LINUX'; exec(open('native.py').read())"
 
+passes True env DEBUG=1 python3 settings.py
+passes False env -u DEBUG python3 settings.py
+
 for header in nonzero.h unspaced.h; do
   passes "int a;" in_c $header -DASAN
   passes "int a;" in_c $header -DASAN -DDEBUG=0

@@ -1,9 +1,9 @@
 // Lines that set or unset an option, and so would change what the later guards see.
 
-import variants { Document, Syntax, c_preprocessor }
+import variants { Condition, Document, Pair, Syntax, c_preprocessor }
 import ./documents { debug, line_at_fault, rendered }
 import ./languages { python, shell }
-import ./native { apple, for_flag, for_os, native_shell, with_pairs }
+import ./native { apple, for_flag, for_os, from_environment, native_shell, with_pairs }
 
 test "a line can't turn on an option for the guards after it" {
   expect line_at_fault([(:on("TRACE"), "#define DEBUG 1"), (debug, "int checks;")], c_preprocessor)
@@ -127,4 +127,23 @@ test "a line may set what only the replaced tests would have read" {
   )
 
   expect rendered([(:always, text)], syntax) == "{text}\n"
+}
+
+test "a settings file may set a word of a pair that lists no variables" {
+  lines: List<(Condition, Str)> = [
+    (:always, "import os"),
+    (debug, "DEBUG = True"),
+    (:off("DEBUG"), "DEBUG = False"),
+    (:always, "print(DEBUG)"),
+  ]
+
+  listed = Pair { ..from_environment, variables: [] }
+  expect line_at_fault(lines, with_pairs([listed], python)) is none
+  expect line_at_fault(lines, with_pairs([from_environment], python)) == "DEBUG = True"
+}
+
+test "a line can't set a variable that a pair lists" {
+  pair = Pair { ..for_flag("DEBUG", `[ -n "$LOG" ]`, `[ -z "$LOG" ]`), variables: ["LOG"] }
+  expect line_at_fault([(:always, "n=1")], with_pairs([pair], shell)) is none
+  expect line_at_fault([(:always, "LOG=1")], with_pairs([pair], shell)) == "LOG=1"
 }

@@ -1,8 +1,11 @@
 // For test/checks.sh. Prints files with checks or a user's own tests, each after its name.
 
-import variants { Document, Syntax, c_preprocessor }
+import variants { Document, Pair, Syntax, c_preprocessor }
 import ./languages { python, shell }
-import ./native { groupless_c, native_c, native_python, native_shell, nonzero_c, unspaced_c }
+import ./native {
+  from_environment, groupless_c, native_c, native_python, native_shell, nonzero_c, unspaced_c,
+  with_pairs,
+}
 import ./sanitizer { needs_debug, sanitized }
 
 fn print_header(name: Str, take file: Document, syntax: Syntax) {
@@ -37,6 +40,16 @@ fn print_with_pairs() {
   program.add(:equals("OS", "WINDOWS"), "SEP = ';'")
   program.add(:differs("OS", "WINDOWS"), "SEP = ':'")
   Console.print("==> separator.py\n{program.render(native_python)}")
+}
+
+fn print_with_variables() {
+  var program = sanitized([])
+  program.add(:always, "import os")
+  program.add(:on("DEBUG"), "DEBUG = True")
+  program.add(:off("DEBUG"), "DEBUG = False")
+  program.add(:always, "print(DEBUG)")
+  syntax = with_pairs([Pair { ..from_environment, variables: [] }], python)
+  Console.print("==> settings.py\n{program.render(syntax)}")
 }
 
 fn print_with_templates() {
@@ -74,6 +87,7 @@ fn main() {
   many = Document.new([:choice("BOARD", List.filled_by(1000, i => "MODEL_{i}"))])
   print_ending_with("ready", "many.h", many, c_preprocessor)
   print_with_pairs()
+  print_with_variables()
   print_with_templates()
   print_with_no_group()
 }

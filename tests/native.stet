@@ -30,6 +30,9 @@ pub const native_python =
 pub const native_shell =
   with_pairs([for_flag("DEBUG", `[ "$LOG" = debug ]`, `[ "$LOG" != debug ]`)], shell)
 
+pub const from_environment =
+  for_flag("DEBUG", "os.environ.get('DEBUG') == '1'", "os.environ.get('DEBUG') != '1'")
+
 // These take -DDEBUG=0 for off.
 pub const nonzero_c = Syntax {
   ..c_preprocessor,
