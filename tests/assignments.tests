@@ -147,3 +147,21 @@ test "a line can't set a variable that a pair lists" {
   expect line_at_fault([(:always, "n=1")], with_pairs([pair], shell)) is none
   expect line_at_fault([(:always, "LOG=1")], with_pairs([pair], shell)) == "LOG=1"
 }
+
+const words: List<Text> = ["DEBUG", "TRACE", "OS", "sys", "sys.flags", "env['LOG']", "LOG", "x"]
+
+// TRACE and the value LINUX have their usual tests, and a list needn't keep to its pair's words.
+test "a line is refused exactly if it sets what some test is said to read" (picks: List<u8>?) {
+  variables = picks.map(list => list.first_items(3).map(pick => words[Int(pick) % words.size]))
+  pair = Pair { ..for_flag("DEBUG", "sys.flags", "env['LOG']"), variables }
+  syntax = with_pairs([pair, Pair { ..darwin, variables: [] }], python)
+  counted = (variables else ["sys", "sys.flags", "LOG"]) + ["TRACE", "OS"]
+  for word in words {
+    expect (line_at_fault([(:always, "{word} = 1")], syntax) is not none) == counted.has(word)
+  }
+}
+
+test "no line sets a variable that's blank" {
+  syntax = with_pairs([Pair { ..apple, variables: [""] }])
+  expect line_at_fault([(:always, "#define X")], syntax) is none
+}
