@@ -1,11 +1,7 @@
 # Notes
 
 ## Open questions
-- For a choice of two values, it's natural to give one the other's pair in reverse, such as
-  `defined(_WIN32)` for both "is WINDOWS" and "isn't POSIX". Rule 6 refuses that, as two tests that
-  are written alike. Should it be accepted? A flag does the same job today.
-- A pair has no slot to show what it reads, so every word in it counts, and `[ "$LOG" = debug ]` has
-  a harmless `debug=1` refused. Should a pair be able to list its variables?
+None.
 
 ## Rules that must always hold
 1. In every allowed configuration, I get exactly the lines that I tagged for it, in my order.
@@ -120,14 +116,16 @@ Rule 5 is about my lines: the checks stand outside all their guards, and share n
 - Each text of a pair is read by itself, like a line. A here-document that it opens counts as an open
   string. Open brackets and expansions aren't refused, and templates aren't read in this way.
 - Rule 6 compares the pairs' texts and the usual tests that no pair replaces. A template may be left
-  out if pairs replace all its tests.
+  out if pairs replace all its tests. Two values can't have each other's pair in reverse.
 - A pair's texts are written as they're given. The package doesn't check that they're tests in the
   file's language, or that they're opposites.
 - A pair's text may have operators of its own, so inside an operator it's always put in the group.
   If the group adds nothing, it goes between the `before` and `after` of an operator that has both,
   unless the two operators have the same `between`, as `all(a, b)` and `any(a, b)` do.
-- A pair is taken to read every word in its texts, even a quoted one, so a line that sets one is
-  refused. Of `sys.platform` it reads that and `sys`, but not `platform`. What only the replaced
-  tests would read, such as `OS_LINUX`, may be set.
+- A pair with no list of variables is taken to read every word in its texts, even a quoted one, so a
+  line that sets one is refused. Of `sys.platform` it reads that and `sys`, but not `platform`. What
+  only the replaced tests would read, such as `OS_LINUX`, may be set.
+- A listed variable counts just as it's written, so `sys.platform` doesn't bring in `sys`. It needn't
+  be in the pair's texts, and a blank one matches no line.
 - If any value of a choice has a pair, the checks test that choice for several values, whatever
   `can_have_several_values` says.

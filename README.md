@@ -244,10 +244,10 @@ Any other system gets the else, unless you ask for [checks](#requirements-and-ch
   Conditions and messages use your declared names and values, which still have to suit the syntax.
 - If a value has a pair, the checks test its choice for several values, even without
   `can_have_several_values`. In Python, `sys.platform == 'win32'` and `OS == 'MAC'` can both hold.
-- A line is [refused](#lines-that-would-defeat-their-guards) if it sets any word of a pair's texts,
-  such as `NDEBUG` or `sys.platform`. The package can't tell which words are variables, so
-  `[ "$LOG" = debug ]` rules out `debug=1` too. A line may set what only the replaced tests would
-  read, such as `OS_LINUX` here.
+- A line is [refused](#lines-that-would-defeat-their-guards) if it sets what a pair reads. List that
+  in the pair, as in `variables: ["LOG"]`, and only those count, even if the list is empty. With no
+  list, every word of its texts counts, so `[ "$LOG" = debug ]` rules out `debug=1` too. A line may
+  set what only the replaced tests would read, such as `OS_LINUX` here.
 - `render` fails if a pair is for a flag or value that isn't declared, if two are for the same one,
   or if a text is blank, has a line break or is the same as another test. That's so even if no guard
   would use it. So to tell just two systems apart by one macro, use a flag and not a choice.

@@ -85,9 +85,14 @@ pub fn subject_of(test: Test, options: [Option]) -> Subject {
   }
 }
 
-// What the pair's tests may read. No slot shows which words those are, so all of them count, even a
-// quoted one, as in "$LOG".
-internal fn Pair.variables_read(self) -> List<Text> { words_in(@test) + words_in(@opposite) }
+// With no list, nothing shows which words are variables, so all of them count, even a quoted one,
+// as in "$LOG".
+internal fn Pair.variables_read(self) -> List<Text> {
+  listed = @variables else return words_in(@test) + words_in(@opposite)
+
+  // A blank one would be found in every #define.
+  listed.filter(name => not name.is_blank())
+}
 
 // A word that a dot joins to the one before it is a member of that, and is given by its whole path.
 fn words_in(text: Str) -> List<Text> {

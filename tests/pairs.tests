@@ -190,6 +190,12 @@ test "a pair's text can't be that of another test" {
     == "the syntax writes two different tests as {text}"
 }
 
+test "two values can't have each other's pair in reverse" {
+  mirrored = with_pairs([for_os("MAC", "A", "!A"), for_os("LINUX", "!A", "A")])
+  file = Document.new([:choice("OS", ["LINUX", "MAC"])])
+  expect file.render(mirrored) fails SyntaxError(:ambiguous_test("A"))
+}
+
 test "the tests that a pair replaces needn't be distinct, or have a template" {
   reversed = with_pairs([for_flag("DEBUG", "!defined(DEBUG)", "defined(DEBUG)")])
   expect directive_for(:on("DEBUG"), reversed) == "#if !defined(DEBUG)"
