@@ -71,7 +71,8 @@ pub table Overrun | description: Str {
 pub fn check_pair_texts(syntax: Syntax) fails SyntaxError {
   fresh = Scanner.new(syntax)
   for pair in syntax.pairs {
-    if (fresh.overrun_of(pair.test) else fresh.overrun_of(pair.opposite)) is some(overrun) {
+    for text in [pair.test[..], pair.opposite[..]] {
+      overrun = (copy fresh).overrun_of(text) else continue
       fail :overrunning_pair(pair.subject, overrun)
     }
   }
