@@ -176,7 +176,7 @@ fn Scanner.read(edit self, line: Str, edit code: Text) {
   var at = 0, code_start = 0
   while at < line.size {
     rest = line.bytes[at..]
-    if not @status.is_set and (@span?.kind.has_escapes else true) { @status.look_at(rest) }
+    if @begins_mark[rest[0]] and @can_read_status() { @status.look_at(rest) }
     if @span is some(span) {
       if span.kind.has_escapes and @syntax.escape is some(mark) and rest.starts_with(mark) {
         at += mark.size + 1
@@ -248,6 +248,11 @@ fn Scanner.read_body(edit self, line: Str) {
   @is_continued = false
 }
 
+// Whether a mark at this point would read the status from before its statement.
+fn Scanner.can_read_status(self) -> Bool {
+  not @status.is_set and (@span?.kind.has_escapes else true)
+}
+
 fn Scanner.is_in_word(self) -> Bool {
   @syntax.separators is not none and @bare.last() is some(byte) and not @syntax.ends_word(byte)
 }
@@ -287,7 +292,7 @@ fn Scanner.read_here_mark(edit self, text: [u8]) -> Size? {
   // The last two characters of <<< are no mark.
   if @expansion is not none or @bare.last() == text.first() { return none }
   document = try here_document_opened_by(text, @syntax)
-  can_read_status = not document.is_quoted and not @status.is_set
+  can_read_status = @can_read_status() and not document.is_quoted
   @here_documents.push_back(OpenDocument { document, can_read_status })
   document.size
 }
