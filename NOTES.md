@@ -105,7 +105,8 @@ Rule 5 is about my lines: the checks stand outside all their guards, and share n
   sets nothing, and is accepted.
 - A line that reads the status is refused after a test even if no statement comes before it. A mark
   counts in the later lines of a statement too, such as a pipeline's or an unquoted here-document's,
-  unless one of its own commands has ended before that. `$$?` reads no status, and a stop may read it.
+  unless one of its own commands has ended before that. `$$?` reads no status, and a stop may read
+  it.
 - For the status, a line that's only one of `kept_by`, such as `{` or `fi`, is no statement.
 - A dropped line is never at fault. An assignment or a directive of several lines is quoted by its
   first.
@@ -113,8 +114,8 @@ Rule 5 is about my lines: the checks stand outside all their guards, and share n
   of assignment or comparison that has no `<variable>`.
 - A pair is refused if it's for a flag or value that isn't declared, if an earlier pair is for the
   same one, or if a text is blank or has an LF or a CR, even if no guard would use it.
-- Each text of a pair is read by itself, like a line. A here-document that it opens counts as an open
-  string. Open brackets and expansions aren't refused, and templates aren't read in this way.
+- Each text of a pair is read by itself, like a line. A here-document that it opens counts as an
+  open string. Open brackets and expansions aren't refused, and templates aren't read in this way.
 - Rule 6 compares the pairs' texts and the usual tests that no pair replaces. A template may be left
   out if pairs replace all its tests. Two values can't have each other's pair in reverse.
 - A pair's texts are written as they're given. The package doesn't check that they're tests in the
@@ -125,7 +126,7 @@ Rule 5 is about my lines: the checks stand outside all their guards, and share n
 - A pair with no list of variables is taken to read every word in its texts, even a quoted one, so a
   line that sets one is refused. Of `sys.platform` it reads that and `sys`, but not `platform`. What
   only the replaced tests would read, such as `OS_LINUX`, may be set.
-- A listed variable counts just as it's written, so `sys.platform` doesn't bring in `sys`. It needn't
-  be in the pair's texts, and a blank one matches no line.
+- A listed variable counts just as it's written, so `sys.platform` doesn't bring in `sys`. It
+  needn't be in the pair's texts, and a blank one matches no line.
 - If any value of a choice has a pair, the checks test that choice for several values, whatever
   `can_have_several_values` says.

@@ -34,7 +34,8 @@ fn main() {
 ```
 
 [demo/main.stet](demo/main.stet) writes one list of settings as both a header and a shell script,
-each with checks that stop a build which isn't allowed.
+each with checks that stop a build which isn't allowed. Before you write a script, read the
+[limits](#limits): above all, **an alias has no effect under the guard that defines it.**
 
 ## Options and conditions
 An option is a `:flag(name)`, which is on or off, or a `:choice(name, values)`, which has exactly
@@ -57,6 +58,10 @@ limit, 10,000 lines with unrelated conditions of a few tests each take about 5 s
 flags, 100,000 such lines take about 2. Each further flag doubles the time and the memory. A
 chain can take time for each of its branches times its lines, which is about a second for a choice
 of 1,000 values with 20 lines each.
+
+Large conditions cost more. One that's built from 300 rules over 16 flags takes over a minute, as do
+2,000 lines that each list many of a choice's 2,000 values. A line for 8,000 of 16,000 values takes
+30 seconds and 2 GB, and checks for an `allowed` that lists 3,000 configurations take 40 seconds.
 
 ## Requirements and checks
 With no `-DOS_LINUX`, or a misspelled one, an else would quietly give you another system's lines.
@@ -269,31 +274,68 @@ never at fault. The C preset, the Python above and the demo's shell each describ
 | A line that reads the status, if some allowed configuration would run a guard's test or a filler between your previous statement and it | `exit $?` after a guard with no else | `status` |
 | A guarded statement with a form feed in its indent | | `close: none` |
 
-The package knows no more of a language than its `Syntax` says, and these rules are simple. They
-miss the following, which can give a wrong file with no error:
+## Limits
+**In the shell, an alias has no effect under the guard that defines it,** since the shell reads a
+whole `if` before it runs any of it. If `alias rm='echo would remove'` and `rm data` share a guard,
+the file really deletes `data`, with no error. Use a function instead. Likewise, a pattern that
+needs `shopt -s extglob` is a syntax error under the guard that sets it.
+
+The package knows no more of a language than its `Syntax` says, and its rules are simple. They also
+miss the following, which can give a wrong file with no refusal. [REVIEWS.md](REVIEWS.md) has inputs
+for many of them.
+
+Setting an option:
 - Other ways to assign, or an assignment that isn't first in its line. In C, those include an
   `#include` or `#pragma pop_macro`. In Python, `DEBUG: bool = True`, `DEBUG |= x`, `a, DEBUG = …`,
-  `del DEBUG` or an import. In the shell, `x; DEBUG=1`, `export A=1 DEBUG=1`, `unset -v DEBUG`,
-  `readonly`, `read`, `eval` or `${DEBUG:=1}`.
-- A change to a value's own macro, if you test by `<name> == <value>`. Only the words of a test that
-  have its `<name>` count as what it reads.
-- A change to what a pair reads without naming it, as through a function or another macro.
-- Other ways to read the shell's status than `$?` and `${?}`, such as a bare `exit` or `return`, the
-  end of a script or a function, a trap, or bash's `PIPESTATUS`. A guard changes `$_` too.
+  `del DEBUG`, a `for` or an import. In the shell, `x; DEBUG=1`, `export A=1 DEBUG=1`,
+  `unset -v DEBUG`, `readonly`, `local`, `for`, `read`, `eval` or `${DEBUG:=1}`.
+- Only the words of a template that have its `<name>` count as what it reads. That misses a value's
+  own macro in `<name> == <value>`, and takes `cfg.<name>` to read `DEBUG` and not `cfg.DEBUG`.
+- A change to what a pair reads but leaves out of its `variables`. With no list, that's whatever
+  isn't one of its words, such as `os.environ['LOG']`, or what a function or another macro reads.
+
+The shell's status:
+- Other ways to read it than `$?` and `${?}`, such as a bare `exit` or `return`, the end of a script
+  or a function, a trap, or bash's `PIPESTATUS`. A guard changes `$_` too.
 - A `$?` after an unquoted `;`, `&` or `|` in its line, even where no command has ended, as in
   `echo >&2 $?` or `$((rc | $?))`. Also one that a loop comes back to, or that follows a line such
   as `case $1 in`, `;;` or `done <file`, which is taken for a statement.
-- Other unfinished statements, such as a shell `if x` before its `then`, a `case` between its
-  patterns, or an open `$(` or array.
+
+Where a guard may go:
+- Other unfinished statements, such as a shell `if x` before its `then`, bash's `|&`, an open `$(`
+  or array, or a C macro's name before its `(`. Also a guard around one arm of a shell `case`, or
+  just the first line of a loop or a function.
 - A shell keyword that isn't first in its line, as in `echo a; else`. And `if x; then echo fi` is
   taken for whole.
+- A line that has to come first, under a guard or after the checks: `#!`, a byte order mark, or
+  Python's docstring, `# coding` or `from __future__`.
+
+Strings and comments:
 - A here-document inside double quotes, as in `"$(cat <<END`, which is read as part of that string.
   Also one whose word is on the next line, or whose last line of text ends with a backslash.
 - Quotes that nest, as in `"$(echo "'")"` or an f-string, bash's `$'…'`, and C's trigraphs.
+- A shell `#` hides the rest of its line even straight after `$(…)` or `$((…))`, inside backticks,
+  or in a regular expression's `(#`.
+- A guard or its indent can get into a shell `${…}` that has a line break.
+- C is misread where a backslash continues a `//` comment, splits `*/`, a number or a string's
+  escape, or has a space after it in a string. That can hide a `#define`, as does a vertical tab
+  before one.
+- In Python, a guarded line that's only a backslash can move the next statement to another block.
 
-Under a guard, they also refuse some valid shell: an `if` that begins or ends in the middle of a
-line, as in `a | if x; then`, `else y; fi` or `if x; then y; fi >log`, and a `case` pattern such as
-`fi)`. Begin a line with each keyword, and quote the pattern.
+Tests and names:
+- A template isn't grouped for an operator that the syntax doesn't have, or checked for comments.
+- Python takes some different names for one, such as `µ` (U+00B5) and `μ` (U+03BC).
+- Python can't run 100 nested guards, or a chain of a few thousand branches.
+- A test of an unset variable fails in Python, and in the shell after `set -u`. If only some values
+  of a choice have pairs, the checks still read its usual variable.
+
+Some valid lines are refused:
+- Under a guard, a shell `if` that begins or ends in the middle of a line, even a continued one, as
+  in `a | if x; then`, `else y; fi` or `if x; then y; fi >log`, and a `case` pattern such as `fi)`.
+  Begin a new line with each keyword, and quote the pattern.
+- Straight after a guard, a function of one line that reads the status, as in `f() { echo $?; }`.
+- A Python or shell comment that ends with a backslash, just before a guard.
+- `DEBUG=1 make`, or a Python class's own `DEBUG = 1`, though they set no option.
 
 ## What's proved
 The proofs go from what you pass to `new` and `add` as far as the layout, which is the list of lines
@@ -352,8 +394,8 @@ It's only tested that a good syntax is found fit, that `render` refuses any othe
 file's guards are made of those single tests.
 
 ## What's only tested
-- Writing the layout as text: spelling the guards and the stops, finding strings and comments,
-  indenting, ending the lines and adding fillers.
+- Writing the layout as text: spelling and grouping the guards, spelling the stops, finding strings
+  and comments, indenting, ending the lines and adding fillers.
 - Which failure a refusal gives, the other reasons to refuse a syntax, and refusing a line that
   would break a directive or defeat its guard.
 - That guards are simplified, that common guards are nested, that an else with nothing but a chain
@@ -374,4 +416,6 @@ what its tagged lines do with no guards.
 
 Random checks are read back too, and tried on every way to set their options. A few files with
 checks go through the real C preprocessor, Python and shell. Random documents and checks are also
-tried with random pairs, whose texts have operators of their own in the real languages.
+tried with random pairs, whose texts have operators of their own in the real languages. So are
+documents whose templates have operators. Random scripts that read `$?` are followed through every
+configuration, and have to be refused exactly if one would read a guard's status.

@@ -177,3 +177,10 @@ These fail loudly, or no rule covers them:
 - Python's `# coding: latin-1` line silently stops counting if it comes after the checks.
 - A Python or shell comment that ends with a backslash is refused before a guard, though it
   continues nothing. So are `DEBUG=1 make`, and a class's own `DEBUG = 1`, which set no option.
+
+## Fixed since
+- Of the first review, bugs 1 (for `$?` and `${?}`), 2 and 5, a pair's text that leaves a comment
+  open or ends with one, and both of NOTES.md's questions.
+- Of the second, bug 1, and the group that adds nothing.
+
+README.md gives the rest as limits.
