@@ -213,7 +213,7 @@ pub fn Document.add_checks(edit self) fails ChecksError {
 
 // Returns the file, in which every line ends with the syntax's newline.
 pub fn Document.render(self, language: Syntax) -> Text fails SyntaxError | Clash {
-  // These only tie the file to the claims of `steps`. Writing the text is tested, and not proved.
+  // These only tie the file to the claims of `draft`. Writing the text is tested, and not proved.
   claim succeeds
     == (@draft(language) succeeds
       and render.render(@draft(language), @options.declared, language) succeeds)

@@ -51,7 +51,7 @@ pub fn check_lines(
   if syntax.continuation is some(mark) { check_continuations(steps, mark) }
   check_spans(steps, readings)
   check_finished(steps, readings)
-  if syntax.keywords is not none { check_pairs(steps, readings, syntax) }
+  if syntax.keywords is not none { check_partners(steps, readings, syntax) }
   if syntax.ends_by_indentation() {
     check_first_statements(steps, readings, syntax)
     check_form_feeds(steps, readings, syntax)
@@ -191,9 +191,9 @@ fn check_finished(steps: [Step], readings: [Reading]) {
   }
 }
 
-// The user's own directives have to pair up within each branch, or they'd pair with the package's.
-// Outside all guards they can't do that, so a file may be a fragment of a larger one.
-fn check_pairs(steps: [Step], readings: [Reading], syntax: Syntax) {
+// A directive of the user's needs its partners in the same branch, or it would take the package's.
+// Outside all guards it can't do that, so a file may be a fragment of a larger one.
+fn check_partners(steps: [Step], readings: [Reading], syntax: Syntax) {
   // For each open branch, the lines in it that opened a section which is still open.
   var branches = List<List<Text>>()
   for at, step in steps {
@@ -207,13 +207,13 @@ fn check_pairs(steps: [Step], readings: [Reading], syntax: Syntax) {
       :close => {}
       :line(text) => if not branches.is_empty()
           and role_of(step, readings[at], syntax) is some(role) {
-        track_pairs(edit branches[branches.size - 1], text, role)
+        track_sections(edit branches[branches.size - 1], text, role)
       }
     }
   }
 }
 
-fn track_pairs(edit unclosed: List<Text>, line: Str, role: Role) {
+fn track_sections(edit unclosed: List<Text>, line: Str, role: Role) {
   match role {
     :opening => unclosed.push(line)
     :branching => if unclosed.is_empty() { fail Clash.unpaired_directive(line) }

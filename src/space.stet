@@ -48,12 +48,6 @@ pub spec fn Space.value_in(self, configuration: Int, option: Int) -> Int {
   digit_of(configuration, digit.stride, digit.having.size, digit.limit)
 }
 
-// Each configuration gives each option one of its values.
-pub proof fn has_a_value(space: Space, configuration: Int, option: Int) {
-  require 0 <= configuration < space.size, 0 <= option < space.value_counts().size
-  claim 0 <= space.value_in(configuration, option) < space.value_counts()[option]
-}
-
 // Each combination of values is some configuration.
 pub proof fn has_combination(space: Space, values: [Int]) {
   require are_digits(values, space.value_counts())

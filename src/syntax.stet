@@ -80,8 +80,8 @@ pub data Syntax {
 
   // A statement is refused if it begins like one of the `assignments`, such as "<variable> =", and
   // not like one of the `comparisons`, such as "<variable> ==". A space stands for any white space,
-  // or none. A <variable> is a word of a test that has a declared option's <name> in it, or any
-  // word of a pair.
+  // or none. A <variable> is a word of a test that has a declared option's <name> in it, or one of
+  // a pair's `variables`. Only if a pair has no such list does every word of its texts count.
   assignments: List<Text> = [],
   comparisons: List<Text> = [],
 
@@ -133,7 +133,8 @@ pub data Keywords {
   closes_inline: Bool = false,
 }
 
-// Joins the parts of a guard. Only a prefix form, such as all(a, b), needs `before` and `after`.
+// Joins the parts of a guard. `before` and `after` go around them all, as in all(a, b) or (a && b).
+// If the syntax's `group` adds nothing, at least one of its two operators needs both.
 pub data Operator { between: Text, before: Text = "", after: Text = "" }
 
 fn Operator.is_enclosed(self) -> Bool { not @before.is_blank() and not @after.is_blank() }
