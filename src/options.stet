@@ -6,6 +6,7 @@ import ./meaning {
 }
 import ./numbering { number_with, product, product_grows_with }
 import ./space { Space, has_combination }
+import ./spelling { is_blank_or_multiline }
 
 // A flag is on or off, and a choice has exactly one of its values.
 pub type Option = flag(Text) | choice(Text, List<Text>)
@@ -222,7 +223,6 @@ fn check_option(option: Option) {
   }
 }
 
-// Such a name would leave a hole in its directive, or cut the directive in two.
 fn check_name(name: Str) {
-  if name.is_blank() or name.has('\n') or name.has('\r') { fail OptionError.bad_name(name) }
+  if is_blank_or_multiline(name) { fail OptionError.bad_name(name) }
 }

@@ -3,7 +3,7 @@
 import ./formula { Test }
 import ./meaning { are_pairs, condition_of, is_declared }
 import ./options { Option }
-import ./spelling { is_name_byte }
+import ./spelling { is_blank_or_multiline, is_name_byte }
 import ./syntax { SyntaxError }
 
 // A flag, or a choice and then one of its values.
@@ -50,7 +50,7 @@ pub fn by_subject(pairs: [Pair], options: [Option]) -> Pairs fails SyntaxError {
   for pair in pairs {
     if not declared.has(pair.subject) { fail :undeclared_pair(pair.subject) }
     if found.has(pair.subject) { fail :repeated_pair(pair.subject) }
-    if breaks_directive(pair.test) or breaks_directive(pair.opposite) {
+    if is_blank_or_multiline(pair.test) or is_blank_or_multiline(pair.opposite) {
       fail :bad_pair(pair.subject)
     }
 
@@ -59,8 +59,6 @@ pub fn by_subject(pairs: [Pair], options: [Option]) -> Pairs fails SyntaxError {
 
   found
 }
-
-fn breaks_directive(text: Str) -> Bool { text.is_blank() or text.has('\n') or text.has('\r') }
 
 pub fn all_subjects(options: [Option]) -> List<Subject> {
   claim every subject: Subject {

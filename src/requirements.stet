@@ -5,6 +5,7 @@ import ./formula { Formula }
 import ./meaning { is_declared, is_requirement }
 import ./options { Condition, OptionError, Options }
 import ./space { Space }
+import ./spelling { is_blank_or_multiline }
 
 // The checks give the message, such as "ASAN needs DEBUG", to a build that doesn't meet the
 // condition.
@@ -28,7 +29,7 @@ pub fn rules_for(options: Options, requirements: [Requirement]) -> List<Rule> fa
   var rules = List<Rule>()
   for requirement in requirements {
     message = requirement.message
-    if message.is_blank() or message.has('\n') or message.has('\r') { fail :bad_message(message) }
+    if is_blank_or_multiline(message) { fail :bad_message(message) }
     rules.push(Rule { condition: options.resolve(requirement.condition), message })
   }
 

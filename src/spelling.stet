@@ -1,5 +1,5 @@
-// What a name or a value may look like. Nothing is quoted or escaped, so one that the language
-// reads differently would break its directive, or change what the directive means.
+// What a name, a value or a message may look like. Nothing is quoted or escaped, so one that the
+// language reads differently would break its directive, or change what the directive means.
 
 import unicode
 
@@ -24,6 +24,11 @@ fn is_identifier(name: Str) -> Bool {
 
 fn is_in_word(character: Char) -> Bool {
   unicode.is_letter(character) or character.is_digit() or character == '_'
+}
+
+// Such a text would leave a hole in its directive, or cut the directive in two.
+pub fn is_blank_or_multiline(text: Str) -> Bool {
+  text.is_blank() or text.has('\n') or text.has('\r')
 }
 
 // A byte outside ASCII is taken for part of a letter.
