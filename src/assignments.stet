@@ -2,8 +2,9 @@
 
 import ./options { Option }
 import ./pairs { Pairs }
-import ./patterns { end_of_match, splits_word }
+import ./patterns { end_of_match }
 import ./syntax { Syntax, variable_slot }
+import ./words { splits_name }
 
 pub type Assignments {
   forms: List<Form>,
@@ -42,9 +43,9 @@ fn Assignments.begins_with(self, code: [u8], form: Form) -> Bool {
 
   // A name needn't be a single word, so each place where it could end is tried.
   for end in start..=min(code.size, start + @longest_variable) {
-    if not splits_word(code, end)
+    if not splits_name(code, end)
         and end_of_match(code, end, form.after) is some(last)
-        and not splits_word(code, last)
+        and not splits_name(code, last)
         and @variables.has(code[start..end]) {
       return true
     }

@@ -7,6 +7,7 @@ import ./patterns { is_whole_at }
 import ./scanner { Reading }
 import ./steps { Step }
 import ./syntax { Keywords, Syntax }
+import ./words { ascii_word_bytes }
 
 // Each case holds the line that's at fault.
 pub type Clash =
@@ -260,7 +261,7 @@ fn begins_with_any(line: Str, keywords: [Text]) -> Bool {
 fn keyword_of(line: [u8]) -> List<u8> {
   var keyword = List<u8>(), is_in_word = false
   for byte in line {
-    is_word_byte = byte.is_letter() or byte.is_digit() or byte == '_'
+    is_word_byte = ascii_word_bytes.has(byte)
     if is_in_word and not is_word_byte { break }
     is_in_word = is_word_byte
     if not byte.is_space() { keyword.push(byte) }

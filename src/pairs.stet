@@ -3,8 +3,9 @@
 import ./formula { Test }
 import ./meaning { are_pairs, condition_of, is_declared }
 import ./options { Option }
-import ./spelling { is_blank_or_multiline, is_name_byte }
+import ./spelling { is_blank_or_multiline }
 import ./syntax { SyntaxError }
+import ./words { is_name_byte }
 
 // A flag, or a choice and then one of its values.
 pub type Subject = flag(Text) | value(Text, Text)

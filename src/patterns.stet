@@ -1,6 +1,6 @@
 // Finds a syntax's words and operators in a text, however they're spaced.
 
-import ./spelling { is_name_byte }
+import ./words { splits_name }
 
 // A space in the pattern matches any white space, and has to have some only between two words.
 pub fn end_of_match(code: [u8], start: Size, pattern: [u8]) -> Size? {
@@ -8,7 +8,7 @@ pub fn end_of_match(code: [u8], start: Size, pattern: [u8]) -> Size? {
   for byte in pattern {
     if byte == ' ' {
       at = code.size - code[at..].trim_start().size
-      if splits_word(code, at) { return none }
+      if splits_name(code, at) { return none }
     } else {
       if code.get(at) != byte { return none }
       at += 1
@@ -16,10 +16,6 @@ pub fn end_of_match(code: [u8], start: Size, pattern: [u8]) -> Size? {
   }
 
   at
-}
-
-pub fn splits_word(code: [u8], at: Int) -> Bool {
-  0 < at < code.size and is_name_byte(code[at - 1]) and is_name_byte(code[at])
 }
 
 // Says whether the mark comes next, and isn't just a part of some word.

@@ -2,11 +2,11 @@
 // landed inside one would become part of it.
 
 import ./delimiters { HereDocument, OpenSpan, here_document_opened_by, span_opened_by }
-import ./patterns { splits_word }
 import ./statement { Statement }
 import ./status { StatusReader }
 import ./steps { Step }
 import ./syntax { Expansion, Syntax, SyntaxError }
+import ./words { ascii_word_bytes, splits_name }
 
 // Where a step begins, given the lines before it.
 pub type Place = new_line | continued_line | in_string | in_comment
@@ -297,14 +297,12 @@ fn Scanner.read_here_mark(edit self, text: [u8]) -> Size? {
   document.size
 }
 
-const word_bytes = ascii_set_where(byte => byte.is_letter() or byte.is_digit() or byte == '_')
-
 // Reads up to where the next mark could begin. None begins inside a word, or PRIxPTR"(" would open
 // a raw string in C.
 fn Scanner.read_plain(edit self, text: [u8]) -> Size {
   var size = 0
   while size < text.size and (size == 0 or not @begins_mark[text[size]]) {
-    size = end_of_number(text, size, @syntax) else max(size + 1, text.skip(size, word_bytes))
+    size = end_of_number(text, size, @syntax) else max(size + 1, text.skip(size, ascii_word_bytes))
   }
 
   @bare.extend(text[..size])
@@ -316,14 +314,15 @@ fn Scanner.read_plain(edit self, text: [u8]) -> Size {
 // has a separator for its digits, it needn't be told from other words.
 fn end_of_number(text: [u8], start: Size, syntax: Syntax) -> Size? {
   separator = try syntax.digit_separator
-  if not text[start].is_digit() or splits_word(text, start) { return none }
+  if not text[start].is_digit() or splits_name(text, start) { return none }
 
   var at = start
   loop {
-    at = text.skip(at, word_bytes)
+    at = text.skip(at, ascii_word_bytes)
     if text.get(at) == '.' {
       at += 1
-    } else if text[at..].strip_prefix(separator)?.first() is some(next) and word_bytes.has(next) {
+    } else if text[at..].strip_prefix(separator)?.first() is some(next)
+        and ascii_word_bytes.has(next) {
       at += separator.size
     } else {
       return at

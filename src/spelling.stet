@@ -31,11 +31,6 @@ pub fn is_blank_or_multiline(text: Str) -> Bool {
   text.is_blank() or text.has('\n') or text.has('\r')
 }
 
-// A byte outside ASCII is taken for part of a letter.
-internal fn is_name_byte(byte: u8) -> Bool {
-  byte.is_letter() or byte.is_digit() or byte == '_' or byte >= 128
-}
-
 test Spelling.allows {
   :anything, "a b)"           => true
   :word, "64_bit"             => true

@@ -6,9 +6,10 @@ import ./options { Option, flag_on }
 import ./pairs { Pair, Pairs, Subject, all_subjects, by_subject, subject_of }
 import ./patterns { has_whole }
 import ./scanner { Overrun }
-import ./spelling { Spelling, is_name_byte }
+import ./spelling { Spelling }
 import ./status { Status }
 import ./steps { Branching }
+import ./words { is_name_byte }
 
 // Describes a language's directives. Its templates have slots, such as <guard>, <name> and <value>.
 pub data Syntax {
