@@ -9,6 +9,7 @@ pub module
 
 import bitset { BitSet }
 import ./src/builds { Build, has_its_number }
+import ./src/c_preset
 import ./src/checks {
   Check, chain_of, choice_checks, first_message, first_of_both, is_stopped_by, rule_checks,
   same_message, stop_lines,
@@ -27,13 +28,13 @@ import ./src/options { Options, has_a_number, is_a_configuration }
 import ./src/pairs
 import ./src/render { Draft }
 import ./src/requirements { Rule, allowed_by, are_rules_for, rules_for }
-import ./src/scanner
 import ./src/spelling
 import ./src/status
 import ./src/steps {
   Step, active_lines, activity, are_all_needed, begins_with_lines, is_joined, open_count,
 }
 import ./src/syntax { branching_of, stop_for }
+import ./src/syntax_error
 
 pub type Option = options.Option
 pub type Condition = options.Condition
@@ -50,12 +51,12 @@ pub type SpanKind = syntax.SpanKind
 pub type HereMark = syntax.HereMark
 pub type Expansion = syntax.Expansion
 pub type Status = status.Status
-pub type SyntaxError = syntax.SyntaxError
-pub type Overrun = scanner.Overrun
+pub type SyntaxError = syntax_error.SyntaxError
+pub type Overrun = syntax_error.Overrun
 pub type Clash = clashes.Clash
 
 // Tests a flag DEBUG by defined(DEBUG), and the value LINUX of a choice OS by defined(OS_LINUX).
-pub const c_preprocessor: Syntax = syntax.c_preprocessor
+pub const c_preprocessor: Syntax = c_preset.c_preprocessor
 
 // Tools disagree on whether a CR with no LF ends a line, so they'd read different files.
 pub data LoneCarriageReturn {}

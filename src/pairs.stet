@@ -4,7 +4,7 @@ import ./formula { Test }
 import ./meaning { are_pairs, condition_of, is_declared }
 import ./options { Option }
 import ./spelling { is_blank_or_multiline }
-import ./syntax { SyntaxError }
+import ./syntax_error { SyntaxError }
 import ./words { is_name_byte }
 
 // A flag, or a choice and then one of its values.

@@ -5,7 +5,8 @@ import ./delimiters { HereDocument, OpenSpan, here_document_opened_by, span_open
 import ./statement { Statement }
 import ./status { StatusReader }
 import ./steps { Step }
-import ./syntax { Expansion, Syntax, SyntaxError }
+import ./syntax { Expansion, Syntax }
+import ./syntax_error { Overrun, SyntaxError }
 import ./words { ascii_word_bytes, splits_name }
 
 // Where a step begins, given the lines before it.
@@ -59,14 +60,6 @@ pub fn read_steps(steps: [Step], syntax: Syntax) -> List<Reading> {
   readings
 }
 
-// How a text would take in what's written after it.
-pub table Overrun | description: Str {
-  line_comment    | "has a comment to the end of the line"
-  open_comment    | "leaves a comment open"
-  open_string     | "leaves a string open"
-  continuation    | "ends with a continuation"
-}
-
 // A pair's text is only a part of a directive, so it mustn't take in the rest, or the lines below.
 pub fn check_pair_texts(syntax: Syntax) fails SyntaxError {
   fresh = Scanner.new(syntax)
@@ -93,8 +86,9 @@ type Scanner {
   // as in C. It's strictly continued if the mark is last and isn't quoted or escaped.
   is_continued: Bool = false,
   is_strictly_continued: Bool = false,
-  has_mark_in_word: Bool = false,    // It has a comment's mark that begins none, as in $#.
-  ended_with_line: Overrun? = none,  // It has a comment or a short string that only its end closed.
+  has_mark_in_word: Bool = false,  // It has a comment's mark that begins none, as in $#.
+  // It has a comment or a short string that only its end closed.
+  ended_with_line: Overrun? = none,
 
   expansion: read Expansion? = none,
   nesting: Size = 0,  // How many closing marks the expansion still needs.

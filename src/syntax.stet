@@ -5,10 +5,10 @@ import ./meaning { are_pairs, name_of }
 import ./options { Option, flag_on }
 import ./pairs { Pair, Pairs, Subject, all_subjects, by_subject, subject_of }
 import ./patterns { has_whole }
-import ./scanner { Overrun }
 import ./spelling { Spelling }
 import ./status { Status }
 import ./steps { Branching }
+import ./syntax_error { SyntaxError }
 import ./words { is_name_byte }
 
 // Describes a language's directives. Its templates have slots, such as <guard>, <name> and <value>.
@@ -144,56 +144,6 @@ fn Operator.is_enclosed(self) -> Bool { not @before.is_blank() and not @after.is
 // too.
 fn Operator.mark(self, other: Operator) -> Str {
   if @is_enclosed() and @between == other.between { @before } else { @between }
-}
-
-pub type SyntaxError =
-  | no_guard_slot(Text)
-  | no_variable_slot(Text)
-  | blank_otherwise
-  | no_end_of_section
-  | no_end_of_line
-  | empty_mark
-  | same_directives(Text)
-  | same_operators
-  | no_grouping
-  | unwritable_name(Text)
-  | unwritable_value(Text, Text)
-  | no_test_for(Text)
-  | ambiguous_test(Text)
-  | undeclared_pair(Subject)
-  | repeated_pair(Subject)
-  | bad_pair(Subject)
-  | overrunning_pair(Subject, Overrun)
-  | no_stop
-  | no_message_slot(Text)
-  | unwritable_message(Text)
-
-SyntaxError is Shown {
-  fn text(self) -> Text {
-    match self {
-      :no_guard_slot(template) => "the template \"{template}\" has no <guard>"
-      :no_variable_slot(template) => "the template \"{template}\" has no <variable>"
-      :blank_otherwise => "the syntax's otherwise is blank, and should be none if there isn't one"
-      :no_end_of_section => "the syntax needs a close or an indent, to show where a section ends"
-      :no_end_of_line => "the syntax's newline is empty"
-      :empty_mark => "the syntax has an empty mark, such as for a comment, span or escape"
-      :same_directives(template) => "the syntax writes two different directives as {template}"
-      :same_operators => "the syntax writes all_of and any_of in the same way"
-      :no_grouping => "the syntax needs a group, to show where an operator inside another ends"
-      :unwritable_name(name) => "the syntax can't write the name {name}"
-      :unwritable_value(name, value) => "the syntax can't write the value {value} of {name}"
-      :no_test_for(name) => "the syntax lacks a template to test the option {name}"
-      :ambiguous_test(test) => "the syntax writes two different tests as {test}"
-      :undeclared_pair(subject) => "the syntax has a pair for {subject}, which isn't declared"
-      :repeated_pair(subject) => "the syntax has two pairs for {subject}"
-      :bad_pair(subject) => "the pair for {subject} has a text that's blank or has a line break"
-      :overrunning_pair(subject, overrun) =>
-        "the pair for {subject} has a text that {overrun.description}"
-      :no_stop => "the document asks for checks, and the syntax has no stop"
-      :no_message_slot(template) => "the template \"{template}\" has no <message>"
-      :unwritable_message(message) => "the syntax can't write the message {message}"
-    }
-  }
 }
 
 pub fn branching_of(syntax: Syntax) -> Branching {
@@ -551,58 +501,4 @@ fn affirms(subject: Subject, test: Test) -> Bool {
 // Filling one slot after the other would mistake a "<value>" in the name for a slot.
 fn fill_choice(template: Str, name: Str, value: Str) -> Text {
   template.split_text("<name>").map(part => part.replace("<value>", value)).join(name)
-}
-
-// C reads the digraph %: as #.
-fn c_directives(words: [Str]) -> List<Text> {
-  words.map(word => "#{word}") + words.map(word => "%:{word}")
-}
-
-fn c_raw_string(prefix: Str) -> Span {
-  Span {
-    open: "{prefix}\"<delimiter>(",
-    close: `)<delimiter>"`,
-    kind: :raw_string,
-    delimiters: :without(" \t)\\"),
-  }
-}
-
-// Tests a flag DEBUG by defined(DEBUG), and the value LINUX of a choice OS by defined(OS_LINUX).
-pub const c_preprocessor = Syntax {
-  open: "#if <guard>",
-  else_if: "#elif <guard>",
-  otherwise: "#else",
-  close: "#endif",
-  on: "defined(<name>)",
-  off: "!defined(<name>)",
-  equals: "defined(<name>_<value>)",
-  differs: "!defined(<name>_<value>)",
-  names: :identifier,
-  values: :word,
-  reserved: ["defined"],
-  all_of: Operator { between: " && " },
-  any_of: Operator { between: " || " },
-  continuation: `\`,
-  keywords: Keywords {
-    opening: c_directives(["if", "ifdef", "ifndef"]),
-    branching: c_directives(["elif", "elifdef", "elifndef", "else"]),
-    closing: c_directives(["endif"]),
-  },
-  comment: "//",
-  spans: [
-    Span { open: "/*", close: "*/", kind: :comment },
-    Span { open: `"`, close: `"`, kind: :short_string },
-    Span { open: "'", close: "'", kind: :short_string },
-    c_raw_string("R"),
-    c_raw_string("LR"),
-    c_raw_string("uR"),
-    c_raw_string("UR"),
-    c_raw_string("u8R"),
-  ],
-  escape: `\`,
-  digit_separator: "'",
-  assignments: c_directives([" define <variable>", " undef <variable>"]),
-  stop: `#error "<message>"`,
-  messages: :without(`"\`),
-  can_have_several_values: true,
 }

@@ -1,3 +1,5 @@
+import ./c_preset { c_preprocessor }
+
 const declared: List<Option> = [:choice("OS", ["LINUX", "MAC"]), :flag("DEBUG")]
 const mac: Formula = :test(Test { option: 0, value: 1 })
 const debug: Formula = :test(Test { option: 1, value: 1 })
