@@ -1,10 +1,10 @@
 // Finds a statement that sets or unsets an option, which would change what the later guards see.
 
 import ./options { Option }
-import ./pairs { Pairs }
+import ./pairs { Pair, Pairs, all_subjects }
 import ./patterns { end_of_match }
-import ./syntax { Syntax, variable_slot }
-import ./words { splits_name }
+import ./syntax { Syntax, fill_choice, variable_slot }
+import ./words { is_name_byte, splits_name }
 
 pub type Assignments {
   forms: List<Form>,
@@ -22,7 +22,7 @@ fn Form.new(template: Str) -> Form {
 }
 
 pub fn Assignments.new(options: [Option], own: Pairs, syntax: Syntax) -> Assignments {
-  names = syntax.variables_of(options, own)
+  names = variables_read(options, own, syntax)
   Assignments {
     forms: syntax.assignments.map(template => Form.new(template)),
     comparisons: syntax.comparisons.map(template => Form.new(template)),
@@ -52,4 +52,76 @@ fn Assignments.begins_with(self, code: [u8], form: Form) -> Bool {
   }
 
   false
+}
+
+// What the tests of these options read.
+fn variables_read(options: [Option], own: Pairs, syntax: Syntax) -> List<Text> {
+  of_flag = variables_of_template(syntax.on) + variables_of_template(syntax.off)
+  of_choice = variables_of_template(syntax.equals) + variables_of_template(syntax.differs)
+  all_subjects(options).flat_map(subject => {
+    if own.get(subject) is some(pair) { return variables_of_pair(pair) }
+    match subject {
+      :flag(name) => of_flag.map(word => word.replace("<name>", name))
+      :value(name, value) => of_choice.map(word => fill_choice(word, name, value))
+    }
+  })
+}
+
+// The words of a test's template that have its <name>, or its <value> if it has no <name>.
+fn variables_of_template(template: Str) -> List<Text> {
+  var words = List<Text>(), start = 0, at = 0
+  while at <= template.size {
+    rest = template.bytes[at..]
+    if ["<name>", "<value>"].first_where(slot => rest.starts_with(slot)) is some(slot) {
+      at += slot.size
+    } else if rest.first() is some(byte) and is_name_byte(byte) {
+      at += 1
+    } else {
+      words.push(template[start..at])
+      at += 1
+      start = at
+    }
+  }
+
+  words.filter(
+    word => word.contains(if template.contains("<name>") { "<name>" } else { "<value>" })
+  )
+}
+
+test variables_of_template {
+  "!defined(<name>_<value>)"  => ["<name>_<value>"]
+  `[ "$<name>" = <value> ]`   => ["<name>"]
+  "env.é_<name> == '<value>'" => ["é_<name>"]
+  "defined(__<value>__)"      => ["__<value>__"]
+  ""                          => []
+}
+
+// With no list, nothing shows which words are variables, so all of them count, even a quoted one,
+// as in "$LOG".
+fn variables_of_pair(pair: Pair) -> List<Text> {
+  listed = pair.variables else return words_in(pair.test) + words_in(pair.opposite)
+
+  // A blank one would be found in every #define.
+  listed.filter(name => not name.is_blank())
+}
+
+// A word that a dot joins to the one before it is a member of that, and is given by its whole path.
+fn words_in(text: Str) -> List<Text> {
+  var words = List<Text>(), start = 0, at = 0
+  while at < text.size {
+    var end = at
+    while text.get(end) is some(byte) and is_name_byte(byte) { end += 1 }
+    if end > at { words.push(text[start..end]) }
+    if end == at or text.get(end) != '.' { start = end + 1 }
+    at = end + 1
+  }
+
+  words
+}
+
+test words_in {
+  "!defined(NDEBUG)"        => ["defined", "NDEBUG"]
+  `[ "$LOG" = debug ]`      => ["LOG", "debug"]
+  "os.name.startswith('p')" => ["os", "os.name", "os.name.startswith", "p"]
+  "a. b or .c or Größe"     => ["a", "b", "or", "c", "or", "Größe"]
 }

@@ -5,7 +5,6 @@ import ./meaning { are_pairs, condition_of, is_declared }
 import ./options { Option }
 import ./spelling { is_blank_or_multiline }
 import ./syntax_error { SyntaxError }
-import ./words { is_name_byte }
 
 // A flag, or a choice and then one of its values.
 pub type Subject = flag(Text) | value(Text, Text)
@@ -82,34 +81,4 @@ pub fn subject_of(test: Test, options: [Option]) -> Subject {
     :flag(name) => :flag(name)
     :choice(name, values) => :value(name, values[test.value])
   }
-}
-
-// With no list, nothing shows which words are variables, so all of them count, even a quoted one,
-// as in "$LOG".
-internal fn Pair.variables_read(self) -> List<Text> {
-  listed = @variables else return words_in(@test) + words_in(@opposite)
-
-  // A blank one would be found in every #define.
-  listed.filter(name => not name.is_blank())
-}
-
-// A word that a dot joins to the one before it is a member of that, and is given by its whole path.
-fn words_in(text: Str) -> List<Text> {
-  var words = List<Text>(), start = 0, at = 0
-  while at < text.size {
-    var end = at
-    while text.get(end) is some(byte) and is_name_byte(byte) { end += 1 }
-    if end > at { words.push(text[start..end]) }
-    if end == at or text.get(end) != '.' { start = end + 1 }
-    at = end + 1
-  }
-
-  words
-}
-
-test words_in {
-  "!defined(NDEBUG)"        => ["defined", "NDEBUG"]
-  `[ "$LOG" = debug ]`      => ["LOG", "debug"]
-  "os.name.startswith('p')" => ["os", "os.name", "os.name.startswith", "p"]
-  "a. b or .c or Größe"     => ["a", "b", "or", "c", "or", "Größe"]
 }

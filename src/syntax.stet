@@ -9,7 +9,6 @@ import ./spelling { Spelling }
 import ./status { Status }
 import ./steps { Branching }
 import ./syntax_error { SyntaxError }
-import ./words { is_name_byte }
 
 // Describes a language's directives. Its templates have slots, such as <guard>, <name> and <value>.
 pub data Syntax {
@@ -367,40 +366,6 @@ internal fn Syntax.can_give_several_values(self, choice: Str) -> Bool {
   @can_have_several_values or @pairs.any(pair => pair.subject is :value(name, _) and name == choice)
 }
 
-// What the tests of these options read.
-internal fn Syntax.variables_of(self, options: [Option], own: Pairs) -> List<Text> {
-  of_flag = variables_in(@on) + variables_in(@off)
-  of_choice = variables_in(@equals) + variables_in(@differs)
-  all_subjects(options).flat_map(subject => {
-    if own.get(subject) is some(pair) { return pair.variables_read() }
-    match subject {
-      :flag(name) => of_flag.map(word => word.replace("<name>", name))
-      :value(name, value) => of_choice.map(word => fill_choice(word, name, value))
-    }
-  })
-}
-
-// The words of a test's template that have its <name>, or its <value> if it has no <name>.
-fn variables_in(template: Str) -> List<Text> {
-  var words = List<Text>(), start = 0, at = 0
-  while at <= template.size {
-    rest = template.bytes[at..]
-    if ["<name>", "<value>"].first_where(slot => rest.starts_with(slot)) is some(slot) {
-      at += slot.size
-    } else if rest.first() is some(byte) and is_name_byte(byte) {
-      at += 1
-    } else {
-      words.push(template[start..at])
-      at += 1
-      start = at
-    }
-  }
-
-  words.filter(
-    word => word.contains(if template.contains("<name>") { "<name>" } else { "<value>" })
-  )
-}
-
 // Fills the <guard> of a template. The guard has no empty all_of or any_of in it.
 internal fn Syntax.fill(
   self,
@@ -499,6 +464,6 @@ fn affirms(subject: Subject, test: Test) -> Bool {
 }
 
 // Filling one slot after the other would mistake a "<value>" in the name for a slot.
-fn fill_choice(template: Str, name: Str, value: Str) -> Text {
+pub fn fill_choice(template: Str, name: Str, value: Str) -> Text {
   template.split_text("<name>").map(part => part.replace("<value>", value)).join(name)
 }

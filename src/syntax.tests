@@ -100,14 +100,6 @@ test "a form of assignment or comparison has to have its variable" {
   expect syntax.check(declared) fails :no_variable_slot("<name>=")
 }
 
-test variables_in {
-  "!defined(<name>_<value>)"  => ["<name>_<value>"]
-  `[ "$<name>" = <value> ]`   => ["<name>"]
-  "env.é_<name> == '<value>'" => ["é_<name>"]
-  "defined(__<value>__)"      => ["__<value>__"]
-  ""                          => []
-}
-
 test "a syntax has to tell all the tests of the options apart" {
   c = c_preprocessor
   expect Syntax { ..c, differs: "" }.check(declared) fails :no_test_for("OS")
