@@ -26,12 +26,12 @@ import ./src/meaning {
 import ./src/numbering { product }
 import ./src/options { Options, has_a_number, is_a_configuration }
 import ./src/pairs
-import ./src/render { Draft }
+import ./src/render
 import ./src/requirements { Rule, allowed_by, are_rules_for, rules_for }
 import ./src/spelling
 import ./src/status
 import ./src/steps {
-  Step, active_lines, activity, are_all_needed, begins_with_lines, is_joined, open_count,
+  Draft, Step, active_lines, activity, are_all_needed, begins_with_lines, is_joined, open_count,
 }
 import ./src/syntax { branching_of, stop_for }
 import ./src/syntax_error

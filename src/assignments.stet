@@ -1,9 +1,8 @@
 // Finds a statement that sets or unsets an option, which would change what the later guards see.
 
-import ./options { Option }
-import ./pairs { Pair, Pairs, all_subjects }
+import ./pairs { Pair, all_subjects }
 import ./patterns { end_of_match }
-import ./syntax { Syntax, fill_choice, variable_slot }
+import ./syntax { CheckedSyntax, fill_choice, variable_slot }
 import ./words { is_name_byte, splits_name }
 
 pub type Assignments {
@@ -21,11 +20,11 @@ fn Form.new(template: Str) -> Form {
   Form { before, after: after else panic("the syntax has been checked") }
 }
 
-pub fn Assignments.new(options: [Option], own: Pairs, syntax: Syntax) -> Assignments {
-  names = variables_read(options, own, syntax)
+pub fn Assignments.new(checked: CheckedSyntax) -> Assignments {
+  names = variables_read(checked)
   Assignments {
-    forms: syntax.assignments.map(template => Form.new(template)),
-    comparisons: syntax.comparisons.map(template => Form.new(template)),
+    forms: checked.syntax.assignments.map(template => Form.new(template)),
+    comparisons: checked.syntax.comparisons.map(template => Form.new(template)),
     variables: Set.of(names.map(name => copy name.bytes)),
     longest_variable: names.map(name => name.size).max() else 0,
   }
@@ -55,11 +54,12 @@ fn Assignments.begins_with(self, code: [u8], form: Form) -> Bool {
 }
 
 // What the tests of these options read.
-fn variables_read(options: [Option], own: Pairs, syntax: Syntax) -> List<Text> {
+fn variables_read(checked: CheckedSyntax) -> List<Text> {
+  syntax = checked.syntax
   of_flag = variables_of_template(syntax.on) + variables_of_template(syntax.off)
   of_choice = variables_of_template(syntax.equals) + variables_of_template(syntax.differs)
-  all_subjects(options).flat_map(subject => {
-    if own.get(subject) is some(pair) { return variables_of_pair(pair) }
+  all_subjects(checked.options).flat_map(subject => {
+    if checked.pair_for(subject) is some(pair) { return variables_of_pair(pair) }
     match subject {
       :flag(name) => of_flag.map(word => word.replace("<name>", name))
       :value(name, value) => of_choice.map(word => fill_choice(word, name, value))

@@ -1,12 +1,10 @@
 // Finds lines of the user's that would break the directives around them.
 
 import ./assignments { Assignments }
-import ./options { Option }
-import ./pairs { Pairs }
 import ./patterns { is_whole_at }
 import ./scanner { Reading }
-import ./steps { Step }
-import ./syntax { Keywords, Syntax }
+import ./steps { Draft, Step }
+import ./syntax { CheckedSyntax, Syntax }
 import ./words { ascii_word_bytes }
 
 // Each case holds the line that's at fault.
@@ -41,14 +39,10 @@ Clash is Shown {
   }
 }
 
-pub fn check_lines(
-  steps: [Step],
-  checks_end: Size,
-  readings: [Reading],
-  options: [Option],
-  own: Pairs,
-  syntax: Syntax,
-) fails Clash {
+// If several lines are at fault, the order of these checks decides which one the user sees.
+pub fn check_lines(draft: Draft, readings: [Reading], checked: CheckedSyntax) fails Clash {
+  steps = draft.steps
+  syntax = checked.syntax
   if syntax.continuation is some(mark) { check_continuations(steps, mark) }
   check_spans(steps, readings)
   check_finished(steps, readings)
@@ -58,8 +52,8 @@ pub fn check_lines(
     check_form_feeds(steps, readings, syntax)
   }
 
-  if not syntax.assignments.is_empty() { check_assignments(steps, readings, options, own, syntax) }
-  if not syntax.status.marks.is_empty() { check_status(steps, checks_end, readings, syntax) }
+  if not syntax.assignments.is_empty() { check_assignments(steps, readings, checked) }
+  if not syntax.status.marks.is_empty() { check_status(draft, readings, syntax) }
 }
 
 // An open chain, either the package's or the user's. Each field is a way to leave it with the
@@ -68,10 +62,10 @@ data Exits { by_branch: Bool = false, by_no_branch: Bool = false }
 
 // Some allowed configuration takes each branch, and some takes none if there's no else, so there's
 // no need to follow them one by one. A filler only ever follows a test.
-fn check_status(steps: [Step], checks_end: Size, readings: [Reading], syntax: Syntax) {
+fn check_status(draft: Draft, readings: [Reading], syntax: Syntax) {
   // The status is lost if some configuration has run a test since its last statement.
   var is_lost = false, was_lost_at_statement = false, chains = List<Exits>()
-  for at, step in steps {
+  for at, step in draft.steps {
     reading = readings[at]
     is_directive = step is not :line(_)
     match role_of(step, reading, syntax) {
@@ -100,21 +94,15 @@ fn check_status(steps: [Step], checks_end: Size, readings: [Reading], syntax: Sy
     }
 
     // No allowed configuration runs a stop.
-    if reading.reads_status and was_lost_at_statement and at >= checks_end {
+    if reading.reads_status and was_lost_at_statement and at >= draft.checks_end {
       fail Clash.reads_lost_status(text)
     }
   }
 }
 
 // Inside brackets, DEBUG=True is an argument and not a statement.
-fn check_assignments(
-  steps: [Step],
-  readings: [Reading],
-  options: [Option],
-  own: Pairs,
-  syntax: Syntax,
-) {
-  changes = Assignments.new(options, own, syntax)
+fn check_assignments(steps: [Step], readings: [Reading], checked: CheckedSyntax) {
+  changes = Assignments.new(checked)
   for at, reading in readings {
     if steps[at] is :line(text) and not reading.is_in_brackets and changes.matches(reading.code) {
       fail Clash.changes_option(text)

@@ -29,9 +29,7 @@ pub data Pair {
   variables: List<Text>? = none,
 }
 
-pub type Pairs = Map<Subject, Pair>
-
-pub fn by_subject(pairs: [Pair], options: [Option]) -> Pairs fails SyntaxError {
+pub fn by_subject(pairs: [Pair], options: [Option]) -> Map<Subject, Pair> fails SyntaxError {
   claim succeeds == are_pairs(pairs, options)
   claim if succeeds {
     every pair in pairs { result.get(pair.subject) == pair }
@@ -43,7 +41,7 @@ pub fn by_subject(pairs: [Pair], options: [Option]) -> Pairs fails SyntaxError {
     }
   }
 
-  var found = Pairs()
+  var found = Map<Subject, Pair>()
   if pairs.is_empty() { return found }
 
   declared = Set.of(all_subjects(options))

@@ -2,27 +2,22 @@
 
 import ./clashes { Clash, check_lines }
 import ./options { Option }
-import ./pairs { Pairs }
-import ./scanner { Reading, check_pair_texts, read_steps }
-import ./steps { Step }
-import ./syntax { Syntax }
+import ./scanner { Reading, read_steps }
+import ./steps { Draft, Step }
+import ./syntax { CheckedSyntax, Syntax, fill_guard }
 
 spec fn has_directive_for(syntax: Syntax, step: Step) -> Bool {
   (if step is :else_if(_) { syntax.else_if is not none })
     and (if step is :otherwise { syntax.otherwise is not none })
 }
 
-// A file's lines and directives, before they become text. Any checks end before step `checks_end`.
-pub data Draft { steps: List<Step>, checks_end: Size = 0 }
-
 pub fn render(draft: Draft, options: [Option], syntax: Syntax) -> Text {
   proved require every step in draft.steps { has_directive_for(syntax, step) }
 
   steps = draft.steps
-  own = syntax.check(options)
-  check_pair_texts(syntax)
+  checked = CheckedSyntax.new(syntax, options)
   readings = read_steps(steps, syntax)
-  check_lines(steps, draft.checks_end, readings, options, own, syntax)
+  check_lines(draft, readings, checked)
 
   // `unfilled` is the directive of the current branch, for as long as that has no statement.
   var out = "", depth = 0, unfilled: Text? = none
@@ -32,7 +27,7 @@ pub fn render(draft: Draft, options: [Option], syntax: Syntax) -> Text {
       depth -= 1
     }
 
-    text = text_of(step, options, own, syntax) else continue
+    text = text_of(step, checked) else continue
     reading = readings[at]
     write_lines(edit out, text, if takes_indent(reading, syntax) { depth } else { 0 }, syntax)
     match step {
@@ -77,14 +72,15 @@ fn write_lines(edit out: Text, text: Str, depth: Int, syntax: Syntax) {
   }
 }
 
-fn text_of(step: Step, options: [Option], own: Pairs, syntax: Syntax) -> Text? {
-  proved require has_directive_for(syntax, step)
+fn text_of(step: Step, checked: CheckedSyntax) -> Text? {
+  proved require has_directive_for(checked.syntax, step)
 
+  syntax = checked.syntax
   match step {
     :line(text) => text
-    :open(guard) => syntax.fill(syntax.open, guard, options, own)
+    :open(guard) => fill_guard(syntax.open, guard, checked)
     :else_if(guard) =>
-      syntax.fill(syntax.else_if else panic("the syntax has no else_if"), guard, options, own)
+      fill_guard(syntax.else_if else panic("the syntax has no else_if"), guard, checked)
     :otherwise => syntax.otherwise else panic("the syntax has no otherwise")
     :close => syntax.close
   }

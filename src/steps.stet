@@ -7,6 +7,9 @@ import ./space { Space }
 
 pub type Step = line(Text) | open(Formula) | else_if(Formula) | otherwise | close
 
+// A file's lines and directives, before they become text. Any checks end before step `checks_end`.
+pub data Draft { steps: List<Step>, checks_end: Size = 0 }
+
 // The kinds of branch that a syntax has, besides the first of a chain.
 pub data Branching { has_else_if: Bool, has_otherwise: Bool }
 

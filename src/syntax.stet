@@ -3,8 +3,9 @@
 import ./formula { Formula, Test }
 import ./meaning { are_pairs, name_of }
 import ./options { Option, flag_on }
-import ./pairs { Pair, Pairs, Subject, all_subjects, by_subject, subject_of }
+import ./pairs { Pair, Subject, by_subject, subject_of }
 import ./patterns { has_whole }
+import ./scanner { check_pair_texts }
 import ./spelling { Spelling }
 import ./status { Status }
 import ./steps { Branching }
@@ -166,27 +167,34 @@ internal fn Syntax.escaped_by(self, text: [u8]) -> Size? {
   if text.size > mark.size and text.starts_with(mark) { mark.size + 1 } else { none }
 }
 
-// Refuses a syntax in which a file with these options could be misread. Returns its pairs, for
-// spelling the guards.
-internal fn Syntax.check(self, options: [Option]) -> Pairs fails SyntaxError {
+// A syntax in which no file with these options could be misread.
+pub type CheckedSyntax {
+  pub readonly syntax: read Syntax,
+  pub readonly options: [Option],
+  pairs_by_subject: Map<Subject, Pair>,  // This is an index of `syntax.pairs`.
+}
+
+// If the syntax has several faults, the order of these checks decides which one the user sees.
+pub fn CheckedSyntax.new(syntax: Syntax, options: [Option]) -> CheckedSyntax fails SyntaxError {
+  claim if succeeds { result.syntax == syntax and result.options == options }
   claim if succeeds {
-    every option in options { @can_spell(option) }
+    every option in options { can_spell(syntax, option) }
   }
 
   claim if succeeds {
     every a: Test, b: Test {
       if is_test_of(a, options) and is_test_of(b, options) and a != b {
-        @spell_test(a, options, result) != @spell_test(b, options, result)
+        spell_test(a, result) != spell_test(b, result)
       }
     }
   }
 
-  claim if succeeds { are_pairs(@pairs, options) }
+  claim if succeeds { are_pairs(syntax.pairs, options) }
 
   // Every test of a flag or a value that has a pair is the right one of that pair's texts.
   claim if succeeds {
-    every pair in @pairs, test: Test {
-      if text_for(pair, test, options) is some(text) { @spell_test(test, options, result) == text }
+    every pair in syntax.pairs, test: Test {
+      if text_for(pair, test, options) is some(text) { spell_test(test, result) == text }
     }
   }
 
@@ -194,65 +202,95 @@ internal fn Syntax.check(self, options: [Option]) -> Pairs fails SyntaxError {
   claim if succeeds {
     every test: Test {
       if is_test_of(test, options)
-          and every pair in @pairs { text_for(pair, test, options) is none } {
-        @spell_test(test, options, result) == @spell_test(test, options, Pairs())
+          and every pair in syntax.pairs { text_for(pair, test, options) is none } {
+        spell_test(test, result)
+          == spell_test(test, CheckedSyntax { syntax, options, pairs_by_subject: Map() })
       }
     }
   }
 
   // A reader can tell which directive a line is.
-  spec directives = [some(@open), @else_if, @otherwise, @close]
   claim if succeeds {
-    every i in 0..4, j in 0..i {
-      if directives[i] is some(a) and directives[j] is some(b) { a.trim() != b.trim() }
+    are_distinct([some(syntax.open), syntax.else_if, syntax.otherwise, syntax.close])
+  }
+
+  check_fields(syntax)
+  for option in options { check_spelling(option, syntax) }
+  checked = CheckedSyntax { syntax, options, pairs_by_subject: by_subject(syntax.pairs, options) }
+  checked.check_distinct_tests()
+  check_pair_texts(syntax)
+  checked
+}
+
+pub fn CheckedSyntax.pair_for(self, subject: Subject) -> read Pair? {
+  from self
+
+  @pairs_by_subject.get(subject)
+}
+
+// Checks what depends on neither the options nor the pairs.
+fn check_fields(syntax: Syntax) fails SyntaxError {
+  claim if succeeds {
+    are_distinct([some(syntax.open), syntax.else_if, syntax.otherwise, syntax.close])
+  }
+
+  check_guard_slot(syntax.open)
+  check_guard_slot(syntax.group)
+  if syntax.else_if is some(template) { check_guard_slot(template) }
+  if syntax.otherwise is some(template) and template.is_blank() { fail :blank_otherwise }
+  if syntax.ends_by_indentation() and syntax.indent.is_empty() { fail :no_end_of_section }
+  if syntax.newline.is_empty() { fail :no_end_of_line }
+  if has_empty_mark(syntax) { fail :empty_mark }
+  check_variable_slots(syntax.assignments + syntax.comparisons)
+  check_distinct([some(syntax.open), syntax.else_if, syntax.otherwise, syntax.close])
+  if syntax.all_of == syntax.any_of { fail :same_operators }
+  if not can_group(syntax) { fail :no_grouping }
+}
+
+fn CheckedSyntax.check_distinct_tests(self) fails SyntaxError {
+  claim if succeeds {
+    every a: Test, b: Test {
+      if is_test_of(a, @options) and is_test_of(b, @options) and a != b {
+        spell_test(a, self) != spell_test(b, self)
+      }
     }
   }
 
-  check_guard_slot(@open)
-  check_guard_slot(@group)
-  if @else_if is some(template) { check_guard_slot(template) }
-  if @otherwise is some(template) and template.is_blank() { fail :blank_otherwise }
-  if @ends_by_indentation() and @indent.is_empty() { fail :no_end_of_section }
-  if @newline.is_empty() { fail :no_end_of_line }
-  if @has_empty_mark() { fail :empty_mark }
-  check_variable_slots(@assignments + @comparisons)
-  check_distinct([some(@open), @else_if, @otherwise, @close])
-  if @all_of == @any_of { fail :same_operators }
-  if not @has_group() and not @all_of.is_enclosed() and not @any_of.is_enclosed() {
-    fail :no_grouping
-  }
-
-  for option in options { @check_spelling(option) }
-
-  own = by_subject(@pairs, options)
-  tests = all_tests(options)
+  tests = all_tests(@options)
   var seen = Map<Text, Test>()
   for at, test in tests {
-    invariant every done in tests[..at] { seen.get(@spell_test(done, options, own)) == done }
+    invariant every done in tests[..at] { seen.get(spell_test(done, self)) == done }
 
-    written = @spell_test(test, options, own)
-    if written.is_blank() { fail :no_test_for(options[test.option].label()) }
+    written = spell_test(test, self)
+    if written.is_blank() { fail :no_test_for(@options[test.option].label()) }
     if seen.has(written) { fail :ambiguous_test(written) }
     seen[written] = test
   }
-
-  own
 }
 
 // An empty mark would be found everywhere.
-fn Syntax.has_empty_mark(self) -> Bool {
-  @comment == ""
-    or @continuation == ""
-    or @escape == ""
-    or @digit_separator == ""
-    or @spans.any(span => span.open.split_text(delimiter_slot).has("") or span.close.is_empty())
-    or @here_documents.any(mark => mark.open.is_empty())
-    or @expansions.any(it => it.open.is_empty() or it.nested.is_empty() or it.close.is_empty())
-    or @joiners.has("")
-    or @brackets.any(((open, close)) => open.is_empty() or close.is_empty())
-    or @decorator == ""
-    or @clauses.any(word => word.is_blank())
-    or (@status.marks + @status.ignored_after + @status.set_after + @status.kept_by).has("")
+fn has_empty_mark(syntax: Syntax) -> Bool {
+  syntax.comment == ""
+    or syntax.continuation == ""
+    or syntax.escape == ""
+    or syntax.digit_separator == ""
+    or syntax.spans.any(
+      span => span.open.split_text(delimiter_slot).has("") or span.close.is_empty()
+    )
+    or syntax.here_documents.any(mark => mark.open.is_empty())
+    or syntax.expansions.any(
+      it => it.open.is_empty() or it.nested.is_empty() or it.close.is_empty()
+    )
+    or syntax.joiners.has("")
+    or syntax.brackets.any(((open, close)) => open.is_empty() or close.is_empty())
+    or syntax.decorator == ""
+    or syntax.clauses.any(word => word.is_blank())
+    or (
+      syntax.status.marks
+        + syntax.status.ignored_after
+        + syntax.status.set_after
+        + syntax.status.kept_by
+    ).has("")
 }
 
 // A flag's tests for being off are left out, since they mean the same as its tests for being on.
@@ -302,29 +340,33 @@ fn all_tests(options: [Option]) -> List<Test> {
   tests
 }
 
-spec fn Syntax.can_spell(self, option: Option) -> Bool {
-  @names.allows(name_of(option))
-    and not @reserved.has(name_of(option))
+spec fn can_spell(syntax: Syntax, option: Option) -> Bool {
+  syntax.names.allows(name_of(option))
+    and not syntax.reserved.has(name_of(option))
     and if option is :choice(_, values) {
-      every value in values { @values.allows(value) }
+      every value in values { syntax.values.allows(value) }
     }
 }
 
-fn Syntax.check_spelling(self, option: Option) fails SyntaxError {
-  claim succeeds == @can_spell(option)
+fn check_spelling(option: Option, syntax: Syntax) fails SyntaxError {
+  claim succeeds == can_spell(syntax, option)
 
   name = option.label()
-  if not @names.allows(name) or @reserved.has(name) { fail :unwritable_name(name) }
+  if not syntax.names.allows(name) or syntax.reserved.has(name) { fail :unwritable_name(name) }
   :choice(_, values) = option else return
   for value in values {
-    if not @values.allows(value) { fail :unwritable_value(name, value) }
+    if not syntax.values.allows(value) { fail :unwritable_value(name, value) }
+  }
+}
+
+spec fn are_distinct(directives: [Text?]) -> Bool {
+  every i in 0..directives.size, j in 0..i {
+    if directives[i] is some(a) and directives[j] is some(b) { a.trim() != b.trim() }
   }
 }
 
 fn check_distinct(directives: [Text?]) {
-  claim succeeds == every i in 0..directives.size, j in 0..i {
-    if directives[i] is some(a) and directives[j] is some(b) { a.trim() != b.trim() }
-  }
+  claim succeeds == are_distinct(directives)
 
   for at, directive in directives {
     template = directive else continue
@@ -367,47 +409,37 @@ internal fn Syntax.can_give_several_values(self, choice: Str) -> Bool {
 }
 
 // Fills the <guard> of a template. The guard has no empty all_of or any_of in it.
-internal fn Syntax.fill(
-  self,
-  template: Str,
-  guard: Formula,
-  options: [Option],
-  own: Pairs,
-) -> Text {
-  template.replace("<guard>", @spell(guard, options, own))
+pub fn fill_guard(template: Str, guard: Formula, checked: CheckedSyntax) -> Text {
+  template.replace("<guard>", spell(guard, checked))
 }
 
-fn Syntax.spell(self, guard: Formula, options: [Option], own: Pairs) -> Text {
+fn spell(guard: Formula, checked: CheckedSyntax) -> Text {
   match guard {
-    :test(test) => @spell_test(test, options, own)
-    :all_of(parts) => @spell_parts(@all_of, parts, options, own)
-    :any_of(parts) => @spell_parts(@any_of, parts, options, own)
+    :test(test) => spell_test(test, checked)
+    :all_of(parts) => spell_parts(checked.syntax.all_of, parts, checked)
+    :any_of(parts) => spell_parts(checked.syntax.any_of, parts, checked)
   }
 }
 
-fn Syntax.spell_parts(
-  self,
-  operator: Operator,
-  parts: [Formula],
-  options: [Option],
-  own: Pairs,
-) -> Text {
+fn spell_parts(operator: Operator, parts: [Formula], checked: CheckedSyntax) -> Text {
   require not parts.is_empty()
 
-  written = parts.map(part => @spell_operand(part, options, own))
+  written = parts.map(part => spell_operand(part, checked))
   "{operator.before}{written.join(operator.between)}{operator.after}"
 }
 
-fn Syntax.spell_operand(self, part: Formula, options: [Option], own: Pairs) -> Text {
-  text = @spell(part, options, own)
+fn spell_operand(part: Formula, checked: CheckedSyntax) -> Text {
+  syntax = checked.syntax
+  text = spell(part, checked)
   match part {
     :test(test) => {
-      subject = subject_of(test, options)
-      needs_group = own.has(subject) or @has_operator(@template_for(subject, test))
-      if needs_group { @as_operand(text) } else { text }
+      subject = subject_of(test, checked.options)
+      needs_group = checked.pair_for(subject) is not none
+        or syntax.has_operator(syntax.template_for(subject, test))
+      if needs_group { syntax.as_operand(text) } else { text }
     }
-    :all_of(_) => @as_inner(@all_of, text)
-    :any_of(_) => @as_inner(@any_of, text)
+    :all_of(_) => syntax.as_inner(syntax.all_of, text)
+    :any_of(_) => syntax.as_inner(syntax.any_of, text)
   }
 }
 
@@ -438,13 +470,17 @@ fn Syntax.as_operand(self, text: Str) -> Text {
 
 fn Syntax.has_group(self) -> Bool { @group.trim() != "<guard>" }
 
-fn Syntax.spell_test(self, test: Test, options: [Option], own: Pairs) -> Text {
-  subject = subject_of(test, options)
-  if own.get(subject) is some(pair) {
+fn can_group(syntax: Syntax) -> Bool {
+  syntax.has_group() or syntax.all_of.is_enclosed() or syntax.any_of.is_enclosed()
+}
+
+fn spell_test(test: Test, checked: CheckedSyntax) -> Text {
+  subject = subject_of(test, checked.options)
+  if checked.pair_for(subject) is some(pair) {
     return if affirms(subject, test) { pair.test } else { pair.opposite }
   }
 
-  template = @template_for(subject, test)
+  template = checked.syntax.template_for(subject, test)
   match subject {
     :flag(name) => template.replace("<name>", name)
     :value(name, value) => fill_choice(template, name, value)

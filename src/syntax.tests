@@ -5,8 +5,10 @@ const mac: Formula = :test(Test { option: 0, value: 1 })
 const debug: Formula = :test(Test { option: 1, value: 1 })
 
 fn in_c(guard: Formula) -> Text {
-  c_preprocessor.fill(c_preprocessor.open, guard, declared, Pairs())
+  fill_guard(c_preprocessor.open, guard, CheckedSyntax.new(c_preprocessor, declared))
 }
+
+fn check(syntax: Syntax, options: [Option] = declared) { _ = CheckedSyntax.new(syntax, options) }
 
 test "each kind of test has its template" {
   expect in_c(mac) == "#if defined(OS_MAC)"
@@ -32,26 +34,29 @@ test "an operator can come before its parts" {
     group: "<guard>",
   }
 
-  expect syntax.fill("cfg(<guard>)", :any_of([mac, :all_of([debug, mac])]), declared, Pairs())
+  guard: Formula = :any_of([mac, :all_of([debug, mac])])
+  expect fill_guard("cfg(<guard>)", guard, CheckedSyntax.new(syntax, declared))
     == `cfg(any(OS = "MAC", all(DEBUG, OS = "MAC")))`
 }
 
 test "a name or a value that looks like a slot isn't filled" {
   odd = [Option.choice("<value><guard>", ["x", "<name>"])]
-  expect c_preprocessor.fill("<guard>", mac, odd, Pairs()) == "defined(<value><guard>_<name>)"
+  syntax = Syntax { ..c_preprocessor, names: :anything, values: :anything }
+  expect fill_guard("<guard>", mac, CheckedSyntax.new(syntax, odd))
+    == "defined(<value><guard>_<name>)"
 }
 
 test "a syntax that would lose a guard or its end is refused" {
   c = c_preprocessor
-  expect c.check(declared) succeeds
-  expect Syntax { ..c, open: "#if" }.check(declared) fails :no_guard_slot("#if")
-  expect Syntax { ..c, else_if: "#elif" }.check(declared) fails :no_guard_slot("#elif")
-  expect Syntax { ..c, group: "()" }.check(declared) fails :no_guard_slot("()")
-  expect Syntax { ..c, otherwise: "" }.check(declared) fails :blank_otherwise
-  expect Syntax { ..c, close: none }.check(declared) fails :no_end_of_section
-  expect Syntax { ..c, close: none, indent: "  " }.check(declared) succeeds
-  expect Syntax { ..c, newline: "" }.check(declared) fails :no_end_of_line
-  expect Syntax { ..c, any_of: c.all_of }.check(declared) fails :same_operators
+  expect check(c) succeeds
+  expect check(Syntax { ..c, open: "#if" }) fails :no_guard_slot("#if")
+  expect check(Syntax { ..c, else_if: "#elif" }) fails :no_guard_slot("#elif")
+  expect check(Syntax { ..c, group: "()" }) fails :no_guard_slot("()")
+  expect check(Syntax { ..c, otherwise: "" }) fails :blank_otherwise
+  expect check(Syntax { ..c, close: none }) fails :no_end_of_section
+  expect check(Syntax { ..c, close: none, indent: "  " }) succeeds
+  expect check(Syntax { ..c, newline: "" }) fails :no_end_of_line
+  expect check(Syntax { ..c, any_of: c.all_of }) fails :same_operators
 }
 
 test "a syntax that writes two directives alike is refused" {
@@ -63,7 +68,7 @@ test "a syntax that writes two directives alike is refused" {
     Syntax { ..c, else_if: c.open, close: none, indent: "  " },
   )
 
-  expect syntax.check(declared) fails :same_directives(_)
+  expect check(syntax) fails :same_directives(_)
 }
 
 test "an empty mark is refused" {
@@ -91,35 +96,33 @@ test "an empty mark is refused" {
     Syntax { ..c, status: Status { kept_by: [""] } },
   )
 
-  expect syntax.check(declared) fails :empty_mark
+  expect check(syntax) fails :empty_mark
 }
 
 test "a form of assignment or comparison has to have its variable" {
   c = c_preprocessor
   syntax = each(Syntax { ..c, assignments: ["<name>="] }, Syntax { ..c, comparisons: ["<name>="] })
-  expect syntax.check(declared) fails :no_variable_slot("<name>=")
+  expect check(syntax) fails :no_variable_slot("<name>=")
 }
 
 test "a syntax has to tell all the tests of the options apart" {
   c = c_preprocessor
-  expect Syntax { ..c, differs: "" }.check(declared) fails :no_test_for("OS")
-  expect Syntax { ..c, equals: "", differs: "" }.check([:flag("DEBUG")]) succeeds
-  expect Syntax { ..c, off: c.on }.check(declared) fails :ambiguous_test("defined(DEBUG)")
-  expect Syntax { ..c, equals: "<name>" }.check(declared) fails :ambiguous_test("OS")
-  expect c.check(declared + [:flag("OS_MAC")]) fails :ambiguous_test("defined(OS_MAC)")
+  expect check(Syntax { ..c, differs: "" }) fails :no_test_for("OS")
+  expect check(Syntax { ..c, equals: "", differs: "" }, [:flag("DEBUG")]) succeeds
+  expect check(Syntax { ..c, off: c.on }) fails :ambiguous_test("defined(DEBUG)")
+  expect check(Syntax { ..c, equals: "<name>" }) fails :ambiguous_test("OS")
+  expect check(c, declared + [:flag("OS_MAC")]) fails :ambiguous_test("defined(OS_MAC)")
 }
 
 test "a syntax has to tell A and (B or C) from (A and B) or C" {
   bare = Syntax { ..c_preprocessor, group: each("<guard>", " <guard> ") }
-  expect bare.check(declared) fails :no_grouping
+  expect check(bare) fails :no_grouping
 
   open_ended =
     each(Operator { before: "or ", between: " " }, Operator { between: " ", after: " or" })
-  expect Syntax { ..bare, any_of: open_ended }.check(declared) fails :no_grouping
+  expect check(Syntax { ..bare, any_of: open_ended }) fails :no_grouping
 
   enclosed = Operator { before: "(", between: " || ", after: ")" }
-  expect Syntax { ..bare, any_of: enclosed }.check(declared) succeeds
-  expect Syntax { ..bare, all_of: Operator { ..enclosed, between: " && " } }.check(
-    declared
-  ) succeeds
+  expect check(Syntax { ..bare, any_of: enclosed }) succeeds
+  expect check(Syntax { ..bare, all_of: Operator { ..enclosed, between: " && " } }) succeeds
 }
