@@ -1,10 +1,11 @@
 // Writes a file's steps as text.
 
 import ./clashes { Clash, check_lines }
+import ./guards { fill_guard }
 import ./options { Option }
 import ./scanner { Reading, read_steps }
 import ./steps { Draft, Step }
-import ./syntax { CheckedSyntax, Syntax, fill_guard }
+import ./syntax { CheckedSyntax, Syntax }
 
 spec fn has_directive_for(syntax: Syntax, step: Step) -> Bool {
   (if step is :else_if(_) { syntax.else_if is not none })

@@ -1,10 +1,11 @@
 // How a language writes its conditional sections.
 
-import ./formula { Formula, Test }
+import ./formula { Test }
+import ./grouping { can_group }
+import ./guards { spell_test }
 import ./meaning { are_pairs, name_of }
 import ./options { Option, flag_on }
-import ./pairs { Pair, Subject, by_subject, subject_of }
-import ./patterns { has_whole }
+import ./pairs { Pair, Subject, by_subject }
 import ./scanner { check_pair_texts }
 import ./spelling { Spelling }
 import ./status { Status }
@@ -137,14 +138,6 @@ pub data Keywords {
 // Joins the parts of a guard. `before` and `after` go around them all, as in all(a, b) or (a && b).
 // If the syntax's `group` adds nothing, at least one of its two operators needs both.
 pub data Operator { between: Text, before: Text = "", after: Text = "" }
-
-fn Operator.is_enclosed(self) -> Bool { not @before.is_blank() and not @after.is_blank() }
-
-// What shows that a text has this operator. The comma of all(a, b) doesn't, if any(a, b) has it
-// too.
-fn Operator.mark(self, other: Operator) -> Str {
-  if @is_enclosed() and @between == other.between { @before } else { @between }
-}
 
 pub fn branching_of(syntax: Syntax) -> Branching {
   Branching { has_else_if: syntax.else_if is not none, has_otherwise: syntax.otherwise is not none }
@@ -406,100 +399,4 @@ pub fn stop_for(syntax: Syntax, messages: [Text]) -> Text fails SyntaxError {
 // A pair needn't read what the tests of the choice's other values do, so both could be true.
 internal fn Syntax.can_give_several_values(self, choice: Str) -> Bool {
   @can_have_several_values or @pairs.any(pair => pair.subject is :value(name, _) and name == choice)
-}
-
-// Fills the <guard> of a template. The guard has no empty all_of or any_of in it.
-pub fn fill_guard(template: Str, guard: Formula, checked: CheckedSyntax) -> Text {
-  template.replace("<guard>", spell(guard, checked))
-}
-
-fn spell(guard: Formula, checked: CheckedSyntax) -> Text {
-  match guard {
-    :test(test) => spell_test(test, checked)
-    :all_of(parts) => spell_parts(checked.syntax.all_of, parts, checked)
-    :any_of(parts) => spell_parts(checked.syntax.any_of, parts, checked)
-  }
-}
-
-fn spell_parts(operator: Operator, parts: [Formula], checked: CheckedSyntax) -> Text {
-  require not parts.is_empty()
-
-  written = parts.map(part => spell_operand(part, checked))
-  "{operator.before}{written.join(operator.between)}{operator.after}"
-}
-
-fn spell_operand(part: Formula, checked: CheckedSyntax) -> Text {
-  syntax = checked.syntax
-  text = spell(part, checked)
-  match part {
-    :test(test) => {
-      subject = subject_of(test, checked.options)
-      needs_group = checked.pair_for(subject) is not none
-        or syntax.has_operator(syntax.template_for(subject, test))
-      if needs_group { syntax.as_operand(text) } else { text }
-    }
-    :all_of(_) => syntax.as_inner(syntax.all_of, text)
-    :any_of(_) => syntax.as_inner(syntax.any_of, text)
-  }
-}
-
-// Languages differ on which operator binds tighter, so every inner one is kept together.
-fn Syntax.as_inner(self, operator: Operator, text: Str) -> Text fails SyntaxError {
-  if @has_group() or operator.is_enclosed() { return @group.replace("<guard>", text) }
-
-  // Between the other operator's `before` and `after`, this one would become that one.
-  if @all_of.between.trim() == @any_of.between.trim() { fail :no_grouping }
-  @as_operand(text)
-}
-
-// A slot is part of the word that it's in, whatever fills it.
-fn Syntax.has_operator(self, template: Str) -> Bool {
-  text = fill_choice(template, "name", "value")
-  has_whole(text, @all_of.mark(@any_of)) or has_whole(text, @any_of.mark(@all_of))
-}
-
-// Keeps together a text that may have operators of its own.
-fn Syntax.as_operand(self, text: Str) -> Text {
-  if @has_group() { return @group.replace("<guard>", text) }
-
-  // With only prefix forms, such as all(a, b) and any(a, b), nothing can bind to a part of it.
-  if @all_of.between == @any_of.between { return text }
-  around = if @any_of.is_enclosed() { @any_of } else { @all_of }
-  "{around.before}{text}{around.after}"
-}
-
-fn Syntax.has_group(self) -> Bool { @group.trim() != "<guard>" }
-
-fn can_group(syntax: Syntax) -> Bool {
-  syntax.has_group() or syntax.all_of.is_enclosed() or syntax.any_of.is_enclosed()
-}
-
-fn spell_test(test: Test, checked: CheckedSyntax) -> Text {
-  subject = subject_of(test, checked.options)
-  if checked.pair_for(subject) is some(pair) {
-    return if affirms(subject, test) { pair.test } else { pair.opposite }
-  }
-
-  template = checked.syntax.template_for(subject, test)
-  match subject {
-    :flag(name) => template.replace("<name>", name)
-    :value(name, value) => fill_choice(template, name, value)
-  }
-}
-
-fn Syntax.template_for(self, subject: Subject, test: Test) -> Str {
-  match subject {
-    :flag(_) => if affirms(subject, test) { @on } else { @off }
-    :value(_, _) => if affirms(subject, test) { @equals } else { @differs }
-  }
-}
-
-// Whether the test says that the flag is on, or that the choice has the value.
-fn affirms(subject: Subject, test: Test) -> Bool {
-  if subject is :flag(_) { (test.value == flag_on) == test.is_equal } else { test.is_equal }
-}
-
-// Filling one slot after the other would mistake a "<value>" in the name for a slot.
-pub fn fill_choice(template: Str, name: Str, value: Str) -> Text {
-  template.split_text("<name>").map(part => part.replace("<value>", value)).join(name)
 }

@@ -72,6 +72,18 @@ test "an inner operator is refused if those brackets would make it the other ope
   expect directive_for(both_or_mac, syntax) succeeds
 }
 
+test "a test is left bare between prefix forms only if their commas are spaced alike" {
+  (between, operand) = each((", ", "any(ASAN, ALL)"), (",", "any(any(ASAN, ALL))"))
+  syntax = Syntax {
+    ..groupless_c,
+    on: "any(<name>, ALL)",
+    all_of: Operator { before: "all(", between: ", ", after: ")" },
+    any_of: Operator { before: "any(", between, after: ")" },
+  }
+
+  expect directive_for(asan_alone, syntax) == "#if all(!defined(DEBUG), {operand})"
+}
+
 // It means what the plain template does, since no configuration has NEVER.
 fn random_template(edit rng: Rng, plain: Str) -> Text {
   forms = ["@", "NEVER | @", "@ | NEVER", "!NEVER & @", "@ & @", "( NEVER ) | ( @ & @ )"]
