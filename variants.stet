@@ -12,7 +12,7 @@ import ./src/builds { Build, has_its_number }
 import ./src/c_preset
 import ./src/checks {
   Check, chain_of, choice_checks, first_message, first_of_both, is_stopped_by, rule_checks,
-  same_message, stop_lines,
+  same_message, stop_for, stop_lines,
 }
 import ./src/clashes
 import ./src/layout { lay_out }
@@ -29,11 +29,10 @@ import ./src/pairs
 import ./src/render
 import ./src/requirements { Rule, allowed_by, are_rules_for, rules_for }
 import ./src/spelling
-import ./src/status
 import ./src/steps {
   Draft, Step, active_lines, activity, are_all_needed, begins_with_lines, is_joined, open_count,
 }
-import ./src/syntax { branching_of, stop_for }
+import ./src/syntax { branching_of }
 import ./src/syntax_error
 
 pub type Option = options.Option
@@ -50,7 +49,7 @@ pub type Span = syntax.Span
 pub type SpanKind = syntax.SpanKind
 pub type HereMark = syntax.HereMark
 pub type Expansion = syntax.Expansion
-pub type Status = status.Status
+pub type Status = syntax.Status
 pub type SyntaxError = syntax_error.SyntaxError
 pub type Overrun = syntax_error.Overrun
 pub type Clash = clashes.Clash

@@ -1,9 +1,10 @@
 // Finds a statement that sets or unsets an option, which would change what the later guards see.
 
+import ./checked_syntax { CheckedSyntax }
 import ./guards { fill_choice }
 import ./pairs { Pair, all_subjects }
 import ./patterns { end_of_match }
-import ./syntax { CheckedSyntax, variable_slot }
+import ./syntax { variable_slot }
 import ./words { is_name_byte, splits_name }
 
 pub type Assignments {

@@ -11,6 +11,7 @@ import ./simplify { simplify }
 import ./space { Space }
 import ./steps { Branching, Step, is_active, is_waiting, open_count, states_after }
 import ./syntax { Syntax, message_slot }
+import ./syntax_error { SyntaxError }
 
 // A build stops with the message if it has passed the earlier checks, and the guard holds.
 pub data Check { guard: Formula, message: Text }
@@ -60,7 +61,7 @@ pub fn choice_checks(declared: [Option], syntax: Syntax) -> List<Check> {
     }
 
     has_none = disjunction(tests).negated()
-    can_have_several = syntax.can_give_several_values(name)
+    can_have_several = can_have_several_values(name, syntax)
     guard = if can_have_several { disjunction([has_none, at_least_two(tests)]) } else { has_none }
     prove every build: Build {
       if build.can_be(declared, syntax) {
@@ -72,6 +73,12 @@ pub fn choice_checks(declared: [Option], syntax: Syntax) -> List<Check> {
   }
 
   checks
+}
+
+// A pair needn't read what the tests of the choice's other values do, so both could be true.
+fn can_have_several_values(choice: Str, syntax: Syntax) -> Bool {
+  syntax.can_have_several_values
+    or syntax.pairs.any(pair => pair.subject is :value(name, _) and name == choice)
 }
 
 // Either each half has one, or a half has two. That takes n log n tests, where a list of all the
@@ -239,6 +246,23 @@ pub fn chain_of(checks: [Check], stop: Str, branching: Branching) -> List<Step> 
   }
 
   steps + closes
+}
+
+// Returns the template of the stop, if it can give each of these messages.
+pub fn stop_for(syntax: Syntax, messages: [Text]) -> Text fails SyntaxError {
+  claim succeeds
+    == (syntax.stop is some(stop)
+      and stop.contains("<message>")
+      and every message in messages { syntax.messages.allows(message) })
+  claim if succeeds { result == syntax.stop }
+
+  template = syntax.stop else fail :no_stop
+  if not template.contains(message_slot) { fail :no_message_slot(template) }
+  for message in messages {
+    if not syntax.messages.allows(message) { fail :unwritable_message(message) }
+  }
+
+  template
 }
 
 pub fn stop_lines(stop: Str, message: Str) -> List<Text> {

@@ -1,10 +1,11 @@
 // Finds lines of the user's that would break the directives around them.
 
 import ./assignments { Assignments }
+import ./checked_syntax { CheckedSyntax }
 import ./patterns { is_whole_at }
 import ./scanner { Reading }
 import ./steps { Draft, Step }
-import ./syntax { CheckedSyntax, Syntax }
+import ./syntax { Syntax }
 import ./words { ascii_word_bytes }
 
 // Each case holds the line that's at fault.

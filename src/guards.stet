@@ -1,10 +1,11 @@
 // Spells a guard in a syntax.
 
+import ./checked_syntax { CheckedSyntax }
 import ./formula { Formula, Test }
 import ./grouping { group_operator, group_test, has_operator }
 import ./options { flag_on }
 import ./pairs { Subject, subject_of }
-import ./syntax { CheckedSyntax, Operator, Syntax }
+import ./syntax { Operator, Syntax }
 
 // Fills the <guard> of a template. The guard has no empty all_of or any_of in it.
 pub fn fill_guard(template: Str, guard: Formula, checked: CheckedSyntax) -> Text {

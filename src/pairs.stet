@@ -1,10 +1,8 @@
 // The tests that a user writes for one flag or value, in place of those from a syntax's templates.
 
 import ./formula { Test }
-import ./meaning { are_pairs, condition_of, is_declared }
+import ./meaning { condition_of, is_declared }
 import ./options { Option }
-import ./spelling { is_blank_or_multiline }
-import ./syntax_error { SyntaxError }
 
 // A flag, or a choice and then one of its values.
 pub type Subject = flag(Text) | value(Text, Text)
@@ -27,35 +25,6 @@ pub data Pair {
 
   // What the two read, which no line may set. With no list, that's every word in them.
   variables: List<Text>? = none,
-}
-
-pub fn by_subject(pairs: [Pair], options: [Option]) -> Map<Subject, Pair> fails SyntaxError {
-  claim succeeds == are_pairs(pairs, options)
-  claim if succeeds {
-    every pair in pairs { result.get(pair.subject) == pair }
-  }
-
-  claim every subject: Subject {
-    if succeeds {
-      result.has(subject) == any pair in pairs { pair.subject == subject }
-    }
-  }
-
-  var found = Map<Subject, Pair>()
-  if pairs.is_empty() { return found }
-
-  declared = Set.of(all_subjects(options))
-  for pair in pairs {
-    if not declared.has(pair.subject) { fail :undeclared_pair(pair.subject) }
-    if found.has(pair.subject) { fail :repeated_pair(pair.subject) }
-    if is_blank_or_multiline(pair.test) or is_blank_or_multiline(pair.opposite) {
-      fail :bad_pair(pair.subject)
-    }
-
-    found[pair.subject] = pair
-  }
-
-  found
 }
 
 pub fn all_subjects(options: [Option]) -> List<Subject> {

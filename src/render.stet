@@ -1,11 +1,12 @@
 // Writes a file's steps as text.
 
+import ./checked_syntax { CheckedSyntax }
 import ./clashes { Clash, check_lines }
 import ./guards { fill_guard }
 import ./options { Option }
 import ./scanner { Reading, read_steps }
 import ./steps { Draft, Step }
-import ./syntax { CheckedSyntax, Syntax }
+import ./syntax { Syntax }
 
 spec fn has_directive_for(syntax: Syntax, step: Step) -> Bool {
   (if step is :else_if(_) { syntax.else_if is not none })

@@ -6,7 +6,7 @@ import ./statement { Statement }
 import ./status { StatusReader }
 import ./steps { Step }
 import ./syntax { Expansion, Syntax }
-import ./syntax_error { Overrun, SyntaxError }
+import ./syntax_error { Overrun }
 import ./words { ascii_word_bytes, splits_name }
 
 // Where a step begins, given the lines before it.
@@ -60,24 +60,13 @@ pub fn read_steps(steps: [Step], syntax: Syntax) -> List<Reading> {
   readings
 }
 
-// A pair's text is only a part of a directive, so it mustn't take in the rest, or the lines below.
-pub fn check_pair_texts(syntax: Syntax) fails SyntaxError {
-  fresh = Scanner.new(syntax)
-  for pair in syntax.pairs {
-    for text in [pair.test[..], pair.opposite[..]] {
-      overrun = (copy fresh).overrun_of(text) else continue
-      fail :overrunning_pair(pair.subject, overrun)
-    }
-  }
-}
-
 fn last_word(code: [u8], syntax: Syntax) -> [u8]? {
   last = try code.find_last_where(byte => not syntax.ends_word(byte))
   before = code[..last].find_last_where(byte => syntax.ends_word(byte)) else -1
   code[before + 1..last + 1]
 }
 
-type Scanner {
+pub type Scanner {
   syntax: read Syntax,
   begins_mark: [Bool; 256],  // Most bytes begin none, and so needn't be compared with each.
   span: OpenSpan? = none,
@@ -108,7 +97,7 @@ data OpenDocument { document: HereDocument, can_read_status: Bool }
 
 const mask: u8 = 0
 
-fn Scanner.new(syntax: Syntax) -> Scanner {
+pub fn Scanner.new(syntax: Syntax) -> Scanner {
   marks = [syntax.comment, syntax.escape].filter_map(mark => mark)
     + syntax.spans.map(span => span.open)
     + syntax.here_documents.map(mark => mark.open)
@@ -134,7 +123,7 @@ fn Scanner.is_at_new_line(self) -> Bool {
   }
 }
 
-fn Scanner.overrun_of(take self, text: Str) -> Overrun? {
+pub fn Scanner.overrun_of(take self, text: Str) -> Overrun? {
   var code = ""
   @read(text, edit code)
   match @place() {

@@ -1,18 +1,7 @@
 // Finds where a statement reads the status of the one before it, which a guard's test would
 // replace.
 
-// How a language like the shell reads the last command's status. A mark counts in code, in a string
-// that has escapes, and in a here-document whose word isn't quoted.
-pub data Status {
-  marks: List<Text> = [],          // Each reads the status, as $? does.
-  ignored_after: List<Text> = [],  // No mark counts in the rest of the line after one of these.
-
-  // Each ends a command, as && does, so the statement's later lines read that command's status.
-  set_after: List<Text> = [],
-
-  // A line that's just one of these, such as fi, runs no command and leaves the status as it was.
-  kept_by: List<Text> = [],
-}
+import ./syntax { Status }
 
 // The scanner tells this what it finds in a statement.
 pub type StatusReader {

@@ -1,4 +1,5 @@
 import ./c_preset { c_preprocessor }
+import ./syntax { Expansion, HereMark, Operator, Span, Status }
 
 const declared: List<Option> = [:choice("OS", ["LINUX", "MAC"]), :flag("DEBUG")]
 
