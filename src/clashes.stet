@@ -2,11 +2,11 @@
 
 import ./assignments { Assignments }
 import ./checked_syntax { CheckedSyntax }
+import ./keywords { Role, begins_with_any, role_of_code }
 import ./patterns { is_whole_at }
 import ./scanner { Reading }
 import ./steps { Draft, Step }
 import ./syntax { Syntax }
-import ./words { ascii_word_bytes }
 
 // Each case holds the line that's at fault.
 pub type Clash =
@@ -211,50 +211,11 @@ fn track_sections(edit unclosed: List<Text>, line: Str, role: Role) {
   }
 }
 
-// What a directive does to its chain, whether it's the package's or one of the user's lines.
-type Role = opening | branching | closing
-
 fn role_of(step: Step, reading: Reading, syntax: Syntax) -> Role? {
   match step {
     :open(_) => :opening
     :else_if(_) | :otherwise => :branching
     :close => :closing
-    :line(_) => {
-      keywords = try syntax.keywords
-      code = reading.code
-      if not can_be_keyword(code, syntax) { return none }
-      if begins_with_any(code, keywords.opening) {
-        return if reading.is_closed_inline { none } else { :opening }
-      }
-
-      if begins_with_any(code, keywords.branching) { return :branching }
-      if begins_with_any(code, keywords.closing) { :closing } else { none }
-    }
+    :line(_) => role_of_code(reading.code, reading.is_closed_inline, syntax)
   }
-}
-
-// If words go on until a separator, then fi=1 and if-up are no keywords.
-fn can_be_keyword(code: Str, syntax: Syntax) -> Bool {
-  if syntax.separators is none { return true }
-  text = code.trim_start().bytes
-  word = text[..text.find_where(byte => syntax.ends_word(byte)) else text.size]
-  keyword_of(word) == word
-}
-
-fn begins_with_any(line: Str, keywords: [Text]) -> Bool {
-  found = keyword_of(line)
-  keywords.any(keyword => keyword_of(keyword) == found)
-}
-
-// A line's first word and the punctuation before it, with no spaces: "#ifdef" for " # ifdef X".
-fn keyword_of(line: [u8]) -> List<u8> {
-  var keyword = List<u8>(), is_in_word = false
-  for byte in line {
-    is_word_byte = ascii_word_bytes.has(byte)
-    if is_in_word and not is_word_byte { break }
-    is_in_word = is_word_byte
-    if not byte.is_space() { keyword.push(byte) }
-  }
-
-  keyword
 }

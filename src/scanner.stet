@@ -2,6 +2,7 @@
 // landed inside one would become part of it.
 
 import ./delimiters { HereDocument, OpenSpan, here_document_opened_by, span_opened_by }
+import ./keywords { closes_inline }
 import ./statement { Statement }
 import ./status { StatusReader }
 import ./steps { Step }
@@ -50,20 +51,12 @@ pub fn read_steps(steps: [Step], syntax: Syntax) -> List<Reading> {
       is_new_line and syntax.status.kept_by.any(line => line.bytes == scanner.bare.trim())
 
     current.read(at, scanner.bare, is_new_line, syntax)
-    if syntax.keywords is some(keywords)
-        and keywords.closes_inline
-        and last_word(scanner.bare, syntax) is some(word) {
-      readings[first].is_closed_inline = keywords.closing.any(keyword => keyword.bytes == word)
+    if closes_inline(scanner.bare, syntax) is some(closes) {
+      readings[first].is_closed_inline = closes
     }
   }
 
   readings
-}
-
-fn last_word(code: [u8], syntax: Syntax) -> [u8]? {
-  last = try code.find_last_where(byte => not syntax.ends_word(byte))
-  before = code[..last].find_last_where(byte => syntax.ends_word(byte)) else -1
-  code[before + 1..last + 1]
 }
 
 pub type Scanner {
