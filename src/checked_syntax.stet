@@ -9,7 +9,7 @@ import ./pairs { Pair, Subject, all_subjects }
 import ./scanner { Scanner }
 import ./spelling { is_blank_or_multiline }
 import ./syntax { Syntax, delimiter_slot, variable_slot }
-import ./syntax_error { SyntaxError }
+import ./syntax_error { Overrun, SyntaxError }
 
 // A syntax in which no file with these options could be misread.
 pub type CheckedSyntax {
@@ -196,9 +196,18 @@ fn check_pair_endings(syntax: Syntax) fails SyntaxError {
   fresh = Scanner.new(syntax)
   for pair in syntax.pairs {
     for text in [pair.test[..], pair.opposite[..]] {
-      overrun = (copy fresh).overrun_of(text) else continue
+      overrun = overrun_of(text, copy fresh, syntax) else continue
       fail :overrunning_pair(pair.subject, overrun)
     }
+  }
+}
+
+fn overrun_of(text: Str, take scanner: Scanner, syntax: Syntax) -> Overrun? {
+  line = scanner.read(text)
+  match line.next_place {
+    :in_string => :open_string
+    :in_comment => :open_comment
+    :new_line | :continued_line => if line.goes_on(syntax) { :continuation } else { line.cut_off }
   }
 }
 

@@ -4,7 +4,7 @@ import ./assignments { Assignments }
 import ./checked_syntax { CheckedSyntax }
 import ./keywords { Role, begins_with_any, role_of_code }
 import ./patterns { is_whole_at }
-import ./scanner { Reading }
+import ./reading { Reading }
 import ./steps { Draft, Step }
 import ./syntax { Syntax }
 
@@ -44,7 +44,7 @@ Clash is Shown {
 pub fn check_lines(draft: Draft, readings: [Reading], checked: CheckedSyntax) fails Clash {
   steps = draft.steps
   syntax = checked.syntax
-  if syntax.continuation is some(mark) { check_continuations(steps, mark) }
+  check_continuations(steps, readings)
   check_spans(steps, readings)
   check_finished(steps, readings)
   if syntax.keywords is not none { check_partners(steps, readings, syntax) }
@@ -150,12 +150,12 @@ fn check_form_feeds(steps: [Step], readings: [Reading], syntax: Syntax) {
   }
 }
 
-// C compilers continue a line even if there are spaces after the mark.
-fn check_continuations(steps: [Step], mark: Str) {
+// Any mark counts, even one that the scanner ignores, since C continues a line comment too.
+fn check_continuations(steps: [Step], readings: [Reading]) {
   for at in 1..steps.size {
     if steps[at - 1] is :line(text)
         and steps[at] is not :line(_)
-        and text.trim_end().ends_with(mark) {
+        and readings[at - 1].continuation is not :absent {
       fail Clash.continues_into_directive(text)
     }
   }

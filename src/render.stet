@@ -4,7 +4,7 @@ import ./checked_syntax { CheckedSyntax }
 import ./clashes { Clash, check_lines }
 import ./guards { fill_guard }
 import ./options { Option }
-import ./scanner { Reading, read_steps }
+import ./reading { Reading, read_steps }
 import ./steps { Draft, Step }
 import ./syntax { Syntax }
 

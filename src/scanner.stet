@@ -1,76 +1,72 @@
-// Follows the strings, comments and continued lines in a file, since a directive or an indent that
-// landed inside one would become part of it.
+// Tells a file's code from its strings, comments and here-documents, a line at a time. It only
+// reports what it finds, and other modules judge that.
 
 import ./delimiters { HereDocument, OpenSpan, here_document_opened_by, span_opened_by }
-import ./keywords { closes_inline }
-import ./statement { Statement }
-import ./status { StatusReader }
-import ./steps { Step }
+import ./status { LineStatus }
 import ./syntax { Expansion, Syntax }
 import ./syntax_error { Overrun }
 import ./words { ascii_word_bytes, splits_name }
 
-// Where a step begins, given the lines before it.
+// Where a line begins, given the lines before it.
 pub type Place = new_line | continued_line | in_string | in_comment
 
-pub data Reading {
-  place: Place,
-  keeps_indent: Bool = false,  // The line gets its guard's indent even if it's a continued one.
-  is_in_brackets: Bool,
-  unfinished_by: Size?,  // This is the earlier step whose statement isn't finished yet.
+// Whether a line ends with the syntax's continuation mark, and how.
+pub type Continuation =
+  | absent
+  | ignored  // The mark is in a comment or a here-document's body, and continues nothing.
+  | loose    // It's quoted, escaped or followed by spaces, which will do in C but not in the shell.
+  | strict
 
-  // The whole of what begins at this step, with its later lines joined on and its block comments
-  // left out. So it's empty for those later lines, and for a directive.
+pub data ScannedLine {
+  // The line without its block comments or its continuation mark. A line comment stays, since some
+  // syntaxes write their directives as comments. A here-document's body has no code.
   code: Text = "",
-  is_closed_inline: Bool = false,  // The last word of that code is a closing keyword.
-  keeps_status: Bool = false,      // That code runs no command.
 
-  reads_status: Bool = false,  // This line reads the status from before its statement.
+  // The code with no comment at all, and with a `mask` in place of what's quoted or escaped.
+  bare: List<u8> = [],
+
+  status: LineStatus = LineStatus.new(),
+  has_false_comment: Bool = false,  // It has a comment's mark that begins none, as in $#.
+  cut_off: Overrun? = none,         // It has a comment or a short string that only its end closed.
+  continuation: Continuation = :absent,
+  next_place: Place = :new_line,
 }
 
-// Returns a reading for each step.
-pub fn read_steps(steps: [Step], syntax: Syntax) -> List<Reading> {
-  var readings = List<Reading>(), first = 0
-  var scanner = Scanner.new(syntax), current = Statement.new()
-  for at, step in steps {
-    place = scanner.place()
-    readings.push(Reading {
-      place,
-      is_in_brackets: current.is_in_brackets(),
-      unfinished_by: current.unfinished_by(),
-    })
+const mask: u8 = 0
 
-    is_new_line = scanner.is_at_new_line()
-    if is_new_line { first = at }
-    :line(text) = step else continue
-    readings[at].keeps_indent = scanner.keeps_indent(text)
-    scanner.status.begin_line(is_new_line and current.unfinished_by() is none)
-    scanner.read(text, edit readings[first].code)
-    readings[at].reads_status = scanner.status.is_read
-    readings[first].keeps_status =
-      is_new_line and syntax.status.kept_by.any(line => line.bytes == scanner.bare.trim())
-
-    current.read(at, scanner.bare, is_new_line, syntax)
-    if closes_inline(scanner.bare, syntax) is some(closes) {
-      readings[first].is_closed_inline = closes
-    }
+// Says whether the language reads the next line as more of this one.
+pub fn ScannedLine.goes_on(self, syntax: Syntax) -> Bool {
+  match @next_place {
+    :new_line => false
+    :continued_line => @continuation is :strict or not syntax.is_continuation_strict
+    :in_string | :in_comment => true
   }
-
-  readings
 }
 
+// A syntax with no separators takes $# for a comment, and so indents the next line. Describing them
+// mustn't change a file that's right without them, so that indent stays unless it would split a
+// word or an operator.
+pub fn ScannedLine.keeps_indent(self, next_line: Str, syntax: Syntax) -> Bool {
+  if not @has_false_comment { return false }
+  before = @bare.last() else return true
+  after = next_line.get(0) else return true
+  @continuation is not :strict
+    or before.is_space()
+    or after.is_space()
+    or syntax.ends_word(before) != syntax.ends_word(after)
+}
+
+fn ScannedLine.ends_in_word(self, syntax: Syntax) -> Bool {
+  syntax.separators is not none and @bare.last() is some(byte) and not syntax.ends_word(byte)
+}
+
+// Holds what one line leaves open for the next.
 pub type Scanner {
   syntax: read Syntax,
   begins_mark: [Bool; 256],  // Most bytes begin none, and so needn't be compared with each.
-  span: OpenSpan? = none,
 
-  // The latest line is continued if it ends with the mark, even before spaces or after an escape,
-  // as in C. It's strictly continued if the mark is last and isn't quoted or escaped.
-  is_continued: Bool = false,
-  is_strictly_continued: Bool = false,
-  has_mark_in_word: Bool = false,  // It has a comment's mark that begins none, as in $#.
-  // It has a comment or a short string that only its end closed.
-  ended_with_line: Overrun? = none,
+  span: OpenSpan? = none,
+  continues_word: Bool = false,
 
   expansion: read Expansion? = none,
   nesting: Size = 0,  // How many closing marks the expansion still needs.
@@ -78,17 +74,9 @@ pub type Scanner {
   // Those that have been opened and not ended. Their bodies begin after the whole of that line.
   here_documents: Deque<OpenDocument> = Deque(),
   is_in_body: Bool = false,
-
-  status: StatusReader,
-
-  // The latest line without its comments, and with a `mask` in place of what's quoted or escaped.
-  bare: List<u8> = [],
 }
 
-// A body reads the status that there was at its mark, whatever follows that in the line.
 data OpenDocument { document: HereDocument, can_read_status: Bool }
-
-const mask: u8 = 0
 
 pub fn Scanner.new(syntax: Syntax) -> Scanner {
   marks = [syntax.comment, syntax.escape].filter_map(mark => mark)
@@ -99,149 +87,138 @@ pub fn Scanner.new(syntax: Syntax) -> Scanner {
 
   var begins_mark = [false; 256]
   for mark in marks { begins_mark[mark[0]] = true }
-  Scanner { syntax, begins_mark, status: StatusReader.new(syntax.status) }
+  Scanner { syntax, begins_mark }
 }
 
-fn Scanner.place(self) -> Place {
-  if not @here_documents.is_empty() { return :in_string }
-  span = @span else return if @is_continued { :continued_line } else { :new_line }
-  if span.kind is :comment { :in_comment } else { :in_string }
+// Reads the next line, which begins with this status.
+pub fn Scanner.read(edit self, text: Str, status: LineStatus = LineStatus.new()) -> ScannedLine {
+  var line = ScannedLine { status }, tail: Str = ""
+  if @is_in_body { @read_body(text, edit line) } else { tail = @read_code(text, edit line) }
+
+  @end_line(text, tail, edit line)
+  line
 }
 
-fn Scanner.is_at_new_line(self) -> Bool {
-  match @place() {
-    :new_line => true
-    :continued_line => @syntax.is_continuation_strict and not @is_strictly_continued
-    :in_string | :in_comment => false
+fn Scanner.read_body(edit self, text: Str, edit line: ScannedLine) {
+  if @here_documents[0].document.is_ended_by(text) {
+    _ = @here_documents.pop_front()
+  } else if @here_documents[0].can_read_status {
+    line.status.read_body(text, @syntax)
   }
 }
 
-pub fn Scanner.overrun_of(take self, text: Str) -> Overrun? {
-  var code = ""
-  @read(text, edit code)
-  match @place() {
-    :in_string => :open_string
-    :in_comment => :open_comment
-    :new_line | :continued_line => if @is_at_new_line() { @ended_with_line } else { :continuation }
-  }
-}
+// Returns the line's tail, which follows its last block comment, and isn't in its `code` yet.
+fn Scanner.read_code(edit self, text: Str, edit line: ScannedLine) -> Str {
+  from text
 
-// A syntax with no separators takes $# for a comment, and so indents the next line. Describing them
-// mustn't change a file that's right without them, so that indent stays unless it would split a
-// word or an operator.
-fn Scanner.keeps_indent(self, next_line: Str) -> Bool {
-  if not @has_mark_in_word { return false }
-  before = @bare.last() else return true
-  after = next_line.get(0) else return true
-  not @is_strictly_continued
-    or before.is_space()
-    or after.is_space()
-    or @syntax.ends_word(before) != @syntax.ends_word(after)
-}
+  if @continues_word { line.bare.push(mask) }
 
-// Reads the next line, and adds to `code` what isn't in a block comment or a here-document's body.
-fn Scanner.read(edit self, line: Str, edit code: Text) {
-  continues_word = @is_strictly_continued and @is_in_word()
-  @is_strictly_continued = false
-  @has_mark_in_word = false
-  @ended_with_line = none
-  @bare.clear()
-  if @is_in_body { return @read_body(line) }
-  if continues_word { @bare.push(mask) }
-
-  var at = 0, code_start = 0
-  while at < line.size {
-    rest = line.bytes[at..]
-    if @begins_mark[rest[0]] and @can_read_status() { @status.look_at(rest) }
-    if @span is some(span) {
-      if span.kind.has_escapes and @syntax.escape is some(mark) and rest.starts_with(mark) {
-        at += mark.size + 1
-      } else if rest.starts_with(span.close) {
-        at += span.close.size
-        if span.kind is :comment { code_start = at }
-        @bare.push(if span.kind is :comment { ' ' } else { mask })
-        @span = none
-      } else {
-        at += 1
+  var at = 0, tail_start = 0
+  while at < text.size {
+    rest = text.bytes[at..]
+    if @span is not none {
+      is_comment = @is_in_comment()
+      at += @read_span(rest, edit line)
+      if is_comment { tail_start = at }
+    } else if @begins_mark[rest[0]] {
+      size = @read_mark(rest, edit line) else @read_plain(rest, edit line)
+      if @is_in_comment() {
+        line.code.add("{text[tail_start..at]} ")
+        tail_start = at + size
       }
-    } else if not @begins_mark[rest[0]] {
-      at += @read_plain(rest)
-    } else if span_opened_by(rest, @syntax) is some(span) {
-      if span.kind is :comment { code.add("{line[code_start..at]} ") }
-      at += span.size
-      @span = span
-    } else if @begins_comment(rest) {
-      // The comment stays in the code, since some syntaxes write their directives as comments.
-      code.add(line[code_start..])
-      @ended_with_line = :line_comment
-      @is_continued = false
-      @is_in_body = not @here_documents.is_empty()
-      return
+
+      at += size
     } else {
-      if @syntax.comment is some(mark) and rest.starts_with(mark) { @has_mark_in_word = true }
-      at += @read_mark(rest) else @read_plain(rest)
+      at += @read_plain(rest, edit line)
     }
   }
 
   // An escape that's last in the line takes the line break, and so goes past the end.
-  if @span is some(span) and span.kind is :short_string and at == line.size {
+  if @span?.kind == :short_string and at == text.size {
     @span = none
-    @ended_with_line = :open_string
+    line.cut_off = :open_string
   }
 
-  if @span?.kind == :comment { return }
-
-  tail = line[code_start..]
-  continued = if @syntax.continuation is some(mark) {
-    tail.trim_end().strip_suffix(mark)
-  } else {
-    none
-  }
-
-  @is_continued = continued is not none
-  code.add(continued else tail)
-
-  if @syntax.continuation is some(mark) and @bare.ends_with(mark) {
-    @bare.truncate(@bare.size - mark.size)
-    @is_strictly_continued = true
-  } else {
-    @is_in_body = @span is none and not @here_documents.is_empty()
-  }
+  text[tail_start..]
 }
 
-fn Scanner.read_body(edit self, line: Str) {
-  if @here_documents[0].document.is_ended_by(line) {
-    _ = @here_documents.pop_front()
-  } else if @here_documents[0].can_read_status {
-    var at = 0
-    while at < line.size {
-      @status.look_at(line.bytes[at..])
-      at += @syntax.escaped_by(line.bytes[at..]) else 1
+// Takes any continuation mark off the line, and works out where the next one begins.
+fn Scanner.end_line(edit self, text: Str, tail: Str, edit line: ScannedLine) {
+  var code = tail, has_bare_mark = false
+  if @syntax.continuation is some(mark) {
+    ends_in_code = line.cut_off != :line_comment and not @is_in_comment()
+    has_bare_mark = ends_in_code and line.bare.ends_with(mark)
+    if has_bare_mark { line.bare.truncate(line.bare.size - mark.size) }
+    if ends_in_code and tail.trim_end().strip_suffix(mark) is some(before) {
+      code = before
+      line.continuation = if has_bare_mark { :strict } else { :loose }
+    } else if text.trim_end().ends_with(mark) {
+      line.continuation = :ignored
     }
   }
 
-  @is_in_body = not @here_documents.is_empty()
-  @is_continued = false
+  line.code.add(code)
+  line.next_place = @place_after(line.continuation)
+  @continues_word = has_bare_mark and line.ends_in_word(@syntax)
+  @is_in_body = not has_bare_mark and @span is none and not @here_documents.is_empty()
 }
 
-// Whether a mark at this point would read the status from before its statement.
-fn Scanner.can_read_status(self) -> Bool {
-  not @status.is_set and (@span?.kind.has_escapes else true)
+fn Scanner.place_after(self, continuation: Continuation) -> Place {
+  if not @here_documents.is_empty() { return :in_string }
+  if @is_in_comment() { return :in_comment }
+  if @span is not none { return :in_string }
+  if continuation is :loose | :strict { :continued_line } else { :new_line }
 }
 
-fn Scanner.is_in_word(self) -> Bool {
-  @syntax.separators is not none and @bare.last() is some(byte) and not @syntax.ends_word(byte)
+fn Scanner.is_in_comment(self) -> Bool { @span?.kind == :comment }
+
+// Reads to the end of the open span, or else of the line, and returns the size of that.
+fn Scanner.read_span(edit self, text: [u8], edit line: ScannedLine) -> Size {
+  span = @span else panic("a span is open")
+  has_escapes = span.kind.has_escapes
+
+  var at = 0
+  while at < text.size {
+    rest = text[at..]
+    if has_escapes and @begins_mark[rest[0]] {
+      line.status.look_at(rest, @syntax)
+      if @syntax.escape is some(mark) and rest.starts_with(mark) {
+        at += mark.size + 1
+        continue
+      }
+    }
+
+    if rest.starts_with(span.close) {
+      at += span.close.size
+      line.bare.push(if span.kind is :comment { ' ' } else { mask })
+      @span = none
+      break
+    }
+
+    at += 1
+  }
+
+  at
 }
 
-fn Scanner.begins_comment(self, text: [u8]) -> Bool {
-  mark = @syntax.comment else return false
-  text.starts_with(mark) and @expansion is none and not @is_in_word()
-}
+// Reads the mark that the text begins with, if any, and returns its size. That of a line comment
+// takes in the rest of the line.
+fn Scanner.read_mark(edit self, text: [u8], edit line: ScannedLine) -> Size? {
+  line.status.look_at(text, @syntax)
+  @span = span_opened_by(text, @syntax)
+  if @span is some(span) { return span.size }
 
-// Reads an escape, or the mark of an expansion or a here-document, and returns its size.
-fn Scanner.read_mark(edit self, text: [u8]) -> Size? {
-  size = try (@syntax.escaped_by(text) else @read_expansion(text) else @read_here_mark(text))
-  @bare.push(mask)
+  if @syntax.comment is some(mark) and text.starts_with(mark) {
+    if @expansion is none and not line.ends_in_word(@syntax) {
+      line.cut_off = :line_comment
+      return text.size
+    }
+
+    line.has_false_comment = true
+  }
+
+  size = try (@syntax.escaped_by(text) else @read_expansion(text) else @read_here_mark(text, line))
+  line.bare.push(mask)
   size
 }
 
@@ -264,25 +241,25 @@ fn Scanner.read_expansion(edit self, text: [u8]) -> Size? {
   current.close.size
 }
 
-fn Scanner.read_here_mark(edit self, text: [u8]) -> Size? {
+fn Scanner.read_here_mark(edit self, text: [u8], line: ScannedLine) -> Size? {
   // The last two characters of <<< are no mark.
-  if @expansion is not none or @bare.last() == text.first() { return none }
+  if @expansion is not none or line.bare.last() == text.first() { return none }
   document = try here_document_opened_by(text, @syntax)
-  can_read_status = @can_read_status() and not document.is_quoted
+  can_read_status = line.status.reaches(document)
   @here_documents.push_back(OpenDocument { document, can_read_status })
   document.size
 }
 
 // Reads up to where the next mark could begin. None begins inside a word, or PRIxPTR"(" would open
 // a raw string in C.
-fn Scanner.read_plain(edit self, text: [u8]) -> Size {
+fn Scanner.read_plain(edit self, text: [u8], edit line: ScannedLine) -> Size {
   var size = 0
   while size < text.size and (size == 0 or not @begins_mark[text[size]]) {
     size = end_of_number(text, size, @syntax) else max(size + 1, text.skip(size, ascii_word_bytes))
   }
 
-  @bare.extend(text[..size])
-  @status.read_plain(text[..size], @expansion is not none)
+  line.bare.extend(text[..size])
+  line.status.read_plain(text[..size], @expansion is not none, @syntax)
   size
 }
 

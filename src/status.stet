@@ -1,39 +1,61 @@
 // Finds where a statement reads the status of the one before it, which a guard's test would
 // replace.
 
-import ./syntax { Status }
+import ./delimiters { HereDocument }
+import ./syntax { Syntax }
 
-// The scanner tells this what it finds in a statement.
-pub type StatusReader {
-  status: read Status,
-  pub readonly is_set: Bool = false,  // One of the statement's own commands has ended.
+// What one line does with the status. The scanner shows it each part of the line in turn.
+pub type LineStatus {
+  pub readonly is_read: Bool = false,  // The line reads the status from before its statement.
 
-  // These are about the latest line.
-  pub readonly is_read: Bool = false,
-  is_ignored: Bool = false,
-  is_doubled: Bool = false,  // The next byte is the second of a pair, as in $$, and begins no mark.
+  is_set: Bool = false,      // One of the statement's own commands has ended.
+  is_ignored: Bool = false,  // No mark counts in the rest of the line.
+  is_doubled: Bool = false,  // The next byte is the second of two, as in $$, and begins no mark.
 }
 
-pub fn StatusReader.new(status: Status) -> StatusReader { StatusReader { status } }
+// This is for a statement's first line.
+pub fn LineStatus.new() -> LineStatus { LineStatus {} }
 
-pub fn StatusReader.begin_line(edit self, begins_statement: Bool) {
-  if begins_statement { @is_set = false }
-  @is_read = false
-  @is_ignored = false
-  @is_doubled = false
-}
+// This is for the next line of the same statement.
+pub fn LineStatus.carried_over(self) -> LineStatus { LineStatus { is_set: @is_set } }
 
 // `code` has nothing that's quoted or escaped. The && of $((a && b)) ends no command.
-pub fn StatusReader.read_plain(edit self, code: [u8], is_in_expansion: Bool) {
-  if @status.ignored_after.any(mark => code.contains(mark)) { @is_ignored = true }
-  if not is_in_expansion and @status.set_after.any(mark => code.contains(mark)) { @is_set = true }
+pub fn LineStatus.read_plain(edit self, code: [u8], is_in_expansion: Bool, syntax: Syntax) {
+  status = syntax.status
+  if status.ignored_after.any(mark => code.contains(mark)) { @is_ignored = true }
+  if not is_in_expansion and status.set_after.any(mark => code.contains(mark)) { @is_set = true }
 }
 
-// Looks for a mark at the start of `rest`, which isn't escaped.
-pub fn StatusReader.look_at(edit self, rest: [u8]) {
-  if @is_ignored or replace(edit @is_doubled, false) { return }
-  for mark in @status.marks {
-    if rest.starts_with(mark) { @is_read = true }
-    if rest[0] == mark[0] and rest.get(1) == mark[0] { @is_doubled = true }
+// `rest` begins in code or in a string that has escapes, and isn't escaped.
+pub fn LineStatus.look_at(edit self, rest: [u8], syntax: Syntax) {
+  if not @is_set { @find_mark(rest, syntax) }
+}
+
+// Says whether a here-document that's opened at this point could read the status. Its body gets the
+// status that there was at its mark, whatever follows that in the line.
+pub fn LineStatus.reaches(self, document: HereDocument) -> Bool {
+  not @is_set and not document.is_quoted
+}
+
+// Reads a line of a here-document that the status reaches.
+pub fn LineStatus.read_body(edit self, text: [u8], syntax: Syntax) {
+  var at = 0
+  while at < text.size {
+    @find_mark(text[at..], syntax)
+    at += syntax.escaped_by(text[at..]) else 1
   }
+}
+
+fn LineStatus.find_mark(edit self, rest: [u8], syntax: Syntax) {
+  if @is_ignored or replace(edit @is_doubled, false) { return }
+  for mark in syntax.status.marks {
+    if rest[0] != mark[0] { continue }
+    if rest.starts_with(mark) { @is_read = true }
+    if rest.get(1) == mark[0] { @is_doubled = true }
+  }
+}
+
+// Says whether a whole line of code, such as fi, runs no command.
+pub fn keeps_status(bare: [u8], syntax: Syntax) -> Bool {
+  syntax.status.kept_by.any(line => line.bytes == bare.trim())
 }
