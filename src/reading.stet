@@ -1,5 +1,6 @@
 // Reads a file's steps in order, and notes what the checks of lines and the indent need to know.
 
+import ./indent { takes_indent }
 import ./keywords { closes_inline }
 import ./scanner { Continuation, Place, ScannedLine, Scanner }
 import ./statement { Statement }
@@ -14,7 +15,7 @@ pub data Reading {
   unfinished_by: Size?,  // This is the earlier step whose statement isn't finished yet.
 
   // These are about the step's own line. A directive has the defaults.
-  keeps_indent: Bool = false,  // It gets its guard's indent even if it's a continued one.
+  takes_indent: Bool = true,
   reads_status: Bool = false,  // It reads the status from before its statement.
   continuation: Continuation = :absent,
 
@@ -43,7 +44,7 @@ pub fn read_steps(steps: [Step], syntax: Syntax) -> List<Reading> {
     status = if begins_statement { LineStatus.new() } else { previous.status.carried_over() }
     line = scanner.read(text, status)
 
-    readings[at].keeps_indent = previous.keeps_indent(text, syntax)
+    readings[at].takes_indent = takes_indent(text, previous, syntax)
     readings[at].reads_status = line.status.is_read
     readings[at].continuation = line.continuation
     readings[first].add_code(line, is_new_line, syntax)

@@ -31,7 +31,7 @@ pub fn render(draft: Draft, options: [Option], syntax: Syntax) -> Text {
 
     text = text_of(step, checked) else continue
     reading = readings[at]
-    write_lines(edit out, text, if takes_indent(reading, syntax) { depth } else { 0 }, syntax)
+    write_lines(edit out, text, if reading.takes_indent { depth } else { 0 }, syntax)
     match step {
       :open(_) | :else_if(_) | :otherwise => {
         unfilled = text
@@ -43,16 +43,6 @@ pub fn render(draft: Draft, options: [Option], syntax: Syntax) -> Text {
   }
 
   out
-}
-
-// An indent would change a string, and could split a word that's continued. But if indentation ends
-// a section, a line that was wrongly taken for a continued one mustn't leave its guard.
-fn takes_indent(reading: Reading, syntax: Syntax) -> Bool {
-  match reading.place {
-    :new_line | :in_comment => true
-    :continued_line => reading.keeps_indent or syntax.ends_by_indentation()
-    :in_string => false
-  }
 }
 
 // Indentation alone can't show where a branch ends if there's no statement in it.

@@ -43,19 +43,6 @@ pub fn ScannedLine.goes_on(self, syntax: Syntax) -> Bool {
   }
 }
 
-// A syntax with no separators takes $# for a comment, and so indents the next line. Describing them
-// mustn't change a file that's right without them, so that indent stays unless it would split a
-// word or an operator.
-pub fn ScannedLine.keeps_indent(self, next_line: Str, syntax: Syntax) -> Bool {
-  if not @has_false_comment { return false }
-  before = @bare.last() else return true
-  after = next_line.get(0) else return true
-  @continuation is not :strict
-    or before.is_space()
-    or after.is_space()
-    or syntax.ends_word(before) != syntax.ends_word(after)
-}
-
 fn ScannedLine.ends_in_word(self, syntax: Syntax) -> Bool {
   syntax.separators is not none and @bare.last() is some(byte) and not syntax.ends_word(byte)
 }
