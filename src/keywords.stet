@@ -1,7 +1,7 @@
 // Finds the user's own directives, such as #ifdef or fi, by their keywords.
 
 import ./syntax { Syntax }
-import ./words { ascii_word_bytes }
+import ./words { is_ascii_word_byte }
 
 // What a directive does to its chain, whether it's the package's or one of the user's lines.
 pub type Role = opening | branching | closing
@@ -49,7 +49,7 @@ pub fn begins_with_any(line: Str, keywords: [Text]) -> Bool {
 fn keyword_of(line: [u8]) -> List<u8> {
   var keyword = List<u8>(), is_in_word = false
   for byte in line {
-    is_word_byte = ascii_word_bytes.has(byte)
+    is_word_byte = is_ascii_word_byte(byte)
     if is_in_word and not is_word_byte { break }
     is_in_word = is_word_byte
     if not byte.is_space() { keyword.push(byte) }

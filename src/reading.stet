@@ -38,13 +38,13 @@ pub fn read_steps(steps: [Step], syntax: Syntax) -> List<Reading> {
     })
 
     :line(text) = step else continue
+    readings[at].takes_indent = takes_indent(text, previous, syntax)
     is_new_line = not previous.goes_on(syntax)
     if is_new_line { first = at }
     begins_statement = is_new_line and current.unfinished_by() is none
     status = if begins_statement { LineStatus.new() } else { previous.status.carried_over() }
-    line = scanner.read(text, status)
+    line = scanner.read(text, status, previous)
 
-    readings[at].takes_indent = takes_indent(text, previous, syntax)
     readings[at].reads_status = line.status.is_read
     readings[at].continuation = line.continuation
     readings[first].add_code(line, is_new_line, syntax)

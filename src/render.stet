@@ -58,7 +58,10 @@ fn fill_branch(edit out: Text, directive: Str, depth: Int, syntax: Syntax) {
 fn write_lines(edit out: Text, text: Str, depth: Int, syntax: Syntax) {
   for part in text.split('\n') {
     line = part.trim_suffix("\r")
-    if not line.is_empty() { out.add(syntax.indent.repeat(depth)) }
+    if not line.is_empty() {
+      for _ in 0..depth { out.add(syntax.indent) }
+    }
+
     out.add(line)
     out.add(syntax.newline)
   }

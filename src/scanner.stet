@@ -77,9 +77,18 @@ pub fn Scanner.new(syntax: Syntax) -> Scanner {
   Scanner { syntax, begins_mark }
 }
 
-// Reads the next line, which begins with this status.
-pub fn Scanner.read(edit self, text: Str, status: LineStatus = LineStatus.new()) -> ScannedLine {
-  var line = ScannedLine { status }, tail: Str = ""
+// Reads the next line, which begins with this status. It reuses the memory of the `previous` one.
+pub fn Scanner.read(
+  edit self,
+  text: Str,
+  status: LineStatus = LineStatus.new(),
+  take previous: ScannedLine = ScannedLine {},
+) -> ScannedLine {
+  var line = ScannedLine { status, code: take previous.code, bare: take previous.bare }
+  line.code.clear()
+  line.bare.clear()
+
+  var tail: Str = ""
   if @is_in_body { @read_body(text, edit line) } else { tail = @read_code(text, edit line) }
 
   @end_line(text, tail, edit line)
@@ -110,7 +119,8 @@ fn Scanner.read_code(edit self, text: Str, edit line: ScannedLine) -> Str {
     } else if @begins_mark[rest[0]] {
       size = @read_mark(rest, edit line) else @read_plain(rest, edit line)
       if @is_in_comment() {
-        line.code.add("{text[tail_start..at]} ")
+        line.code.add(text[tail_start..at])
+        line.code.push(' ')
         tail_start = at + size
       }
 

@@ -29,6 +29,7 @@ pub fn Statement.read(edit self, step: Size, bare: [u8], is_new_line: Bool, synt
   }
 
   @operator = if syntax.joiners.any(mark => code.ends_with(mark)) { step } else { none }
+  if syntax.brackets.is_empty() { return }
   for at, byte in code {
     for (open, close) in syntax.brackets {
       if byte == open[0] and code[at..].starts_with(open) {

@@ -21,9 +21,13 @@ pub fn LineStatus.carried_over(self) -> LineStatus { LineStatus { is_set: @is_se
 
 // `code` has nothing that's quoted or escaped. The && of $((a && b)) ends no command.
 pub fn LineStatus.read_plain(edit self, code: [u8], is_in_expansion: Bool, syntax: Syntax) {
-  status = syntax.status
-  if status.ignored_after.any(mark => code.contains(mark)) { @is_ignored = true }
-  if not is_in_expansion and status.set_after.any(mark => code.contains(mark)) { @is_set = true }
+  if has_any(code, syntax.status.ignored_after) { @is_ignored = true }
+  if not is_in_expansion and has_any(code, syntax.status.set_after) { @is_set = true }
+}
+
+// Most code lacks even a mark's first byte, which is quicker to look for.
+fn has_any(code: [u8], marks: [Text]) -> Bool {
+  marks.any(mark => code.has(mark[0]) and code.contains(mark))
 }
 
 // `rest` begins in code or in a string that has escapes, and isn't escaped.
