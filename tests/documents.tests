@@ -1,11 +1,11 @@
 // Renders a few lines, for the tests of lines that could defeat their guards.
 
-import variants { Clash, Condition, Document, Option, Syntax }
+import variants { Clash, Condition, Document, Option, Syntax, c_preprocessor }
 
 pub const options: List<Option> = [:flag("DEBUG"), :flag("TRACE"), :choice("OS", ["LINUX", "MAC"])]
 pub const debug: Condition = :on("DEBUG")
 
-pub fn rendered(lines: [(Condition, Str)], syntax: Syntax) -> Text {
+pub fn rendered(lines: [(Condition, Str)], syntax: Syntax = c_preprocessor) -> Text {
   var document = Document.new(options)
   for (condition, text) in lines { document.add(condition, text) }
   document.render(syntax)

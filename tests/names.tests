@@ -3,19 +3,22 @@
 import variants { Document, Option, Syntax, SyntaxError }
 import ./languages { python, shell }
 
-fn rendered(option: Option, syntax: Syntax) -> Text { Document.new([option]).render(syntax) }
+fn empty_file_with(option: Option, syntax: Syntax) -> Text { Document.new([option]).render(syntax) }
 
 test "the README's Python refuses a name that's a constant" {
   name = each("True", "False", "None", "__debug__")
   option = each(Option.flag(name), :choice(name, ["a", "b"]))
-  expect rendered(option, python) fails SyntaxError.unwritable_name(_)
+  expect empty_file_with(option, python) fails SyntaxError.unwritable_name(_)
 }
 
 test "a reserved word can be a value, or part of a name" {
-  expect rendered(:choice(each("true", "True_", "Größe"), ["True", "False"]), python) succeeds
+  expect empty_file_with(
+    :choice(each("true", "True_", "Größe"), ["True", "False"]),
+    python,
+  ) succeeds
 }
 
 test "the demo's shell refuses a name that it would cut short" {
-  expect rendered(:flag(each("Größe", "é")), shell) fails SyntaxError.unwritable_name(_)
-  expect rendered(:choice("_size2", ["groß", "klein"]), shell) succeeds
+  expect empty_file_with(:flag(each("Größe", "é")), shell) fails SyntaxError.unwritable_name(_)
+  expect empty_file_with(:choice("_size2", ["groß", "klein"]), shell) succeeds
 }
