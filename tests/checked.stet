@@ -6,15 +6,11 @@ import ./native {
   from_environment, groupless_c, native_c, native_python, native_shell, nonzero_c, unspaced_c,
   with_pairs,
 }
-import ./sanitizer { needs_debug, sanitized }
+import ./sanitizer { needs_debug, pollers_header, sanitized }
 
 fn print_header(name: Str, take file: Document, syntax: Syntax) {
-  file.add(:always, "#pragma once")
-  file.add_checks()
-  file.add(:equals("OS", "LINUX"), "int epoll;")
-  file.add(:equals("OS", "MAC"), "int kqueue;")
-  file.add(:equals("OS", "WINDOWS"), "int iocp;")
-  Console.print("==> {name}\n{file.render(syntax)}")
+  header = pollers_header(file, has_checks: true)
+  Console.print("==> {name}\n{header.render(syntax)}")
 }
 
 fn print_ending_with(last_line: Str, name: Str, take file: Document, syntax: Syntax) {

@@ -2,7 +2,7 @@
 
 import variants { ChecksError, Clash, Document, Requirement, Syntax, SyntaxError, c_preprocessor }
 import ./languages { python, shell }
-import ./sanitizer { asan_on_windows, needs_debug, not_on_windows, sanitized }
+import ./sanitizer { asan_on_windows, needs_debug, not_on_windows, pollers_header, sanitized }
 
 const one_os = "OS must be exactly one of LINUX, MAC, WINDOWS"
 const not_allowed = "this configuration is not allowed"
@@ -10,16 +10,6 @@ const not_allowed = "this configuration is not allowed"
 fn checks_of(take document: Document, syntax: Syntax = c_preprocessor) -> Text {
   document.add_checks()
   document.render(syntax)
-}
-
-fn pollers(has_checks: Bool) -> Document {
-  var file = sanitized()
-  file.add(:always, "#pragma once")
-  if has_checks { file.add_checks() }
-  file.add(:equals("OS", "LINUX"), "int epoll;")
-  file.add(:equals("OS", "MAC"), "int kqueue;")
-  file.add(:equals("OS", "WINDOWS"), "int iocp;")
-  file
 }
 
 test "the checks go where they're asked for, and leave the other lines as they were" {
@@ -34,8 +24,9 @@ test "the checks go where they're asked for, and leave the other lines as they w
 
     """
 
-  expect pollers(has_checks: false).render(c_preprocessor) == "#pragma once\n{chain}"
-  expect pollers(has_checks: true).render(c_preprocessor)
+  expect pollers_header(sanitized(), has_checks: false).render(c_preprocessor)
+    == "#pragma once\n{chain}"
+  expect pollers_header(sanitized(), has_checks: true).render(c_preprocessor)
     == "#pragma once\n{checks_of(sanitized())}{chain}"
 }
 
@@ -158,9 +149,9 @@ test "only a document that asks for checks needs a stop with a message" {
   (stop, failure) =
     each<(Text?, SyntaxError)>((none, :no_stop), ("#error", :no_message_slot("#error")))
   syntax = Syntax { ..c_preprocessor, stop }
-  plain = pollers(has_checks: false)
+  plain = pollers_header(sanitized(), has_checks: false)
   expect plain.render(syntax) == plain.render(c_preprocessor)
-  expect pollers(has_checks: true).render(syntax) fails SyntaxError(failure)
+  expect pollers_header(sanitized(), has_checks: true).render(syntax) fails SyntaxError(failure)
   expect checks_of(Document.new([:flag("DEBUG")]), syntax) fails SyntaxError(failure)
 }
 

@@ -3,18 +3,11 @@
 import variants { Condition, Document, Operator, Pair, Syntax, SyntaxError, c_preprocessor }
 import ./languages { Language, python, shell }
 import ./native { apple, for_flag, for_os, native_c, native_python, native_shell, with_pairs }
-import ./sanitizer { directive_for, needs_debug, sanitized }
+import ./sanitizer { directive_for, needs_debug, pollers_header, sanitized }
 
 const linux: Condition = :equals("OS", "LINUX")
 const mac: Condition = :equals("OS", "MAC")
 const windows: Condition = :equals("OS", "WINDOWS")
-
-fn with_pollers(take file: Document) -> Document {
-  file.add(linux, "int epoll;")
-  file.add(mac, "int kqueue;")
-  file.add(windows, "int iocp;")
-  file
-}
 
 // The sentence that refuses a document with no lines.
 fn refusal(syntax: Syntax) -> Text? {
@@ -23,11 +16,12 @@ fn refusal(syntax: Syntax) -> Text? {
 }
 
 test "a pair replaces the tests of its own value, and no other's" {
-  file = with_pollers(sanitized([]))
+  file = pollers_header(sanitized([]), has_checks: false)
   rest = "int epoll;\n#elif defined(__APPLE__)\nint kqueue;\n#else\nint iocp;\n#endif\n"
-  expect file.render(native_c) == "#if defined(__linux__)\n{rest}"
-  expect file.render(with_pairs([apple])) == "#if defined(OS_LINUX)\n{rest}"
+  expect file.render(native_c) == "#pragma once\n#if defined(__linux__)\n{rest}"
+  expect file.render(with_pairs([apple])) == "#pragma once\n#if defined(OS_LINUX)\n{rest}"
   expect file.render(c_preprocessor) == """
+    #pragma once
     #if defined(OS_LINUX)
     int epoll;
     #elif defined(OS_MAC)
@@ -57,9 +51,7 @@ test "Python can ask which system it's on" {
 }
 
 test "the checks use the pairs, and their messages use the declared names" {
-  var file = sanitized([needs_debug])
-  file.add_checks()
-  text = with_pollers(file).render(native_c)
+  text = pollers_header(sanitized([needs_debug]), has_checks: true).render(native_c)
   expect not text.contains("OS_") and not text.contains("defined(DEBUG)")
   expect text.contains(`#error "OS must be exactly one of LINUX, MAC, WINDOWS"`)
 }

@@ -27,6 +27,16 @@ pub fn sanitized(
   Document.new(options, allowed, requirements: requirements)
 }
 
+// A header with a line for each system.
+pub fn pollers_header(take file: Document, has_checks: Bool) -> Document {
+  file.add(:always, "#pragma once")
+  if has_checks { file.add_checks() }
+  file.add(:equals("OS", "LINUX"), "int epoll;")
+  file.add(:equals("OS", "MAC"), "int kqueue;")
+  file.add(:equals("OS", "WINDOWS"), "int iocp;")
+  file
+}
+
 pub fn directive_for(condition: Condition, syntax: Syntax) -> Text {
   var file = sanitized([])
   file.add(condition, "x")
