@@ -1,9 +1,9 @@
 // Lines that set or unset an option, and so would change what the later guards see.
 
 import variants { Condition, Document, Pair, Syntax, c_preprocessor }
-import ./documents { debug, line_at_fault, rendered }
+import ./custom_syntaxes { apple, for_flag, for_os, from_environment, native_shell, with_pairs }
 import ./languages { python, shell }
-import ./native { apple, for_flag, for_os, from_environment, native_shell, with_pairs }
+import ./rendering { debug, line_at_fault, rendered }
 
 test "a line can't turn on an option for the guards after it" {
   expect line_at_fault([(:on("TRACE"), "#define DEBUG 1"), (debug, "int checks;")], c_preprocessor)

@@ -1,8 +1,8 @@
-// Where the checks go, and how they're written. test/checks.sh runs them.
+// Where the checks go, and how they're written. test/example_files.sh runs them.
 
 import variants { ChecksError, Clash, Document, Requirement, Syntax, SyntaxError, c_preprocessor }
 import ./languages { python, shell }
-import ./sanitizer { asan_on_windows, needs_debug, not_on_windows, pollers_header, sanitized }
+import ./platforms { asan_on_windows, needs_debug, not_on_windows, platform_file, pollers_header }
 
 const one_os = "OS must be exactly one of LINUX, MAC, WINDOWS"
 const not_allowed = "this configuration is not allowed"
@@ -24,10 +24,10 @@ test "the checks go where they're asked for, and leave the other lines as they w
 
     """
 
-  expect pollers_header(sanitized(), has_checks: false).render(c_preprocessor)
+  expect pollers_header(platform_file(), has_checks: false).render(c_preprocessor)
     == "#pragma once\n{chain}"
-  expect pollers_header(sanitized(), has_checks: true).render(c_preprocessor)
-    == "#pragma once\n{checks_of(sanitized())}{chain}"
+  expect pollers_header(platform_file(), has_checks: true).render(c_preprocessor)
+    == "#pragma once\n{checks_of(platform_file())}{chain}"
 }
 
 test "a choice is tested for several values only if the syntax says that it can have them" {
@@ -37,10 +37,10 @@ test "a choice is tested for several values only if the syntax says that it can 
     "(defined(OS_MAC) && defined(OS_WINDOWS))",
   ].join(" || ")
 
-  expect checks_of(sanitized([])) == "#if {guard}\n#error \"{one_os}\"\n#endif\n"
-  expect checks_of(sanitized([]), python)
+  expect checks_of(platform_file([])) == "#if {guard}\n#error \"{one_os}\"\n#endif\n"
+  expect checks_of(platform_file([]), python)
     == "if OS != 'LINUX' and OS != 'MAC' and OS != 'WINDOWS':\n    raise RuntimeError('{one_os}')\n"
-  expect checks_of(sanitized([]), shell) == """
+  expect checks_of(platform_file([]), shell) == """
     if [ "$OS" != LINUX ] && [ "$OS" != MAC ] && [ "$OS" != WINDOWS ]; then
       echo '{one_os}' >&2; exit 1
     fi
@@ -60,11 +60,11 @@ test "a check that could never be the first to apply is left out" {
     message: "Linux ASAN needs DEBUG",
   }
 
-  expect errors_in(checks_of(sanitized([needs_debug, not_on_windows, on_linux])))
+  expect errors_in(checks_of(platform_file([needs_debug, not_on_windows, on_linux])))
     == [one_os, "ASAN needs DEBUG", "no ASAN on Windows"]
-  expect errors_in(checks_of(sanitized([on_linux, needs_debug, not_on_windows])))
+  expect errors_in(checks_of(platform_file([on_linux, needs_debug, not_on_windows])))
     == [one_os, "Linux ASAN needs DEBUG", "ASAN needs DEBUG", "no ASAN on Windows"]
-  expect checks_of(sanitized(allowed: on_linux.condition)) == checks_of(sanitized())
+  expect checks_of(platform_file(allowed: on_linux.condition)) == checks_of(platform_file())
 }
 
 fn errors_in(file: Str) -> List<Text> {
@@ -96,7 +96,7 @@ test "each line of a stop gets the indent and the newline" {
 }
 
 test "the checks can't follow a line that only some allowed configurations get" {
-  var file = sanitized()
+  var file = platform_file()
   file.add(:on("DEBUG"), "int log;\nint trace;")
   file.add(:always, "int all;")
   expect file.add_checks() fails :after_guarded_line("int log;")
@@ -105,20 +105,20 @@ test "the checks can't follow a line that only some allowed configurations get" 
 }
 
 test "the checks can follow a line that none gets, or that all get" {
-  var file = sanitized()
+  var file = platform_file()
   file.add(asan_on_windows, "int none;")
   file.add(needs_debug.condition, "int all;")
   file.add_checks()
   file.add(:always, "int last;")
-  expect file.render(c_preprocessor) == "int all;\n{checks_of(sanitized())}int last;\n"
+  expect file.render(c_preprocessor) == "int all;\n{checks_of(platform_file())}int last;\n"
 }
 
 test "asking twice is refused, and leaves the checks where they were" {
-  var file = sanitized()
+  var file = platform_file()
   file.add_checks()
   file.add(:always, "int all;")
   expect file.add_checks() fails :asked_twice
-  expect file.render(c_preprocessor) == "{checks_of(sanitized())}int all;\n"
+  expect file.render(c_preprocessor) == "{checks_of(platform_file())}int all;\n"
 }
 
 test "the checks are refused where a guard would be, unless they're all left out" {
@@ -132,7 +132,7 @@ test "the checks are refused where a guard would be, unless they're all left out
     (shell, "false &&", "true", :unfinished_statement("false &&")),
   )
 
-  var file = sanitized(), flags = Document.new([:flag("DEBUG")])
+  var file = platform_file(), flags = Document.new([:flag("DEBUG")])
   add_checks_between(edit file, before, after)
   add_checks_between(edit flags, before, after)
   expect file.render(syntax) fails Clash(clash)
@@ -149,16 +149,16 @@ test "only a document that asks for checks needs a stop with a message" {
   (stop, failure) =
     each<(Text?, SyntaxError)>((none, :no_stop), ("#error", :no_message_slot("#error")))
   syntax = Syntax { ..c_preprocessor, stop }
-  plain = pollers_header(sanitized(), has_checks: false)
+  plain = pollers_header(platform_file(), has_checks: false)
   expect plain.render(syntax) == plain.render(c_preprocessor)
-  expect pollers_header(sanitized(), has_checks: true).render(syntax) fails SyntaxError(failure)
+  expect pollers_header(platform_file(), has_checks: true).render(syntax) fails SyntaxError(failure)
   expect checks_of(Document.new([:flag("DEBUG")]), syntax) fails SyntaxError(failure)
 }
 
 test "with checks, a message has to suit the syntax, even if its check is left out" {
   (syntax, quote) = each((c_preprocessor, `"`), (python, "'"), (shell, "'"))
   message = each("don't", `say "no"`, `a\b`, "<message> /* (a # <<b &&")
-  file = sanitized([Requirement { condition: each(needs_debug.condition, :always), message }])
+  file = platform_file([Requirement { condition: each(needs_debug.condition, :always), message }])
   expect file.render(syntax) == ""
   if message.contains(quote) or message.contains(`\`) {
     expect checks_of(file, syntax) fails SyntaxError.unwritable_message(message)
@@ -169,12 +169,12 @@ test "with checks, a message has to suit the syntax, even if its check is left o
 
 test "the package's own messages have to suit the syntax too" {
   one_word = Syntax { ..c_preprocessor, messages: :word }
-  expect checks_of(sanitized(), one_word) fails SyntaxError.unwritable_message(one_os)
+  expect checks_of(platform_file(), one_word) fails SyntaxError.unwritable_message(one_os)
   expect checks_of(Document.new([]), one_word) fails SyntaxError.unwritable_message(not_allowed)
 }
 
 test "a stop that would hide the next directive is refused" {
-  file = sanitized([Requirement { ..needs_debug, message: "see docs/*" }])
+  file = platform_file([Requirement { ..needs_debug, message: "see docs/*" }])
   unquoted = Syntax { ..c_preprocessor, stop: "#error <message>" }
   expect checks_of(file, unquoted) fails Clash.open_across_directive("#error see docs/*")
 }

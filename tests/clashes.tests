@@ -1,7 +1,7 @@
 // Lines of C that would break the directives around them.
 
 import variants { Clash, Condition, Syntax, c_preprocessor }
-import ./documents { debug, rendered }
+import ./rendering { debug, rendered }
 
 // After a line for DEBUG, one of these makes an else, and the other an elif.
 const later_branches: List<Condition> = [:off("DEBUG"), :all_of([:off("DEBUG"), :on("TRACE")])]

@@ -1,13 +1,13 @@
 // Documents in which several rules meet. If one has several faults, these say which is reported.
 
 import variants { Condition, Document, Option, Pair, Syntax, c_preprocessor }
-import ./documents { debug }
+import ./custom_syntaxes { for_flag, for_os, groupless_c, nonzero_c, with_pairs }
 import ./languages { shell }
-import ./native { for_flag, for_os, groupless_c, nonzero_c, with_pairs }
-import ./sanitizer { directive_for, needs_debug, sanitized }
+import ./platforms { needs_debug, platform_file }
+import ./rendering { debug, directive_for }
 
 fn file_or_refusal(lines: [(Condition, Str)], syntax: Syntax) -> Text {
-  var document = sanitized([])
+  var document = platform_file([])
   for (condition, text) in lines { document.add(condition, text) }
   document.render(syntax) catch failure { "{failure}" }
 }

@@ -1,8 +1,8 @@
 // Strings whose writer chooses their end: here-documents, and C's raw strings.
 
 import variants { Syntax, c_preprocessor }
-import ./documents { debug, line_at_fault, rendered }
 import ./languages { shell }
+import ./rendering { debug, line_at_fault, rendered }
 
 // Under a guard, only the text's first line and the statement after it may get the indent.
 fn expect_kept(text: Str) {

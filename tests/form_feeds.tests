@@ -1,9 +1,9 @@
 // Python counts a line's indent from its last form feed, which would cancel a guard's indent.
 
 import variants { Syntax, c_preprocessor }
-import ./documents { debug, line_at_fault }
 import ./languages { python }
 import ./reader { terse, with_indentation }
+import ./rendering { debug, line_at_fault }
 
 test "a guarded statement can't have a form feed in its indent" {
   line = each("\u{c}b = 2", "  \u{c}b = 2", "\u{c}  b = 2")

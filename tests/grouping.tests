@@ -2,11 +2,11 @@
 
 import random { Rng }
 import variants { Condition, Document, Operator, Syntax, SyntaxError, c_preprocessor }
+import ./custom_syntaxes { groupless_c, nonzero_c }
 import ./languages { python, shell }
-import ./native { groupless_c, nonzero_c }
 import ./reader { active_lines, read_file, terse }
+import ./rendering { directive_for }
 import ./samples { all_configurations, meets }
-import ./sanitizer { directive_for }
 
 const asan_alone: Condition = :all_of([:off("DEBUG"), :on("ASAN")])
 

@@ -1,8 +1,8 @@
 // Syntaxes in which indentation ends a section.
 
 import variants { Clash, Condition, Document, Syntax, c_preprocessor }
-import ./documents { debug, rendered }
 import ./languages { python }
+import ./rendering { debug, rendered }
 
 const both: Condition = :all_of([debug, :on("TRACE")])
 

@@ -1,7 +1,7 @@
 // The user's own if, elif, else and fi in the shell.
 
-import ./documents { debug, line_at_fault }
 import ./languages { shell }
+import ./rendering { debug, line_at_fault }
 
 test "a shell else can't become its guard's own" {
   (start, middle) = ("if true; then\necho a", "echo b\nelse\necho c")

@@ -1,7 +1,7 @@
 // C's numbers may have apostrophes in them, which begin no character.
 
 import variants { c_preprocessor }
-import ./documents { debug, line_at_fault, rendered }
+import ./rendering { debug, line_at_fault, rendered }
 
 test "a number doesn't hide the string or the comment that a guard is in" {
   (start, end) = each(

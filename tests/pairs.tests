@@ -1,9 +1,12 @@
 // The user's own tests for a flag or a value.
 
 import variants { Condition, Document, Operator, Pair, Syntax, SyntaxError, c_preprocessor }
+import ./custom_syntaxes {
+  apple, for_flag, for_os, native_c, native_python, native_shell, with_pairs,
+}
 import ./languages { Language, python, shell }
-import ./native { apple, for_flag, for_os, native_c, native_python, native_shell, with_pairs }
-import ./sanitizer { directive_for, needs_debug, pollers_header, sanitized }
+import ./platforms { needs_debug, platform_file, pollers_header }
+import ./rendering { directive_for }
 
 const linux: Condition = :equals("OS", "LINUX")
 const mac: Condition = :equals("OS", "MAC")
@@ -11,12 +14,12 @@ const windows: Condition = :equals("OS", "WINDOWS")
 
 // The sentence that refuses a document with no lines.
 fn refusal(syntax: Syntax) -> Text? {
-  _ = sanitized([]).render(syntax) catch SyntaxError(error) { return "{error}" }
+  _ = platform_file([]).render(syntax) catch SyntaxError(error) { return "{error}" }
   none
 }
 
 test "a pair replaces the tests of its own value, and no other's" {
-  file = pollers_header(sanitized([]), has_checks: false)
+  file = pollers_header(platform_file([]), has_checks: false)
   rest = "int epoll;\n#elif defined(__APPLE__)\nint kqueue;\n#else\nint iocp;\n#endif\n"
   expect file.render(native_c) == "#pragma once\n#if defined(__linux__)\n{rest}"
   expect file.render(with_pairs([apple])) == "#pragma once\n#if defined(OS_LINUX)\n{rest}"
@@ -42,7 +45,7 @@ test "a pair has a text for each way round" {
 }
 
 test "Python can ask which system it's on" {
-  var file = sanitized([])
+  var file = platform_file([])
   file.add(:always, "import sys")
   file.add(windows, "SEP = ';'")
   file.add(:any_of([linux, mac]), "SEP = ':'")
@@ -51,7 +54,7 @@ test "Python can ask which system it's on" {
 }
 
 test "the checks use the pairs, and their messages use the declared names" {
-  text = pollers_header(sanitized([needs_debug]), has_checks: true).render(native_c)
+  text = pollers_header(platform_file([needs_debug]), has_checks: true).render(native_c)
   expect not text.contains("OS_") and not text.contains("defined(DEBUG)")
   expect text.contains(`#error "OS must be exactly one of LINUX, MAC, WINDOWS"`)
 }

@@ -1,10 +1,10 @@
 // What requirements do, whether or not there are checks.
 
 import variants { Condition, Document, OptionError, Requirement, c_preprocessor }
-import ./sanitizer { asan_on_windows, needs_debug, options, sanitized }
+import ./platforms { asan_on_windows, needs_debug, platform_file, platform_options }
 
 test "a requirement drops lines and shortens guards" {
-  var file = sanitized()
+  var file = platform_file()
   file.add(asan_on_windows, "never")
   file.add(needs_debug.condition, "always")
   file.add(:all_of([:on("ASAN"), :on("DEBUG"), :differs("OS", "WINDOWS")]), "asan")
@@ -12,7 +12,7 @@ test "a requirement drops lines and shortens guards" {
 }
 
 test "a configuration has to meet both the requirements and allowed" {
-  var file = sanitized(allowed: :off("DEBUG"))
+  var file = platform_file(allowed: :off("DEBUG"))
   file.add(:on("ASAN"), "never")
   expect file.render(c_preprocessor) == ""
 }
@@ -26,12 +26,15 @@ test "a requirement is refused as allowed is" {
   )
 
   requirements = [needs_debug, Requirement { condition, message: "no" }]
-  expect Document.new(options, requirements: requirements) fails failure
-  expect sanitized(allowed: condition) fails failure
+  expect Document.new(platform_options, requirements: requirements) fails failure
+  expect platform_file(allowed: condition) fails failure
 }
 
 test "a message that's blank or has a line break is refused" {
   message = each("", " \t", "a\nb", "a\n", "a\rb")
-  expect sanitized([needs_debug, Requirement { condition: :always, message }]) fails :bad_message(_)
+  expect platform_file([
+    needs_debug,
+    Requirement { condition: :always, message },
+  ]) fails :bad_message(_)
   expect "{OptionError.bad_message(" ")}" == `the message " " is blank or has a line break`
 }

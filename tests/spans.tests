@@ -1,8 +1,8 @@
 // Strings, comments and continued lines, which go on from one line to the next.
 
 import variants { Clash, Condition, Syntax, c_preprocessor }
-import ./documents { debug, rendered }
 import ./languages { python, shell }
+import ./rendering { debug, rendered }
 
 const indented_c = Syntax { ..c_preprocessor, indent: "  " }
 

@@ -2,11 +2,11 @@
 
 import random
 import variants { Condition, Syntax }
-import ./documents { debug, line_at_fault, options, rendered }
 import ./languages { shell }
+import ./platforms { platform_file }
 import ./reader { Node, read_file, terse }
+import ./rendering { debug, line_at_fault, rendered, rendered_options }
 import ./samples { Configuration, all_configurations }
-import ./sanitizer { sanitized }
 
 const release: Condition = :off("DEBUG")
 
@@ -19,7 +19,7 @@ test "a guard can't turn a failure into a success" {
 }
 
 test "the checks can't come between a statement and its status" {
-  var script = sanitized()
+  var script = platform_file()
   script.add(:always, "false")
   script.add_checks()
   script.add(:always, "exit $?")
@@ -43,7 +43,7 @@ test "a guard that ends a branch of the user's is seen after its fi, and not in 
 }
 
 test "a stop may read the status, since no allowed configuration runs it" {
-  var script = sanitized()
+  var script = platform_file()
   script.add_checks()
   stop = `echo "<message> ($?)"; exit 1`
   expect script.render(Syntax { ..shell, stop }) succeeds
@@ -119,7 +119,7 @@ fn with_branches(syntax: Syntax, has_else_if: Bool, has_otherwise: Bool) -> Synt
 }
 
 fn check_random_script(edit rng: random.Rng) {
-  conditions = samples.random_conditions(edit rng, options)
+  conditions = samples.random_conditions(edit rng, rendered_options)
   texts = conditions.map(_ => {
     kind = [readers, commands, commands, commands, idle_lines][rng.below(5)]
     copy kind[rng.below(kind.size)]
@@ -129,7 +129,7 @@ fn check_random_script(edit rng: random.Rng) {
   labels = List.filled_by(texts.size, at => "{at}")
   outline = List.filled_by(texts.size, at => (conditions[at], labels[at][..]))
   nodes = read_file(rendered(outline, with_branches(terse, has_else_if, has_otherwise)))
-  misled = all_configurations(options).flat_map(configuration => {
+  misled = all_configurations(rendered_options).flat_map(configuration => {
     var run = Run { configuration }
     run.through(nodes, texts)
     run.misled

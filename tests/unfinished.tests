@@ -1,8 +1,8 @@
 // Statements that go on past their line, with no continuation mark.
 
 import variants { Condition, c_preprocessor }
-import ./documents { debug, line_at_fault, rendered }
 import ./languages { python, shell }
+import ./rendering { debug, line_at_fault, rendered }
 
 test "a guard can't begin, change or end after a shell line that ends in an operator" {
   line = each("false &&", "true || # why", "echo a|", "[ $# = 1 ] && ")

@@ -1,7 +1,7 @@
 // Where a word ends, which src/words.stet has two answers for.
 
 import variants { c_preprocessor }
-import ./documents { debug, line_at_fault }
+import ./rendering { debug, line_at_fault }
 
 test "a letter outside ASCII is part of a name, but not of a keyword or a string's prefix" {
   expect line_at_fault([(debug, "#define DEBUGé")], c_preprocessor) is none

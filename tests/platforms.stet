@@ -1,8 +1,8 @@
-// The options and requirements that the tests of requirements and checks share.
+// The tests' usual example, which is a program for three systems with the flags DEBUG and ASAN.
 
-import variants { Condition, Document, Option, Requirement, Syntax }
+import variants { Condition, Document, Option, Requirement }
 
-pub const options: List<Option> = [
+pub const platform_options: List<Option> = [
   :choice("OS", ["LINUX", "MAC", "WINDOWS"]),
   :flag("DEBUG"),
   :flag("ASAN"),
@@ -20,11 +20,12 @@ pub const not_on_windows = Requirement {
 
 pub const asan_on_windows: Condition = :all_of([:on("ASAN"), :equals("OS", "WINDOWS")])
 
-pub fn sanitized(
+// A document with no lines yet.
+pub fn platform_file(
   requirements: [Requirement] = [needs_debug, not_on_windows],
   allowed: Condition = :always,
 ) -> Document {
-  Document.new(options, allowed, requirements: requirements)
+  Document.new(platform_options, allowed, requirements: requirements)
 }
 
 // A header with a line for each system.
@@ -35,10 +36,4 @@ pub fn pollers_header(take file: Document, has_checks: Bool) -> Document {
   file.add(:equals("OS", "MAC"), "int kqueue;")
   file.add(:equals("OS", "WINDOWS"), "int iocp;")
   file
-}
-
-pub fn directive_for(condition: Condition, syntax: Syntax) -> Text {
-  var file = sanitized([])
-  file.add(condition, "x")
-  file.render(syntax).lines()[0]
 }

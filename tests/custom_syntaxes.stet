@@ -1,4 +1,4 @@
-// Syntaxes with a user's own tests or operators. They're for the options of sanitizer.stet.
+// Syntaxes with a user's own pairs, templates or grouping, for the options of platforms.stet.
 
 import variants { Operator, Pair, Syntax, c_preprocessor }
 import ./languages { python, shell }

@@ -1,12 +1,18 @@
-// Renders a few lines, for the tests of lines that could defeat their guards.
+// Helpers that render a few lines, and return the file, its first directive or the line at fault.
 
 import variants { Clash, Condition, Document, Option, Syntax, c_preprocessor }
+import ./platforms { platform_file }
 
-pub const options: List<Option> = [:flag("DEBUG"), :flag("TRACE"), :choice("OS", ["LINUX", "MAC"])]
+pub const rendered_options: List<Option> = [
+  :flag("DEBUG"),
+  :flag("TRACE"),
+  :choice("OS", ["LINUX", "MAC"]),
+]
+
 pub const debug: Condition = :on("DEBUG")
 
 pub fn rendered(lines: [(Condition, Str)], syntax: Syntax = c_preprocessor) -> Text {
-  var document = Document.new(options)
+  var document = Document.new(rendered_options)
   for (condition, text) in lines { document.add(condition, text) }
   document.render(syntax)
 }
@@ -29,4 +35,11 @@ fn line_of(clash: Clash) -> Text {
     :unfinished_statement(line) | :changes_option(line) | :cancels_indent(line) => line
     :reads_lost_status(line) => line
   }
+}
+
+// The condition is on the options of platforms.stet.
+pub fn directive_for(condition: Condition, syntax: Syntax) -> Text {
+  var file = platform_file([])
+  file.add(condition, "x")
+  file.render(syntax).lines()[0]
 }

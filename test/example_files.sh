@@ -1,5 +1,6 @@
 #!/bin/sh
-# Gives files with checks or a user's own tests to a real C preprocessor, shell and Python.
+# Gives a few fixed files to a real C preprocessor, shell and Python. They have checks, or a user's
+# own pairs, templates or grouping.
 set -eu
 
 if ! command -v cpp >/dev/null || ! command -v python3 >/dev/null; then
@@ -9,7 +10,7 @@ fi
 
 work=$(mktemp -d)
 trap 'rm -r "$work"' EXIT
-stet run tests/checked.stet >"$work/files"
+stet run tests/example_files.stet >"$work/files"
 cd "$work"
 awk '/^==> / { file = $2; next } { print > file }' files
 
