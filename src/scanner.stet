@@ -90,7 +90,6 @@ pub fn Scanner.read(
 
   var tail: Str = ""
   if @is_in_body { @read_body(text, edit line) } else { tail = @read_code(text, edit line) }
-
   @end_line(text, tail, edit line)
   line
 }
@@ -112,9 +111,9 @@ fn Scanner.read_code(edit self, text: Str, edit line: ScannedLine) -> Str {
   var at = 0, tail_start = 0
   while at < text.size {
     rest = text.bytes[at..]
-    if @span is not none {
-      is_comment = @is_in_comment()
-      at += @read_span(rest, edit line)
+    if @span.take() is some(span) {
+      is_comment = span.kind is :comment
+      at += @read_span(span, rest, edit line)
       if is_comment { tail_start = at }
     } else if @begins_mark[rest[0]] {
       size = @read_mark(rest, edit line) else @read_plain(rest, edit line)
@@ -169,11 +168,10 @@ fn Scanner.place_after(self, continuation: Continuation) -> Place {
 
 fn Scanner.is_in_comment(self) -> Bool { @span?.kind == :comment }
 
-// Reads to the end of the open span, or else of the line, and returns the size of that.
-fn Scanner.read_span(edit self, text: [u8], edit line: ScannedLine) -> Size {
-  span = @span else panic("a span is open")
+// Reads to the end of the span, and returns the size of that. If the line ends first, it stays
+// open.
+fn Scanner.read_span(edit self, take span: OpenSpan, text: [u8], edit line: ScannedLine) -> Size {
   has_escapes = span.kind.has_escapes
-
   var at = 0
   while at < text.size {
     rest = text[at..]
@@ -186,15 +184,14 @@ fn Scanner.read_span(edit self, text: [u8], edit line: ScannedLine) -> Size {
     }
 
     if rest.starts_with(span.close) {
-      at += span.close.size
       line.bare.push(if span.kind is :comment { ' ' } else { mask })
-      @span = none
-      break
+      return at + span.close.size
     }
 
     at += 1
   }
 
+  @span = span
   at
 }
 
