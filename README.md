@@ -1,11 +1,26 @@
 # variants
 
-A Stet package that writes one file for several configurations, such as a C header for three
-systems. You declare the options, and add each line with the condition under which it applies. It
+This Stet package is for a generator that has to write one file for several configurations, such as
+a C header for three systems. You declare the options, and add each line with the condition under
+which it applies. The package puts *guards*, such as `#if defined(DEBUG)`, around the lines. It
 drops impossible lines, simplifies the guards, nests those that neighbors have in common, and turns
-exclusive neighbors into if and else chains, in a syntax that you describe.
+exclusive neighbors into if and else chains. It comes with the C preprocessor's syntax, and you can
+describe another, such as Python's or the shell's.
 
-Add it to your program with `stet add PATH_TO_THIS_FOLDER local/variants`.
+If you write a shell script, beware that **an alias has no effect under the guard that defines it,**
+so the real command runs instead. Read the [limits](#limits) first.
+
+## Your first header
+Run these commands in the folder that holds your copy of this package, which is named `variants`
+here. They make a new project, and add the package to it.
+
+```sh
+stet new generator tool empty
+cd generator
+stet add ../variants local/variants
+```
+
+Replace src/main.stet with this program.
 
 ```stet
 import local/variants { Condition, Document }
@@ -14,28 +29,81 @@ fn main() {
   posix: Condition = :any_of([:equals("OS", "LINUX"), :equals("OS", "MAC")])
 
   var header = Document.new([:choice("OS", ["LINUX", "MAC", "WINDOWS"]), :flag("DEBUG")])
-  header.add(:always, "#pragma once")
-  header.add(posix, "#include <unistd.h>")
-  header.add(:all_of([posix, :on("DEBUG")]), "#include <execinfo.h>")
-  header.add(:equals("OS", "WINDOWS"), "#include <windows.h>")
+  header.add(:always, "void start(void);")
+  header.add(posix, "typedef int handle;")
+  header.add(:all_of([posix, :on("DEBUG")]), "void print_backtrace(void);")
+  header.add(:equals("OS", "WINDOWS"), "typedef void *handle;")
   Console.print(header.render(variants.c_preprocessor))
 }
 ```
+
+Run the program, and give its header to a C preprocessor, as a debug build for Linux would.
+
+```sh
+stet run > platform.h
+cpp -P -DOS_LINUX -DDEBUG platform.h
+```
+
+The file platform.h now serves all six configurations.
+
 ```c
-#pragma once
+void start(void);
 #if !defined(OS_WINDOWS)
-#include <unistd.h>
+typedef int handle;
 #if defined(DEBUG)
-#include <execinfo.h>
+void print_backtrace(void);
 #endif
 #else
-#include <windows.h>
+typedef void *handle;
 #endif
 ```
 
-[demo/main.stet](demo/main.stet) writes one list of settings as both a header and a shell script,
-each with checks that stop a build which isn't allowed. Before you write a script, read the
-[limits](#limits): above all, **an alias has no effect under the guard that defines it.**
+The preprocessor prints the lines for the one that you chose.
+
+```c
+void start(void);
+typedef int handle;
+void print_backtrace(void);
+```
+
+For a larger example, run `stet run demo/main.stet` in this package's folder.
+[That program](demo/main.stet) writes one list of settings as both a header and a shell script.
+
+## What's proved and what's only tested
+The proofs go from what you pass to `new` and `add` as far as the *layout*, which is the list of
+lines and directives that `render` turns into text. They hold for any options, conditions, texts and
+syntax, whenever the calls return. These things are proved of the layout of your lines:
+- Each allowed configuration gets exactly the lines that you added for it, in their order.
+- Each line that some allowed configuration gets is there once, and no other line is.
+- Every chain that's opened is closed, and no branch is outside a chain or after its else.
+- Every guard is true in one allowed configuration that reaches it, and false in another. So none is
+  always true where it stands. Some allowed configuration reaches each else.
+- No directive comes between neighbors that the same allowed configurations get.
+- No chain starts right after one that could have taken it as a further branch.
+- There's an else or an else-if only if the syntax has one.
+
+If you ask for [checks](#requirements-and-checks), it's proved that a build reaches one of their
+stops exactly when it isn't allowed. [The other proofs](#the-other-proofs) has the details of that,
+and of what's proved about refusals and syntaxes.
+
+The proofs say which lines a build gets, if each test means what it should and no line changes an
+option or breaks a directive. They don't say that a line does the same beside a guard, which in the
+shell resets `$?`. These things are only tested:
+- The layout is written correctly as text. That covers spelling and grouping the guards, spelling
+  the stops, finding strings and comments, indenting, ending the lines and adding fillers.
+- A line is refused if it would break a directive or
+  [defeat its guard](#lines-that-would-defeat-their-guards).
+- `render` accepts a good syntax, stop or message and refuses any other, and each refusal gives the
+  right reason.
+- Guards are simplified and have no test to spare, common guards are nested, and an else with
+  nothing but a chain in it is written as an else-if.
+- A check that could never be the first is left out, and no check's guard is always true or has a
+  test to spare.
+- Your lines keep their nesting and chains if you give
+  [your own tests](#your-own-test-for-a-flag-or-a-value).
+- The time grows in step with the number of lines.
+- A call ends, without a panic. Indexes, sums and the depth of a condition are checked at run time,
+  as is that a guard has no empty operator.
 
 ## Options and conditions
 An option is a `:flag(name)`, which is on or off, or a `:choice(name, values)`, which has exactly
@@ -53,15 +121,8 @@ guards then rely on that, so your lines are only right in the allowed configurat
 build in any other, ask for [checks](#requirements-and-checks).
 
 The package works through every combination of the options' values, so it suits a small set of
-options. The limit is 65,536 combinations (16 flags), unless you pass `max_configurations`. At that
-limit, 10,000 lines with unrelated conditions of a few tests each take about 5 seconds. With 6
-flags, 100,000 such lines take about 2. Each further flag doubles the time and the memory. A
-chain can take time for each of its branches times its lines, which is about a second for a choice
-of 1,000 values with 20 lines each.
-
-Large conditions cost more. One that's built from 300 rules over 16 flags takes over a minute, as do
-2,000 lines that each list many of a choice's 2,000 values. A line for 8,000 of 16,000 values takes
-30 seconds and 2 GB, and checks for an `allowed` that lists 3,000 configurations take 40 seconds.
+options. The limit is 65,536 combinations (16 flags), unless you pass `max_configurations`.
+[Time and memory](#time-and-memory) says what a large document costs.
 
 ## Requirements and checks
 With no `-DOS_LINUX`, or a misspelled one, an else would quietly give you another system's lines.
@@ -188,8 +249,9 @@ directive or an indent can silently become part of a string. A syntax that start
 `..c_preprocessor` has C's spans, digit separator, keywords, assignments and stop, so replace them
 if it's for another language.
 
-[src/syntax.stet](src/syntax.stet) has the other fields, for grouping, prefix operators, line
-endings, and refusing a line that would break a directive.
+[src/syntax.stet](src/syntax.stet) describes every field, including those for grouping, prefix
+operators, line endings, and refusing a line that would break a directive. The C preset is in
+[src/c_preset.stet](src/c_preset.stet).
 
 `new` and `add` fail if a name is unknown or declared twice, and `render` fails if the syntax is
 ambiguous, a name doesn't suit it, or a line would break a directive. Each failure prints as a
@@ -280,40 +342,42 @@ whole `if` before it runs any of it. If `alias rm='echo would remove'` and `rm d
 the file really deletes `data`, with no error. Use a function instead. Likewise, a pattern that
 needs `shopt -s extglob` is a syntax error under the guard that sets it.
 
-The package knows no more of a language than its `Syntax` says, and its rules are simple. They also
-miss the following, which can give a wrong file with no refusal. [REVIEWS.md](REVIEWS.md) has inputs
-for many of them.
+The package knows no more of a language than its `Syntax` says, and its rules are simple. Each case
+that they miss below can give a wrong file with no refusal.
 
-Setting an option:
-- Other ways to assign, or an assignment that isn't first in its line. In C, those include an
-  `#include` or `#pragma pop_macro`. In Python, `DEBUG: bool = True`, `DEBUG |= x`, `a, DEBUG = …`,
-  `del DEBUG`, a `for` or an import. In the shell, `x; DEBUG=1`, `export A=1 DEBUG=1`,
-  `unset -v DEBUG`, `readonly`, `local`, `for`, `read`, `eval` or `${DEBUG:=1}`.
+### Setting an option
+- An assignment is missed if it isn't first in its line, or has a form that the syntax doesn't list.
+  In C, those include an `#include` and `#pragma pop_macro`. In Python, they include
+  `DEBUG: bool = True`, `DEBUG |= x`, `a, DEBUG = …`, `del DEBUG`, a `for` and an import. In the
+  shell, they include `x; DEBUG=1`, `export A=1 DEBUG=1`, `unset -v DEBUG`, `readonly`, `local`,
+  `for`, `read`, `eval` and `${DEBUG:=1}`.
 - Only the words of a template that have its `<name>` count as what it reads. That misses a value's
   own macro in `<name> == <value>`, and takes `cfg.<name>` to read `DEBUG` and not `cfg.DEBUG`.
-- A change to what a pair reads but leaves out of its `variables`. With no list, that's whatever
-  isn't one of its words, such as `os.environ['LOG']`, or what a function or another macro reads.
+- A line may change what a pair reads but leaves out of its `variables`. With no list, that's
+  whatever isn't one of its words, such as `os.environ['LOG']`, or what a function or another macro
+  reads.
 
-The shell's status:
-- Other ways to read it than `$?` and `${?}`, such as a bare `exit` or `return`, the end of a script
-  or a function, a trap, or bash's `PIPESTATUS`. A guard changes `$_` too.
-- A `$?` after an unquoted `;`, `&` or `|` in its line, even where no command has ended, as in
-  `echo >&2 $?` or `$((rc | $?))`. Also one that a loop comes back to, or that follows a line such
-  as `case $1 in`, `;;` or `done <file`, which is taken for a statement.
+### The shell's status
+- Only `$?` and `${?}` count as reading the status. That misses a bare `exit` or `return`, the end
+  of a script or a function, a trap, and bash's `PIPESTATUS`. A guard changes `$_` too.
+- A `$?` is missed after an unquoted `;`, `&` or `|` in its line, even where no command has ended,
+  as in `echo >&2 $?` or `$((rc | $?))`. So is one that a loop comes back to, or that follows a line
+  such as `case $1 in`, `;;` or `done <file`, which is taken for a statement.
 
-Where a guard may go:
-- Other unfinished statements, such as a shell `if x` before its `then`, bash's `|&`, an open `$(`
-  or array, or a C macro's name before its `(`. Also a guard around one arm of a shell `case`, or
-  just the first line of a loop or a function.
-- A shell keyword that isn't first in its line, as in `echo a; else`. And `if x; then echo fi` is
-  taken for whole.
-- A line that has to come first, under a guard or after the checks: `#!`, a byte order mark, or
-  Python's docstring, `# coding` or `from __future__`.
+### Where a guard may go
+- A guard is accepted in some unfinished statements, such as between a shell `if x` and its `then`,
+  after bash's `|&`, in an open `$(` or array, or between a C macro's name and its `(`. One is also
+  accepted around one arm of a shell `case`, or just the first line of a loop or a function.
+- A shell keyword is missed if it isn't first in its line, as in `echo a; else`. The line
+  `if x; then echo fi` is taken for a whole statement.
+- A line that has to come first is accepted under a guard or after the checks. That covers `#!`, a
+  byte order mark, and Python's docstring, `# coding` and `from __future__`.
 
-Strings and comments:
-- A here-document inside double quotes, as in `"$(cat <<END`, which is read as part of that string.
-  Also one whose word is on the next line, or whose last line of text ends with a backslash.
-- Quotes that nest, as in `"$(echo "'")"` or an f-string, bash's `$'…'`, and C's trigraphs.
+### Strings and comments
+- A here-document inside double quotes, as in `"$(cat <<END`, is read as part of that string. One is
+  also misread if its word is on the next line, or its last line of text ends with a backslash.
+- Quotes that nest are misread, as in `"$(echo "'")"` or an f-string. So are bash's `$'…'` and C's
+  trigraphs.
 - A shell `#` hides the rest of its line even straight after `$(…)` or `$((…))`, inside backticks,
   or in a regular expression's `(#`.
 - A guard or its indent can get into a shell `${…}` that has a line break.
@@ -322,44 +386,36 @@ Strings and comments:
   before one.
 - In Python, a guarded line that's only a backslash can move the next statement to another block.
 
-Tests and names:
+### Tests and names
 - A template isn't grouped for an operator that the syntax doesn't have, or checked for comments.
 - Python takes some different names for one, such as `µ` (U+00B5) and `μ` (U+03BC).
 - Python can't run 100 nested guards, or a chain of a few thousand branches.
 - A test of an unset variable fails in Python, and in the shell after `set -u`. If only some values
   of a choice have pairs, the checks still read its usual variable.
 
-Some valid lines are refused:
-- Under a guard, a shell `if` that begins or ends in the middle of a line, even a continued one, as
-  in `a | if x; then`, `else y; fi` or `if x; then y; fi >log`, and a `case` pattern such as `fi)`.
-  Begin a new line with each keyword, and quote the pattern.
-- Straight after a guard, a function of one line that reads the status, as in `f() { echo $?; }`.
-- A Python or shell comment that ends with a backslash, just before a guard.
-- `DEBUG=1 make`, or a Python class's own `DEBUG = 1`, though they set no option.
+### Valid lines that are refused
+- Under a guard, a shell `if` is refused if it begins or ends in the middle of a line, even a
+  continued one, as in `a | if x; then`, `else y; fi` or `if x; then y; fi >log`. So is a `case`
+  pattern such as `fi)`. Begin a new line with each keyword, and quote the pattern.
+- Straight after a guard, a function of one line is refused if it reads the status, as in
+  `f() { echo $?; }`.
+- Just before a guard, a Python or shell comment is refused if it ends with a backslash.
+- `DEBUG=1 make` and a Python class's own `DEBUG = 1` are refused, though they set no option.
+- A string or a comment that's [misread](#strings-and-comments) can get a valid line refused too.
 
-## What's proved
-The proofs go from what you pass to `new` and `add` as far as the layout, which is the list of lines
-and directives that `render` turns into text. They hold for any options, conditions, texts and
-syntax, whenever the calls return. The claims are in [variants.stet](variants.stet), in the terms of
-[src/meaning.stet](src/meaning.stet), [src/steps.stet](src/steps.stet) and
-[src/builds.stet](src/builds.stet).
+### Time and memory
+With 16 flags, 10,000 lines with unrelated conditions of a few tests each take about 5 seconds. With
+6 flags, 100,000 such lines take about 2. Each further flag doubles the time and the memory. A chain
+can take time for each of its branches times its lines, which is about a second for a choice of
+1,000 values with 20 lines each.
 
-They say which lines a build gets, if each test means what it should and no line changes an option
-or breaks a directive. They don't say that a line does the same beside a guard. In the shell, for
-one, a guard resets `$?`, and it's only tested that a line which would read that is refused.
+Large conditions cost more. One that's built from 300 rules over 16 flags takes over a minute, as do
+2,000 lines that each list many of a choice's 2,000 values. A line for 8,000 of 16,000 values takes
+30 seconds and 2 GB, and checks for an `allowed` that lists 3,000 configurations take 40 seconds.
 
-Of the layout of your lines:
-- Each combination of the declared values that meets `allowed` and every requirement gets exactly
-  the lines that you added for it, in their order.
-- Each line that some allowed configuration gets is there once, and no other line is.
-- Every chain that's opened is closed, and no branch is outside a chain or after its else.
-- Every guard is true in one allowed configuration that reaches it, and false in another. So none is
-  always true where it stands. Some allowed configuration reaches each else.
-- No directive comes between neighbors that the same allowed configurations get.
-- No chain starts right after one that could have taken it as a further branch.
-- There's an else or an else-if only if the syntax has one.
-
-Of the checks:
+## The other proofs
+Besides [the layout of your lines](#whats-proved-and-whats-only-tested), these things are proved of
+the checks:
 - A build reaches a stop exactly when it isn't an allowed configuration. That covers a choice with
   no value. It covers one with several if the syntax has `can_have_several_values`, or a pair for
   one of that choice's values.
@@ -370,7 +426,7 @@ Of the checks:
 - They stand where you asked for them, with none of the package's directives before them. The rest
   of the layout is what it is without them.
 
-Of the refusals:
+These things are proved of the refusals:
 - `new` succeeds exactly when all of these hold:
   - No name, value or message is blank or has a line break.
   - The options have different names, and each choice has values, all different.
@@ -381,9 +437,9 @@ Of the refusals:
 - `add_checks` succeeds exactly when it hasn't before, and each line so far is for all the allowed
   configurations or for none. If it fails, it changes nothing.
 
-Of a syntax that the package has found fit for your options ([src/syntax.stet](src/syntax.stet)):
-- Each name and value suits its `names` and `values`, and no name is `reserved`. Which characters
-  suit them is only tested.
+These things are proved of a syntax that the package has found fit for your options:
+- Each declared name and value suits its `names` and `values`, and no name is `reserved`. Which
+  characters suit them is only tested.
 - No two tests are written alike, and no two directives have the same template.
 - Each pair is for a different flag or value that's declared, and has no text that's blank or has a
   line break.
@@ -393,19 +449,24 @@ Of a syntax that the package has found fit for your options ([src/syntax.stet](s
 It's only tested that a good syntax is found fit, that `render` refuses any other, and that the
 file's guards are made of those single tests.
 
-## What's only tested
-- Writing the layout as text: spelling and grouping the guards, spelling the stops, finding strings
-  and comments, indenting, ending the lines and adding fillers.
-- Which failure a refusal gives, the other reasons to refuse a syntax, and refusing a line that
-  would break a directive or defeat its guard.
-- That guards are simplified, that common guards are nested, that an else with nothing but a chain
-  in it is written as an else-if, and that no test could be left out of a guard.
-- That a check which could never be the first is left out, that no check's guard is always true or
-  has a test to spare, and which stops and messages `render` refuses.
-- That your lines keep the nesting and chains that they have without pairs.
-- That the time grows in step with the number of lines.
-- That a call ends, without a panic. Indexes, sums and the depth of a condition are checked at run
-  time, as is that a guard has no empty operator.
+## Working on the package
+A change has to pass `stet prove --thorough` and `stet test --thorough --scripts`, and keep the
+rules in [NOTES.md](NOTES.md).
+
+[variants.stet](variants.stet) has all that a caller can use. It and src/checked_syntax.stet state
+the main claims, in the terms of src/meaning.stet, src/steps.stet and src/builds.stet. `render` goes
+through these modules of src/ in turn:
+1. layout.stet and checks.stet make the layout.
+2. checked_syntax.stet refuses a syntax that doesn't fit the options.
+3. reading.stet reads each line, with scanner.stet to find its strings and comments.
+4. clashes.stet refuses a line that would defeat its guard.
+5. render.stet writes the text, with guards.stet to spell the guards.
+
+There are two folders of tests, because Stet runs them differently. `stet test` runs the .tests
+files in a sandbox, both those beside the modules and those in **tests/**, which see the package as
+a caller does. With `--scripts`, it also runs each script or program in **test/**, outside the
+sandbox, where it can use a real clock, C preprocessor, Python and shell. So helpers go in tests/,
+including the programs that only print files for a script.
 
 The tests render random documents with random options, read them back with a separate reader, and
 try every allowed configuration. They do that with and without else and else-if, with infix and
